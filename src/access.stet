@@ -1,0 +1,12 @@
+// Who may do what. Anyone may read the dictionary, and a route that needs more takes one of these
+// callers.
+import server/verbs
+
+// Each role may do all that the ones before it may. A role is saved as its position in this list.
+pub type Role = reader | contributor | editor | admin
+
+pub fn Role.is_held_by(self, saved_role: Int) -> Bool { saved_role >= Int(self) }
+
+pub type Editor = verbs.HasRole<Text, 2>
+
+expect Int(Role.editor) == 2

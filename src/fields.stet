@@ -1,0 +1,20 @@
+// The text that people send, and the limits on it. Sizes are in bytes.
+import unicode
+
+pub type RegionCode = Text where is_region_code(it), "must be 1 to 32 of a-z, 0-9 and -"
+
+// A headword, a spelling or a name.
+pub type Word = Text
+  where is_word(it), "must be one line of 1 to 200 bytes, with no space around it"
+
+const region_code_bytes = ascii_set("abcdefghijklmnopqrstuvwxyz0123456789-")
+
+fn is_region_code(text: Str) -> Bool {
+  1 <= text.size <= 32 and text.bytes.all(byte => region_code_bytes.has(byte))
+}
+
+fn is_word(text: Str) -> Bool {
+  1 <= text.size <= 200
+    and unicode.trim(text) == text
+    and not text.chars.any(char => char.is_unsafe_to_print() or char is '\n' | '\t')
+}

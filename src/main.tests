@@ -1,0 +1,25 @@
+// Tests of all the routes together.
+import server/access_test { Customer }
+import server/request_search
+import server/scenarios
+import ./helpers { log_in, sign_up, with_server }
+
+// The two tests below find each route by themselves, and copy the requests that are sent here.
+fn set_up_team(name: Str) -> Customer {
+  (admin, reader) = (log_in("admin"), sign_up(name))
+  expect admin.put("/regions/cusco", `{"name":"Cusco"}`).status() == 200
+  Customer {
+    people: [admin, reader],
+    refused: [(reader, "POST PUT PATCH DELETE /* except /join /login /logout")],
+  }
+}
+
+test "each role is refused the routes above it" with scenarios {
+  set_time_limit(5m)
+  access_test.run(with_server, set_up_team, [:shared("/*")])
+}
+
+test "no sequence of requests breaks a rule, panics or gets a 500" (seed: request_search.Seed)
+    with scenarios {
+  request_search.run(with_server, seed, set_up_team)
+}
