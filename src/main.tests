@@ -2,15 +2,22 @@
 import server/access_test { Customer }
 import server/request_search
 import server/scenarios
-import ./helpers { log_in, sign_up, with_server }
+import ./helpers { join_as, sign_in_as, sign_up, with_server }
 
 // The two tests below find each route by themselves, and copy the requests that are sent here.
 fn set_up_team(name: Str) -> Customer {
-  (admin, reader) = (log_in("admin"), sign_up(name))
-  expect admin.put("/regions/cusco", `{"name":"Cusco"}`).status() == 200
+  (admin, editor) = (sign_in_as("admin"), join_as(:editor, "{name}-editor"))
+  (contributor, reader) = (join_as(:contributor, "{name}-contributor"), sign_up(name))
+  expect editor.put("/regions/cusco", `{"name":"Cusco"}`).status() == 200
   Customer {
-    people: [admin, reader],
-    refused: [(reader, "POST PUT PATCH DELETE /* except /join /login /logout")],
+    people: [admin, editor, contributor, reader],
+    refused: [
+      (editor, "/members/*"),
+      (contributor, "/members/*"),
+      (contributor, "POST PUT PATCH DELETE /* except /join /login /logout"),
+      (reader, "/members/*"),
+      (reader, "POST PUT PATCH DELETE /* except /join /login /logout"),
+    ],
   }
 }
 
