@@ -1,0 +1,48 @@
+fn sorted(alphabet: Alphabet, words: [Text]) -> List<Text> {
+  alphabet.sort(words).map(word => words[word.at])
+}
+
+fn expect_order(alphabet: Alphabet, words: [Text]) {
+  expect sorted(alphabet, words.reversed()) == words
+}
+
+test "the longest matching letter counts as one" {
+  quechua = southern_quechua()
+  expect_order(quechua, ["chaki", "chuqllu", "chhalla", "ch'aki", "hatun"])
+  expect_order(quechua, ["lawa", "luqt'u", "llama", "nuna", "ñawi", "pacha"])
+  expect_order(quechua, ["aku", "akha", "ak'a", "alqu", "allin"])
+  expect quechua.sort_key("chhalla").size == 4
+}
+
+test "the longest letter wins wherever it is in the alphabet, and there's no going back" {
+  expect Alphabet(["chh", "ch", "c", "h"]).sort_key("chhchch") == [0, 1, 1]
+  expect Alphabet(["a", "ab", "bc", "c"]).sort_key("abc") == [1, 3]
+}
+
+test "case, composed accents and the kind of apostrophe make no difference" {
+  quechua = southern_quechua()
+  expect quechua.sort_key(each("CH'AÑA", "ch’an\u{303}a", "Chʼaña")) == quechua.sort_key("ch'aña")
+  expect Alphabet(["Q’", "N\u{303}"]).letters == ["q'", "ñ"]
+}
+
+test "a space comes before the letters, and other characters after them" {
+  expect_order(southern_quechua(), ["", "a", "a y", "aa", "ay", "a-a", "ab", "aé", "a中"])
+  expect_order(Alphabet([]), ["a", "b", "ch", "d"])
+}
+
+test "words that are spelled alike keep their order" {
+  expect sorted(southern_quechua(), ["inti", "Inti", "a", "INTI"]) == ["a", "inti", "Inti", "INTI"]
+}
+
+test "an empty, overlong or repeated letter is refused" {
+  expect Alphabet(["a", each("", "A", "x".repeat(33))]) fails BadLetter { at: 1 }
+}
+
+test "the first alphabet is one that an editor could have set" {
+  expect Alphabet(southern_quechua().letters) == southern_quechua()
+}
+
+test "two words have the same key only if they fold alike" (a: Text, b: Text) {
+  quechua = southern_quechua()
+  expect (quechua.sort_key(a) == quechua.sort_key(b)) == (fold(a) == fold(b))
+}
