@@ -11,11 +11,13 @@ import server/members
 import server/saved_state
 import ./access { Role }
 import ./accounts
+import ./alphabet_routes
 import ./regions
 import ./state { database }
 
 fn add_routes(edit router: http.Router<Text>) {
   accounts.add_routes(edit router)
+  alphabet_routes.add_routes(edit router)
   regions.add_routes(edit router)
   router.health("/healthz", () => true)
 }

@@ -9,6 +9,7 @@ fn set_up_team(name: Str) -> Customer {
   (admin, editor) = (sign_in_as("admin"), join_as(:editor, "{name}-editor"))
   (contributor, reader) = (join_as(:contributor, "{name}-contributor"), sign_up(name))
   expect editor.put("/regions/cusco", `{"name":"Cusco"}`).status() == 200
+  expect editor.put("/alphabet", `{"letters":["a","ch","k"]}`).status() == 200
   Customer {
     people: [admin, editor, contributor, reader],
     refused: [

@@ -2,11 +2,13 @@
 import server/saved_state { Tx }
 import server/store
 import ./access { Role }
+import ./alphabet { Alphabet, southern_quechua }
 import ./fields { Word }
 
 pub data Region { name: Word }
 
 pub data State {
+  alphabet: Alphabet = southern_quechua(),
   regions: store.Table<Text, Region> = store.Table(),  // by code
 }
 
@@ -20,10 +22,11 @@ pub State is saved_state.Stored {
   // This runs after every change, whichever route made it. If a rule is broken, nothing is saved.
   fn rules(before: State, after: State, edit tx: Tx) {
     // A new table won't compile until it's listed here.
-    State { regions } = after
+    State { alphabet, regions } = after
     is_editor = Role.editor.is_held_by(tx.role)
 
-    only_editors = regions.all_changes(before.regions, (_, _, _) => is_editor)
+    only_editors = (is_editor or alphabet == before.alphabet)
+      and regions.all_changes(before.regions, (_, _, _) => is_editor)
     tx.guard_rule("only an editor changes the dictionary", only_editors)
 
     // Work that's still offline may name any region that there has ever been.

@@ -22,6 +22,8 @@ fn expect_only_editors_may(make_edit: fn(edit State)) {
 }
 
 test "only an editor changes the dictionary" {
+  one_letter = Alphabet(["a"])
+  expect_only_editors_may(state => state.alphabet = one_letter)
   expect_only_editors_may(state => state.regions.put("quito", Region { name: "Quito" }))
 }
 
