@@ -7,6 +7,10 @@ pub type RegionCode = Text where is_region_code(it), "must be 1 to 32 of a-z, 0-
 pub type Word = Text
   where is_word(it), "must be one line of 1 to 200 bytes, with no space around it"
 
+// A gloss, an example sentence or its translation.
+pub type Prose = Text
+  where it.size <= 2_000 and not unicode.trim(it).is_empty(), "must have 1 to 2,000 bytes of text"
+
 const region_code_bytes = ascii_set("abcdefghijklmnopqrstuvwxyz0123456789-")
 
 fn is_region_code(text: Str) -> Bool {

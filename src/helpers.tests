@@ -1,6 +1,6 @@
 // Steps that the scenes share. They run the real server on a simulated network, disk and clock.
 import json
-import server/scenarios { TestClient, anonymous, as_user }
+import server/scenarios { Reply, TestClient, anonymous, as_user }
 import ./access { Role }
 import ./main
 
@@ -26,4 +26,31 @@ pub fn join_as(role: Role, name: Str) -> TestClient {
   body = json.object().put("role", role.name).finish()
   expect sign_in_as("admin").put("/members/{joined.text_at("id")}/role", body).status() == 204
   as_user(name).with_login(joined)
+}
+
+// Returns an editor, who has added the regions cusco and quito.
+pub fn set_up_editor() -> TestClient {
+  editor = join_as(:editor, "eva")
+  expect editor.put("/regions/cusco", `{"name":"Cusco"}`).status() == 200
+  expect editor.put("/regions/quito", `{"name":"Quito"}`).status() == 200
+  editor
+}
+
+// One text field of each item in the list at `path`.
+pub fn column(reply: Reply, path: Str, field: Str) -> List<Text> {
+  List.filled_by(reply.int_at("{path}.size"), i => reply.text_at("{path}.{i}.{field}"))
+}
+
+data Gloss is json.Json { gloss: Text }
+
+// The ids of an entry, and of its meanings in order.
+pub data Ids { id: Text, meanings: List<Text> }
+
+pub fn add_entry(editor: TestClient, headword: Str, glosses: [Str]) -> Ids {
+  body =
+    json.object().put("headword", headword).put("meanings", glosses.map(gloss => Gloss { gloss }))
+
+  added = editor.post("/entries", body.finish())
+  expect added.status() == 201
+  Ids { id: added.text_at("id"), meanings: column(added, "meanings", "id") }
 }

@@ -12,6 +12,7 @@ import server/saved_state
 import ./access { Role }
 import ./accounts
 import ./alphabet_routes
+import ./entries
 import ./regions
 import ./state { database }
 
@@ -19,6 +20,10 @@ fn add_routes(edit router: http.Router<Text>) {
   accounts.add_routes(edit router)
   alphabet_routes.add_routes(edit router)
   regions.add_routes(edit router)
+
+  // Only contributors and editors can send these a body.
+  router.with(http.Options { max_body: 4 << 20 }, group => { entries.add_routes(edit group) })
+
   router.health("/healthz", () => true)
 }
 

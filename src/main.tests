@@ -2,7 +2,7 @@
 import server/access_test { Customer }
 import server/request_search
 import server/scenarios
-import ./helpers { join_as, sign_in_as, sign_up, with_server }
+import ./helpers { add_entry, join_as, sign_in_as, sign_up, with_server }
 
 // The two tests below find each route by themselves, and copy the requests that are sent here.
 fn set_up_team(name: Str) -> Customer {
@@ -10,6 +10,9 @@ fn set_up_team(name: Str) -> Customer {
   (contributor, reader) = (join_as(:contributor, "{name}-contributor"), sign_up(name))
   expect editor.put("/regions/cusco", `{"name":"Cusco"}`).status() == 200
   expect editor.put("/alphabet", `{"letters":["a","ch","k"]}`).status() == 200
+  yaku = add_entry(editor, "yaku", ["water", "river", "juice"])
+  expect editor.post("/entries/{yaku.id}/meanings", `{"gloss":"sap"}`).status() == 201
+  expect editor.patch("/meanings/{yaku.meanings[0]}", `{"regions":["cusco"]}`).status() == 200
   Customer {
     people: [admin, editor, contributor, reader],
     refused: [
@@ -24,7 +27,15 @@ fn set_up_team(name: Str) -> Customer {
 
 test "each role is refused the routes above it" with scenarios {
   set_time_limit(5m)
-  access_test.run(with_server, set_up_team, [:shared("/*")])
+
+  // The whole team shares one dictionary, which anyone may read.
+  access_test.run(with_server, set_up_team, [
+    :shared("/*"),
+    :shared_reply("GET /alphabet"),
+    :shared_reply("GET /regions"),
+    :shared_reply("GET /entries"),
+    :shared_reply("GET /entries/:id"),
+  ])
 }
 
 test "no sequence of requests breaks a rule, panics or gets a 500" (seed: request_search.Seed)

@@ -3,13 +3,34 @@ import server/saved_state { Tx }
 import server/store
 import ./access { Role }
 import ./alphabet { Alphabet, southern_quechua }
-import ./fields { Word }
+import ./fields { Prose, RegionCode, Word }
+import ./lineage { Lineage }
+
+pub const max_regions = 200
+const max_entries = 100_000
 
 pub data Region { name: Word }
+
+pub data Entry { headword: Word, lineage: Lineage }
+
+// `serial` is the meaning's place in its entry's lineage, and not its number.
+pub data MeaningKey { entry: Text, serial: Int }
+pub MeaningKey is Ordered
+
+// Clients know a meaning by its `id`. One with no `regions` is used everywhere.
+pub data Meaning { id: Text, gloss: Prose, regions: List<RegionCode> }
+
+pub data MeaningIndexes { id: store.Index<Text> }
+
+pub MeaningIndexes is store.Indexes<MeaningKey, Meaning> {
+  fn add_keys(edit self, _key: MeaningKey, meaning: Meaning) { @id.add_unique(meaning.id) }
+}
 
 pub data State {
   alphabet: Alphabet = southern_quechua(),
   regions: store.Table<Text, Region> = store.Table(),  // by code
+  entries: store.Table<Text, Entry> = store.Table(),   // by id
+  meanings: store.Table<MeaningKey, Meaning, store.InMemory, MeaningIndexes> = store.Table(),
 }
 
 pub State is store.Tables
@@ -22,21 +43,42 @@ pub State is saved_state.Stored {
   // This runs after every change, whichever route made it. If a rule is broken, nothing is saved.
   fn rules(before: State, after: State, edit tx: Tx) {
     // A new table won't compile until it's listed here.
-    State { alphabet, regions } = after
+    State { alphabet, regions, entries, meanings } = after
     is_editor = Role.editor.is_held_by(tx.role)
 
     only_editors = (is_editor or alphabet == before.alphabet)
       and regions.all_changes(before.regions, (_, _, _) => is_editor)
+      and entries.all_changes(before.entries, (_, _, _) => is_editor)
+      and meanings.all_changes(before.meanings, (_, _, _) => is_editor)
     tx.guard_rule("only an editor changes the dictionary", only_editors)
 
-    // Work that's still offline may name any region that there has ever been.
+    // Work that's still offline may name any region or meaning that there has ever been.
     regions_stay = regions.all_changes(before.regions, (_, _, region) => region is not none)
     kept_regions_stay = tx.keeps_rule("a region is never removed", regions_stay)
     proved require kept_regions_stay
 
+    history_grows = entries.all_changes(before.entries, (_, was, now) => {
+      earlier = was else return true
+      now is some(later) and later.lineage.continues(earlier.lineage)
+    })
+
+    kept_history_grows = tx.keeps_rule("an entry's history is only added to", history_grows)
+    proved require kept_history_grows
+
+    ids_stay =
+      meanings.all_changes(before.meanings, (_, was, now) => was is none or now?.id == was?.id)
+    kept_ids_stay = tx.keeps_rule("a meaning keeps its id for good", ids_stay)
+    proved require kept_ids_stay
+
+    tx.guard_rule(
+      "there are at most 100,000 entries",
+      entries.size() <= max_entries,
+      message: "There can be at most 100,000 entries.",
+    )
+
     tx.guard_rule(
       "there are at most 200 regions",
-      regions.size() <= 200,
+      regions.size() <= max_regions,
       message: "There can be at most 200 regions.",
     )
   }

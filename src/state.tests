@@ -1,9 +1,28 @@
 // These tests break each rule in `State.rules` on purpose. The routes never do, so nothing else
 // would notice if a rule were weakened or removed.
 
+fn key(serial: Int) -> MeaningKey { MeaningKey { entry: "yaku", serial } }
+
+fn meaning(id: Str) -> Meaning { Meaning { id, gloss: "water", regions: [] } }
+
+// Of its two meanings, the second is withdrawn.
+fn yaku() -> Entry {
+  var history = Lineage()
+  {
+    _ = history.add()
+    history.withdraw(history.add())
+  } catch _ {
+    panic("the sample is wrong")
+  }
+
+  Entry { headword: "yaku", lineage: history }
+}
+
 fn sample() -> State {
   var state = State {}
   state.regions.put("cusco", Region { name: "Cusco" })
+  state.entries.put("yaku", yaku())
+  for serial in 0..2 { state.meanings.put(key(serial), meaning("m{serial}")) }
   state
 }
 
@@ -25,8 +44,35 @@ test "only an editor changes the dictionary" {
   one_letter = Alphabet(["a"])
   expect_only_editors_may(state => state.alphabet = one_letter)
   expect_only_editors_may(state => state.regions.put("quito", Region { name: "Quito" }))
+  expect_only_editors_may(state => state.entries.put("yaku", Entry { ..yaku(), headword: "unu" }))
+  expect_only_editors_may(state => state.meanings.put(key(0), Meaning {
+    ..meaning("m0"),
+    gloss: "a",
+  }))
 }
 
 test "a region is never removed" {
   expect broken_rule(:admin, state => state.regions.remove("cusco")) == "a region is never removed"
+}
+
+test "an entry's history is only added to" {
+  rule = "an entry's history is only added to"
+  var revived = Entry { headword: "yaku", lineage: Lineage() }
+  for _ in 0..2 { _ = revived.lineage.add() }
+  expect broken_rule(:admin, state => state.entries.put("yaku", revived)) == rule
+  expect broken_rule(:admin, state => state.entries.remove("yaku")) == rule
+}
+
+test "a meaning keeps its id for good" {
+  rule = "a meaning keeps its id for good"
+  expect broken_rule(:admin, state => state.meanings.put(key(1), meaning("other"))) == rule
+  expect broken_rule(:admin, state => state.meanings.remove(key(1))) == rule
+}
+
+test "there are at most 100,000 entries" {
+  add_entries = each(99_999, 100_000)
+  entry = yaku()
+  broken =
+    broken_rule(:editor, state => for i in 0..add_entries { state.entries.put("{i}", entry) })
+  expect (broken is none) == (add_entries == 99_999)
 }
