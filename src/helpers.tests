@@ -54,3 +54,17 @@ pub fn add_entry(editor: TestClient, headword: Str, glosses: [Str]) -> Ids {
   expect added.status() == 201
   Ids { id: added.text_at("id"), meanings: column(added, "meanings", "id") }
 }
+
+// Returns the ids of the parts.
+pub fn split_into(editor: TestClient, meaning: Str, glosses: [Str]) -> List<Text> {
+  body = json.object().put("parts", glosses.map(gloss => Gloss { gloss })).finish()
+  expect editor.post("/meanings/{meaning}/split", body).status() == 200
+  column(editor.get("/meanings/{meaning}"), "candidates", "id")
+}
+
+// Returns the id of the new meaning.
+pub fn merged(editor: TestClient, entry: Str, meanings: [Text], gloss: Str) -> Text {
+  body = json.object().put("meanings", meanings).put("gloss", gloss).finish()
+  expect editor.post("/entries/{entry}/merge", body).status() == 200
+  editor.get("/meanings/{meanings[0]}").text_at("home.id")
+}

@@ -14,6 +14,7 @@ import ./accounts
 import ./alphabet_routes
 import ./entries
 import ./regions
+import ./reshaping
 import ./state { database }
 
 fn add_routes(edit router: http.Router<Text>) {
@@ -22,7 +23,10 @@ fn add_routes(edit router: http.Router<Text>) {
   regions.add_routes(edit router)
 
   // Only contributors and editors can send these a body.
-  router.with(http.Options { max_body: 4 << 20 }, group => { entries.add_routes(edit group) })
+  router.with(http.Options { max_body: 4 << 20 }, group => {
+    entries.add_routes(edit group)
+    reshaping.add_routes(edit group)
+  })
 
   router.health("/healthz", () => true)
 }

@@ -1,8 +1,11 @@
 // Tests of all the routes together.
+import json
 import server/access_test { Customer }
 import server/request_search
 import server/scenarios
-import ./helpers { add_entry, join_as, sign_in_as, sign_up, with_server }
+import ./helpers {
+  add_entry, column, join_as, merged, sign_in_as, sign_up, split_into, with_server,
+}
 
 // The two tests below find each route by themselves, and copy the requests that are sent here.
 fn set_up_team(name: Str) -> Customer {
@@ -13,6 +16,12 @@ fn set_up_team(name: Str) -> Customer {
   yaku = add_entry(editor, "yaku", ["water", "river", "juice"])
   expect editor.post("/entries/{yaku.id}/meanings", `{"gloss":"sap"}`).status() == 201
   expect editor.patch("/meanings/{yaku.meanings[0]}", `{"regions":["cusco"]}`).status() == 200
+  parts = split_into(editor, yaku.meanings[0], ["rain", "dew"])
+  _ = merged(editor, yaku.id, [parts[1], yaku.meanings[1]], "flow")
+  expect editor.delete("/meanings/{yaku.meanings[2]}").status() == 200
+  order = column(editor.get("/entries/{yaku.id}"), "meanings", "id").reversed()
+  renumbering = json.object().put("meanings", order).finish()
+  expect editor.put("/entries/{yaku.id}/order", renumbering).status() == 200
   Customer {
     people: [admin, editor, contributor, reader],
     refused: [
@@ -35,6 +44,7 @@ test "each role is refused the routes above it" with scenarios {
     :shared_reply("GET /regions"),
     :shared_reply("GET /entries"),
     :shared_reply("GET /entries/:id"),
+    :shared_reply("GET /meanings/:id"),
   ])
 }
 

@@ -1,10 +1,10 @@
-// Finding and adding the meanings of entries.
+// Finding, adding and reshaping the meanings of entries.
 import error
 import json { Json }
 import server/saved_state { Tx }
 import ./fields { Prose, RegionCode }
-import ./lineage { Refusal }
-import ./state { max_regions, Meaning, MeaningKey, State }
+import ./lineage { max_meanings, Refusal }
+import ./state { Entry, max_regions, Meaning, MeaningKey, State }
 
 pub type RegionCodes = List<RegionCode> where it.size <= max_regions
 
@@ -15,9 +15,21 @@ pub fn find(state: State, id: Str) -> MeaningKey? {
   state.meanings.find(it => it.id, id).map(((key, _)) => key)
 }
 
+// Finds a meaning that's named in a field of a request's body.
+pub fn named(state: State, field: Str, id: Str) -> MeaningKey {
+  find(state, id) else fail error.with_field(
+    error.bad_request("there's no such meaning", code: "unknown_meaning"),
+    field,
+  )
+}
+
 // Every key comes from a lineage or a contribution, and meanings are never removed.
 pub fn at(state: State, key: MeaningKey) -> Meaning {
   state.meanings.get(key) else panic("a meaning has no row")
+}
+
+pub fn entry_of(state: State, key: MeaningKey) -> Entry {
+  state.entries.get(key.entry) else panic("a meaning has no entry")
 }
 
 // Returns the codes sorted and without repeats, or fails if one isn't a region's.
@@ -32,7 +44,7 @@ pub fn known_regions(state: State, codes: [RegionCode]) -> List<RegionCode> {
 }
 
 // Saves the text of a meaning that has just been added to its entry's lineage.
-pub fn describe(
+fn describe(
   edit state: State,
   edit tx: Tx,
   key: MeaningKey,
@@ -48,6 +60,48 @@ pub fn add(edit state: State, edit tx: Tx, entry_id: Str, new: NewMeaning) {
   serial = entry.lineage.add() catch refusal { fail explained(refusal) }
   state.entries.put(entry_id, entry)
   describe(edit state, edit tx, MeaningKey { entry: entry_id, serial }, new, [])
+}
+
+pub fn split(edit state: State, edit tx: Tx, key: MeaningKey, parts: [NewMeaning]) {
+  require 2 <= parts.size <= max_meanings
+
+  var entry = entry_of(state, key)
+  serials = entry.lineage.split(key.serial, parts.size) catch refusal { fail explained(refusal) }
+  state.entries.put(key.entry, entry)
+  regions = at(state, key).regions
+  for i, serial in serials {
+    describe(edit state, edit tx, MeaningKey { ..key, serial }, parts[i], regions)
+  }
+}
+
+pub fn merge(edit state: State, edit tx: Tx, entry_id: Str, serials: [Int], new: NewMeaning) {
+  require not serials.is_empty()
+
+  var entry = error.found(state.entries.get(entry_id))
+  merged = entry.lineage.merge(serials) catch refusal { fail explained(refusal) }
+  state.entries.put(entry_id, entry)
+  used_in = serials.map(serial => at(state, MeaningKey { entry: entry_id, serial }).regions)
+  describe(edit state, edit tx, MeaningKey { entry: entry_id, serial: merged }, new, union(used_in))
+}
+
+// An empty list stands for every region.
+fn union(lists: [List<RegionCode>]) -> List<RegionCode> {
+  if lists.any(codes => codes.is_empty()) { return [] }
+  var all = Set<RegionCode>()
+  for codes in lists { all.extend(codes) }
+  all.keys()
+}
+
+pub fn withdraw(edit state: State, key: MeaningKey) {
+  var entry = entry_of(state, key)
+  entry.lineage.withdraw(key.serial) catch refusal { fail explained(refusal) }
+  state.entries.put(key.entry, entry)
+}
+
+pub fn renumber(edit state: State, entry_id: Str, order: [Int]) {
+  var entry = error.found(state.entries.get(entry_id))
+  entry.lineage.renumber(order) catch refusal { fail explained(refusal) }
+  state.entries.put(entry_id, entry)
 }
 
 fn explained(refusal: Refusal) -> error.Error {

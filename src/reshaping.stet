@@ -1,0 +1,81 @@
+// The routes for splitting, merging, renumbering and withdrawing meanings. Each names meanings by
+// id, so an editor who hasn't seen a colleague's change gets 409 and can't undo it by accident.
+import error
+import json { Json }
+import server/http { Anyone, Request, Response }
+import server/verbs { Verbs }
+import ./access { Editor }
+import ./entry_view { Trail }
+import ./fields { Prose }
+import ./lineage { max_meanings }
+import ./meanings { NewMeaning, RegionCodes }
+import ./state { database, State }
+
+pub fn add_routes(edit router: http.Router<Text>) {
+  router.read("GET /meanings/:id", show)
+  router.write("POST /meanings/:id/split", split)
+  router.write("DELETE /meanings/:id", withdraw)
+  router.write("POST /entries/:id/merge", merge)
+  router.write("PUT /entries/:id/order", renumber)
+}
+
+fn show(_: Anyone, request: Request, id: Str) -> Trail {
+  database.read(request, state => entry_view.trail(state, error.found(meanings.find(state, id))))
+}
+
+type Parts = List<NewMeaning> where 2 <= it.size <= 100
+data Split is Json { parts: Parts }
+
+fn split(editor: Editor, request: Request, id: Str, body: Split) -> Response {
+  database.write(request, editor.caller, (state, tx) => {
+    key = error.found(meanings.find(state, id))
+    meanings.split(edit state, edit tx, key, body.parts)
+    http.json_of(200, entry_view.of(state, key.entry))
+  })
+}
+
+fn withdraw(editor: Editor, request: Request, id: Str) -> Response {
+  database.write(request, editor.caller, (state, _) => {
+    key = error.found(meanings.find(state, id))
+    meanings.withdraw(edit state, key)
+    http.json_of(200, entry_view.of(state, key.entry))
+  })
+}
+
+type MeaningIds = List<Text> where it.size <= max_meanings
+data Merge is Json { meanings: MeaningIds, gloss: Prose, regions: RegionCodes? }
+
+fn merge(editor: Editor, request: Request, id: Str, body: Merge) -> Response {
+  database.write(request, editor.caller, (state, tx) => {
+    serials = serials_in(state, id, body.meanings)
+    if Set.of(serials).size < 2 {
+      fail error.bad_request("a merge takes at least two meanings")
+    }
+
+    merged = NewMeaning { gloss: body.gloss, regions: body.regions }
+    meanings.merge(edit state, edit tx, id, serials, merged)
+    http.json_of(200, entry_view.of(state, id))
+  })
+}
+
+data Order is Json { meanings: MeaningIds }
+
+fn renumber(editor: Editor, request: Request, id: Str, body: Order) -> Response {
+  database.write(request, editor.caller, (state, _) => {
+    order = serials_in(state, id, body.meanings)
+    meanings.renumber(edit state, id, order)
+    http.json_of(200, entry_view.of(state, id))
+  })
+}
+
+fn serials_in(state: State, entry_id: Str, ids: [Text]) -> List<Int> {
+  if not state.entries.has(entry_id) { fail error.not_found() }
+  ids.map(id => {
+    key = meanings.named(state, "meanings", id)
+    if key.entry != entry_id {
+      fail error.bad_request("a meaning belongs to another entry", code: "other_entry")
+    }
+
+    key.serial
+  })
+}

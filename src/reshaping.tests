@@ -1,0 +1,102 @@
+import tasks
+import server/scenarios { anonymous }
+import ./helpers { add_entry, column, merged, set_up_editor, split_into, with_server }
+
+with scenarios
+
+fn glosses(entry_id: Str) -> List<Text> {
+  column(anonymous().get("/entries/{entry_id}"), "meanings", "gloss")
+}
+
+fn listing(ids: [Text]) -> Text { json.object().put("meanings", ids).finish() }
+
+test "an old meaning shows what it has become" {
+  with_server(() => {
+    editor = set_up_editor()
+    yaku = add_entry(editor, "yaku", ["liquid", "stream"])
+    parts = split_into(editor, yaku.meanings[0], ["water", "river"])
+    expect glosses(yaku.id) == ["water", "river", "stream"]
+    flow = merged(editor, yaku.id, [yaku.meanings[1], parts[1]], "flow")
+    expect editor.put("/entries/{yaku.id}/order", listing([flow, parts[0]])).status() == 200
+    expect glosses(yaku.id) == ["flow", "water"]
+
+    liquid = anonymous().get("/meanings/{yaku.meanings[0]}")
+    expect liquid.text_at("gloss") == "liquid" and liquid.text_at("fate") == "split"
+    expect column(liquid, "candidates", "gloss") == ["flow", "water"]
+
+    stream = anonymous().get("/meanings/{yaku.meanings[1]}")
+    expect stream.text_at("fate") == "merged"
+    expect stream.text_at("home.id") == flow and stream.int_at("home.number") == 1
+  })
+}
+
+test "parts keep their regions, and a merge has those of all its meanings" {
+  with_server(() => {
+    editor = set_up_editor()
+    yaku = add_entry(editor, "yaku", ["water", "river", "sap"])
+    _ = editor.patch("/meanings/{yaku.meanings[0]}", `{"regions":["quito"]}`)
+    _ = editor.patch("/meanings/{yaku.meanings[1]}", `{"regions":["cusco"]}`)
+    parts = split_into(editor, yaku.meanings[0], ["rain", "dew"])
+    both = merged(editor, yaku.id, [parts[1], yaku.meanings[1]], "both")
+    shown = anonymous().get("/entries/{yaku.id}")
+    expect shown.json_at("meanings.0.regions") == `["quito"]`
+    expect shown.json_at("meanings.1.regions") == `["cusco","quito"]`
+
+    _ = merged(editor, yaku.id, [both, yaku.meanings[2]], "everywhere")
+    expect anonymous().get("/entries/{yaku.id}").json_at("meanings.1.regions") == "[]"
+  })
+}
+
+test "an entry whose meanings are all withdrawn isn't listed" {
+  with_server(() => {
+    editor = set_up_editor()
+    yaku = add_entry(editor, "yaku", ["water"])
+    expect editor.delete("/meanings/{yaku.meanings[0]}").status() == 200
+    expect editor.delete("/meanings/{yaku.meanings[0]}").status() == 409
+    expect anonymous().get("/entries").int_at("total") == 0
+    expect anonymous().get("/meanings/{yaku.meanings[0]}").text_at("fate") == "withdrawn"
+  })
+}
+
+test "a merge or a renumbering with the wrong meanings changes nothing" {
+  with_server(() => {
+    editor = set_up_editor()
+    (yaku, inti) =
+      (add_entry(editor, "yaku", ["water", "river"]), add_entry(editor, "inti", ["sun"]))
+    water = yaku.meanings[0]
+    for other in [water, inti.meanings[0], "nothing"] {
+      body = json.object().put("meanings", [water, other]).put("gloss", "a").finish()
+      expect editor.post("/entries/{yaku.id}/merge", body).status() == 400
+    }
+
+    expect editor.put("/entries/{yaku.id}/order", listing([water])).status() == 409
+    expect editor.put("/entries/{yaku.id}/order", listing([water, water])).status() == 409
+    expect editor.post("/meanings/{water}/split", `{"parts":[{"gloss":"a"}]}`).status() == 400
+    expect glosses(yaku.id) == ["water", "river"]
+  })
+}
+
+test "when a meaning is split and merged at once, only one of those happens" {
+  with_server(() => {
+    editor = set_up_editor()
+    yaku = add_entry(editor, "yaku", ["water", "river"])
+    edits = [
+      ("/meanings/{yaku.meanings[0]}/split", copy `{"parts":[{"gloss":"a"},{"gloss":"b"}]}`),
+      (
+        "/entries/{yaku.id}/merge",
+        json.object().put("meanings", yaku.meanings).put("gloss", "c").finish(),
+      ),
+    ]
+
+    statuses = simulate(only: [], () => {
+      tasks.map_index(2, i => editor.post(edits[i].0, edits[i].1).status())
+    })
+
+    expect statuses.sorted() == [200, 409]
+    if statuses[0] == 200 {
+      expect glosses(yaku.id) == ["a", "b", "river"]
+    } else {
+      expect glosses(yaku.id) == ["c"]
+    }
+  })
+}
