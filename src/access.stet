@@ -10,7 +10,8 @@ pub Role is Json
 
 pub fn Role.is_held_by(self, saved_role: Int) -> Bool { saved_role >= Int(self) }
 
+pub type Contributor = verbs.HasRole<Text, 1>
 pub type Editor = verbs.HasRole<Text, 2>
 pub type Admin = http.Staff<Text>
 
-expect Int(Role.editor) == 2
+expect Int(Role.contributor) == 1 and Int(Role.editor) == 2

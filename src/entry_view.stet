@@ -1,26 +1,47 @@
 // An entry as editors and contributors see it, with every region's meanings.
 import error
 import json { Json }
+import ./fields { Prose, RegionCode }
 import ./meanings
-import ./state { Entry, MeaningKey, State }
+import ./state { Entry, Example, Meaning, MeaningKey, State }
 
-pub data EntryView is Json { id: Text, headword: Text, meanings: List<MeaningView> }
-pub data MeaningView is Json { id: Text, number: Int, gloss: Text, regions: List<Text> }
+// `waiting` counts the contributions that aren't shown because they wait for an editor.
+pub data EntryView is Json { id: Text, headword: Text, meanings: List<MeaningView>, waiting: Int }
 
-pub fn of(state: State, id: Str) -> EntryView {
-  entry = error.found(state.entries.get(id))
-  var views = List<MeaningView>()
+pub data MeaningView is Json {
+  id: Text,
+  number: Int,
+  gloss: Text,
+  regions: List<RegionCode>,
+  examples: List<ExampleView> = [],
+}
+
+// `id` is the contribution's.
+pub data ExampleView is Json { id: Text, sentence: Text, translation: Prose?, region: RegionCode? }
+
+pub fn of(state: State, entry_id: Str) -> EntryView {
+  entry = error.found(state.entries.get(entry_id))
+  var by_serial = Map<Int, MeaningView>(), waiting = 0
   for position, serial in entry.lineage.order {
-    meaning = meanings.at(state, MeaningKey { entry: id, serial })
-    views.push(MeaningView {
-      id: meaning.id,
-      number: position + 1,
-      gloss: meaning.gloss,
-      regions: meaning.regions.map(code => copy code),
-    })
+    Meaning { id, gloss, regions } = meanings.at(state, MeaningKey { entry: entry_id, serial })
+    by_serial[serial] = MeaningView { id, number: position + 1, gloss, regions }
   }
 
-  EntryView { id, headword: entry.headword, meanings: views }
+  for (id, contribution) in state.contributions.all_with_key(it => it.entry, entry_id).to_list() {
+    home = entry.lineage.home(contribution.meaning.serial) else {
+      waiting += 1
+      continue
+    }
+
+    edit view = by_serial.get(home) else panic("a home is a current meaning")
+    match contribution.sent.content {
+      :example(Example { sentence, translation, region }) => {
+        view.examples.push(ExampleView { id, sentence, translation, region })
+      }
+    }
+  }
+
+  EntryView { id: entry_id, headword: entry.headword, meanings: by_serial.values(), waiting }
 }
 
 // A current meaning, as it's mentioned away from its entry.

@@ -68,3 +68,17 @@ pub fn merged(editor: TestClient, entry: Str, meanings: [Text], gloss: Str) -> T
   expect editor.post("/entries/{entry}/merge", body).status() == 200
   editor.get("/meanings/{meanings[0]}").text_at("home.id")
 }
+
+fn submission(key: Str, meaning: Str, content: Str) -> Text {
+  "\{\"key\":{json.quote(key)},\"meaning\":{json.quote(meaning)},\"content\":{content}}"
+}
+
+// The sentence is also its key.
+pub fn example(sentence: Str, meaning: Str, region: Str? = none) -> Text {
+  content = json.object().put("type", "example").put("sentence", sentence).put("region", region)
+  submission(sentence, meaning, content.finish())
+}
+
+pub fn send(contributor: TestClient, submissions: [Text]) -> Reply {
+  contributor.post("/contributions", "\{\"contributions\":[{submissions.join(",")}]}")
+}

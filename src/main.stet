@@ -12,6 +12,7 @@ import server/saved_state
 import ./access { Role }
 import ./accounts
 import ./alphabet_routes
+import ./contributions
 import ./entries
 import ./regions
 import ./reshaping
@@ -26,6 +27,7 @@ fn add_routes(edit router: http.Router<Text>) {
   router.with(http.Options { max_body: 4 << 20 }, group => {
     entries.add_routes(edit group)
     reshaping.add_routes(edit group)
+    contributions.add_routes(edit group)
   })
 
   router.health("/healthz", () => true)

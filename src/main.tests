@@ -4,7 +4,7 @@ import server/access_test { Customer }
 import server/request_search
 import server/scenarios
 import ./helpers {
-  add_entry, column, join_as, merged, sign_in_as, sign_up, split_into, with_server,
+  add_entry, column, example, send, join_as, merged, sign_in_as, sign_up, split_into, with_server,
 }
 
 // The two tests below find each route by themselves, and copy the requests that are sent here.
@@ -16,6 +16,8 @@ fn set_up_team(name: Str) -> Customer {
   yaku = add_entry(editor, "yaku", ["water", "river", "juice"])
   expect editor.post("/entries/{yaku.id}/meanings", `{"gloss":"sap"}`).status() == 201
   expect editor.patch("/meanings/{yaku.meanings[0]}", `{"regions":["cusco"]}`).status() == 200
+  examples = ["{name} a", "{name} b"].map(sentence => example(sentence, yaku.meanings[0], "cusco"))
+  expect send(contributor, examples).status() == 200
   parts = split_into(editor, yaku.meanings[0], ["rain", "dew"])
   _ = merged(editor, yaku.id, [parts[1], yaku.meanings[1]], "flow")
   expect editor.delete("/meanings/{yaku.meanings[2]}").status() == 200
@@ -27,7 +29,7 @@ fn set_up_team(name: Str) -> Customer {
     refused: [
       (editor, "/members/*"),
       (contributor, "/members/*"),
-      (contributor, "POST PUT PATCH DELETE /* except /join /login /logout"),
+      (contributor, "POST PUT PATCH DELETE /* except /join /login /logout /contributions"),
       (reader, "/members/*"),
       (reader, "POST PUT PATCH DELETE /* except /join /login /logout"),
     ],

@@ -32,6 +32,11 @@ pub fn entry_of(state: State, key: MeaningKey) -> Entry {
   state.entries.get(key.entry) else panic("a meaning has no entry")
 }
 
+// The current meaning that `key` leads to, or none if an editor has to choose one.
+pub fn home(state: State, key: MeaningKey) -> MeaningKey? {
+  MeaningKey { ..key, serial: try entry_of(state, key).lineage.home(key.serial) }
+}
+
 // Returns the codes sorted and without repeats, or fails if one isn't a region's.
 pub fn known_regions(state: State, codes: [RegionCode]) -> List<RegionCode> {
   if not codes.all(code => state.regions.has(code)) {

@@ -1,4 +1,5 @@
 // The stored data, and the rules that every change to it has to keep.
+import json { Json }
 import server/saved_state { Tx }
 import server/store
 import ./access { Role }
@@ -26,11 +27,47 @@ pub MeaningIndexes is store.Indexes<MeaningKey, Meaning> {
   fn add_keys(edit self, _key: MeaningKey, meaning: Meaning) { @id.add_unique(meaning.id) }
 }
 
+// An example with a `region` is only for that region's edition.
+pub data Example { sentence: Prose, translation: Prose?, region: RegionCode? }
+
+pub type Content = example(Example)
+pub Content is Json { tag = :member("type") }
+
+pub fn Content.region(self) -> RegionCode? {
+  match self {
+    :example(example) => example.region
+  }
+}
+
+// A contribution just as its author sent it. `meaning` is an id.
+pub data Sent { author: Text, key: Word, meaning: Text, content: Content }
+
+// `meaning` may have been retired, before the contribution arrived or since. `meanings.home` finds
+// where it leads.
+pub data Contribution { sent: Sent, received_at: Moment, meaning: MeaningKey }
+
+pub data ContributionIndexes {
+  key: store.Index<(Text, Text)>,
+  author: store.Index<Text>,
+  entry: store.Index<Text>,
+}
+
+pub ContributionIndexes is store.Indexes<Text, Contribution> {
+  fn add_keys(edit self, _id: Text, contribution: Contribution) {
+    @key.add_unique((contribution.sent.author, contribution.sent.key))
+    @author.add(contribution.sent.author)
+    @entry.add(contribution.meaning.entry)
+  }
+}
+
+pub type Contributions = store.Table<Text, Contribution, store.InMemory, ContributionIndexes>
+
 pub data State {
   alphabet: Alphabet = southern_quechua(),
   regions: store.Table<Text, Region> = store.Table(),  // by code
   entries: store.Table<Text, Entry> = store.Table(),   // by id
   meanings: store.Table<MeaningKey, Meaning, store.InMemory, MeaningIndexes> = store.Table(),
+  contributions: Contributions = store.Table(),  // by id, so in the order that they arrived
 }
 
 pub State is store.Tables
@@ -43,7 +80,7 @@ pub State is saved_state.Stored {
   // This runs after every change, whichever route made it. If a rule is broken, nothing is saved.
   fn rules(before: State, after: State, edit tx: Tx) {
     // A new table won't compile until it's listed here.
-    State { alphabet, regions, entries, meanings } = after
+    State { alphabet, regions, entries, meanings, contributions } = after
     is_editor = Role.editor.is_held_by(tx.role)
 
     only_editors = (is_editor or alphabet == before.alphabet)
@@ -69,6 +106,39 @@ pub State is saved_state.Stored {
       meanings.all_changes(before.meanings, (_, was, now) => was is none or now?.id == was?.id)
     kept_ids_stay = tx.keeps_rule("a meaning keeps its id for good", ids_stay)
     proved require kept_ids_stay
+
+    stays_as_sent = contributions.all_changes(before.contributions, (_, was, now) => {
+      was is none or now?.sent == was?.sent
+    })
+
+    kept_as_sent = tx.keeps_rule("a contribution is never removed or overwritten", stays_as_sent)
+    proved require kept_as_sent
+
+    by_its_author = contributions.all_new_values(
+      before.contributions,
+      contribution => contribution.sent.author,
+      author => author == tx.user_id and Role.contributor.is_held_by(tx.role),
+    )
+
+    tx.guard_rule("a contributor adds only their own work", by_its_author)
+
+    tx.guard_rule(
+      "a member has at most 100,000 contributions",
+      contributions.count_by(it => it.author, tx.user_id) <= 100_000,
+      message: "You can have at most 100,000 contributions.",
+    )
+
+    entries_have_room = contributions.all_new_values(
+      before.contributions,
+      contribution => contribution.meaning.entry,
+      entry => contributions.count_by(it => it.entry, entry) <= 5_000,
+    )
+
+    tx.guard_rule(
+      "an entry has at most 5,000 contributions",
+      entries_have_room,
+      message: "An entry can have at most 5,000 contributions.",
+    )
 
     tx.guard_rule(
       "there are at most 100,000 entries",

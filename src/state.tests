@@ -18,11 +18,21 @@ fn yaku() -> Entry {
   Entry { headword: "yaku", lineage: history }
 }
 
+fn example(author: Str, name: Str, entry: Str = "yaku") -> Contribution {
+  content = Content.example(Example { sentence: "Yakuta upyani.", translation: none, region: none })
+  Contribution {
+    sent: Sent { author, key: name, meaning: "m0", content },
+    received_at: Moment.epoch(),
+    meaning: MeaningKey { entry, serial: 0 },
+  }
+}
+
 fn sample() -> State {
   var state = State {}
   state.regions.put("cusco", Region { name: "Cusco" })
   state.entries.put("yaku", yaku())
   for serial in 0..2 { state.meanings.put(key(serial), meaning("m{serial}")) }
+  state.contributions.put("c0", example("bo", "a"))
   state
 }
 
@@ -75,4 +85,35 @@ test "there are at most 100,000 entries" {
   broken =
     broken_rule(:editor, state => for i in 0..add_entries { state.entries.put("{i}", entry) })
   expect (broken is none) == (add_entries == 99_999)
+}
+
+test "a contribution is never removed or overwritten" {
+  rule = "a contribution is never removed or overwritten"
+  expect broken_rule(:admin, state => state.contributions.put("c0", example("bo", "b"))) == rule
+  expect broken_rule(:admin, state => state.contributions.remove("c0")) == rule
+}
+
+test "a contributor adds only their own work" {
+  rule = "a contributor adds only their own work"
+  (own, forged) = (example("ann", "b"), example("bo", "b"))
+  expect broken_rule(:contributor, state => state.contributions.put("c1", own)) is none
+  expect broken_rule(:reader, state => state.contributions.put("c1", own)) == rule
+  expect broken_rule(:admin, state => state.contributions.put("c1", forged)) == rule
+}
+
+fn has_room_for(count: Int, entry_count: Int) -> Bool {
+  broken = broken_rule(
+    :contributor,
+    state => for i in 0..count {
+      state.contributions.put("{i}", example("ann", "{i}", "entry {i % entry_count}"))
+    },
+  )
+
+  broken is none
+}
+
+test "an entry has at most 5,000 contributions, and a member 100,000" {
+  set_time_limit(120s)
+  expect has_room_for(5_000, 1) and not has_room_for(5_001, 1)
+  expect has_room_for(100_000, 100) and not has_room_for(100_001, 100)
 }

@@ -1,0 +1,103 @@
+// Receiving what contributors have collected offline, and telling them what became of it.
+import error
+import json { Json }
+import server/http { Request, Response, SignedIn }
+import server/saved_state { Tx }
+import server/verbs { Verbs }
+import ./access { Contributor }
+import ./entry_view { Trail }
+import ./fields { Word }
+import ./meanings
+import ./paging { Cursor }
+import ./state { Content, Contribution, database, Sent, State }
+
+pub fn add_routes(edit router: http.Router<Text>) {
+  router.write("POST /contributions", upload)
+  router.read("GET /contributions", list_own)
+}
+
+pub type Status = attached | waiting
+pub Status is Json
+
+pub fn status_of(state: State, contribution: Contribution) -> Status {
+  if meanings.home(state, contribution.meaning) is none { :waiting } else { :attached }
+}
+
+// `key` is the contributor's own name for it, which makes it safe to send again at any time.
+data Submission is Json { key: Word, meaning: Text, content: Content }
+type Submissions = List<Submission> where 1 <= it.size <= 500
+data Upload is Json { contributions: Submissions }
+
+data Receipt is Json { id: Text, key: Text, status: Status }
+data Receipts is Json { contributions: List<Receipt> }
+
+// All of an upload is saved, or none of it.
+fn upload(contributor: Contributor, request: Request, body: Upload) -> Response {
+  database.write(request, contributor.caller, (state, tx) => {
+    var receipts = List<Receipt>()
+    for at, submission in body.contributions {
+      (id, contribution) = receive(edit state, edit tx, submission) catch refusal {
+        fail error.with_field(refusal, "contributions[{at}]")
+      }
+
+      receipts.push(Receipt { id, key: submission.key, status: status_of(state, contribution) })
+    }
+
+    http.json_of(200, Receipts { contributions: receipts })
+  })
+}
+
+fn receive(edit state: State, edit tx: Tx, submission: Submission) -> (Text, Contribution) {
+  Submission { key, meaning, content } = submission
+  sent = Sent { author: tx.user_id, key, meaning, content }
+  if state.contributions.find(it => it.key, (sent.author, key)) is some((id, earlier)) {
+    if earlier.sent != sent {
+      fail error.conflict("you've used this key for something else", code: "key_reused")
+    }
+
+    return (id, earlier)
+  }
+
+  if content.region() is some(code) { _ = meanings.known_regions(state, [code]) }
+  contribution = Contribution {
+    sent,
+    received_at: tx.now,
+    meaning: meanings.named(state, "meaning", meaning),
+  }
+
+  id = tx.new_id()
+  state.contributions.insert(id, contribution)
+  (id, contribution)
+}
+
+pub data ContributionView is Json {
+  id: Text,
+  author: Text,
+  key: Text,
+  received_at: Moment,
+  content: Content,
+  status: Status,
+  meaning: Trail,
+}
+
+pub fn view(state: State, id: Str, contribution: Contribution) -> ContributionView {
+  ContributionView {
+    id,
+    author: contribution.sent.author,
+    key: contribution.sent.key,
+    received_at: contribution.received_at,
+    content: contribution.sent.content,
+    status: status_of(state, contribution),
+    meaning: entry_view.trail(state, contribution.meaning),
+  }
+}
+
+pub data ContributionList is Json { contributions: List<ContributionView>, next: Text? }
+
+fn list_own(caller: SignedIn<Text>, request: Request, cursor: Cursor) -> ContributionList {
+  database.read(request, state => {
+    own = state.contributions.all_with_key(it => it.author, caller.id)
+    page = own.page(cursor.from, cursor.limit, (id, contribution) => view(state, id, contribution))
+    ContributionList { contributions: page.items, next: page.next }
+  })
+}

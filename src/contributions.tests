@@ -1,0 +1,108 @@
+import tasks
+import server/scenarios { anonymous, day, kill, start, wait }
+import ./helpers {
+  add_entry, column, example, join_as, merged, send, set_up_editor, split_into, with_server,
+}
+
+with scenarios
+
+fn sentences(entry_id: Str, position: Int) -> List<Text> {
+  column(anonymous().get("/entries/{entry_id}"), "meanings.{position}.examples", "sentence")
+}
+
+test "early and late examples both follow a merge and a renumbering" {
+  with_server(() => {
+    (editor, ann) = (set_up_editor(), join_as(:contributor, "ann"))
+    yaku = add_entry(editor, "yaku", ["water", "river", "stream"])
+    _ = send(ann, [example("early", yaku.meanings[1])])
+    flow = merged(editor, yaku.id, yaku.meanings[1..], "flow")
+    order = json.object().put("meanings", [flow, yaku.meanings[0]]).finish()
+    expect editor.put("/entries/{yaku.id}/order", order).status() == 200
+
+    late = send(ann, [example("late", yaku.meanings[2]), example("wet", yaku.meanings[0])])
+    expect column(late, "contributions", "status") == ["attached", "attached"]
+    expect sentences(yaku.id, 0) == ["early", "late"] and sentences(yaku.id, 1) == ["wet"]
+    expect ann.get("/contributions").text_at("contributions.0.meaning.home.id") == flow
+    expect editor.get("/contributions").int_at("contributions.size") == 0
+  })
+}
+
+test "early and late examples both wait after a split" {
+  with_server(() => {
+    (editor, ann) = (set_up_editor(), join_as(:contributor, "ann"))
+    yaku = add_entry(editor, "yaku", ["liquid"])
+    _ = send(ann, [example("early", yaku.meanings[0])])
+    _ = split_into(editor, yaku.meanings[0], ["water", "river"])
+    late = send(ann, [example("late", yaku.meanings[0])])
+    expect late.text_at("contributions.0.status") == "waiting"
+    expect sentences(yaku.id, 0).is_empty() and sentences(yaku.id, 1).is_empty()
+    expect anonymous().get("/entries/{yaku.id}").int_at("waiting") == 2
+  })
+}
+
+test "a key is saved once for each contributor, however much later it's sent again" {
+  with_server(() => {
+    (editor, ann) = (set_up_editor(), join_as(:contributor, "ann"))
+    yaku = add_entry(editor, "yaku", ["water", "river"])
+    item = example("a", yaku.meanings[0])
+    first = column(send(ann, [item, item]), "contributions", "id")
+    expect first[0] == first[1]
+
+    wait(day * 20)
+    kill()
+    start([])
+    expect send(ann, [item]).text_at("contributions.0.id") == first[0]
+    expect send(ann, [example("a", yaku.meanings[1])]).status() == 409
+    expect send(editor, [item]).text_at("contributions.0.id") != first[0]
+    expect sentences(yaku.id, 0) == ["a", "a"]
+  })
+}
+
+test "an upload with a bad item saves nothing, and says which it is" {
+  with_server(() => {
+    editor = set_up_editor()
+    yaku = add_entry(editor, "yaku", ["water"])
+    good = example("a", yaku.meanings[0])
+    for bad in [example("b", "nothing"), example("b", yaku.meanings[0], "lima")] {
+      refused = send(editor, [good, bad])
+      expect refused.status() == 400 and refused.text_at("field") == "contributions[1]"
+    }
+
+    expect sentences(yaku.id, 0).is_empty()
+  })
+}
+
+test "an example waits whether it arrives just before a split or just after" {
+  with_server(() => {
+    (editor, ann) = (set_up_editor(), join_as(:contributor, "ann"))
+    yaku = add_entry(editor, "yaku", ["liquid"])
+    _ = simulate(only: [], () => tasks.map_index(3, i => {
+      if i == 0 {
+        _ = split_into(editor, yaku.meanings[0], ["water", "river"])
+      } else {
+        expect send(ann, [example("a", yaku.meanings[0])]).status() == 200
+      }
+    }))
+
+    expect column(ann.get("/contributions"), "contributions", "status") == ["waiting"]
+  })
+}
+
+test "whatever fails, an acknowledged upload is kept and a retry doesn't save it twice" {
+  with_server(() => {
+    editor = set_up_editor()
+    yaku = add_entry(editor, "yaku", ["water"])
+    uploads =
+      [0, 1].map(i => [example("a{i}", yaku.meanings[0]), example("b{i}", yaku.meanings[0])])
+    replies = simulate(() => tasks.map_index(2, i => send(editor, uploads[i])))
+
+    saved = sentences(yaku.id, 0)
+    for i, reply in replies {
+      expect saved.has("a{i}") == saved.has("b{i}")
+      if reply.end is :status(200) { expect saved.has("a{i}") }
+    }
+
+    for items in uploads { expect send(editor, items).status() == 200 }
+    expect sentences(yaku.id, 0).sorted() == ["a0", "a1", "b0", "b1"]
+  })
+}
