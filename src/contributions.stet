@@ -16,10 +16,11 @@ pub fn add_routes(edit router: http.Router<Text>) {
   router.read("GET /contributions", list_own)
 }
 
-pub type Status = attached | waiting
+pub type Status = attached | waiting | rejected
 pub Status is Json
 
 pub fn status_of(state: State, contribution: Contribution) -> Status {
+  if contribution.is_rejected { return :rejected }
   if meanings.home(state, contribution.meaning) is none { :waiting } else { :attached }
 }
 

@@ -82,3 +82,6 @@ pub fn example(sentence: Str, meaning: Str, region: Str? = none) -> Text {
 pub fn send(contributor: TestClient, submissions: [Text]) -> Reply {
   contributor.post("/contributions", "\{\"contributions\":[{submissions.join(",")}]}")
 }
+
+// The body of a choice or a move.
+pub fn place_on(meaning: Str) -> Text { json.object().put("meaning", meaning).finish() }

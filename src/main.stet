@@ -16,12 +16,14 @@ import ./contributions
 import ./entries
 import ./regions
 import ./reshaping
+import ./review
 import ./state { database }
 
 fn add_routes(edit router: http.Router<Text>) {
   accounts.add_routes(edit router)
   alphabet_routes.add_routes(edit router)
   regions.add_routes(edit router)
+  review.add_routes(edit router)
 
   // Only contributors and editors can send these a body.
   router.with(http.Options { max_body: 4 << 20 }, group => {

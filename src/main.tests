@@ -4,7 +4,8 @@ import server/access_test { Customer }
 import server/request_search
 import server/scenarios
 import ./helpers {
-  add_entry, column, example, send, join_as, merged, sign_in_as, sign_up, split_into, with_server,
+  add_entry, column, example, send, join_as, merged, place_on, sign_in_as, sign_up, split_into,
+  with_server,
 }
 
 // The two tests below find each route by themselves, and copy the requests that are sent here.
@@ -16,9 +17,13 @@ fn set_up_team(name: Str) -> Customer {
   yaku = add_entry(editor, "yaku", ["water", "river", "juice"])
   expect editor.post("/entries/{yaku.id}/meanings", `{"gloss":"sap"}`).status() == 201
   expect editor.patch("/meanings/{yaku.meanings[0]}", `{"regions":["cusco"]}`).status() == 200
-  examples = ["{name} a", "{name} b"].map(sentence => example(sentence, yaku.meanings[0], "cusco"))
-  expect send(contributor, examples).status() == 200
+  examples = ["{name} a", "{name} b", "{name} c"].map(
+    sentence => example(sentence, yaku.meanings[0], "cusco")
+  )
+  sent = column(send(contributor, examples), "contributions", "id")
   parts = split_into(editor, yaku.meanings[0], ["rain", "dew"])
+  expect editor.post("/contributions/{sent[0]}/choice", place_on(parts[1])).status() == 200
+  expect editor.post("/contributions/{sent[1]}/move", place_on(parts[0])).status() == 200
   _ = merged(editor, yaku.id, [parts[1], yaku.meanings[1]], "flow")
   expect editor.delete("/meanings/{yaku.meanings[2]}").status() == 200
   order = column(editor.get("/entries/{yaku.id}"), "meanings", "id").reversed()
@@ -30,7 +35,9 @@ fn set_up_team(name: Str) -> Customer {
       (editor, "/members/*"),
       (contributor, "/members/*"),
       (contributor, "POST PUT PATCH DELETE /* except /join /login /logout /contributions"),
+      (contributor, "/waiting"),
       (reader, "/members/*"),
+      (reader, "/waiting"),
       (reader, "POST PUT PATCH DELETE /* except /join /login /logout"),
     ],
   }

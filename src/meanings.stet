@@ -23,6 +23,13 @@ pub fn named(state: State, field: Str, id: Str) -> MeaningKey {
   )
 }
 
+// The same, for a request that needs a meaning which isn't retired.
+pub fn current(state: State, field: Str, id: Str) -> MeaningKey {
+  key = named(state, field, id)
+  if not entry_of(state, key).lineage.is_current(key.serial) { fail explained(:not_current) }
+  key
+}
+
 // Every key comes from a lineage or a contribution, and meanings are never removed.
 pub fn at(state: State, key: MeaningKey) -> Meaning {
   state.meanings.get(key) else panic("a meaning has no row")

@@ -42,21 +42,29 @@ pub fn Content.region(self) -> RegionCode? {
 // A contribution just as its author sent it. `meaning` is an id.
 pub data Sent { author: Text, key: Word, meaning: Text, content: Content }
 
-// `meaning` may have been retired, before the contribution arrived or since. `meanings.home` finds
-// where it leads.
-pub data Contribution { sent: Sent, received_at: Moment, meaning: MeaningKey }
+// `meaning` is the one that was sent, until an editor chooses another. It may have been retired,
+// before the contribution arrived or since, and `meanings.home` finds where it leads.
+pub data Contribution {
+  sent: Sent,
+  received_at: Moment,
+  meaning: MeaningKey,
+  is_rejected: Bool = false,
+}
 
 pub data ContributionIndexes {
   key: store.Index<(Text, Text)>,
   author: store.Index<Text>,
   entry: store.Index<Text>,
+  meaning: store.Index<MeaningKey>,
 }
 
 pub ContributionIndexes is store.Indexes<Text, Contribution> {
   fn add_keys(edit self, _id: Text, contribution: Contribution) {
     @key.add_unique((contribution.sent.author, contribution.sent.key))
     @author.add(contribution.sent.author)
+    if contribution.is_rejected { return }
     @entry.add(contribution.meaning.entry)
+    @meaning.add(contribution.meaning)
   }
 }
 
@@ -87,6 +95,7 @@ pub State is saved_state.Stored {
       and regions.all_changes(before.regions, (_, _, _) => is_editor)
       and entries.all_changes(before.entries, (_, _, _) => is_editor)
       and meanings.all_changes(before.meanings, (_, _, _) => is_editor)
+      and contributions.all_old_rows(before.contributions, _ => is_editor)
     tx.guard_rule("only an editor changes the dictionary", only_editors)
 
     // Work that's still offline may name any region or meaning that there has ever been.
@@ -128,11 +137,10 @@ pub State is saved_state.Stored {
       message: "You can have at most 100,000 contributions.",
     )
 
-    entries_have_room = contributions.all_new_values(
-      before.contributions,
-      contribution => contribution.meaning.entry,
-      entry => contributions.count_by(it => it.entry, entry) <= 5_000,
-    )
+    entries_have_room = contributions.all_changes(before.contributions, (_, _, now) => {
+      contribution = now else return true
+      contributions.count_by(it => it.entry, contribution.meaning.entry) <= 5_000
+    })
 
     tx.guard_rule(
       "an entry has at most 5,000 contributions",

@@ -52,6 +52,8 @@ fn expect_only_editors_may(make_edit: fn(edit State)) {
 
 test "only an editor changes the dictionary" {
   one_letter = Alphabet(["a"])
+  moved = Contribution { ..example("bo", "a"), meaning: key(1) }
+  expect_only_editors_may(state => state.contributions.put("c0", moved))
   expect_only_editors_may(state => state.alphabet = one_letter)
   expect_only_editors_may(state => state.regions.put("quito", Region { name: "Quito" }))
   expect_only_editors_may(state => state.entries.put("yaku", Entry { ..yaku(), headword: "unu" }))

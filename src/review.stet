@@ -1,0 +1,101 @@
+// The routes by which editors settle what waits, and correct what's in the wrong place.
+import error
+import json { Json }
+import server/http { Request, Response }
+import server/verbs { Verbs }
+import ./access { Editor }
+import ./contributions { ContributionList, status_of, view }
+import ./meanings
+import ./paging { PageSize }
+import ./state { Contribution, database, Entry, MeaningKey, State }
+
+pub fn add_routes(edit router: http.Router<Text>) {
+  router.read("GET /waiting", list_waiting)
+  router.write("POST /contributions/:id/choice", choose)
+  router.write("POST /contributions/:id/move", move)
+  router.write("POST /contributions/:id/rejection", reject)
+}
+
+data Wanted is http.Query { entry: Text?, from: Text = "", limit: PageSize = 50 }
+
+// Oldest first.
+fn list_waiting(_: Editor, request: Request, wanted: Wanted) -> ContributionList {
+  database.read(request, state => {
+    var ids = Set<Text>()
+    if wanted.entry is some(id) {
+      ids.extend(waiting_on(state, id, error.found(state.entries.get(id))))
+    } else {
+      for row in state.entries.all() { ids.extend(waiting_on(state, row.key(), row.value())) }
+    }
+
+    remaining = ids.keys().filter(id => id >= wanted.from).sorted()
+    page = state.contributions.get_all(remaining.first_items(wanted.limit))
+    ContributionList {
+      contributions: page.map(((id, contribution)) => view(state, id, contribution)),
+      next: remaining.get(wanted.limit),
+    }
+  })
+}
+
+// The contributions that wait for a choice among this entry's meanings.
+fn waiting_on(state: State, entry_id: Str, entry: Entry) -> List<Text> {
+  var ids = List<Text>()
+  for serial in 0..entry.lineage.fates.size {
+    if entry.lineage.home(serial) is not none { continue }
+    key = MeaningKey { entry: entry_id, serial }
+    ids.append(state.contributions.all_with_key(it => it.meaning, key).keys())
+  }
+
+  ids
+}
+
+data Place is Json { meaning: Text }
+
+fn choose(editor: Editor, request: Request, id: Str, place: Place) -> Response {
+  revise(editor, request, id, (state, contribution) => {
+    if status_of(state, contribution) is not :waiting { fail not_waiting() }
+    contribution.meaning = candidate(state, contribution.meaning, "meaning", place.meaning)
+  })
+}
+
+fn not_waiting() -> error.Error {
+  error.conflict("it isn't waiting for that", code: "not_waiting")
+}
+
+// Returns the meaning `id`, if it's one of those that `retired` has become.
+fn candidate(state: State, retired: MeaningKey, field: Str, id: Str) -> MeaningKey {
+  chosen = meanings.named(state, field, id)
+  serials = meanings.entry_of(state, retired).lineage.descendants(retired.serial)
+  if chosen.entry != retired.entry or not serials.has(chosen.serial) {
+    fail error.conflict("that meaning isn't one of the candidates", code: "not_a_candidate")
+  }
+
+  chosen
+}
+
+// Unlike a choice, this puts any contribution on any current meaning. It also undoes a rejection.
+fn move(editor: Editor, request: Request, id: Str, place: Place) -> Response {
+  revise(editor, request, id, (state, contribution) => {
+    contribution.meaning = meanings.current(state, "meaning", place.meaning)
+    contribution.is_rejected = false
+  })
+}
+
+// The row stays, so that sending it again doesn't bring it back.
+fn reject(editor: Editor, request: Request, id: Str) -> Response {
+  revise(editor, request, id, (_, contribution) => { contribution.is_rejected = true })
+}
+
+inline fn revise(
+  editor: Editor,
+  request: Request,
+  id: Str,
+  change: pure fn(State, edit Contribution) fails error.Error,
+) -> Response {
+  database.write(request, editor.caller, (state, _) => {
+    var contribution = error.found(state.contributions.get(id))
+    change(state, edit contribution)
+    state.contributions.put(id, contribution)
+    http.json_of(200, view(state, id, contribution))
+  })
+}
