@@ -1,7 +1,8 @@
 import tasks
 import server/scenarios { anonymous, day, kill, start, wait }
 import ./helpers {
-  add_entry, column, example, join_as, merged, send, set_up_editor, split_into, with_server,
+  add_entry, column, example, join_as, merged, send, set_up_editor, spelling, split_into,
+  with_server,
 }
 
 with scenarios
@@ -104,5 +105,41 @@ test "whatever fails, an acknowledged upload is kept and a retry doesn't save it
 
     for items in uploads { expect send(editor, items).status() == 200 }
     expect sentences(yaku.id, 0).sorted() == ["a0", "a1", "b0", "b1"]
+  })
+}
+
+fn spellings(entry_id: Str, position: Int) -> List<Text> {
+  (shown, path) = (anonymous().get("/entries/{entry_id}"), "meanings.{position}.spellings")
+  forms = column(shown, path, "form")
+  List.filled_by(forms.size, i => "{shown.text_at("{path}.{i}.region")}: {forms[i]}")
+}
+
+test "no spelling overwrites another, whether they're sent at once or meet in a merge" {
+  with_server(() => {
+    (editor, ann) = (set_up_editor(), join_as(:contributor, "ann"))
+    yaku = add_entry(editor, "yaku", ["water", "river"])
+    items = [
+      spelling("quito", "yacu", yaku.meanings[0]),
+      spelling("cusco", "yakhu", yaku.meanings[0]),
+    ]
+    statuses = simulate(only: [], () => tasks.map_index(2, i => send(ann, [items[i]]).status()))
+    expect statuses == [200, 200]
+    expect spellings(yaku.id, 0).sorted() == ["cusco: yakhu", "quito: yacu"]
+
+    _ = merged(editor, yaku.id, yaku.meanings, "water")
+    expect send(ann, [spelling("quito", "iacu", yaku.meanings[1])]).status() == 200
+    expect spellings(yaku.id, 0).sorted() == ["cusco: yakhu", "quito: iacu", "quito: yacu"]
+  })
+}
+
+test "a spelling needs a region that exists, and waits after a split" {
+  with_server(() => {
+    editor = set_up_editor()
+    yaku = add_entry(editor, "yaku", ["liquid"])
+    expect send(editor, [spelling("lima", "yacu", yaku.meanings[0])]).status() == 400
+    _ = split_into(editor, yaku.meanings[0], ["water", "river"])
+    late = send(editor, [spelling("quito", "yacu", yaku.meanings[0])])
+    expect late.text_at("contributions.0.status") == "waiting"
+    expect spellings(yaku.id, 0).is_empty() and spellings(yaku.id, 1).is_empty()
   })
 }

@@ -3,7 +3,7 @@ import error
 import json { Json }
 import ./fields { Prose, RegionCode }
 import ./meanings
-import ./state { Entry, Example, Meaning, MeaningKey, State }
+import ./state { Entry, Example, Meaning, MeaningKey, Spelling, State }
 
 // `waiting` counts the contributions that aren't shown because they wait for an editor.
 pub data EntryView is Json { id: Text, headword: Text, meanings: List<MeaningView>, waiting: Int }
@@ -14,10 +14,12 @@ pub data MeaningView is Json {
   gloss: Text,
   regions: List<RegionCode>,
   examples: List<ExampleView> = [],
+  spellings: List<SpellingView> = [],
 }
 
-// `id` is the contribution's.
+// In these, `id` is the contribution's.
 pub data ExampleView is Json { id: Text, sentence: Text, translation: Prose?, region: RegionCode? }
+pub data SpellingView is Json { id: Text, region: Text, form: Text }
 
 pub fn of(state: State, entry_id: Str) -> EntryView {
   entry = error.found(state.entries.get(entry_id))
@@ -38,6 +40,7 @@ pub fn of(state: State, entry_id: Str) -> EntryView {
       :example(Example { sentence, translation, region }) => {
         view.examples.push(ExampleView { id, sentence, translation, region })
       }
+      :spelling(Spelling { region, form }) => view.spellings.push(SpellingView { id, region, form })
     }
   }
 

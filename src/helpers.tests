@@ -79,6 +79,11 @@ pub fn example(sentence: Str, meaning: Str, region: Str? = none) -> Text {
   submission(sentence, meaning, content.finish())
 }
 
+pub fn spelling(region: Str, form: Str, meaning: Str) -> Text {
+  content = json.object().put("type", "spelling").put("region", region).put("form", form)
+  submission("{region} {form} {meaning}", meaning, content.finish())
+}
+
 pub fn send(contributor: TestClient, submissions: [Text]) -> Reply {
   contributor.post("/contributions", "\{\"contributions\":[{submissions.join(",")}]}")
 }

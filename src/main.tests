@@ -4,8 +4,8 @@ import server/access_test { Customer }
 import server/request_search
 import server/scenarios
 import ./helpers {
-  add_entry, column, example, send, join_as, merged, place_on, sign_in_as, sign_up, split_into,
-  with_server,
+  add_entry, column, example, send, join_as, merged, place_on, sign_in_as, sign_up, spelling,
+  split_into, with_server,
 }
 
 // The two tests below find each route by themselves, and copy the requests that are sent here.
@@ -21,6 +21,7 @@ fn set_up_team(name: Str) -> Customer {
     sentence => example(sentence, yaku.meanings[0], "cusco")
   )
   sent = column(send(contributor, examples), "contributions", "id")
+  expect send(contributor, [spelling("cusco", "yacu", yaku.meanings[1])]).status() == 200
   parts = split_into(editor, yaku.meanings[0], ["rain", "dew"])
   expect editor.post("/contributions/{sent[0]}/choice", place_on(parts[1])).status() == 200
   expect editor.post("/contributions/{sent[1]}/move", place_on(parts[0])).status() == 200

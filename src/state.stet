@@ -30,12 +30,16 @@ pub MeaningIndexes is store.Indexes<MeaningKey, Meaning> {
 // An example with a `region` is only for that region's edition.
 pub data Example { sentence: Prose, translation: Prose?, region: RegionCode? }
 
-pub type Content = example(Example)
+// Each spelling is a contribution of its own, so a meaning can have several, even in one region.
+pub data Spelling { region: RegionCode, form: Word }
+
+pub type Content = example(Example) | spelling(Spelling)
 pub Content is Json { tag = :member("type") }
 
 pub fn Content.region(self) -> RegionCode? {
   match self {
     :example(example) => example.region
+    :spelling(spelling) => spelling.region
   }
 }
 
