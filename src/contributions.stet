@@ -4,12 +4,12 @@ import json { Json }
 import server/http { Request, Response, SignedIn }
 import server/saved_state { Tx }
 import server/verbs { Verbs }
-import ./access { Contributor }
+import ./access { Contributor, Role }
 import ./entry_view { Trail }
 import ./fields { Word }
 import ./meanings
 import ./paging { Cursor }
-import ./state { Content, Contribution, database, Sent, State }
+import ./state { Content, Contribution, database, MeaningKey, Sent, State }
 
 pub fn add_routes(edit router: http.Router<Text>) {
   router.write("POST /contributions", upload)
@@ -21,7 +21,12 @@ pub Status is Json
 
 pub fn status_of(state: State, contribution: Contribution) -> Status {
   if contribution.is_rejected { return :rejected }
-  if meanings.home(state, contribution.meaning) is none { :waiting } else { :attached }
+  if meanings.home(state, contribution.meaning) is none { return :waiting }
+  if contribution.target is some(target) and meanings.home(state, target) is none {
+    return :waiting
+  }
+
+  :attached
 }
 
 // `key` is the contributor's own name for it, which makes it safe to send again at any time.
@@ -60,10 +65,21 @@ fn receive(edit state: State, edit tx: Tx, submission: Submission) -> (Text, Con
   }
 
   if content.region() is some(code) { _ = meanings.known_regions(state, [code]) }
+  var target: MeaningKey? = none
+  if content is :reference(reference) {
+    if not Role.editor.is_held_by(tx.role) {
+      fail error.forbidden("only an editor adds cross-references")
+    }
+
+    if reference.target == meaning { fail error.bad_request("a meaning can't refer to itself") }
+    target = meanings.named(state, "target", reference.target)
+  }
+
   contribution = Contribution {
     sent,
     received_at: tx.now,
     meaning: meanings.named(state, "meaning", meaning),
+    target,
   }
 
   id = tx.new_id()
@@ -79,6 +95,7 @@ pub data ContributionView is Json {
   content: Content,
   status: Status,
   meaning: Trail,
+  target: Trail?,
 }
 
 pub fn view(state: State, id: Str, contribution: Contribution) -> ContributionView {
@@ -90,6 +107,7 @@ pub fn view(state: State, id: Str, contribution: Contribution) -> ContributionVi
     content: contribution.sent.content,
     status: status_of(state, contribution),
     meaning: entry_view.trail(state, contribution.meaning),
+    target: contribution.target.map(target => entry_view.trail(state, target)),
   }
 }
 

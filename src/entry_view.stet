@@ -15,11 +15,13 @@ pub data MeaningView is Json {
   regions: List<RegionCode>,
   examples: List<ExampleView> = [],
   spellings: List<SpellingView> = [],
+  references: List<ReferenceView> = [],
 }
 
 // In these, `id` is the contribution's.
 pub data ExampleView is Json { id: Text, sentence: Text, translation: Prose?, region: RegionCode? }
 pub data SpellingView is Json { id: Text, region: Text, form: Text }
+pub data ReferenceView is Json { id: Text, target: Mention }
 
 pub fn of(state: State, entry_id: Str) -> EntryView {
   entry = error.found(state.entries.get(entry_id))
@@ -41,6 +43,14 @@ pub fn of(state: State, entry_id: Str) -> EntryView {
         view.examples.push(ExampleView { id, sentence, translation, region })
       }
       :spelling(Spelling { region, form }) => view.spellings.push(SpellingView { id, region, form })
+      :reference(_) => if meanings.home(state, contribution.referred_to()) is some(target) {
+        view.references.push(ReferenceView {
+          id,
+          target: mention(state, meanings.entry_of(state, target), target),
+        })
+      } else {
+        waiting += 1
+      }
     }
   }
 

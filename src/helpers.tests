@@ -84,6 +84,11 @@ pub fn spelling(region: Str, form: Str, meaning: Str) -> Text {
   submission("{region} {form} {meaning}", meaning, content.finish())
 }
 
+pub fn reference(meaning: Str, target: Str) -> Text {
+  content = json.object().put("type", "reference").put("target", target)
+  submission("{meaning} {target}", meaning, content.finish())
+}
+
 pub fn send(contributor: TestClient, submissions: [Text]) -> Reply {
   contributor.post("/contributions", "\{\"contributions\":[{submissions.join(",")}]}")
 }

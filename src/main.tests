@@ -4,8 +4,8 @@ import server/access_test { Customer }
 import server/request_search
 import server/scenarios
 import ./helpers {
-  add_entry, column, example, send, join_as, merged, place_on, sign_in_as, sign_up, spelling,
-  split_into, with_server,
+  add_entry, column, example, send, join_as, merged, place_on, reference, sign_in_as, sign_up,
+  spelling, split_into, with_server,
 }
 
 // The two tests below find each route by themselves, and copy the requests that are sent here.
@@ -22,9 +22,13 @@ fn set_up_team(name: Str) -> Customer {
   )
   sent = column(send(contributor, examples), "contributions", "id")
   expect send(contributor, [spelling("cusco", "yacu", yaku.meanings[1])]).status() == 200
+  see_also =
+    send(editor, [reference(yaku.meanings[0], yaku.meanings[1])]).text_at("contributions.0.id")
   parts = split_into(editor, yaku.meanings[0], ["rain", "dew"])
   expect editor.post("/contributions/{sent[0]}/choice", place_on(parts[1])).status() == 200
   expect editor.post("/contributions/{sent[1]}/move", place_on(parts[0])).status() == 200
+  both_ends = json.object().put("meaning", parts[0]).put("target", parts[1]).finish()
+  expect editor.post("/contributions/{see_also}/move", both_ends).status() == 200
   _ = merged(editor, yaku.id, [parts[1], yaku.meanings[1]], "flow")
   expect editor.delete("/meanings/{yaku.meanings[2]}").status() == 200
   order = column(editor.get("/entries/{yaku.id}"), "meanings", "id").reversed()

@@ -4,7 +4,7 @@ import json { Json }
 import server/http { Request, Response }
 import server/verbs { Verbs }
 import ./access { Editor }
-import ./contributions { ContributionList, status_of, view }
+import ./contributions { ContributionList, view }
 import ./meanings
 import ./paging { PageSize }
 import ./state { Contribution, database, Entry, MeaningKey, State }
@@ -49,12 +49,20 @@ fn waiting_on(state: State, entry_id: Str, entry: Entry) -> List<Text> {
   ids
 }
 
-data Place is Json { meaning: Text }
+// Only a cross-reference has a `target`, and its two ends can be settled together or one at a time.
+data Place is Json { meaning: Text?, target: Text? }
+  where meaning is not none or target is not none, "needs a meaning or a target"
 
 fn choose(editor: Editor, request: Request, id: Str, place: Place) -> Response {
   revise(editor, request, id, (state, contribution) => {
-    if status_of(state, contribution) is not :waiting { fail not_waiting() }
-    contribution.meaning = candidate(state, contribution.meaning, "meaning", place.meaning)
+    if contribution.is_rejected { fail not_waiting() }
+    if place.meaning is some(chosen) {
+      contribution.meaning = candidate(state, contribution.meaning, "meaning", chosen)
+    }
+
+    if place.target is some(chosen) {
+      contribution.target = candidate(state, target_of(contribution), "target", chosen)
+    }
   })
 }
 
@@ -62,11 +70,17 @@ fn not_waiting() -> error.Error {
   error.conflict("it isn't waiting for that", code: "not_waiting")
 }
 
-// Returns the meaning `id`, if it's one of those that `retired` has become.
-fn candidate(state: State, retired: MeaningKey, field: Str, id: Str) -> MeaningKey {
+fn target_of(contribution: Contribution) -> MeaningKey {
+  error.check_field("target", contribution.target, "is only for a cross-reference")
+}
+
+// Returns the meaning `id`, if `waiting` needs a choice and that's one of the meanings it has
+// become.
+fn candidate(state: State, waiting: MeaningKey, field: Str, id: Str) -> MeaningKey {
+  if meanings.home(state, waiting) is not none { fail not_waiting() }
   chosen = meanings.named(state, field, id)
-  serials = meanings.entry_of(state, retired).lineage.descendants(retired.serial)
-  if chosen.entry != retired.entry or not serials.has(chosen.serial) {
+  serials = meanings.entry_of(state, waiting).lineage.descendants(waiting.serial)
+  if chosen.entry != waiting.entry or not serials.has(chosen.serial) {
     fail error.conflict("that meaning isn't one of the candidates", code: "not_a_candidate")
   }
 
@@ -76,7 +90,15 @@ fn candidate(state: State, retired: MeaningKey, field: Str, id: Str) -> MeaningK
 // Unlike a choice, this puts any contribution on any current meaning. It also undoes a rejection.
 fn move(editor: Editor, request: Request, id: Str, place: Place) -> Response {
   revise(editor, request, id, (state, contribution) => {
-    contribution.meaning = meanings.current(state, "meaning", place.meaning)
+    if place.meaning is some(chosen) {
+      contribution.meaning = meanings.current(state, "meaning", chosen)
+    }
+
+    if place.target is some(chosen) {
+      _ = target_of(contribution)
+      contribution.target = meanings.current(state, "target", chosen)
+    }
+
     contribution.is_rejected = false
   })
 }

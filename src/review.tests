@@ -1,7 +1,8 @@
 import tasks
 import server/scenarios { TestClient, anonymous }
 import ./helpers {
-  add_entry, column, example, merged, place_on, send, set_up_editor, split_into, with_server,
+  add_entry, column, example, merged, join_as, place_on, reference, send, set_up_editor, split_into,
+  with_server,
 }
 
 with scenarios
@@ -96,5 +97,58 @@ test "the waiting list comes in pages, oldest first, and can be for one entry" {
     expect column(first, "contributions", "key") == ["a", "b"]
     expect column(second, "contributions", "key") == ["c"] and not second.contains("next")
     expect column(case.editor.get("/waiting?entry={inti.id}"), "contributions", "key") == ["b"]
+  })
+}
+
+test "both ends of a cross-reference follow merges and renumberings" {
+  with_server(() => {
+    editor = set_up_editor()
+    yaku = add_entry(editor, "yaku", ["water", "river"])
+    mayu = add_entry(editor, "mayu", ["galaxy", "river", "stream"])
+    expect send(editor, [reference(yaku.meanings[1], mayu.meanings[2])]).status() == 200
+    _ = merged(editor, yaku.id, yaku.meanings, "water")
+    flow = merged(editor, mayu.id, mayu.meanings[1..], "flow")
+    path = "meanings.0.references.0.target"
+    expect anonymous().get("/entries/{yaku.id}").int_at("{path}.number") == 2
+
+    order = json.object().put("meanings", [flow, mayu.meanings[0]]).finish()
+    expect editor.put("/entries/{mayu.id}/order", order).status() == 200
+    shown = anonymous().get("/entries/{yaku.id}")
+    expect shown.text_at("{path}.id") == flow and shown.int_at("{path}.number") == 1
+  })
+}
+
+test "a cross-reference waits until each end that was split is chosen" {
+  with_server(() => {
+    editor = set_up_editor()
+    (yaku, mayu) = (add_entry(editor, "yaku", ["liquid"]), add_entry(editor, "mayu", ["flow"]))
+    id = send(editor, [reference(yaku.meanings[0], mayu.meanings[0])]).text_at("contributions.0.id")
+    targets = split_into(editor, mayu.meanings[0], ["galaxy", "river"])
+    expect anonymous().get("/entries/{yaku.id}").int_at("waiting") == 1
+    expect column(editor.get("/waiting"), "contributions.0.target.candidates", "id") == targets
+    choice = "/contributions/{id}/choice"
+    expect editor.post(choice, place_on(yaku.meanings[0])).status() == 409
+
+    sources = split_into(editor, yaku.meanings[0], ["water", "river"])
+    expect column(editor.get("/waiting"), "contributions", "id") == [id]
+    expect editor.post(choice, place_on(sources[1])).text_at("status") == "waiting"
+    target = json.object().put("target", targets[1]).finish()
+    expect editor.post(choice, target).text_at("status") == "attached"
+    shown = anonymous().get("/entries/{yaku.id}")
+    expect shown.text_at("meanings.1.references.0.target.id") == targets[1]
+  })
+}
+
+test "a cross-reference takes an editor and two meanings, and nothing else has a target" {
+  with_server(() => {
+    case = waiting_example()
+    expect send(join_as(:contributor, "ann"), [reference(case.sap, case.parts[0])]).status() == 403
+    expect send(case.editor, [reference(case.sap, case.sap)]).status() == 400
+    expect send(case.editor, [reference(case.sap, "nothing")]).status() == 400
+    for action in ["choice", "move"] {
+      for body in [json.object().put("target", case.sap).finish(), json.object().finish()] {
+        expect case.editor.post("/contributions/{case.id}/{action}", body).status() == 400
+      }
+    }
   })
 }

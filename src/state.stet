@@ -33,13 +33,17 @@ pub data Example { sentence: Prose, translation: Prose?, region: RegionCode? }
 // Each spelling is a contribution of its own, so a meaning can have several, even in one region.
 pub data Spelling { region: RegionCode, form: Word }
 
-pub type Content = example(Example) | spelling(Spelling)
+// A cross-reference from the contribution's meaning to the one whose id is `target`.
+pub data Reference { target: Text }
+
+pub type Content = example(Example) | spelling(Spelling) | reference(Reference)
 pub Content is Json { tag = :member("type") }
 
 pub fn Content.region(self) -> RegionCode? {
   match self {
     :example(example) => example.region
     :spelling(spelling) => spelling.region
+    :reference(_) => none
   }
 }
 
@@ -47,12 +51,20 @@ pub fn Content.region(self) -> RegionCode? {
 pub data Sent { author: Text, key: Word, meaning: Text, content: Content }
 
 // `meaning` is the one that was sent, until an editor chooses another. It may have been retired,
-// before the contribution arrived or since, and `meanings.home` finds where it leads.
+// before the contribution arrived or since, and `meanings.home` finds where it leads. A
+// cross-reference also has a `target`, which works the same way.
 pub data Contribution {
   sent: Sent,
   received_at: Moment,
   meaning: MeaningKey,
+  target: MeaningKey? = none,
   is_rejected: Bool = false,
+} where (target is not none) == (sent.content is :reference(_))
+
+pub fn Contribution.referred_to(self) -> MeaningKey {
+  require @sent.content is :reference(_)
+
+  @target else panic("a cross-reference has a target")
 }
 
 pub data ContributionIndexes {
@@ -69,6 +81,7 @@ pub ContributionIndexes is store.Indexes<Text, Contribution> {
     if contribution.is_rejected { return }
     @entry.add(contribution.meaning.entry)
     @meaning.add(contribution.meaning)
+    if contribution.target is some(target) { @meaning.add(target) }
   }
 }
 
@@ -100,6 +113,11 @@ pub State is saved_state.Stored {
       and entries.all_changes(before.entries, (_, _, _) => is_editor)
       and meanings.all_changes(before.meanings, (_, _, _) => is_editor)
       and contributions.all_old_rows(before.contributions, _ => is_editor)
+      and contributions.all_new_values(
+        before.contributions,
+        row => row.target,
+        target => target is none or is_editor,
+      )
     tx.guard_rule("only an editor changes the dictionary", only_editors)
 
     // Work that's still offline may name any region or meaning that there has ever been.

@@ -52,6 +52,9 @@ fn expect_only_editors_may(make_edit: fn(edit State)) {
 
 test "only an editor changes the dictionary" {
   one_letter = Alphabet(["a"])
+  sent = Sent { ..example("ann", "b").sent, content: :reference(Reference { target: "m1" }) }
+  see_also = Contribution { ..example("ann", "b"), sent, target: key(1) }
+  expect_only_editors_may(state => state.contributions.put("c1", see_also))
   moved = Contribution { ..example("bo", "a"), meaning: key(1) }
   expect_only_editors_may(state => state.contributions.put("c0", moved))
   expect_only_editors_may(state => state.alphabet = one_letter)
