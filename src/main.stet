@@ -13,6 +13,7 @@ import ./access { Role }
 import ./accounts
 import ./alphabet_routes
 import ./contributions
+import ./editions
 import ./entries
 import ./regions
 import ./reshaping
@@ -22,6 +23,7 @@ import ./state { database }
 fn add_routes(edit router: http.Router<Text>) {
   accounts.add_routes(edit router)
   alphabet_routes.add_routes(edit router)
+  editions.add_routes(edit router)
   regions.add_routes(edit router)
   review.add_routes(edit router)
 

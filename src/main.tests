@@ -34,6 +34,7 @@ fn set_up_team(name: Str) -> Customer {
   order = column(editor.get("/entries/{yaku.id}"), "meanings", "id").reversed()
   renumbering = json.object().put("meanings", order).finish()
   expect editor.put("/entries/{yaku.id}/order", renumbering).status() == 200
+  expect reader.get("/editions/cusco").status() == 200
   Customer {
     people: [admin, editor, contributor, reader],
     refused: [
@@ -56,6 +57,7 @@ test "each role is refused the routes above it" with scenarios {
     :shared("/*"),
     :shared_reply("GET /alphabet"),
     :shared_reply("GET /regions"),
+    :shared_reply("GET /editions/:region"),
     :shared_reply("GET /entries"),
     :shared_reply("GET /entries/:id"),
     :shared_reply("GET /meanings/:id"),

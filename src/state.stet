@@ -72,6 +72,7 @@ pub data ContributionIndexes {
   author: store.Index<Text>,
   entry: store.Index<Text>,
   meaning: store.Index<MeaningKey>,
+  spelling: store.Index<(Text, Text)>,  // by region and entry
 }
 
 pub ContributionIndexes is store.Indexes<Text, Contribution> {
@@ -82,12 +83,16 @@ pub ContributionIndexes is store.Indexes<Text, Contribution> {
     @entry.add(contribution.meaning.entry)
     @meaning.add(contribution.meaning)
     if contribution.target is some(target) { @meaning.add(target) }
+    if contribution.sent.content is :spelling(spelling) {
+      @spelling.add((spelling.region, contribution.meaning.entry))
+    }
   }
 }
 
 pub type Contributions = store.Table<Text, Contribution, store.InMemory, ContributionIndexes>
 
 pub data State {
+  revision: Int = 0,  // counts the changes that may have altered an edition
   alphabet: Alphabet = southern_quechua(),
   regions: store.Table<Text, Region> = store.Table(),  // by code
   entries: store.Table<Text, Entry> = store.Table(),   // by id
@@ -102,10 +107,19 @@ pub const database = saved_state.Database<State>.new()
 pub State is saved_state.Stored {
   keeps_members = true
 
+  fn add_to_change(before: State, edit after: State, edit _tx: Tx) {
+    is_unchanged = after.alphabet == before.alphabet
+      and after.entries.all_changes(before.entries, (_, _, _) => false)
+      and after.meanings.all_changes(before.meanings, (_, _, _) => false)
+      and after.contributions.all_changes(before.contributions, (_, _, _) => false)
+
+    if not is_unchanged { after.revision += 1 }
+  }
+
   // This runs after every change, whichever route made it. If a rule is broken, nothing is saved.
   fn rules(before: State, after: State, edit tx: Tx) {
     // A new table won't compile until it's listed here.
-    State { alphabet, regions, entries, meanings, contributions } = after
+    State { revision: _, alphabet, regions, entries, meanings, contributions } = after
     is_editor = Role.editor.is_held_by(tx.role)
 
     only_editors = (is_editor or alphabet == before.alphabet)

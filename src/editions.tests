@@ -1,0 +1,122 @@
+import server/scenarios { TestClient, anonymous }
+import ./helpers {
+  add_entry, example, merged, reference, send, set_up_editor, sign_up, spelling, split_into,
+  with_server,
+}
+
+with scenarios
+
+fn fetch(path: Str) -> Edition {
+  json.decode<Edition>(anonymous().get("/editions/{path}").body)
+}
+
+fn label(headword: Str, homograph: Int?) -> Text {
+  if homograph is some(n) { "{headword}({n})" } else { headword }
+}
+
+// One line for each meaning, as it might be printed.
+fn printed(path: Str) -> List<Text> {
+  var lines = List<Text>()
+  for entry in fetch(path).entries {
+    for meaning in entry.meanings {
+      var line = "{label(entry.headword, entry.homograph)} {meaning.number}. {meaning.gloss}"
+      for form in meaning.spellings { line += " [{form}]" }
+      for quotation in meaning.examples { line += " <{quotation.sentence}>" }
+      for to in meaning.references {
+        line += " see {label(to.headword, to.homograph)} {to.number}"
+      }
+
+      lines.push(line)
+    }
+  }
+
+  lines
+}
+
+fn limit_to_cusco(editor: TestClient, meaning: Str) {
+  expect editor.patch("/meanings/{meaning}", `{"regions":["cusco"]}`).status() == 200
+}
+
+test "each region has its own spellings, order, numbers and cross-references" {
+  with_server(() => {
+    editor = set_up_editor()
+    qucha = add_entry(editor, "qucha", ["sea", "lake"])
+    mayu = add_entry(editor, "mayu", ["river"])
+    unu = add_entry(editor, "unu", ["water"])
+    _ = add_entry(editor, "kucha", ["corner"])
+    limit_to_cusco(editor, qucha.meanings[0])
+    limit_to_cusco(editor, unu.meanings[0])
+    _ = send(editor, [
+      spelling("quito", "kucha", qucha.meanings[1]),
+      spelling("cusco", "qocha", qucha.meanings[1]),
+      example("both", mayu.meanings[0]),
+      example("north", mayu.meanings[0], "quito"),
+      reference(mayu.meanings[0], qucha.meanings[1]),
+      reference(mayu.meanings[0], qucha.meanings[0]),
+      reference(mayu.meanings[0], unu.meanings[0]),
+    ])
+
+    expect printed("cusco") == [
+      "kucha 1. corner",
+      "mayu 1. river <both> see qocha 2 see qocha 1 see unu 1",
+      "qocha 1. sea",
+      "qocha 2. lake [qocha]",
+      "unu 1. water",
+    ]
+
+    expect printed("quito") == [
+      "kucha(1) 1. lake [kucha]",
+      "kucha(2) 1. corner",
+      "mayu 1. river <both> <north> see kucha(1) 1",
+    ]
+
+    expect anonymous().get("/editions/lima").status() == 404
+  })
+}
+
+test "the headword is the oldest spelling of the first meaning that has one" {
+  with_server(() => {
+    editor = set_up_editor()
+    yaku = add_entry(editor, "yaku", ["sap", "water", "river"])
+    forms = [("iaku", 2), ("yacu", 1), ("iacu", 1)]
+    sent = send(editor, forms.map(((form, i)) => spelling("quito", form, yaku.meanings[i])))
+    expect printed("quito")
+      == ["yacu 1. sap", "yacu 2. water [yacu] [iacu]", "yacu 3. river [iaku]"]
+
+    _ = editor.post("/contributions/{sent.text_at("contributions.1.id")}/rejection", "")
+    expect fetch("quito").entries[0].headword == "iacu"
+    _ = split_into(editor, yaku.meanings[1], ["rain", "dew"])
+    expect fetch("quito").entries[0].headword == "iaku"
+  })
+}
+
+test "an edition leaves out repeated, circular and waiting cross-references" {
+  with_server(() => {
+    editor = set_up_editor()
+    (yaku, mayu) = (add_entry(editor, "yaku", ["a", "b"]), add_entry(editor, "mayu", ["c"]))
+    (a, b, c) = (yaku.meanings[0], yaku.meanings[1], mayu.meanings[0])
+    _ = send(editor, [reference(a, b), reference(a, c), reference(b, c)])
+    _ = merged(editor, yaku.id, yaku.meanings, "ab")
+    expect printed("cusco") == ["mayu 1. c", "yaku 1. ab see mayu 1"]
+    _ = split_into(editor, c, ["d", "e"])
+    expect printed("cusco") == ["mayu 1. d", "mayu 2. e", "yaku 1. ab"]
+  })
+}
+
+test "a page refers to entries on other pages, and its revision shows any change" {
+  with_server(() => {
+    editor = set_up_editor()
+    (yaku, mayu) = (add_entry(editor, "yaku", ["water"]), add_entry(editor, "mayu", ["river"]))
+    _ = send(editor, [reference(mayu.meanings[0], yaku.meanings[0])])
+    first = fetch("cusco?limit=1")
+    expect first.total == 2 and first.next == 1
+    expect printed("cusco?limit=1") == ["mayu 1. river see yaku 1"]
+
+    _ = sign_up("ann")
+    second = fetch("cusco?offset=1")
+    expect second.entries.size == 1 and second.next is none and second.revision == first.revision
+    expect fetch("cusco?offset=3").entries.is_empty()
+    _ = send(editor, [example("a", yaku.meanings[0])])
+    expect fetch("cusco").revision == first.revision + 1
+  })
+}
