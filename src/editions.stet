@@ -17,11 +17,17 @@ type EntryCount = Int where 1 <= it <= 10_000
 data Wanted is http.Query { offset: Size = 0, limit: EntryCount = 10_000 }
 
 // `next` is the following page's offset. Pages belong together if they have the same `revision`.
-data Edition is Json { region: Text, revision: Int, total: Int, entries: List<Article>, next: Int? }
+pub data Edition is Json {
+  region: Text,
+  revision: Int,
+  total: Int,
+  entries: List<Article>,
+  next: Int?,
+}
 
-data Article is Json { id: Text, headword: Text, homograph: Int?, meanings: List<Definition> }
+pub data Article is Json { id: Text, headword: Text, homograph: Int?, meanings: List<Definition> }
 
-data Definition is Json {
+pub data Definition is Json {
   id: Text,
   number: Int,
   gloss: Text,
@@ -30,8 +36,8 @@ data Definition is Json {
   references: List<Citation> = [],
 }
 
-data Quotation is Json { sentence: Text, translation: Prose? }
-data Citation is Json { entry: Text, headword: Text, homograph: Int?, number: Int }
+pub data Quotation is Json { sentence: Text, translation: Prose? }
+pub data Citation is Json { entry: Text, headword: Text, homograph: Int?, number: Int }
 
 fn show(_: Anyone, request: Request, region: Str, wanted: Wanted) -> Edition {
   database.read(request, state => edition(state, region, wanted))

@@ -1,37 +1,10 @@
 import server/scenarios { TestClient, anonymous }
 import ./helpers {
-  add_entry, example, merged, reference, send, set_up_editor, sign_up, spelling, split_into,
-  with_server,
+  add_entry, example, fetch_edition, merged, printed, reference, send, set_up_editor, sign_up,
+  spelling, split_into, with_server,
 }
 
 with scenarios
-
-fn fetch(path: Str) -> Edition {
-  json.decode<Edition>(anonymous().get("/editions/{path}").body)
-}
-
-fn label(headword: Str, homograph: Int?) -> Text {
-  if homograph is some(n) { "{headword}({n})" } else { headword }
-}
-
-// One line for each meaning, as it might be printed.
-fn printed(path: Str) -> List<Text> {
-  var lines = List<Text>()
-  for entry in fetch(path).entries {
-    for meaning in entry.meanings {
-      var line = "{label(entry.headword, entry.homograph)} {meaning.number}. {meaning.gloss}"
-      for form in meaning.spellings { line += " [{form}]" }
-      for quotation in meaning.examples { line += " <{quotation.sentence}>" }
-      for to in meaning.references {
-        line += " see {label(to.headword, to.homograph)} {to.number}"
-      }
-
-      lines.push(line)
-    }
-  }
-
-  lines
-}
 
 fn limit_to_cusco(editor: TestClient, meaning: Str) {
   expect editor.patch("/meanings/{meaning}", `{"regions":["cusco"]}`).status() == 200
@@ -84,9 +57,9 @@ test "the headword is the oldest spelling of the first meaning that has one" {
       == ["yacu 1. sap", "yacu 2. water [yacu] [iacu]", "yacu 3. river [iaku]"]
 
     _ = editor.post("/contributions/{sent.text_at("contributions.1.id")}/rejection", "")
-    expect fetch("quito").entries[0].headword == "iacu"
+    expect fetch_edition("quito").entries[0].headword == "iacu"
     _ = split_into(editor, yaku.meanings[1], ["rain", "dew"])
-    expect fetch("quito").entries[0].headword == "iaku"
+    expect fetch_edition("quito").entries[0].headword == "iaku"
   })
 }
 
@@ -108,15 +81,15 @@ test "a page refers to entries on other pages, and its revision shows any change
     editor = set_up_editor()
     (yaku, mayu) = (add_entry(editor, "yaku", ["water"]), add_entry(editor, "mayu", ["river"]))
     _ = send(editor, [reference(mayu.meanings[0], yaku.meanings[0])])
-    first = fetch("cusco?limit=1")
+    first = fetch_edition("cusco?limit=1")
     expect first.total == 2 and first.next == 1
     expect printed("cusco?limit=1") == ["mayu 1. river see yaku 1"]
 
     _ = sign_up("ann")
-    second = fetch("cusco?offset=1")
+    second = fetch_edition("cusco?offset=1")
     expect second.entries.size == 1 and second.next is none and second.revision == first.revision
-    expect fetch("cusco?offset=3").entries.is_empty()
+    expect fetch_edition("cusco?offset=3").entries.is_empty()
     _ = send(editor, [example("a", yaku.meanings[0])])
-    expect fetch("cusco").revision == first.revision + 1
+    expect fetch_edition("cusco").revision == first.revision + 1
   })
 }

@@ -2,6 +2,7 @@
 import json
 import server/scenarios { Reply, TestClient, anonymous, as_user }
 import ./access { Role }
+import ./editions { Edition }
 import ./main
 
 pub fn with_server(scene: fn()) {
@@ -95,3 +96,30 @@ pub fn send(contributor: TestClient, submissions: [Text]) -> Reply {
 
 // The body of a choice or a move.
 pub fn place_on(meaning: Str) -> Text { json.object().put("meaning", meaning).finish() }
+
+pub fn fetch_edition(path: Str) -> Edition {
+  json.decode<Edition>(anonymous().get("/editions/{path}").body)
+}
+
+fn label(headword: Str, homograph: Int?) -> Text {
+  if homograph is some(n) { "{headword}({n})" } else { headword }
+}
+
+// One line for each meaning, as it might be printed.
+pub fn printed(path: Str) -> List<Text> {
+  var lines = List<Text>()
+  for entry in fetch_edition(path).entries {
+    for meaning in entry.meanings {
+      var line = "{label(entry.headword, entry.homograph)} {meaning.number}. {meaning.gloss}"
+      for form in meaning.spellings { line += " [{form}]" }
+      for quotation in meaning.examples { line += " <{quotation.sentence}>" }
+      for to in meaning.references {
+        line += " see {label(to.headword, to.homograph)} {to.number}"
+      }
+
+      lines.push(line)
+    }
+  }
+
+  lines
+}

@@ -1,0 +1,279 @@
+// Runs generated histories on the server and on a plain model, which shares no code with it. The
+// model keeps a log of edits, and replays all of it to find where a contribution belongs.
+import json
+import server/scenarios { TestClient, kill, start }
+import ./helpers {
+  add_entry, column, example, merged, printed, reference, send, set_up_editor, spelling, split_into,
+  with_server,
+}
+
+type Region = cusco | quito
+
+// These are in alphabetical order, which isn't the order of their characters.
+table Form | text: Str {
+  chuku    | "chuku"
+  chhala   | "chhala"
+  chaki    | "ch'aki"
+}
+
+// A `Pick` chooses from whatever there is to choose from.
+type Pick = u8
+
+type Step =
+  | split(Pick)
+  | merge(Pick, Pick)
+  | withdraw(Pick)
+  | put_first(Pick)
+  | limit(Pick, Region)
+  | give_example(Pick)
+  | give_spelling(Pick, Region, Form)
+  | refer(Pick, Pick)
+  | choose(Pick, Pick)
+  | reject(Pick)
+  | crash
+
+type Steps = List<Step> where it.size <= 30
+
+data Meaning { id: Text, entry: Int, gloss: Text, regions: List<Region> }
+data Entry { id: Text, form: Form, order: List<Text> }
+
+// An edit that put `added` in place of `retired`.
+data Edit { retired: List<Text>, added: List<Text> }
+
+// `ends` has the meaning, and then a cross-reference's target.
+type Kind = example(Text) | spelling(Region, Form) | reference
+data Item { id: Text, kind: Kind, ends: List<Text>, is_rejected: Bool = false }
+
+data Model {
+  entries: List<Entry> = [],
+  meanings: List<Meaning> = [],
+  log: List<Edit> = [],
+  items: List<Item> = [],
+}
+
+fn pick<T: Copy>(choices: [T], n: Pick) -> T { choices[Int(n) % choices.size] }
+
+fn Model.meaning(self, id: Str) -> Meaning {
+  @meanings.first_where(meaning => meaning.id == id) else panic("no such meaning")
+}
+
+fn Model.pick_current(self, n: Pick) -> Meaning? {
+  ids = @entries.flat_map(entry => entry.order)
+  if ids.is_empty() { none } else { @meaning(pick(ids, n)) }
+}
+
+// What a meaning has become, and whether an editor has to choose.
+fn Model.replay(self, id: Str) -> (List<Text>, Bool) {
+  var became: List<Text> = [id], waits = false
+  for change in @log {
+    if not became.any(each => change.retired.has(each)) { continue }
+    became = became.filter(each => not change.retired.has(each)) + change.added
+    if change.added.size != 1 { waits = true }
+  }
+
+  (became, waits)
+}
+
+fn Model.home(self, id: Str) -> Text? {
+  (became, waits) = @replay(id)
+  if waits { none } else { became[0] }
+}
+
+fn Model.is_waiting(self, item: Item) -> Bool {
+  not item.is_rejected and item.ends.any(end => @home(end) is none)
+}
+
+fn Model.replace(edit self, entry: Int, retired: List<Text>, added: List<Meaning>) {
+  ids = added.map(meaning => meaning.id)
+  var order = List<Text>()
+  for id in @entries[entry].order {
+    if not retired.has(id) {
+      order.push(id)
+    } else if not order.any(each => ids.has(each)) {
+      order.extend(ids)
+    }
+  }
+
+  @entries[entry].order = order
+  @meanings.extend(added)
+  @log.push(Edit { retired, added: ids })
+}
+
+fn Model.give(edit self, editor: TestClient, submission: Text, kind: Kind, ends: List<Text>) {
+  id = send(editor, [submission]).text_at("contributions.0.id")
+  if not @items.any(item => item.id == id) { @items.push(Item { id, kind, ends }) }
+}
+
+// Contributions pick from all the meanings that there have ever been, so many of them are late.
+fn Model.take_step(edit self, editor: TestClient, step: Step, name: Str) {
+  match step {
+    :split(n) => {
+      whole = @pick_current(n) else return
+      glosses: List<Text> = ["{name}a", "{name}b"]
+      ids = split_into(editor, whole.id, glosses.map(gloss => gloss[..]))
+      parts = [0, 1].map(i => Meaning { ..whole, id: ids[i], gloss: glosses[i] })
+      @replace(whole.entry, [whole.id], parts)
+    }
+    :merge(n, m) => {
+      a = @pick_current(n) else return
+      others = @entries[a.entry].order.filter(id => id != a.id)
+      if others.is_empty() { return }
+      b = @meaning(pick(others, m))
+      id = merged(editor, @entries[a.entry].id, [a.id, b.id], name)
+      both = Meaning { id, entry: a.entry, gloss: name, regions: a.regions + b.regions }
+      @replace(a.entry, [a.id, b.id], [both])
+    }
+    :withdraw(n) => {
+      meaning = @pick_current(n) else return
+      expect editor.delete("/meanings/{meaning.id}").status() == 200
+      @replace(meaning.entry, [meaning.id], [])
+    }
+    :put_first(n) => {
+      meaning = @pick_current(n) else return
+      edit entry = @entries[meaning.entry]
+      entry.order = [meaning.id] + entry.order.filter(id => id != meaning.id)
+      body = json.object().put("meanings", entry.order).finish()
+      expect editor.put("/entries/{entry.id}/order", body).status() == 200
+    }
+    :limit(n, region) => {
+      edit meaning = @meanings[Int(n) % @meanings.size]
+      meaning.regions = [region]
+      body = json.object().put("regions", [region.name]).finish()
+      expect editor.patch("/meanings/{meaning.id}", body).status() == 200
+    }
+    :give_example(n) => {
+      id = pick(@meanings, n).id
+      @give(editor, example(name, id), :example(name), [id])
+    }
+    :give_spelling(n, region, form) => {
+      id = pick(@meanings, n).id
+      @give(editor, spelling(region.name, form.text, id), :spelling(region, form), [id])
+    }
+    :refer(n, m) => {
+      (from, to) = (pick(@meanings, n).id, pick(@meanings, m).id)
+      if from != to { @give(editor, reference(from, to), :reference, [from, to]) }
+    }
+    :choose(n, m) => {
+      if @items.is_empty() { return }
+      at = Int(n) % @items.size
+      end = @items[at].ends.find_where(id => @home(id) is none) else 0
+      chosen = @pick_current(m) else return
+      (candidates, waits) = @replay(@items[at].ends[end])
+      is_allowed = waits and candidates.has(chosen.id) and not @items[at].is_rejected
+      body = json.object().put(if end == 0 { "meaning" } else { "target" }, chosen.id).finish()
+      status = editor.post("/contributions/{@items[at].id}/choice", body).status()
+      expect status == if is_allowed { 200 } else { 409 }
+      if is_allowed { @items[at].ends[end] = chosen.id }
+    }
+    :reject(n) => {
+      if @items.is_empty() { return }
+      edit item = @items[Int(n) % @items.size]
+      expect editor.post("/contributions/{item.id}/rejection", "").status() == 200
+      item.is_rejected = true
+    }
+    :crash => {
+      kill()
+      start([])
+    }
+  }
+}
+
+fn Model.shown(self, entry: Int, region: Region) -> List<Text> {
+  @entries[entry].order.filter(id => @meaning(id).regions.has(region))
+}
+
+fn Model.attached(self, id: Str) -> List<Item> {
+  @items.filter(
+    item => not item.is_rejected and not @is_waiting(item) and @home(item.ends[0]) == id
+  )
+}
+
+fn Model.form(self, entry: Int, region: Region) -> Form {
+  for id in @shown(entry, region) {
+    for item in @attached(id) {
+      if item.kind is :spelling(its_region, form) and its_region == region { return form }
+    }
+  }
+
+  @entries[entry].form
+}
+
+fn Model.listed(self, region: Region) -> List<Int> {
+  [0, 1]
+    .filter(entry => not @shown(entry, region).is_empty())
+    .sorted_by(entry => Int(@form(entry, region)))
+}
+
+// As in "chuku(2) 1".
+fn Model.citation(self, id: Str, region: Region) -> Text? {
+  entry = @meaning(id).entry
+  number = (try @shown(entry, region).find(id)) + 1
+  form = @form(entry, region)
+  is_homograph = @listed(region).count(other => @form(other, region) == form) == 2
+  if is_homograph { "{form.text}({entry + 1}) {number}" } else { "{form.text} {number}" }
+}
+
+fn Model.line(self, id: Str, region: Region) -> Text {
+  var spellings = Set<Text>(), examples = "", references = Set<Text>()
+  for item in @attached(id) {
+    match item.kind {
+      :spelling(its_region, form) => if its_region == region { spellings.add(" [{form.text}]") }
+      :example(sentence) => examples += " <{sentence}>"
+      :reference => if @home(item.ends[1]) is some(to)
+          and to != id
+          and @citation(to, region) is some(cited) {
+        references.add(" see {cited}")
+      }
+    }
+  }
+
+  start_of_line = @citation(id, region) else panic("it isn't shown")
+  "{start_of_line}. {@meaning(id).gloss}{spellings.keys().join("")}{examples}{references.keys().join("")}"
+}
+
+fn Model.compare(self, editor: TestClient) {
+  for region in Region.all {
+    ids = @listed(region).flat_map(entry => @shown(entry, region))
+    expect printed(region.name) == ids.map(id => @line(id, region))
+  }
+
+  waiting = @items.filter(item => @is_waiting(item))
+  queue = editor.get("/waiting")
+  expect column(queue, "contributions", "id") == waiting.map(item => item.id)
+  for i, item in waiting {
+    for end, id in item.ends {
+      (candidates, waits) = @replay(id)
+      path = "contributions.{i}.{if end == 0 { "meaning" } else { "target" }}.candidates"
+      if waits {
+        expect column(queue, path, "id").sorted() == candidates.sorted()
+      }
+    }
+  }
+
+  statuses: List<Text> = @items.map(item => {
+    if item.is_rejected { "rejected" } else if @is_waiting(item) { "waiting" } else { "attached" }
+  })
+
+  expect column(editor.get("/contributions"), "contributions", "status") == statuses
+}
+
+test "the server agrees with a log of edits" (steps: Steps) with scenarios {
+  set_time_limit(120s)
+  with_server(() => {
+    editor = set_up_editor()
+    var model = Model {}
+    for entry, form in [Form.chaki, :chuku] {
+      glosses = ["x", "y"]
+      ids = add_entry(editor, form.text, glosses)
+      model.entries.push(Entry { id: ids.id, form, order: ids.meanings })
+      for i, id in ids.meanings {
+        model.meanings.push(Meaning { id, entry, gloss: glosses[i], regions: [:cusco, :quito] })
+      }
+    }
+
+    for i, step in steps {
+      model.take_step(editor, step, "s{i}")
+      model.compare(editor)
+    }
+  })
+}
