@@ -6,12 +6,12 @@ import server/verbs { Verbs }
 import ./fields { Prose }
 import ./layout { Heading, Layout }
 import ./meanings
+import ./paging { page_bytes }
 import ./state { database, MeaningKey, State }
 
-pub fn add_routes(edit router: http.Router<Text>) { router.read("GET /editions/:region", show) }
-
-// A page ends with the entry that takes it past this size, so that a long one can still be sent.
-const page_bytes = 16 << 20
+pub fn add_routes(edit router: http.Router<Text>) {
+  router.with(paging.long_read, group => group.read("GET /editions/:region", show))
+}
 
 type EntryCount = Int where 1 <= it <= 10_000
 data Wanted is http.Query { offset: Size = 0, limit: EntryCount = 10_000 }

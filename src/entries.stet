@@ -13,7 +13,7 @@ import ./paging { PageSize }
 import ./state { database, Entry }
 
 pub fn add_routes(edit router: http.Router<Text>) {
-  router.read("GET /entries", list)
+  router.with(paging.long_read, group => group.read("GET /entries", list))
   router.read("GET /entries/:id", show)
   router.write("POST /entries", create)
   router.write("PATCH /entries/:id", respell)

@@ -4,13 +4,13 @@ import json { Json }
 import server/http { Request, Response }
 import server/verbs { Verbs }
 import ./access { Editor }
-import ./contributions { ContributionList, view }
+import ./contributions { ContributionList, ContributionView, view }
 import ./meanings
-import ./paging { PageSize }
+import ./paging { page_bytes, PageSize }
 import ./state { Contribution, database, Entry, MeaningKey, State }
 
 pub fn add_routes(edit router: http.Router<Text>) {
-  router.read("GET /waiting", list_waiting)
+  router.with(paging.long_read, group => group.read("GET /waiting", list_waiting))
   router.write("POST /contributions/:id/choice", choose)
   router.write("POST /contributions/:id/move", move)
   router.write("POST /contributions/:id/rejection", reject)
@@ -29,11 +29,16 @@ fn list_waiting(_: Editor, request: Request, wanted: Wanted) -> ContributionList
     }
 
     remaining = ids.keys().filter(id => id >= wanted.from).sorted()
-    page = state.contributions.get_all(remaining.first_items(wanted.limit))
-    ContributionList {
-      contributions: page.map(((id, contribution)) => view(state, id, contribution)),
-      next: remaining.get(wanted.limit),
+    var page = List<ContributionView>(), bytes = 0
+    for (id, contribution) in state.contributions.get_all(remaining.first_items(wanted.limit)) {
+      if bytes >= page_bytes { break }
+      shown = view(state, id, contribution)
+      bytes += json.encode(shown).size
+      page.push(shown)
     }
+
+    next = remaining.get(page.size)
+    ContributionList { contributions: page, next }
   })
 }
 

@@ -1,5 +1,6 @@
-// Runs the built server, for what a simulation can't show: real sockets and files. PROGRAM has the
-// server's path, PORT a free port, and URL its address.
+// Runs the built server, for what a simulation can't show: real sockets and files, and the
+// largest entry that the limits allow. PROGRAM has the server's path,
+// PORT a free port, and URL its address.
 import exec
 import json { Json }
 import settings
@@ -9,6 +10,15 @@ import web
 data Login is Json { name: Text, password: Text }
 data Session is Json { token: Text }
 
+data Gloss is Json { gloss: Text }
+data Meaning is Json { id: Text }
+data Entry is Json { id: Text, meanings: List<Meaning> }
+data Example { sentence: Text, translation: Text }
+type Content = example(Example)
+Content is Json { tag = :member("type") }
+data Submission is Json { key: Text, meaning: Text, content: Content }
+
+const longest_text = "a".repeat(2_000)
 const admin = Login { name: "admin", password: "a long password" }
 
 // Starts the server, and waits until it says that it's ready.
@@ -29,6 +39,37 @@ fn start() -> exec.Child {
   server
 }
 
+fn glosses(count: Int) -> List<Gloss> { List.filled(count, Gloss { gloss: longest_text }) }
+
+fn add_entry(api: web.Client, headword: Str, count: Int) -> Entry {
+  body = json.object().put("headword", headword).put("meanings", glosses(count))
+  api.post_json<Entry>("/entries", body.finish())
+}
+
+fn upload_500(api: web.Client, batch: Int, meaning: Str) {
+  content = Content.example(Example { sentence: longest_text, translation: longest_text })
+  items = List.filled_by(500, i => Submission { key: "{batch} {i}", meaning, content })
+  _ = api.post("/contributions", :json(json.object().put("contributions", items).finish()))
+}
+
+// It has 1,000 meanings in its history and 5,000 examples, of which 500 wait for an editor.
+fn add_largest_entry(api: web.Client) -> Entry {
+  var entry = add_entry(api, "a".repeat(200), 100)
+  first = copy entry.meanings[0].id
+  for _ in 0..9 {
+    body = json.object().put("parts", glosses(100)).finish()
+    entry = api.post_json<Entry>("/meanings/{entry.meanings[0].id}/split", body)
+  }
+
+  upload_500(api, 0, first)
+  for batch in 1..10 { upload_500(api, batch, entry.meanings[batch].id) }
+  entry
+}
+
+fn fetch(api: web.Client, path: Url) -> json.Tree {
+  json.parse(api.request(path, web.Request { max_body: 64 << 20 }).body).root().tree()
+}
+
 fn main() {
   url = settings.url("URL") else panic("URL isn't set")
   var api = web.Client { site: web.site(url) }, server = start()
@@ -36,10 +77,18 @@ fn main() {
   api.auth = web.bearer_from_secret(copy token, url)
   _ = api.request("/regions/quito", web.Request { method: "PUT", body: :json(`{"name":"Quito"}`) })
 
-  // The region is really on the disk.
+  largest = add_largest_entry(api)
+  _ = add_entry(api, "yaku", 1)
+
+  // All of it is really on the disk.
   _ = exec.stop(server, :kill, 0s)
   server = start()
-  if not api.get("/regions").body.contains("Quito") { panic("the region is lost") }
+  if fetch(api, "/entries/{largest.id}").at("waiting").int() != 500 { panic("examples are lost") }
+
+  // These pages end early, since their items are so long.
+  edition = fetch(api, "/editions/quito")
+  if edition.at("total").int() != 2 or edition.at("next").int() != 1 { panic("a wrong edition") }
+  if fetch(api, "/waiting?limit=200").at("next").opt_text() is none { panic("a wrong queue") }
 
   // On Windows, :term is a kill.
   stopped = exec.stop(server, :term, 10s)
