@@ -252,3 +252,14 @@ pub fn Lineage.renumber(edit self, order: [Int]) {
   if not has_each_once { fail Refusal.not_each_once }
   @order = copy order
 }
+
+// However an entry is edited from now on, no edit makes an editor's choice for them, and none pulls
+// apart contributions that share a meaning.
+pub proof fn later_edits_never_guess(earlier: Lineage, later: Lineage, a: Int, b: Int) {
+  require later.continues(earlier), 0 <= a < earlier.fates.size, 0 <= b < earlier.fates.size
+  claim if earlier.home(a) is none { later.home(a) is none }
+  claim if earlier.home(a) == earlier.home(b) { later.home(a) == later.home(b) }
+
+  resumes(earlier.fates, later.fates, a)
+  resumes(earlier.fates, later.fates, b)
+}
