@@ -83,6 +83,7 @@ data Rewording is Json { gloss: Prose?, regions: RegionCodes? }
 fn reword(editor: Editor, request: Request, id: Str, new: Rewording) -> Response {
   database.write(request, editor.caller, (state, _) => {
     key = error.found(meanings.find(state, id))
+    meanings.check_current(state, key)
     var meaning = meanings.at(state, key)
     if new.gloss is some(gloss) { meaning.gloss = gloss }
     if new.regions is some(codes) { meaning.regions = meanings.known_regions(state, codes) }

@@ -26,8 +26,12 @@ pub fn named(state: State, field: Str, id: Str) -> MeaningKey {
 // The same, for a request that needs a meaning which isn't retired.
 pub fn current(state: State, field: Str, id: Str) -> MeaningKey {
   key = named(state, field, id)
-  if not entry_of(state, key).lineage.is_current(key.serial) { fail explained(:not_current) }
+  check_current(state, key)
   key
+}
+
+pub fn check_current(state: State, key: MeaningKey) {
+  if not entry_of(state, key).lineage.is_current(key.serial) { fail explained(:not_current) }
 }
 
 // Every key comes from a lineage or a contribution, and meanings are never removed.

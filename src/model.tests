@@ -137,9 +137,11 @@ fn Model.take_step(edit self, editor: TestClient, step: Step, name: Str) {
     }
     :limit(n, region) => {
       edit meaning = @meanings[Int(n) % @meanings.size]
-      meaning.regions = [region]
+      is_retired = not @entries[meaning.entry].order.has(meaning.id)
+      if not is_retired { meaning.regions = [region] }
       body = json.object().put("regions", [region.name]).finish()
-      expect editor.patch("/meanings/{meaning.id}", body).status() == 200
+      expect editor.patch("/meanings/{meaning.id}", body).status()
+        == if is_retired { 409 } else { 200 }
     }
     :give_example(n) => {
       id = pick(@meanings, n).id

@@ -20,6 +20,7 @@ test "an old meaning shows what it has become" {
     expect editor.put("/entries/{yaku.id}/order", listing([flow, parts[0]])).status() == 200
     expect glosses(yaku.id) == ["flow", "water"]
 
+    expect editor.patch("/meanings/{yaku.meanings[0]}", `{"gloss":"other"}`).status() == 409
     liquid = anonymous().get("/meanings/{yaku.meanings[0]}")
     expect liquid.text_at("gloss") == "liquid" and liquid.text_at("fate") == "split"
     expect column(liquid, "candidates", "gloss") == ["flow", "water"]
