@@ -22,3 +22,45 @@
 5. Sorting treats the longest matching letter of the project's alphabet as a single letter.
 6. A cross-reference in my edition gives the number that its meaning has in that same edition.
 7. Only editors change entries, meanings, regions and the alphabet, or choose where something goes.
+
+## Other rules
+**Meanings**
+- Splits and merges stay within one entry. They retire their meanings, and the new ones get new ids.
+- The parts of a split take its place in the numbering. A merged meaning takes its earliest source's.
+- Editing a retired meaning gets 409.
+- A meaning with no `regions` is used everywhere. Unless the editor gives others, parts keep the
+  regions of what was split, and a merged meaning has those of all its sources.
+- An entry whose meanings are all withdrawn leaves the lists and editions. Nothing is ever deleted.
+
+**Contributions**
+- What was already attached to a meaning waits after a split too, just as late work does.
+- A contribution has one home. If a spelling suits both parts of a split, send it again for the other.
+- What was on a withdrawn meaning waits with no candidates, until it's moved or rejected.
+- A cross-reference waits while either end does. It can't be sent with the same meaning at both ends.
+- The first choice stands, and a second gets 409. A move corrects one, and also undoes a rejection.
+- An upload is saved whole or not at all. A key that's sent again with anything different gets 409,
+  and with the same content changes nothing, even after a choice or a rejection.
+
+**Editions**
+- They leave out what's waiting or rejected, and other regions' spellings and examples.
+- An entry is headed and sorted by the region's oldest spelling of its first meaning that has one, or
+  else by its usual headword.
+- Entries that are spelled alike in an edition get homograph numbers, oldest first.
+- A cross-reference is left out if its target isn't in the edition, or if merges have made it a repeat
+  or turned it on itself.
+
+**Sorting**
+- A new project has Southern Quechua's alphabet, until an editor replaces it.
+- Case, composed or separate accents, and the apostrophes ' ’ ʼ ꞌ make no difference.
+- Unless they're letters, a space sorts before the alphabet, and other characters after it in
+  Unicode's order. That includes hyphens and accented vowels.
+- `starts_with` compares characters, so `ch` also finds words that begin with chh.
+
+**Accounts and limits**
+- A new member is a reader. An admin's role can't be changed.
+- There can be 100,000 entries, 200 regions and 200 letters of up to 32 bytes.
+- An entry can have 1,000 meanings, counting retired ones, and 5,000 contributions that aren't
+  rejected. A member can have 100,000 contributions.
+- A request can have 4 MiB, 500 contributions or 100 new meanings. A headword, spelling, name or key
+  can have 200 bytes, and a gloss, sentence or translation 2,000.
+- A page has up to 200 items, or 10,000 entries in an edition. It ends early if they're very long.
