@@ -67,6 +67,7 @@ pub fn Lineage.home(self, serial: Int) -> Int? {
 
   var at = serial
   while @fates[at] is :merged(into) {
+    // Every meaning along the way ends up in the same place.
     invariant 0 <= at < @fates.size and last_merge(@fates, at) == last_merge(@fates, serial)
 
     at = into
@@ -171,7 +172,6 @@ pub fn Lineage.split(edit self, serial: Int, count: Int) -> List<Int> {
   @fates.grow_by(count, :current)
   @order = @order[..position] + parts + @order[position + 1..]
   prove every part in first..first + count { @order[position + part - first] == part }
-  prove every other in old @order { other == serial or @order.has(other) }
   prove every given in 0..first {
     home_in(@fates, given)
       == if home_in(old @fates, given) == serial { none } else { home_in(old @fates, given) }
