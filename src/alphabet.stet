@@ -129,8 +129,26 @@ pub fn Alphabet.sort(self, words: [Text]) -> List<Ranked> {
   }
 
   claim every i in 1..result.size { result[i - 1].key <= result[i].key }
+  claim keeps_ties_in_order(result)
 
-  var ranked = List.filled_by(words.size, at => Ranked { at, key: @sort_key(words[at]) })
+  sorted_by_key(List.filled_by(words.size, at => Ranked { at, key: @sort_key(words[at]) }))
+}
+
+// Homograph numbers rely on this.
+pub spec fn keeps_ties_in_order(sorted: [Ranked]) -> Bool {
+  every j in 0..sorted.size {
+    every i in 0..j {
+      if sorted[i].key == sorted[j].key { sorted[i].at < sorted[j].at }
+    }
+  }
+}
+
+fn sorted_by_key(take ranked: List<Ranked>) -> List<Ranked> {
+  proved require every at, word in ranked { word.at == at }
+  claim is_permutation(result, old ranked)
+  claim every i in 1..result.size { result[i - 1].key <= result[i].key }
+  claim keeps_ties_in_order(result)
+
   ranked.sort_by(word => word.key[..])
   ranked
 }

@@ -151,10 +151,17 @@ pub fn Lineage.split(edit self, serial: Int, count: Int) -> List<Int> {
   claim succeeds == ((old self).is_current(serial) and old @fates.size + count <= max_meanings)
   claim if fails { identical(self, old self) }
   claim if succeeds {
-    result.size == count and every part in result { @is_current(part) }
+    result == range_list(old @fates.size, old @fates.size + count)
+      and every part in result { @is_current(part) }
   }
 
   claim is_continued(old @fates, @fates)
+
+  // The parts are numbered where the meaning was, and the others keep their order.
+  claim if succeeds {
+    (old @order).find(serial) is some(place)
+      and @order == (old @order)[..place] + result + (old @order)[place + 1..]
+  }
 
   // Whatever led to this meaning now waits, and nothing else is affected.
   claim if succeeds {
@@ -192,6 +199,16 @@ pub fn Lineage.merge(edit self, serials: [Int]) -> Int {
   claim if succeeds { result == old @fates.size and @is_current(result) }
   claim is_continued(old @fates, @fates)
 
+  // It gets the lowest of their numbers, and the others keep their order.
+  claim if succeeds {
+    @order.find(result) == (old @order).find_where(serial => serials.has(serial))
+  }
+
+  claim if succeeds {
+    @order.filter(serial => serial != result)
+      == (old @order).filter(serial => not serials.has(serial))
+  }
+
   // Whatever led to one of them now leads to the new one, and nothing else is affected.
   claim if succeeds {
     every given in 0..old @fates.size {
@@ -223,6 +240,7 @@ pub fn Lineage.withdraw(edit self, serial: Int) {
   claim succeeds == (old self).is_current(serial)
   claim if fails { identical(self, old self) }
   claim is_continued(old @fates, @fates)
+  claim if succeeds { @order == (old @order).filter(other => other != serial) }
   claim if succeeds {
     every given in 0..old @fates.size {
       home_in(@fates, given)
@@ -243,6 +261,7 @@ pub fn Lineage.withdraw(edit self, serial: Int) {
 
 // Numbers the current meanings in a new order, which has to list each of them once.
 pub fn Lineage.renumber(edit self, order: [Int]) {
+  claim succeeds == is_permutation(order, old @order)
   claim @fates == old @fates  // So everything keeps its home.
   claim @order == if succeeds { order } else { old @order }
 
