@@ -17,6 +17,11 @@ pub type Lineage { pub readonly fates: List<Fate> = [], pub readonly order: List
   claim every serial, fate in @fates {
     if fate is :merged(into) { serial < into < @fates.size }
   }
+  claim every serial, fate in @fates {
+    if fate is :split(parts) {
+      every part in parts { serial < part < @fates.size }
+    }
+  }
   // Each current meaning has exactly one number, and no other meaning has any.
   claim every serial in @order { 0 <= serial < @fates.size and @fates[serial] is :current }
   // allow(slow-guard): max_meanings keeps both lists short.
@@ -76,14 +81,43 @@ pub fn Lineage.home(self, serial: Int) -> Int? {
   if @fates[at] is :current { at } else { none }
 }
 
+// Whether the merge or the split that retired a meaning made `later`.
+spec fn gave_way_to(fate: Fate, later: Int) -> Bool {
+  match fate {
+    :merged(into) => into == later
+    :split(parts) => parts.has(later)
+    :current | :withdrawn => false
+  }
+}
+
+// Whether `later` is `serial` itself, or came from it by any chain of merges and splits.
+pub spec fn has_become(fates: [Fate], serial: Int, later: Int) -> Bool {
+  decreases later
+
+  0 <= serial <= later < fates.size
+    and (later == serial or any at in serial..later {
+      gave_way_to(fates[at], later) and has_become(fates, serial, at)
+    })
+}
+
 // The current meanings that `serial` has become part of, in the order that they're numbered.
 pub fn Lineage.descendants(self, serial: Int) -> List<Int> {
   require 0 <= serial < @fates.size
+  claim result == @order.filter(meaning => has_become(@fates, serial, meaning))
 
   // A meaning only leads to later ones, so one pass finds them all.
   var is_reached = List.filled(@fates.size, false)
   is_reached[serial] = true
   for at in serial..@fates.size {
+    invariant is_reached.size == @fates.size
+    invariant every later in 0..@fates.size {
+      is_reached[later]
+        == (later == serial or any earlier in serial..at {
+          gave_way_to(@fates[earlier], later) and has_become(@fates, serial, earlier)
+        })
+    }
+
+    prove is_reached[at] == has_become(@fates, serial, at)
     if not is_reached[at] { continue }
     match @fates[at] {
       :merged(into) => is_reached[into] = true
@@ -91,6 +125,8 @@ pub fn Lineage.descendants(self, serial: Int) -> List<Int> {
       :current | :withdrawn => {}
     }
   }
+
+  prove every later in 0..@fates.size { is_reached[later] == has_become(@fates, serial, later) }
 
   @order.filter(meaning => is_reached[meaning])
 }
@@ -156,6 +192,13 @@ pub fn Lineage.split(edit self, serial: Int, count: Int) -> List<Int> {
   }
 
   claim is_continued(old @fates, @fates)
+
+  // It has become its parts, and nothing else.
+  claim if succeeds {
+    every later in serial + 1..@fates.size {
+      has_become(@fates, serial, later) == result.has(later)
+    }
+  }
 
   // The parts are numbered where the meaning was, and the others keep their order.
   claim if succeeds {
@@ -241,6 +284,7 @@ pub fn Lineage.withdraw(edit self, serial: Int) {
   claim if fails { identical(self, old self) }
   claim is_continued(old @fates, @fates)
   claim if succeeds { @order == (old @order).filter(other => other != serial) }
+  claim if succeeds { @fates[serial] is :withdrawn }
   claim if succeeds {
     every given in 0..old @fates.size {
       home_in(@fates, given)
@@ -281,4 +325,40 @@ pub proof fn later_edits_never_guess(earlier: Lineage, later: Lineage, a: Int, b
 
   resumes(earlier.fates, later.fates, a)
   resumes(earlier.fates, later.fates, b)
+}
+
+// A contribution never lands on an unrelated meaning, and is only attached if there's no other
+// current meaning that it could have gone to.
+pub proof fn a_home_is_the_only_descendant(lineage: Lineage, serial: Int, later: Int) {
+  require 0 <= serial < lineage.fates.size, lineage.is_current(later)
+  claim if lineage.home(serial) is some(home) {
+    has_become(lineage.fates, serial, later) == (later == home)
+  }
+
+  if home_in(lineage.fates, serial) is not none {
+    becomes_its_last_merge(lineage.fates, serial, serial)
+    descendants_share_a_home(lineage.fates, serial, later)
+  }
+}
+
+proof fn becomes_its_last_merge(fates: [Fate], serial: Int, at: Int) {
+  require has_become(fates, serial, at)
+  claim has_become(fates, serial, last_merge(fates, at))
+  decreases fates.size - at
+
+  if fates[at] is :merged(into) and at < into < fates.size {
+    becomes_its_last_merge(fates, serial, into)
+  }
+}
+
+proof fn descendants_share_a_home(fates: [Fate], serial: Int, later: Int) {
+  require home_in(fates, serial) is not none
+  claim if has_become(fates, serial, later) { home_in(fates, later) == home_in(fates, serial) }
+  decreases later
+
+  prove every at in serial..later {
+    if has_become(fates, serial, at) { home_in(fates, at) == home_in(fates, serial) }
+  } by {
+    descendants_share_a_home(fates, serial, at)
+  }
 }
