@@ -102,6 +102,23 @@ pub data State {
 
 pub State is store.Tables
 
+fn State.is_current(self, key: MeaningKey) -> Bool {
+  @entries.get(key.entry) is some(entry) and entry.lineage.is_current(key.serial)
+}
+
+fn State.has_id(self, key: MeaningKey, id: Str) -> Bool {
+  @meanings.get(key) is some(meaning) and meaning.id == id
+}
+
+fn State.is_placed_as_sent(self, contribution: Contribution) -> Bool {
+  if contribution.is_rejected or not @has_id(contribution.meaning, contribution.sent.meaning) {
+    return false
+  }
+
+  :reference(reference) = contribution.sent.content else return true
+  contribution.target is some(target) and @has_id(target, reference.target)
+}
+
 pub const database = saved_state.Database<State>.new()
 
 pub State is saved_state.Stored {
@@ -158,6 +175,31 @@ pub State is saved_state.Stored {
 
     kept_as_sent = tx.keeps_rule("a contribution is never removed or overwritten", stays_as_sent)
     proved require kept_as_sent
+
+    starts_as_named = contributions.all_changes(before.contributions, (_, was, now) => {
+      was is not none or (now is some(new) and after.is_placed_as_sent(new))
+    })
+
+    kept_as_named =
+      tx.keeps_rule("a new contribution is on the meanings that it names", starts_as_named)
+    proved require kept_as_named
+
+    // Its home is worked out from the history, so moving it too would make an editor's choice.
+    stays_put = entries.all_changes(before.entries, (_, _, _) => false)
+      or contributions.all_old_rows(before.contributions, _ => false)
+    kept_in_place = tx.keeps_rule("editing an entry leaves its contributions alone", stays_put)
+    proved require kept_in_place
+
+    moves_to_current = contributions.all_changes(before.contributions, (_, was, now) => {
+      (some(earlier), some(later)) = (was, now) else return true
+      (later.meaning == earlier.meaning or after.is_current(later.meaning))
+        and (later.target == earlier.target
+          or (later.target is some(key) and after.is_current(key)))
+    })
+
+    kept_to_current =
+      tx.keeps_rule("a contribution is only moved to a current meaning", moves_to_current)
+    proved require kept_to_current
 
     by_its_author = contributions.all_new_values(
       before.contributions,

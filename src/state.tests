@@ -5,12 +5,13 @@ fn key(serial: Int) -> MeaningKey { MeaningKey { entry: "yaku", serial } }
 
 fn meaning(id: Str) -> Meaning { Meaning { id, gloss: "water", regions: [] } }
 
-// Of its two meanings, the second is withdrawn.
+// Of its three meanings, the second is withdrawn.
 fn yaku() -> Entry {
   var history = Lineage()
   {
     _ = history.add()
     history.withdraw(history.add())
+    _ = history.add()
   } catch _ {
     panic("the sample is wrong")
   }
@@ -18,27 +19,37 @@ fn yaku() -> Entry {
   Entry { headword: "yaku", lineage: history }
 }
 
-fn example(author: Str, name: Str, entry: Str = "yaku") -> Contribution {
+fn example(author: Str, name: Str) -> Contribution {
   content = Content.example(Example { sentence: "Yakuta upyani.", translation: none, region: none })
   Contribution {
     sent: Sent { author, key: name, meaning: "m0", content },
     received_at: Moment.epoch(),
-    meaning: MeaningKey { entry, serial: 0 },
+    meaning: key(0),
   }
+}
+
+// From the first meaning to the third.
+fn cross_reference(author: Str, name: Str) -> Contribution {
+  sent = Sent { ..example(author, name).sent, content: :reference(Reference { target: "m2" }) }
+  Contribution { ..example(author, name), sent, target: key(2) }
 }
 
 fn sample() -> State {
   var state = State {}
   state.regions.put("cusco", Region { name: "Cusco" })
   state.entries.put("yaku", yaku())
-  for serial in 0..2 { state.meanings.put(key(serial), meaning("m{serial}")) }
+  for serial in 0..3 { state.meanings.put(key(serial), meaning("m{serial}")) }
   state.contributions.put("c0", example("bo", "a"))
+  state.contributions.put("r0", cross_reference("bo", "r"))
   state
 }
 
 // Returns the rule that Ann breaks if she makes this edit to the sample in this role.
 fn broken_rule(role: Role, make_edit: fn(edit State)) -> Text? {
-  before = sample()
+  broken_rule_from(sample(), role, make_edit)
+}
+
+fn broken_rule_from(before: State, role: Role, make_edit: fn(edit State)) -> Text? {
   var after = copy before, tx = saved_state.fake_tx("ann", Moment.epoch(), Int(role))
   make_edit(edit after)
   saved_state.run_rules(before, after, edit tx)
@@ -52,10 +63,8 @@ fn expect_only_editors_may(make_edit: fn(edit State)) {
 
 test "only an editor changes the dictionary" {
   one_letter = Alphabet(["a"])
-  sent = Sent { ..example("ann", "b").sent, content: :reference(Reference { target: "m1" }) }
-  see_also = Contribution { ..example("ann", "b"), sent, target: key(1) }
-  expect_only_editors_may(state => state.contributions.put("c1", see_also))
-  moved = Contribution { ..example("bo", "a"), meaning: key(1) }
+  expect_only_editors_may(state => state.contributions.put("c1", cross_reference("ann", "b")))
+  moved = Contribution { ..example("bo", "a"), meaning: key(2) }
   expect_only_editors_may(state => state.contributions.put("c0", moved))
   expect_only_editors_may(state => state.alphabet = one_letter)
   expect_only_editors_may(state => state.regions.put("quito", Region { name: "Quito" }))
@@ -73,7 +82,7 @@ test "a region is never removed" {
 test "an entry's history is only added to" {
   rule = "an entry's history is only added to"
   var revived = Entry { headword: "yaku", lineage: Lineage() }
-  for _ in 0..2 { _ = revived.lineage.add() }
+  for _ in 0..3 { _ = revived.lineage.add() }
   expect broken_rule(:admin, state => state.entries.put("yaku", revived)) == rule
   expect broken_rule(:admin, state => state.entries.remove("yaku")) == rule
 }
@@ -98,6 +107,45 @@ test "a contribution is never removed or overwritten" {
   expect broken_rule(:admin, state => state.contributions.remove("c0")) == rule
 }
 
+test "a new contribution is on the meanings that it names" {
+  misplaced = each(
+    Contribution { ..example("ann", "b"), meaning: key(2) },
+    Contribution { ..example("ann", "b"), meaning: key(9) },
+    Contribution { ..example("ann", "b"), is_rejected: true },
+    Contribution { ..cross_reference("ann", "b"), target: key(1) },
+  )
+
+  expect broken_rule(:admin, state => state.contributions.put("c1", misplaced))
+    == "a new contribution is on the meanings that it names"
+
+  sent = Sent { ..example("ann", "b").sent, meaning: "m1" }
+  late = Contribution { ..example("ann", "b"), sent, meaning: key(1) }
+  expect broken_rule(:contributor, state => state.contributions.put("c1", late)) is none
+}
+
+test "editing an entry leaves its contributions alone" {
+  var entry = yaku()
+  first_part = entry.lineage.split(0, 2)[0]
+  expect broken_rule(:editor, state => state.entries.put("yaku", entry)) is none
+
+  guessed = Contribution { ..example("bo", "a"), meaning: key(first_part) }
+  broken = broken_rule(:editor, state => {
+    state.entries.put("yaku", entry)
+    state.contributions.put("c0", guessed)
+  })
+
+  expect broken == "editing an entry leaves its contributions alone"
+}
+
+test "a contribution is only moved to a current meaning" {
+  rule = "a contribution is only moved to a current meaning"
+  place = each(key(1), key(9), MeaningKey { entry: "inti", serial: 0 })
+  moved = Contribution { ..example("bo", "a"), meaning: place }
+  expect broken_rule(:editor, state => state.contributions.put("c0", moved)) == rule
+  retargeted = Contribution { ..cross_reference("bo", "r"), target: place }
+  expect broken_rule(:editor, state => state.contributions.put("r0", retargeted)) == rule
+}
+
 test "a contributor adds only their own work" {
   rule = "a contributor adds only their own work"
   (own, forged) = (example("ann", "b"), example("bo", "b"))
@@ -107,10 +155,16 @@ test "a contributor adds only their own work" {
 }
 
 fn has_room_for(count: Int, entry_count: Int) -> Bool {
-  broken = broken_rule(
+  places = List.filled_by(entry_count, i => MeaningKey { entry: "entry {i}", serial: 0 })
+  var before = sample()
+  for place in places { before.meanings.put(place, meaning(place.entry)) }
+  broken = broken_rule_from(
+    before,
     :contributor,
     state => for i in 0..count {
-      state.contributions.put("{i}", example("ann", "{i}", "entry {i % entry_count}"))
+      (own, place) = (example("ann", "{i}"), places[i % entry_count])
+      sent = Sent { ..own.sent, meaning: place.entry }
+      state.contributions.put("{i}", Contribution { ..own, sent, meaning: place })
     },
   )
 
