@@ -83,7 +83,7 @@ fn receive(edit state: State, edit tx: Tx, submission: Submission) -> (Text, Con
   }
 
   id = tx.new_id()
-  state.contributions.insert(id, contribution)
+  state.add_contribution(id, contribution)
   (id, contribution)
 }
 

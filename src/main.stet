@@ -18,7 +18,10 @@ import ./entries
 import ./regions
 import ./reshaping
 import ./review
-import ./state { database }
+import ./state { database, State }
+
+// A saved contribution only changes when an editor chooses its place, moves it or rejects it.
+claim never uses State.revise_contribution except [review.choose, review.move, review.reject]
 
 fn add_routes(edit router: http.Router<Text>) {
   accounts.add_routes(edit router)

@@ -122,7 +122,7 @@ inline fn revise(
   database.write(request, editor.caller, (state, _) => {
     var contribution = error.found(state.contributions.get(id))
     change(state, edit contribution)
-    state.contributions.put(id, contribution)
+    state.revise_contribution(id, contribution)
     http.json_of(200, view(state, id, contribution))
   })
 }

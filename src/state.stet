@@ -91,16 +91,30 @@ pub ContributionIndexes is store.Indexes<Text, Contribution> {
 
 pub type Contributions = store.Table<Text, Contribution, store.InMemory, ContributionIndexes>
 
-pub data State {
-  revision: Int = 0,  // counts the changes that may have altered an edition
-  alphabet: Alphabet = southern_quechua(),
-  regions: store.Table<Text, Region> = store.Table(),  // by code
-  entries: store.Table<Text, Entry> = store.Table(),   // by id
-  meanings: store.Table<MeaningKey, Meaning, store.InMemory, MeaningIndexes> = store.Table(),
-  contributions: Contributions = store.Table(),  // by id, so in the order that they arrived
+pub type State {
+  pub revision: Int = 0,  // counts the changes that may have altered an edition
+  pub alphabet: Alphabet = southern_quechua(),
+  pub regions: store.Table<Text, Region> = store.Table(),  // by code
+  pub entries: store.Table<Text, Entry> = store.Table(),   // by id
+  pub meanings: store.Table<MeaningKey, Meaning, store.InMemory, MeaningIndexes> = store.Table(),
+
+  // By id, so in the order that they arrived. Only the two methods below edit it.
+  pub readonly contributions: Contributions = store.Table(),
 }
 
 pub State is store.Tables
+
+pub fn State.add_contribution(edit self, id: Str, take contribution: Contribution) {
+  claim not (old @contributions).has(id) and @contributions.differs_only_at(old @contributions, id)
+
+  @contributions.insert(id, contribution)
+}
+
+// The rules can't tell an editor's choice from another route's guess, so main.stet claims which
+// routes call this.
+pub fn State.revise_contribution(edit self, id: Str, take contribution: Contribution) {
+  @contributions.put(id, contribution)
+}
 
 fn State.is_current(self, key: MeaningKey) -> Bool {
   @entries.get(key.entry) is some(entry) and entry.lineage.is_current(key.serial)
