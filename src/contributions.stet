@@ -9,6 +9,7 @@ import ./entry_view { Trail }
 import ./fields { Word }
 import ./meanings
 import ./paging { Cursor }
+import ./placement { is_attached, waits }
 import ./state { Content, Contribution, database, MeaningKey, Sent, State }
 
 pub fn add_routes(edit router: http.Router<Text>) {
@@ -20,6 +21,10 @@ pub type Status = attached | waiting | rejected
 pub Status is Json
 
 pub fn status_of(state: State, contribution: Contribution) -> Status {
+  claim (result is :waiting) == waits(state, contribution)
+  claim (result is :attached) == is_attached(state, contribution)
+  claim (result is :rejected) == contribution.is_rejected
+
   if contribution.is_rejected { return :rejected }
   if meanings.home(state, contribution.meaning) is none { return :waiting }
   if contribution.target is some(target) and meanings.home(state, target) is none {

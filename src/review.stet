@@ -7,6 +7,7 @@ import ./access { Editor }
 import ./contributions { ContributionList, ContributionView, view }
 import ./meanings
 import ./paging { page_bytes, PageSize }
+import ./placement { needs_choice, waits }
 import ./state { Contribution, database, Entry, MeaningKey, State }
 
 pub fn add_routes(edit router: http.Router<Text>) {
@@ -21,11 +22,10 @@ data Wanted is http.Query { entry: Text?, from: Text = "", limit: PageSize = 50 
 // Oldest first.
 fn list_waiting(_: Editor, request: Request, wanted: Wanted) -> ContributionList {
   database.read(request, state => {
-    var ids = Set<Text>()
-    if wanted.entry is some(id) {
-      ids.extend(waiting_on(state, id, error.found(state.entries.get(id))))
+    ids = if wanted.entry is some(id) {
+      Set.of(waiting_on(state, id, error.found(state.entries.get(id))))
     } else {
-      for row in state.entries.all() { ids.extend(waiting_on(state, row.key(), row.value())) }
+      all_waiting(state)
     }
 
     remaining = ids.keys().filter(id => id >= wanted.from).sorted()
@@ -42,10 +42,45 @@ fn list_waiting(_: Editor, request: Request, wanted: Wanted) -> ContributionList
   })
 }
 
+fn all_waiting(state: State) -> Set<Text> {
+  claim every id: Text {
+    result.has(id) == (state.contributions.row(id) is some(saved) and waits(state, saved))
+  }
+
+  var ids = Set<Text>()
+  for row in state.entries.all() {
+    invariant every id: Text {
+      ids.has(id) == has_waiting_end(state, id, end => _rest.rows_left().get(end.entry) is none)
+    }
+
+    ids.extend(waiting_on(state, row.key(), row.value()))
+  }
+
+  ids
+}
+
+// Whether the contribution `id` waits for a choice at an end that passes `test`.
+spec fn has_waiting_end(state: State, id: Str, test: fn(MeaningKey) -> Bool) -> Bool {
+  saved = state.contributions.row(id) else return false
+  not saved.is_rejected
+    and ((needs_choice(state, saved.meaning) and test(saved.meaning))
+      or (saved.target is some(target) and needs_choice(state, target) and test(target)))
+}
+
 // The contributions that wait for a choice among this entry's meanings.
 fn waiting_on(state: State, entry_id: Str, entry: Entry) -> List<Text> {
+  proved require state.entries.row(entry_id) == entry
+  claim every id: Text {
+    result.has(id) == has_waiting_end(state, id, end => end.entry == entry_id)
+  }
+
   var ids = List<Text>()
   for serial in 0..entry.lineage.fates.size {
+    invariant every id: Text {
+      ids.has(id)
+        == has_waiting_end(state, id, end => end.entry == entry_id and end.serial < serial)
+    }
+
     if entry.lineage.home(serial) is not none { continue }
     key = MeaningKey { entry: entry_id, serial }
     ids.append(state.contributions.all_with_key(it => it.meaning, key).keys())

@@ -1,0 +1,42 @@
+// Where a contribution belongs, in terms of the stored data. None of this runs. The receipts, the
+// waiting list, an entry's page and the editions each work it out in their own way, and each claims
+// to agree with these definitions, and so with the others.
+import ./lineage { home_in }
+import ./state { Contribution, MeaningKey, State }
+
+// The serial of the current meaning that `key` leads to, in the same entry.
+pub spec fn home_of(state: State, key: MeaningKey) -> Int? {
+  entry = try state.entries.row(key.entry)
+  home_in(entry.lineage.fates, key.serial)
+}
+
+// Whether `key` is a meaning that has no home, because of a split or a withdrawal.
+pub spec fn needs_choice(state: State, key: MeaningKey) -> Bool {
+  state.entries.row(key.entry) is some(entry)
+    and 0 <= key.serial < entry.lineage.fates.size
+    and home_in(entry.lineage.fates, key.serial) is none
+}
+
+pub spec fn waits(state: State, contribution: Contribution) -> Bool {
+  not contribution.is_rejected
+    and (needs_choice(state, contribution.meaning)
+      or (contribution.target is some(target) and needs_choice(state, target)))
+}
+
+pub spec fn is_attached(state: State, contribution: Contribution) -> Bool {
+  not contribution.is_rejected
+    and home_of(state, contribution.meaning) is not none
+    and if contribution.target is some(target) { home_of(state, target) is not none } else { true }
+}
+
+// Whether the contribution belongs under this current meaning of this entry.
+pub spec fn is_attached_to(
+  state: State,
+  contribution: Contribution,
+  entry: Str,
+  serial: Int,
+) -> Bool {
+  is_attached(state, contribution)
+    and contribution.meaning.entry == entry
+    and home_of(state, contribution.meaning) == serial
+}
