@@ -4,6 +4,11 @@
 import ./lineage { home_in }
 import ./state { Contribution, MeaningKey, State }
 
+// What clients call a meaning.
+pub spec fn id_of(state: State, entry: Text, serial: Int) -> Text? {
+  state.meanings.row(MeaningKey { entry, serial })?.id
+}
+
 // The serial of the current meaning that `key` leads to, in the same entry.
 pub spec fn home_of(state: State, key: MeaningKey) -> Int? {
   entry = try state.entries.row(key.entry)
