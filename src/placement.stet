@@ -45,3 +45,32 @@ pub spec fn is_attached_to(
     and contribution.meaning.entry == entry
     and home_of(state, contribution.meaning) == serial
 }
+
+pub spec fn is_used_in(state: State, region: Str, entry: Text, serial: Int) -> Bool {
+  meaning = state.meanings.row(MeaningKey { entry, serial }) else return false
+  meaning.regions.is_empty() or any code in meaning.regions { code == region }
+}
+
+// The serials of the meanings that a region's edition has for an entry, in their order there.
+pub spec fn shown_in(state: State, region: Str, entry_id: Text) -> [Int] {
+  entry = state.entries.row(entry_id) else return []
+  entry.lineage.order.filter(serial => is_used_in(state, region, entry_id, serial))
+}
+
+// The number in a region's edition of the meaning that `key` leads to.
+pub spec fn number_in(state: State, region: Str, key: MeaningKey) -> Int? {
+  (try shown_in(state, region, key.entry).find(try home_of(state, key))) + 1
+}
+
+// The form of the contribution `id`, if it's this region's spelling of a meaning that the region's
+// edition has under this entry.
+pub spec fn spelling_in(state: State, region: Str, entry: Str, id: Text) -> Text? {
+  saved = try state.contributions.row(id)
+  :spelling(spelling) = saved.sent.content else return none
+  is_shown = is_attached(state, saved) and number_in(state, region, saved.meaning) is not none
+  if is_shown and spelling.region == region and saved.meaning.entry == entry {
+    spelling.form
+  } else {
+    none
+  }
+}
