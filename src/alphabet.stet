@@ -93,6 +93,8 @@ spec fn ranks(letters: [Text], text: [u8]) -> [Int] {
   [if byte == ' ' { -1 } else { max_letters + byte }] + ranks(letters, text[1..])
 }
 
+pub spec fn Alphabet.key_of(self, word: Text) -> [Int] { ranks(@letters, fold(word).bytes) }
+
 // Words are in alphabetical order when their keys are in ascending order.
 pub fn Alphabet.sort_key(self, word: Str) -> List<Int> {
   claim result == ranks(@letters, fold(word).bytes)

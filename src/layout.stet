@@ -1,5 +1,5 @@
 // Which entries and meanings a region's edition has, and how they're spelled, ordered and numbered.
-import ./alphabet { Alphabet }
+import ./alphabet { Alphabet, Ranked }
 import ./lineage { home_in, Lineage }
 import ./meanings
 import ./placement { is_used_in, number_in, shown_in, spelling_in }
@@ -44,32 +44,79 @@ pub spec fn is_headword(state: State, region: Str, entry: Text, headword: Text) 
 }
 
 pub type Layout { pub readonly headings: List<Heading>, positions: Map<Text, Int> }
+  claim every entry, position in @positions { @headings.get(position)?.entry == entry }
+  claim every position, heading in @headings { @positions.get(heading.entry) == position }
+
+// Whether these are the headings of just the entries that have a meaning in the region.
+pub spec fn are_headings_of(state: State, region: Str, headings: [Heading]) -> Bool {
+  (every heading in headings { heading.is_for(state, region) }) and every id: Text {
+    shown_in(state, region, id).is_empty() or any heading in headings { heading.entry == id }
+  }
+}
+
+pub spec fn Heading.is_for(self, state: State, region: Str) -> Bool {
+  @has_meanings_of(state, region)
+    and not @shown.is_empty()
+    and is_headword(state, region, @entry, @headword)
+}
 
 pub fn Layout.new(state: State, region: Str) -> Layout {
+  claim are_headings_of(state, region, result.headings)
+  claim is_in_order(state.alphabet, result.headings)
+
+  headings = in_order(state.alphabet, oldest_first(state, region))
+  var positions = Map<Text, Int>()
+  for position, heading in headings {
+    invariant every entry, at in positions { headings.get(at)?.entry == entry }
+    invariant every at in 0..position { positions.get(headings[at].entry) == at }
+
+    positions[heading.entry] = position
+  }
+
+  Layout { headings, positions }
+}
+
+fn oldest_first(state: State, region: Str) -> List<Heading> {
+  claim are_headings_of(state, region, result) and are_oldest_first(result)
+
   var unsorted = List<Heading>()
   for row in state.entries.all() {
+    invariant every heading in unsorted { heading.is_for(state, region) }
+    invariant every id: Text {
+      _rest.rows_left().get(id) is not none
+        or shown_in(state, region, id).is_empty()
+        or any heading in unsorted { heading.entry == id }
+    }
+
+    invariant are_oldest_first(unsorted)
+    invariant every heading in unsorted {
+      every id: Text {
+        if _rest.rows_left().get(id) is not none { heading.entry < id }
+      }
+    }
+
     if heading_for(state, region, row.key(), row.value()) is some(heading) {
       unsorted.push(heading)
     }
   }
 
-  headings = in_order(state.alphabet, unsorted)
-  var positions = Map<Text, Int>()
-  for position, heading in headings { positions[heading.entry] = position }
-  Layout { headings, positions }
+  unsorted
 }
 
 // Returns none if the edition has none of the entry's meanings.
-pub fn Layout.find(self, entry_id: Str) -> read Heading? { @headings[try @positions.get(entry_id)] }
+pub fn Layout.find(self, entry_id: Str) -> read Heading? {
+  claim if result is some(found) { found.entry == entry_id and @headings.has(found) }
+  claim every heading in @headings {
+    if heading.entry == entry_id { result == heading }
+  }
+
+  @headings[try @positions.get(entry_id)]
+}
 
 fn heading_for(state: State, region: Str, id: Str, entry: Entry) -> Heading? {
   proved require state.entries.row(id) == entry
   claim (result is none) == shown_in(state, region, id).is_empty()
-  claim if result is some(heading) {
-    heading.entry == id
-      and heading.has_meanings_of(state, region)
-      and is_headword(state, region, id, heading.headword)
-  }
+  claim if result is some(heading) { heading.entry == id and heading.is_for(state, region) }
 
   order = entry.lineage.order
   var shown = List<Int>()
@@ -122,15 +169,98 @@ fn regional_spelling(state: State, region: Str, heading: Heading) -> Text? {
   (try best).1
 }
 
-fn in_order(alphabet: Alphabet, unsorted: [Heading]) -> List<Heading> {
-  sorted = alphabet.sort(unsorted.map(heading => heading.headword))
-  var headings = List<Heading>()
-  for alike in sorted.chunks_by(word => word.key[..]) {
-    for i, word in alike {
-      homograph: Int? = if alike.size > 1 { i + 1 } else { none }
-      headings.push(Heading { ..unsorted[word.at], homograph })
+spec fn Heading.key(self, alphabet: Alphabet) -> [Int] { alphabet.key_of(@headword) }
+
+// Whether these are in alphabetical order, and those that are spelled alike are numbered from 1.
+pub spec fn is_in_order(alphabet: Alphabet, headings: [Heading]) -> Bool {
+  every i, heading in headings {
+    key = heading.key(alphabet)
+    if i > 0 and headings[i - 1].key(alphabet) == key {
+      // Ids are in the order that the entries were made.
+      headings[i - 1].entry < heading.entry
+        and headings[i - 1].homograph is some(earlier)
+        and heading.homograph is some(number)
+        and number == earlier + 1
+    } else {
+      is_shared = i + 1 < headings.size and headings[i + 1].key(alphabet) == key
+      (i == 0 or headings[i - 1].key(alphabet) < key)
+        and heading.homograph == if is_shared { some(1) } else { none }
     }
   }
+}
 
+spec fn Heading.is_renumbered(self, plain: Heading) -> Bool {
+  @entry == plain.entry
+    and @headword == plain.headword
+    and @lineage == plain.lineage
+    and @shown == plain.shown
+}
+
+spec fn are_oldest_first(headings: [Heading]) -> Bool {
+  every j in 0..headings.size {
+    every i in 0..j { headings[i].entry < headings[j].entry }
+  }
+}
+
+spec fn has_no_entry_twice(headings: [Heading]) -> Bool {
+  every j in 0..headings.size {
+    every i in 0..j { headings[i].entry != headings[j].entry }
+  }
+}
+
+fn in_order(alphabet: Alphabet, unsorted: [Heading]) -> List<Heading> {
+  proved require are_oldest_first(unsorted)
+  claim every heading in result {
+    any plain in unsorted { heading.is_renumbered(plain) }
+  }
+
+  claim every plain in unsorted {
+    any heading in result { heading.entry == plain.entry }
+  }
+
+  claim has_no_entry_twice(result)
+  claim is_in_order(alphabet, result)
+
+  sorted = alphabet.sort(unsorted.map(heading => heading.headword))
+  homographs = homograph_numbers(sorted)
+  headings =
+    List.filled_by(sorted.size, i => Heading { ..unsorted[sorted[i].at], homograph: homographs[i] })
+  prove every i, heading in headings {
+    heading.is_renumbered(unsorted[sorted[i].at]) and heading.homograph == homographs[i]
+  }
+
+  prove every i, heading in headings { heading.key(alphabet) == sorted[i].key }
   headings
+}
+
+// Numbers each run of words that are spelled alike. A word that's like no other gets none.
+fn homograph_numbers(sorted: [Ranked]) -> List<Int?> {
+  claim result.size == sorted.size
+  claim every i in 0..sorted.size { is_numbered(sorted, result, i) }
+
+  var numbers = List<Int?>(), run = 0
+  for at, word in sorted {
+    invariant run >= 0
+    invariant numbers.size == at and every i in 0..at { is_numbered(sorted, numbers, i) }
+    invariant if 0 < at < sorted.size and sorted[at - 1].key == sorted[at].key {
+      numbers[at - 1] == run
+    }
+
+    run = if at > 0 and sorted[at - 1].key == word.key { run + 1 } else { 1 }
+    is_shared = run > 1 or (sorted.get(at + 1) is some(next) and next.key == word.key)
+    numbers.push(if is_shared { run } else { none })
+  }
+
+  numbers
+}
+
+spec fn is_numbered(sorted: [Ranked], numbers: [Int?], i: Int) -> Bool {
+  require 0 <= i < numbers.size <= sorted.size
+
+  if i > 0 and sorted[i - 1].key == sorted[i].key {
+    numbers[i - 1] is some(earlier) and numbers[i] is some(number) and number == earlier + 1
+  } else {
+    numbers[i]
+      == if i + 1 < sorted.size and sorted[i + 1].key == sorted[i].key { some(1) } else { none }
+  }
 }
