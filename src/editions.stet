@@ -4,10 +4,11 @@ import json { Json }
 import server/http { Anyone, Request }
 import server/verbs { Verbs }
 import ./fields { Prose }
-import ./layout { Heading, Layout }
+import ./layout { are_headings_of, Heading, Layout }
 import ./meanings
 import ./paging { page_bytes }
-import ./state { database, MeaningKey, State }
+import ./placement { home_of, id_of, is_attached, number_in }
+import ./state { Contribution, database, Example, MeaningKey, State }
 
 pub fn add_routes(edit router: http.Router<Text>) {
   router.with(paging.long_read, group => group.read("GET /editions/:region", show))
@@ -44,6 +45,24 @@ fn show(_: Anyone, request: Request, region: Str, wanted: Wanted) -> Edition {
 }
 
 fn edition(state: State, region: Str, wanted: Wanted) -> Edition {
+  claim succeeds == state.regions.has(region)
+
+  // The pages have one article for each heading, in order, and none is skipped between them.
+  claim if succeeds {
+    plan = Layout(state, region)
+    end = wanted.offset + result.entries.size
+    result.total == plan.headings.size
+      and (if end < result.total {
+        result.next == end and end > wanted.offset
+      } else {
+        result.next is none
+      })
+      and every i, written in result.entries {
+        plan.headings.get(wanted.offset + i) is some(heading)
+          and written.is_for(state, region, plan, heading)
+      }
+  }
+
   if not state.regions.has(region) { fail error.not_found() }
 
   // A page may refer to any entry, so all of them are laid out.
@@ -51,6 +70,12 @@ fn edition(state: State, region: Str, wanted: Wanted) -> Edition {
   total = plan.headings.size
   var entries = List<Article>(), bytes = 0, at = wanted.offset
   while at < total and entries.size < wanted.limit and bytes < page_bytes {
+    invariant at == wanted.offset + entries.size and (bytes == 0 or entries.size > 0)
+    invariant every i, written in entries {
+      plan.headings.get(wanted.offset + i) is some(heading)
+        and written.is_for(state, region, plan, heading)
+    }
+
     written = article(state, region, plan, plan.headings[at])
     bytes += json.encode(written).size
     entries.push(written)
@@ -67,31 +92,30 @@ fn edition(state: State, region: Str, wanted: Wanted) -> Edition {
 }
 
 fn article(state: State, region: Str, plan: Layout, heading: Heading) -> Article {
-  var definitions = List<Definition>()
-  for position, serial in heading.shown {
-    meaning = meanings.at(state, MeaningKey { entry: heading.entry, serial })
-    definitions.push(Definition { id: meaning.id, number: position + 1, gloss: meaning.gloss })
-  }
+  proved require are_headings_of(state, region, plan.headings), heading.is_for(state, region)
+  claim result.is_for(state, region, plan, heading)
+
+  var definitions = List.filled_by(heading.shown.size, position => {
+    meaning =
+      meanings.at(state, MeaningKey { entry: heading.entry, serial: heading.shown[position] })
+    Definition { id: meaning.id, number: position + 1, gloss: meaning.gloss }
+  })
 
   for row in state.contributions.all_with_key(it => it.entry, heading.entry) {
-    contribution = row.value()
-    if contribution.sent.content.region() is some(code) and code != region { continue }
-    number = heading.number_of(contribution.meaning.serial) else continue
-    edit definition = definitions[number - 1]
-
-    // Merges can bring repeats together, and can make a meaning refer to itself.
-    match contribution.sent.content {
-      :example(example) => definition.examples.push(Quotation {
-        sentence: example.sentence,
-        translation: example.translation,
-      })
-      :spelling(spelling) => definition.spellings.push_unique(spelling.form)
-      :reference(_) => {
-        citation = cite(plan, contribution.referred_to()) else continue
-        if citation.entry == heading.entry and citation.number == number { continue }
-        definition.references.push_unique(citation)
+    invariant are_numbered_as(state, heading, definitions)
+    invariant every position, definition in definitions {
+      every item: Item {
+        definition.has(item) == any id: Text {
+          _rest.rows_left().get(id) is none
+            and puts(state, region, plan, id, item, heading.entry, position + 1)
+        }
       }
     }
+
+    contribution = row.value()
+    number = heading.number_of(contribution.meaning.serial) else continue
+    item = item_for(state, region, plan, contribution, number) else continue
+    definitions[number - 1].add(item)
   }
 
   Article {
@@ -99,6 +123,48 @@ fn article(state: State, region: Str, plan: Layout, heading: Heading) -> Article
     headword: heading.headword,
     homograph: heading.homograph,
     meanings: definitions,
+  }
+}
+
+// What a contribution adds to a definition.
+type Item = spelling(Text) | example(Quotation) | reference(Citation)
+
+// Returns none if the edition leaves this contribution out. `number` is that of its meaning.
+fn item_for(
+  state: State,
+  region: Str,
+  plan: Layout,
+  contribution: Contribution,
+  number: Int,
+) -> Item? {
+  proved require are_headings_of(state, region, plan.headings)
+  claim every item: Item {
+    (result == item) == item.is_from(state, region, plan, contribution, number)
+  }
+
+  if contribution.sent.content.region() is some(code) and code != region { return none }
+  match contribution.sent.content {
+    :example(Example { sentence, translation, .. }) => :example(Quotation { sentence, translation })
+    :spelling(spelling) => :spelling(spelling.form)
+    :reference(_) => {
+      citation = try cite(plan, contribution.referred_to())
+
+      // Merges can make a meaning refer to itself.
+      if citation.entry == contribution.meaning.entry and citation.number == number { return none }
+      :reference(citation)
+    }
+  }
+}
+
+// Merges can bring repeats together.
+fn Definition.add(edit self, take item: Item) {
+  claim every other: Item { @has(other) == ((old self).has(other) or other == old item) }
+  claim @id == old @id and @number == old @number
+
+  match take item {
+    :spelling(form) => @spellings.push_unique(form)
+    :example(quotation) => @examples.push(quotation)
+    :reference(citation) => @references.push_unique(citation)
   }
 }
 
@@ -111,4 +177,103 @@ fn cite(plan: Layout, target: MeaningKey) -> Citation? {
     homograph: heading.homograph,
     number: try heading.number_of(target.serial),
   }
+}
+
+// The rest of this file says what an article has to contain, for the claims above.
+
+// Each of its meanings has what the saved contributions put there, and nothing else.
+spec fn Article.is_for(self, state: State, region: Str, plan: Layout, heading: Heading) -> Bool {
+  @id == heading.entry
+    and @headword == heading.headword
+    and @homograph == heading.homograph
+    and are_numbered_as(state, heading, @meanings)
+    and every position, definition in @meanings {
+      every item: Item {
+        definition.has(item) == any id: Text {
+          puts(state, region, plan, id, item, heading.entry, position + 1)
+        }
+      }
+    }
+}
+
+spec fn are_numbered_as(state: State, heading: Heading, definitions: [Definition]) -> Bool {
+  definitions.size == heading.shown.size and every position, definition in definitions {
+    definition.number == position + 1
+      and definition.id == id_of(state, heading.entry, heading.shown[position])
+  }
+}
+
+spec fn Definition.has(self, item: Item) -> Bool {
+  match item {
+    :spelling(form) => @spellings.has(form)
+    :example(quotation) => @examples.has(quotation)
+    :reference(citation) => @references.has(citation)
+  }
+}
+
+// Whether the contribution `id` puts `item` under the meaning that has this number in this entry.
+spec fn puts(
+  state: State,
+  region: Str,
+  plan: Layout,
+  id: Text,
+  item: Item,
+  entry: Text,
+  number: Int,
+) -> Bool {
+  saved = state.contributions.row(id) else return false
+  is_attached(state, saved)
+    and saved.meaning.entry == entry
+    and number_in(state, region, saved.meaning) == number
+    and item.is_from(state, region, plan, saved, number)
+}
+
+spec fn Item.is_from(
+  self,
+  state: State,
+  region: Str,
+  plan: Layout,
+  saved: Contribution,
+  number: Int,
+) -> Bool {
+  match self {
+    :spelling(form) =>
+      saved.sent.content is :spelling(sent) and sent.region == region and sent.form == form
+    :example(quotation) => saved.sent.content is :example(sent)
+      and (sent.region is none or sent.region == region)
+      and sent.sentence == quotation.sentence
+      and sent.translation == quotation.translation
+    :reference(citation) => saved.target is some(target)
+      and citation.entry == target.entry
+      and citation.number == number_in(state, region, target)
+      and (citation.entry != saved.meaning.entry or citation.number != number)
+      and any heading in plan.headings {
+        heading.entry == citation.entry
+          and heading.headword == citation.headword
+          and heading.homograph == citation.homograph
+      }
+  }
+}
+
+// A reader who follows a cross-reference, on any page of one edition, finds an article with the
+// cited headword, and under the cited number the meaning that a saved cross-reference leads to.
+pub proof fn a_citation_leads_to_its_target(
+  state: State,
+  region: Str,
+  plan: Layout,
+  saved: Contribution,
+  number: Int,
+  citation: Citation,
+  cited: Article,
+  heading: Heading,
+) {
+  require are_headings_of(state, region, plan.headings), plan.headings.has(heading)
+  require Item.reference(citation).is_from(state, region, plan, saved, number)
+  require cited.is_for(state, region, plan, heading), cited.id == citation.entry
+  claim cited.headword == citation.headword and cited.homograph == citation.homograph
+  claim saved.target is some(target)
+    and home_of(state, target) is some(home)
+    and cited.meanings.get(citation.number - 1) is some(found)
+    and found.number == citation.number
+    and found.id == id_of(state, target.entry, home)
 }
