@@ -39,8 +39,27 @@ pub spec fn is_headword(state: State, region: Str, entry: Text, headword: Text) 
   if every id: Text { spelling_in(state, region, entry, id) is none } {
     state.entries.row(entry)?.headword == headword
   } else {
-    any id: Text { spelling_in(state, region, entry, id) == headword }
+    any id: Text {
+      spelling_in(state, region, entry, id) == headword and is_preferred(state, region, entry, id)
+    }
   }
+}
+
+// Whether this is the region's oldest spelling of the first meaning that has one.
+spec fn is_preferred(state: State, region: Str, entry: Text, id: Text) -> Bool {
+  every other: Text {
+    spelling_in(state, region, entry, other) is none or is_ahead(state, region, id, other)
+  }
+}
+
+spec fn is_ahead(state: State, region: Str, id: Text, other: Text) -> Bool {
+  number_for(state, region, id) is some(number)
+    and number_for(state, region, other) is some(other_number)
+    and (number < other_number or (number == other_number and id <= other))
+}
+
+spec fn number_for(state: State, region: Str, id: Text) -> Int? {
+  number_in(state, region, (try state.contributions.row(id)).meaning)
 }
 
 pub type Layout { pub readonly headings: List<Heading>, positions: Map<Text, Int> }
@@ -141,14 +160,31 @@ fn regional_spelling(state: State, region: Str, heading: Heading) -> Text? {
   }
 
   claim if result is some(form) {
-    any id: Text { spelling_in(state, region, heading.entry, id) == form }
+    any id: Text {
+      spelling_in(state, region, heading.entry, id) == form
+        and is_preferred(state, region, heading.entry, id)
+    }
   }
 
   var best: (Int, Text)? = none
   spec var best_id: Text = ""
   for row in state.contributions.all_with_key(it => it.spelling, (region, heading.entry)) {
-    invariant if best is some((_, form)) {
+    invariant if best is some((best_number, form)) {
       spelling_in(state, region, heading.entry, best_id) == form
+        and number_for(state, region, best_id) == best_number
+    }
+
+    invariant every id: Text {
+      best is none or _rest.rows_left().get(id) is none or best_id < id
+    }
+
+    invariant every id: Text {
+      if best is some((best_number, _))
+          and _rest.rows_left().get(id) is none
+          and spelling_in(state, region, heading.entry, id) is not none {
+        number_for(state, region, id) is some(other)
+          and (best_number < other or (best_number == other and best_id <= id))
+      }
     }
 
     invariant if best is none {
@@ -161,6 +197,7 @@ fn regional_spelling(state: State, region: Str, heading: Heading) -> Text? {
     contribution = row.value()
     :spelling(spelling) = contribution.sent.content else panic("the index has only spellings")
     number = heading.number_of(contribution.meaning.serial) else continue
+    prove number_for(state, region, row.key()) == number
     if best is some((best_number, _)) and best_number <= number { continue }
     best = (number, spelling.form)
     spec best_id = row.key()
