@@ -59,6 +59,25 @@ fn upload(contributor: Contributor, request: Request, body: Upload) -> Response 
 }
 
 fn receive(edit state: State, edit tx: Tx, submission: Submission) -> (Text, Contribution) {
+  // What's acknowledged is saved, just as it was sent.
+  claim if succeeds {
+    sent = result.1.sent
+    state.contributions.row(result.0) == result.1
+      and sent.author == old tx.user_id
+      and sent.key == submission.key
+      and sent.meaning == submission.meaning
+      and sent.content == submission.content
+  }
+
+  // Sending it again changes nothing, so it can't undo an editor's choice.
+  claim every id: Text {
+    if (old state).contributions.row(id) is some(earlier)
+        and earlier.sent.author == old tx.user_id
+        and earlier.sent.key == submission.key {
+      identical(state.contributions, old state.contributions) and (fails or result.0 == id)
+    }
+  }
+
   Submission { key, meaning, content } = submission
   sent = Sent { author: tx.user_id, key, meaning, content }
   if state.contributions.find(it => it.key, (sent.author, key)) is some((id, earlier)) {

@@ -7,7 +7,8 @@ import ./access { Editor }
 import ./contributions { ContributionList, ContributionView, view }
 import ./meanings
 import ./paging { page_bytes, PageSize }
-import ./placement { needs_choice, waits }
+import ./lineage { has_become }
+import ./placement { id_of, needs_choice, waits }
 import ./state { Contribution, database, Entry, MeaningKey, State }
 
 pub fn add_routes(edit router: http.Router<Text>) {
@@ -94,16 +95,56 @@ data Place is Json { meaning: Text?, target: Text? }
   where meaning is not none or target is not none, "needs a meaning or a target"
 
 fn choose(editor: Editor, request: Request, id: Str, place: Place) -> Response {
-  revise(editor, request, id, (state, contribution) => {
-    if contribution.is_rejected { fail not_waiting() }
-    if place.meaning is some(chosen) {
-      contribution.meaning = candidate(state, contribution.meaning, "meaning", chosen)
-    }
+  revise(
+    editor,
+    request,
+    id,
+    (state, contribution) => apply_choice(state, edit contribution, place),
+  )
+}
 
-    if place.target is some(chosen) {
-      contribution.target = candidate(state, target_of(contribution), "target", chosen)
+// A choice settles just the ends that it names, and only if they wait.
+fn apply_choice(state: State, edit contribution: Contribution, place: Place) {
+  claim if succeeds {
+    not old contribution.is_rejected and not contribution.is_rejected
+  }
+
+  claim if succeeds {
+    if place.meaning is some(id) {
+      is_choice(state, old contribution.meaning, id, contribution.meaning)
+    } else {
+      contribution.meaning == old contribution.meaning
     }
-  })
+  }
+
+  claim if succeeds {
+    if place.target is some(id) {
+      old contribution.target is some(waiting)
+        and contribution.target is some(chosen)
+        and is_choice(state, waiting, id, chosen)
+    } else {
+      contribution.target == old contribution.target
+    }
+  }
+
+  if contribution.is_rejected { fail not_waiting() }
+  if place.meaning is some(chosen) {
+    contribution.meaning = candidate(state, contribution.meaning, "meaning", chosen)
+  }
+
+  if place.target is some(chosen) {
+    contribution.target = candidate(state, target_of(contribution), "target", chosen)
+  }
+}
+
+// Whether `chosen` is the meaning `id`, and one of the current ones that `waiting` has become.
+spec fn is_choice(state: State, waiting: MeaningKey, id: Str, chosen: MeaningKey) -> Bool {
+  needs_choice(state, waiting)
+    and id_of(state, chosen.entry, chosen.serial) == id
+    and chosen.entry == waiting.entry
+    and state.entries.row(waiting.entry) is some(entry)
+    and entry.lineage.order.has(chosen.serial)
+    and has_become(entry.lineage.fates, waiting.serial, chosen.serial)
 }
 
 fn not_waiting() -> error.Error {
@@ -117,6 +158,11 @@ fn target_of(contribution: Contribution) -> MeaningKey {
 // Returns the meaning `id`, if `waiting` needs a choice and that's one of the meanings it has
 // become.
 fn candidate(state: State, waiting: MeaningKey, field: Str, id: Str) -> MeaningKey {
+  claim if succeeds { is_choice(state, waiting, id, result) }
+  claim if fails {
+    every chosen: MeaningKey { not is_choice(state, waiting, id, chosen) }
+  }
+
   if meanings.home(state, waiting) is not none { fail not_waiting() }
   chosen = meanings.named(state, field, id)
   serials = meanings.entry_of(state, waiting).lineage.descendants(waiting.serial)
@@ -129,18 +175,37 @@ fn candidate(state: State, waiting: MeaningKey, field: Str, id: Str) -> MeaningK
 
 // Unlike a choice, this puts any contribution on any current meaning. It also undoes a rejection.
 fn move(editor: Editor, request: Request, id: Str, place: Place) -> Response {
-  revise(editor, request, id, (state, contribution) => {
-    if place.meaning is some(chosen) {
-      contribution.meaning = meanings.current(state, "meaning", chosen)
-    }
+  revise(editor, request, id, (state, contribution) => apply_move(state, edit contribution, place))
+}
 
-    if place.target is some(chosen) {
-      _ = target_of(contribution)
-      contribution.target = meanings.current(state, "target", chosen)
+fn apply_move(state: State, edit contribution: Contribution, place: Place) {
+  claim if succeeds { not contribution.is_rejected }
+  claim if succeeds {
+    if place.meaning is some(id) {
+      id_of(state, contribution.meaning.entry, contribution.meaning.serial) == id
+    } else {
+      contribution.meaning == old contribution.meaning
     }
+  }
 
-    contribution.is_rejected = false
-  })
+  claim if succeeds {
+    if place.target is some(id) {
+      contribution.target is some(target) and id_of(state, target.entry, target.serial) == id
+    } else {
+      contribution.target == old contribution.target
+    }
+  }
+
+  if place.meaning is some(chosen) {
+    contribution.meaning = meanings.current(state, "meaning", chosen)
+  }
+
+  if place.target is some(chosen) {
+    _ = target_of(contribution)
+    contribution.target = meanings.current(state, "target", chosen)
+  }
+
+  contribution.is_rejected = false
 }
 
 // The row stays, so that sending it again doesn't bring it back.
