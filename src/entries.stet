@@ -10,6 +10,7 @@ import ./fields { Prose, Word }
 import ./lineage { Lineage }
 import ./meanings { NewMeaning, RegionCodes }
 import ./paging { PageSize }
+import ./placement { has_no_loose_ends }
 import ./state { database, Entry }
 
 pub fn add_routes(edit router: http.Router<Text>) {
@@ -55,8 +56,14 @@ data NewEntry is Json { headword: Word, meanings: FirstMeanings }
 fn create(editor: Editor, request: Request, new: NewEntry) -> Response {
   database.write(request, editor.caller, (state, tx) => {
     id = tx.new_id()
+    spec was_sound = has_no_loose_ends(state)
     state.entries.insert(id, Entry { headword: new.headword, lineage: Lineage() })
-    for meaning in new.meanings { meanings.add(edit state, edit tx, id, meaning) }
+    for meaning in new.meanings {
+      invariant if was_sound { has_no_loose_ends(state) }
+
+      meanings.add(edit state, edit tx, id, meaning)
+    }
+
     Created(entry_view.of(state, id)).respond()
   })
 }

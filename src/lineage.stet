@@ -188,6 +188,7 @@ pub fn Lineage.split(edit self, serial: Int, count: Int) -> List<Int> {
   claim if fails { identical(self, old self) }
   claim if succeeds {
     result == range_list(old @fates.size, old @fates.size + count)
+      and @fates.size == old @fates.size + count
       and every part in result { @is_current(part) }
   }
 

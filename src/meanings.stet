@@ -4,6 +4,7 @@ import json { Json }
 import server/saved_state { Tx }
 import ./fields { Prose, RegionCode }
 import ./lineage { max_meanings, Refusal }
+import ./placement { has_no_loose_ends, home_of, is_meaning }
 import ./state { Entry, max_regions, Meaning, MeaningKey, State }
 
 pub type RegionCodes = List<RegionCode> where it.size <= max_regions
@@ -71,7 +72,28 @@ fn describe(
   state.meanings.insert(key, Meaning { id: tx.new_id(), gloss: new.gloss, regions })
 }
 
+// Whether all that led to `retired` in this entry now leads to `successor`, or waits if there's
+// none, while everything else in the dictionary has the home that it had.
+spec fn redirects(
+  before: State,
+  after: State,
+  entry: Str,
+  retired: [Int],
+  successor: Int?,
+) -> Bool {
+  every given: MeaningKey {
+    if is_meaning(before, given) {
+      was = home_of(before, given)
+      is_affected = given.entry == entry and was is some(serial) and retired.has(serial)
+      home_of(after, given) == if is_affected { successor } else { was }
+    }
+  }
+}
+
 pub fn add(edit state: State, edit tx: Tx, entry_id: Str, new: NewMeaning) {
+  claim if succeeds { redirects(old state, state, entry_id, [], none) }
+  claim if succeeds and has_no_loose_ends(old state) { has_no_loose_ends(state) }
+
   var entry = error.found(state.entries.get(entry_id))
   serial = entry.lineage.add() catch refusal { fail explained(refusal) }
   state.entries.put(entry_id, entry)
@@ -80,18 +102,30 @@ pub fn add(edit state: State, edit tx: Tx, entry_id: Str, new: NewMeaning) {
 
 pub fn split(edit state: State, edit tx: Tx, key: MeaningKey, parts: [NewMeaning]) {
   require 2 <= parts.size <= max_meanings
+  claim if succeeds { redirects(old state, state, key.entry, [key.serial], none) }
+  claim if succeeds and has_no_loose_ends(old state) { has_no_loose_ends(state) }
 
   var entry = entry_of(state, key)
   serials = entry.lineage.split(key.serial, parts.size) catch refusal { fail explained(refusal) }
   state.entries.put(key.entry, entry)
   regions = at(state, key).regions
   for i, serial in serials {
+    invariant every other: MeaningKey {
+      is_new = other.entry == key.entry and serials[0] <= other.serial < serials[0] + i
+      (state.meanings.row(other) is not none)
+        == (is_new or (old state).meanings.row(other) is not none)
+    }
+
     describe(edit state, edit tx, MeaningKey { ..key, serial }, parts[i], regions)
   }
 }
 
 pub fn merge(edit state: State, edit tx: Tx, entry_id: Str, serials: [Int], new: NewMeaning) {
   require not serials.is_empty()
+  claim if succeeds {
+    (old state).entries.row(entry_id) is some(entry)
+      and redirects(old state, state, entry_id, serials, entry.lineage.fates.size)
+  }
 
   var entry = error.found(state.entries.get(entry_id))
   merged = entry.lineage.merge(serials) catch refusal { fail explained(refusal) }
@@ -109,12 +143,17 @@ fn union(lists: [List<RegionCode>]) -> List<RegionCode> {
 }
 
 pub fn withdraw(edit state: State, key: MeaningKey) {
+  claim if succeeds { redirects(old state, state, key.entry, [key.serial], none) }
+
   var entry = entry_of(state, key)
   entry.lineage.withdraw(key.serial) catch refusal { fail explained(refusal) }
   state.entries.put(key.entry, entry)
 }
 
 pub fn renumber(edit state: State, entry_id: Str, order: [Int]) {
+  claim redirects(old state, state, entry_id, [], none)
+  claim if succeeds { state.entries.row(entry_id)?.lineage.order == order }
+
   var entry = error.found(state.entries.get(entry_id))
   entry.lineage.renumber(order) catch refusal { fail explained(refusal) }
   state.entries.put(entry_id, entry)

@@ -15,11 +15,14 @@ pub spec fn home_of(state: State, key: MeaningKey) -> Int? {
   home_in(entry.lineage.fates, key.serial)
 }
 
+// Whether `key` is in its entry's history.
+pub spec fn is_meaning(state: State, key: MeaningKey) -> Bool {
+  state.entries.row(key.entry) is some(entry) and 0 <= key.serial < entry.lineage.fates.size
+}
+
 // Whether `key` is a meaning that has no home, because of a split or a withdrawal.
 pub spec fn needs_choice(state: State, key: MeaningKey) -> Bool {
-  state.entries.row(key.entry) is some(entry)
-    and 0 <= key.serial < entry.lineage.fates.size
-    and home_in(entry.lineage.fates, key.serial) is none
+  is_meaning(state, key) and home_of(state, key) is none
 }
 
 pub spec fn waits(state: State, contribution: Contribution) -> Bool {
@@ -72,5 +75,27 @@ pub spec fn spelling_in(state: State, region: Str, entry: Str, id: Text) -> Text
     spelling.form
   } else {
     none
+  }
+}
+
+// Whether just the meanings in the entries' histories have a gloss and an id, and each contribution
+// is on such meanings. `State.rules` proves that every change keeps this true.
+pub spec fn has_no_loose_ends(state: State) -> Bool {
+  (every key: MeaningKey {
+    is_meaning(state, key) == (state.meanings.row(key) is not none)
+  })
+    and every id: Text {
+      if state.contributions.row(id) is some(saved) {
+        is_meaning(state, saved.meaning)
+          and if saved.target is some(target) { is_meaning(state, target) } else { true }
+      }
+    }
+}
+
+// No contribution drops out of sight: unless it's rejected, it's either attached or waiting.
+pub proof fn nothing_is_stranded(state: State, id: Text) {
+  require has_no_loose_ends(state)
+  claim if state.contributions.row(id) is some(saved) and not saved.is_rejected {
+    is_attached(state, saved) != waits(state, saved)
   }
 }

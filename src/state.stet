@@ -6,6 +6,7 @@ import ./access { Role }
 import ./alphabet { Alphabet, southern_quechua }
 import ./fields { Prose, RegionCode, Word }
 import ./lineage { Lineage }
+import ./placement { has_no_loose_ends }
 
 pub const max_regions = 200
 const max_entries = 100_000
@@ -133,6 +134,8 @@ fn State.is_placed_as_sent(self, contribution: Contribution) -> Bool {
   contribution.target is some(target) and @has_id(target, reference.target)
 }
 
+pub proof fn a_new_dictionary_has_no_loose_ends() { claim has_no_loose_ends(State {}) }
+
 pub const database = saved_state.Database<State>.new()
 
 pub State is saved_state.Stored {
@@ -251,5 +254,10 @@ pub State is saved_state.Stored {
       regions.size() <= max_regions,
       message: "There can be at most 200 regions.",
     )
+
+    // The tests of these rules skip this proof, and no route may.
+    if not tx.skips_proof {
+      proved require if has_no_loose_ends(before) { has_no_loose_ends(after) }
+    }
   }
 }
