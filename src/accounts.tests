@@ -1,3 +1,4 @@
+import tasks
 import server/scenarios
 import ./helpers { join_as, sign_in_as, sign_up, with_server }
 
@@ -27,5 +28,22 @@ test "an editor can't hand out roles, and an admin can't lose theirs" {
     expect editor.put("/members/{editor_id}/role", `{"role":"admin"}`).status() == 403
     expect admin.put("/members/{admin_id}/role", `{"role":"reader"}`).status() == 403
     expect admin.put("/members/nobody/role", `{"role":"reader"}`).status() == 404
+  })
+}
+
+test "an editor who's demoted during a change either makes it or is refused" {
+  with_server(() => {
+    (admin, editor) = (sign_in_as("admin"), join_as(:editor, "eva"))
+    path = "/members/{admin.get("/members").text_at("members.1.id")}/role"
+    statuses = simulate(only: [], () => tasks.map_index(2, i => {
+      if i == 0 {
+        admin.put(path, `{"role":"contributor"}`).status()
+      } else {
+        editor.put("/regions/cusco", `{"name":"Cusco"}`).status()
+      }
+    }))
+
+    is_saved = admin.get("/regions").int_at("regions.size") == 1
+    expect statuses == [204, if is_saved { 200 } else { 403 }]
   })
 }

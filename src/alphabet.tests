@@ -21,7 +21,8 @@ test "the longest letter wins wherever it is in the alphabet, and there's no goi
 
 test "case, composed accents and the kind of apostrophe make no difference" {
   quechua = southern_quechua()
-  expect quechua.sort_key(each("CH'AÑA", "ch’an\u{303}a", "Chʼaña")) == quechua.sort_key("ch'aña")
+  typed = each("CH'AÑA", "ch’an\u{303}a", "Chʼaña", "chꞌaña", "CHꞋAN\u{303}A")
+  expect quechua.sort_key(typed) == quechua.sort_key("ch'aña")
   expect Alphabet(["Q’", "N\u{303}"]).letters == ["q'", "ñ"]
 }
 

@@ -1,8 +1,8 @@
 import tasks
 import server/scenarios { anonymous, day, kill, start, wait }
 import ./helpers {
-  add_entry, column, example, join_as, merged, send, set_up_editor, spelling, split_into,
-  with_server,
+  add_entry, column, example, join_as, merged, send, set_up_editor, sign_in_as, spelling,
+  split_into, with_server,
 }
 
 with scenarios
@@ -141,5 +141,48 @@ test "a spelling needs a region that exists, and waits after a split" {
     late = send(editor, [spelling("quito", "yacu", yaku.meanings[0])])
     expect late.text_at("contributions.0.status") == "waiting"
     expect spellings(yaku.id, 0).is_empty() and spellings(yaku.id, 1).is_empty()
+  })
+}
+
+test "an example is shown everywhere in the words that were sent" {
+  with_server(() => {
+    (editor, ann) = (set_up_editor(), join_as(:contributor, "ann"))
+    yaku = add_entry(editor, "yaku", ["water"])
+    (sentence, translation) = ("Ch’uya  YAKUTA upyan\u{303}i. ", `I drink "clear" <water>.`)
+    content = json.object()
+      .put("type", "example")
+      .put("sentence", sentence)
+      .put("translation", translation)
+      .put("region", "quito")
+    item = json.object().put("key", "1").put("meaning", yaku.meanings[0]).object("content", content)
+    expect send(ann, [item.finish()]).status() == 200
+
+    own = ann.get("/contributions")
+    page = anonymous().get("/entries/{yaku.id}")
+    for (reply, path) in [
+      (own, "contributions.0.content"),
+      (page, "meanings.0.examples.0"),
+      (anonymous().get("/editions/quito"), "entries.0.meanings.0.examples.0"),
+    ] {
+      expect reply.text_at("{path}.sentence") == sentence
+      expect reply.text_at("{path}.translation") == translation
+    }
+
+    expect page.text_at("meanings.0.examples.0.region") == "quito"
+    members = sign_in_as("admin").get("/members")
+    expect members.text_at("members.2.name") == "ann"
+    expect own.text_at("contributions.0.author") == members.text_at("members.2.id")
+  })
+}
+
+test "a contributor's own list comes in pages, and misses none" {
+  with_server(() => {
+    editor = set_up_editor()
+    water = add_entry(editor, "yaku", ["water"]).meanings[0]
+    _ = send(editor, ["c", "a", "b"].map(sentence => example(sentence, water)))
+    first = editor.get("/contributions?limit=2")
+    second = editor.get("/contributions?limit=2&from={first.text_at("next")}")
+    expect column(first, "contributions", "key") == ["c", "a"]
+    expect column(second, "contributions", "key") == ["b"] and not second.contains("next")
   })
 }

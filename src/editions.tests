@@ -1,7 +1,9 @@
+import json
+import tasks
 import server/scenarios { TestClient, anonymous }
 import ./helpers {
-  add_entry, example, fetch_edition, merged, printed, reference, send, set_up_editor, sign_up,
-  spelling, split_into, with_server,
+  add_entry, example, fetch_edition, join_as, merged, printed, reference, send, set_up_editor,
+  sign_up, spelling, split_into, with_server,
 }
 
 with scenarios
@@ -91,5 +93,55 @@ test "a page refers to entries on other pages, and its revision shows any change
     expect fetch_edition("cusco?offset=3").entries.is_empty()
     _ = send(editor, [example("a", yaku.meanings[0])])
     expect fetch_edition("cusco").revision == first.revision + 1
+  })
+}
+
+// Otherwise a reader could join pages whose cross-references and numbers don't match.
+test "each kind of edit that can alter an edition gives it a new revision" {
+  with_server(() => {
+    editor = set_up_editor()
+    yaku = add_entry(editor, "yaku", ["water", "river"])
+    id = send(editor, [example("a", yaku.meanings[0])]).text_at("contributions.0.id")
+    order = json.object().put("meanings", yaku.meanings.reversed()).finish()
+    earlier = fetch_edition("cusco").revision
+    reply = match each(0..5) {
+      0 => editor.put("/alphabet", `{"letters":["y","a"]}`)
+      1 => editor.patch("/entries/{yaku.id}", `{"headword":"unu"}`)
+      2 => editor.put("/entries/{yaku.id}/order", order)
+      3 => editor.patch("/meanings/{yaku.meanings[0]}", `{"regions":["quito"]}`)
+      else => editor.post("/contributions/{id}/rejection", "")
+    }
+
+    expect reply.status() == 200 and fetch_edition("cusco").revision == earlier + 1
+  })
+}
+
+test "an edition that's read during a renumbering has all the old numbers or all the new" {
+  with_server(() => {
+    editor = set_up_editor()
+    (yaku, mayu) = (add_entry(editor, "yaku", ["a", "b"]), add_entry(editor, "mayu", ["c"]))
+    _ = send(editor, [reference(mayu.meanings[0], yaku.meanings[1])])
+    order = json.object().put("meanings", yaku.meanings.reversed()).finish()
+    _ = simulate(only: [], () => tasks.map_index(3, i => {
+      if i == 0 {
+        expect editor.put("/entries/{yaku.id}/order", order).status() == 200
+      } else {
+        lines = printed("cusco")
+        expect lines == ["mayu 1. c see yaku 2", "yaku 1. a", "yaku 2. b"]
+          or lines == ["mayu 1. c see yaku 1", "yaku 1. b", "yaku 2. a"]
+      }
+    }))
+  })
+}
+
+test "two contributors' equal examples are both shown, and their equal spellings once" {
+  with_server(() => {
+    (editor, ann) = (set_up_editor(), join_as(:contributor, "ann"))
+    water = add_entry(editor, "yaku", ["water"]).meanings[0]
+    for author in [editor, ann] {
+      expect send(author, [example("a", water), spelling("quito", "yacu", water)]).status() == 200
+    }
+
+    expect printed("quito") == ["yacu 1. water [yacu] <a> <a>"]
   })
 }

@@ -1,5 +1,6 @@
 import tasks
 import server/scenarios { anonymous }
+import ./entry_view { EntryView }
 import ./helpers { add_entry, column, merged, set_up_editor, split_into, with_server }
 
 with scenarios
@@ -99,5 +100,41 @@ test "when a meaning is split and merged at once, only one of those happens" {
     } else {
       expect glosses(yaku.id) == ["c"]
     }
+  })
+}
+
+test "an editor can give parts and merged meanings other regions, which a new gloss leaves alone" {
+  with_server(() => {
+    editor = set_up_editor()
+    yaku = add_entry(editor, "yaku", ["water"])
+    _ = editor.patch("/meanings/{yaku.meanings[0]}", `{"regions":["quito"]}`)
+    parts = `{"parts":[{"gloss":"a","regions":["cusco"]},{"gloss":"b","regions":[]},{"gloss":"c"}]}`
+    shown = editor.post("/meanings/{yaku.meanings[0]}/split", parts)
+    expect [0, 1, 2].map(i => shown.json_at("meanings.{i}.regions"))
+      == [`["cusco"]`, "[]", `["quito"]`]
+
+    ids = column(shown, "meanings", "id")
+    both = json.object().put("meanings", ids[..2]).put("gloss", "ab").put("regions", ["quito"])
+    whole = editor.post("/entries/{yaku.id}/merge", both.finish())
+    expect whole.json_at("meanings.0.regions") == `["quito"]`
+
+    reworded = editor.patch("/meanings/{ids[2]}", `{"gloss":"d"}`)
+    expect reworded.json_at("meanings.1.regions") == `["quito"]`
+  })
+}
+
+test "an entry with 1,000 meanings in its history can still be renumbered, but takes no more" {
+  with_server(() => {
+    editor = set_up_editor()
+    hundred: List<Str> = List.filled(100, "a")
+    yaku = add_entry(editor, "yaku", hundred)
+    for id in yaku.meanings[..9] { _ = split_into(editor, id, hundred) }
+
+    refused = editor.post("/entries/{yaku.id}/meanings", `{"gloss":"a"}`)
+    expect refused.status() == 409 and refused.text_at("error") == "too_many"
+    ids = json.decode<EntryView>(anonymous().get("/entries/{yaku.id}").body).meanings
+      .map(it => it.id)
+    expect ids.size == 991
+    expect editor.put("/entries/{yaku.id}/order", listing(ids.reversed())).status() == 200
   })
 }

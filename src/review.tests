@@ -115,6 +115,8 @@ test "both ends of a cross-reference follow merges and renumberings" {
     expect editor.put("/entries/{mayu.id}/order", order).status() == 200
     shown = anonymous().get("/entries/{yaku.id}")
     expect shown.text_at("{path}.id") == flow and shown.int_at("{path}.number") == 1
+    expect ["entry", "headword", "gloss"].map(field => shown.text_at("{path}.{field}"))
+      == [mayu.id, "mayu", "flow"]
   })
 }
 
@@ -150,5 +152,40 @@ test "a cross-reference takes an editor and two meanings, and nothing else has a
         expect case.editor.post("/contributions/{case.id}/{action}", body).status() == 400
       }
     }
+  })
+}
+
+test "a cross-reference that's moved onto its own target is listed once when both ends wait" {
+  with_server(() => {
+    editor = set_up_editor()
+    yaku = add_entry(editor, "yaku", ["water", "river"])
+    id = send(editor, [reference(yaku.meanings[0], yaku.meanings[1])]).text_at("contributions.0.id")
+    expect editor.post("/contributions/{id}/move", place_on(yaku.meanings[1])).status() == 200
+    _ = split_into(editor, yaku.meanings[1], ["a", "b"])
+    expect column(editor.get("/waiting"), "contributions", "id") == [id]
+    expect anonymous().get("/entries/{yaku.id}").int_at("waiting") == 1
+  })
+}
+
+test "an example waits whether its part is split just before the choice or just after" {
+  with_server(() => {
+    case = waiting_example()
+    halves = `{"parts":[{"gloss":"rain"},{"gloss":"dew"}]}`
+    statuses = simulate(only: [], () => tasks.map_index(2, i => {
+      if i == 0 {
+        case.editor.post("/meanings/{case.parts[0]}/split", halves).status()
+      } else {
+        case.post("choice", case.parts[0])
+      }
+    }))
+
+    candidates = column(case.editor.get("/waiting"), "contributions.0.meaning.candidates", "gloss")
+    if statuses == [200, 200] {
+      expect candidates == ["rain", "dew"]
+    } else {
+      expect statuses == [200, 409] and candidates == ["rain", "dew", "river"]
+    }
+
+    expect case.example_counts() == [0, 0, 0, 0]
   })
 }
