@@ -36,7 +36,8 @@
 - What was already attached to a meaning waits after a split too, just as late work does.
 - A contribution has one home. If a spelling suits both parts of a split, send it again for the other.
 - What was on a withdrawn meaning waits with no candidates, until it's moved or rejected.
-- A cross-reference waits while either end does. It can't be sent with the same meaning at both ends.
+- A cross-reference waits while either end does. It can't be sent with the same meaning at both ends,
+  though a move or a choice can put it there.
 - The first choice stands, and a second gets 409. A move corrects one, and also undoes a rejection.
 - An upload is saved whole or not at all. A key that's sent again with anything different gets 409,
   and with the same content changes nothing, even after a choice or a rejection.
@@ -45,6 +46,7 @@
 - They leave out what's waiting or rejected, and other regions' spellings and examples.
 - An entry is headed and sorted by the region's oldest spelling of its first meaning that has one, or
   else by its usual headword.
+- Equal spellings of a meaning are shown once, but equal examples are all shown.
 - Entries that are spelled alike in an edition get homograph numbers, oldest first.
 - A cross-reference is left out if its target isn't in the edition, or if merges have made it a repeat
   or turned it on itself.
