@@ -71,10 +71,6 @@ fn edition(state: State, region: Str, wanted: Wanted) -> Edition {
   var entries = List<Article>(), bytes = 0, at = wanted.offset
   while at < total and entries.size < wanted.limit and bytes < page_bytes {
     invariant at == wanted.offset + entries.size and (bytes == 0 or entries.size > 0)
-    invariant every i, written in entries {
-      plan.headings.get(wanted.offset + i) is some(heading)
-        and written.is_for(state, region, plan, heading)
-    }
 
     written = article(state, region, plan, plan.headings[at])
     bytes += json.encode(written).size

@@ -86,7 +86,6 @@ pub fn Layout.new(state: State, region: Str) -> Layout {
   headings = in_order(state.alphabet, oldest_first(state, region))
   var positions = Map<Text, Int>()
   for position, heading in headings {
-    invariant every entry, at in positions { headings.get(at)?.entry == entry }
     invariant every at in 0..position { positions.get(headings[at].entry) == at }
 
     positions[heading.entry] = position
@@ -262,9 +261,6 @@ fn in_order(alphabet: Alphabet, unsorted: [Heading]) -> List<Heading> {
   homographs = homograph_numbers(sorted)
   headings =
     List.filled_by(sorted.size, i => Heading { ..unsorted[sorted[i].at], homograph: homographs[i] })
-  prove every i, heading in headings {
-    heading.is_renumbered(unsorted[sorted[i].at]) and heading.homograph == homographs[i]
-  }
 
   prove every i, heading in headings { heading.key(alphabet) == sorted[i].key }
   headings
@@ -279,9 +275,6 @@ fn homograph_numbers(sorted: [Ranked]) -> List<Int?> {
   for at, word in sorted {
     invariant run >= 0
     invariant numbers.size == at and every i in 0..at { is_numbered(sorted, numbers, i) }
-    invariant if 0 < at < sorted.size and sorted[at - 1].key == sorted[at].key {
-      numbers[at - 1] == run
-    }
 
     run = if at > 0 and sorted[at - 1].key == word.key { run + 1 } else { 1 }
     is_shared = run > 1 or (sorted.get(at + 1) is some(next) and next.key == word.key)

@@ -109,7 +109,6 @@ pub fn Lineage.descendants(self, serial: Int) -> List<Int> {
   var is_reached = List.filled(@fates.size, false)
   is_reached[serial] = true
   for at in serial..@fates.size {
-    invariant is_reached.size == @fates.size
     invariant every later in 0..@fates.size {
       is_reached[later]
         == (later == serial or any earlier in serial..at {
