@@ -225,7 +225,7 @@ pub spec fn is_in_order(alphabet: Alphabet, headings: [Heading]) -> Bool {
   }
 }
 
-spec fn Heading.is_renumbered(self, plain: Heading) -> Bool {
+spec fn Heading.is_numbered_copy_of(self, plain: Heading) -> Bool {
   @entry == plain.entry
     and @headword == plain.headword
     and @lineage == plain.lineage
@@ -247,7 +247,7 @@ spec fn has_no_entry_twice(headings: [Heading]) -> Bool {
 fn in_order(alphabet: Alphabet, unsorted: [Heading]) -> List<Heading> {
   proved require are_oldest_first(unsorted)
   claim every heading in result {
-    any plain in unsorted { heading.is_renumbered(plain) }
+    any plain in unsorted { heading.is_numbered_copy_of(plain) }
   }
 
   claim every plain in unsorted {

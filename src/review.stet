@@ -127,6 +127,12 @@ fn apply_choice(state: State, edit contribution: Contribution, place: Place) {
     }
   }
 
+  // An editor can always choose a candidate.
+  claim succeeds
+    == (not old contribution.is_rejected
+      and can_choose(state, old contribution.meaning, place.meaning)
+      and can_choose(state, old contribution.target, place.target))
+
   if contribution.is_rejected { fail not_waiting() }
   if place.meaning is some(chosen) {
     contribution.meaning = candidate(state, contribution.meaning, "meaning", chosen)
@@ -145,6 +151,12 @@ spec fn is_choice(state: State, waiting: MeaningKey, id: Str, chosen: MeaningKey
     and state.entries.row(waiting.entry) is some(entry)
     and entry.lineage.order.has(chosen.serial)
     and has_become(entry.lineage.fates, waiting.serial, chosen.serial)
+}
+
+// An end that a request leaves out needs no candidate.
+spec fn can_choose(state: State, end: MeaningKey?, named: Text?) -> Bool {
+  id = named else return true
+  end is some(waiting) and any chosen: MeaningKey { is_choice(state, waiting, id, chosen) }
 }
 
 fn not_waiting() -> error.Error {
