@@ -90,9 +90,26 @@ spec fn redirects(
   }
 }
 
+// The serials of an entry's current meanings, in the order that they're numbered.
+spec fn numbering(state: State, entry_id: Str) -> [Int] {
+  entry = state.entries.row(entry_id) else return []
+  entry.lineage.order
+}
+
+// The serial that an entry's next new meaning gets.
+spec fn next_serial(state: State, entry_id: Str) -> Int {
+  entry = state.entries.row(entry_id) else return 0
+  entry.lineage.fates.size
+}
+
 pub fn add(edit state: State, edit tx: Tx, entry_id: Str, new: NewMeaning) {
   claim if succeeds { redirects(old state, state, entry_id, [], none) }
   claim if succeeds and has_no_loose_ends(old state) { has_no_loose_ends(state) }
+  claim state.entries.differs_only_at(old state.entries, entry_id)
+  claim if succeeds {
+    numbering(state, entry_id)
+      == numbering(old state, entry_id) + [next_serial(old state, entry_id)]
+  }
 
   var entry = error.found(state.entries.get(entry_id))
   serial = entry.lineage.add() catch refusal { fail explained(refusal) }
@@ -104,6 +121,16 @@ pub fn split(edit state: State, edit tx: Tx, key: MeaningKey, parts: [NewMeaning
   require 2 <= parts.size <= max_meanings
   claim if succeeds { redirects(old state, state, key.entry, [key.serial], none) }
   claim if succeeds and has_no_loose_ends(old state) { has_no_loose_ends(state) }
+  claim state.entries.differs_only_at(old state.entries, key.entry)
+
+  // The parts are numbered where the meaning was, and the others keep their order.
+  claim if succeeds {
+    was = numbering(old state, key.entry)
+    first = next_serial(old state, key.entry)
+    was.find(key.serial) is some(place)
+      and numbering(state, key.entry)
+        == was[..place] + range_list(first, first + parts.size) + was[place + 1..]
+  }
 
   var entry = entry_of(state, key)
   serials = entry.lineage.split(key.serial, parts.size) catch refusal { fail explained(refusal) }
@@ -127,6 +154,17 @@ pub fn merge(edit state: State, edit tx: Tx, entry_id: Str, serials: [Int], new:
       and redirects(old state, state, entry_id, serials, entry.lineage.fates.size)
   }
 
+  claim state.entries.differs_only_at(old state.entries, entry_id)
+
+  // The new meaning gets the lowest of their numbers, and the others keep their order.
+  claim if succeeds {
+    was = numbering(old state, entry_id)
+    now = numbering(state, entry_id)
+    successor = next_serial(old state, entry_id)
+    now.find(successor) == was.find_where(serial => serials.has(serial))
+      and now.filter(serial => serial != successor) == was.filter(serial => not serials.has(serial))
+  }
+
   var entry = error.found(state.entries.get(entry_id))
   merged = entry.lineage.merge(serials) catch refusal { fail explained(refusal) }
   state.entries.put(entry_id, entry)
@@ -144,6 +182,11 @@ fn union(lists: [List<RegionCode>]) -> List<RegionCode> {
 
 pub fn withdraw(edit state: State, key: MeaningKey) {
   claim if succeeds { redirects(old state, state, key.entry, [key.serial], none) }
+  claim state.entries.differs_only_at(old state.entries, key.entry)
+  claim if succeeds {
+    numbering(state, key.entry)
+      == numbering(old state, key.entry).filter(other => other != key.serial)
+  }
 
   var entry = entry_of(state, key)
   entry.lineage.withdraw(key.serial) catch refusal { fail explained(refusal) }
@@ -152,6 +195,7 @@ pub fn withdraw(edit state: State, key: MeaningKey) {
 
 pub fn renumber(edit state: State, entry_id: Str, order: [Int]) {
   claim redirects(old state, state, entry_id, [], none)
+  claim state.entries.differs_only_at(old state.entries, entry_id)
   claim if succeeds { state.entries.row(entry_id)?.lineage.order == order }
 
   var entry = error.found(state.entries.get(entry_id))
