@@ -123,6 +123,19 @@ pub data ContributionView is Json {
 }
 
 pub fn view(state: State, id: Str, contribution: Contribution) -> ContributionView {
+  claim (result.status is :waiting) == waits(state, contribution)
+  claim (result.status is :attached) == is_attached(state, contribution)
+  claim result.id == id and result.key == contribution.sent.key
+  claim result.content == contribution.sent.content
+
+  // Each end shows its own history, so an editor is offered the right candidates for it.
+  claim result.meaning.is_for(state, contribution.meaning)
+  claim if contribution.target is some(key) {
+    result.target is some(target) and target.is_for(state, key)
+  } else {
+    result.target is none
+  }
+
   ContributionView {
     id,
     author: contribution.sent.author,

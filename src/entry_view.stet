@@ -175,21 +175,27 @@ pub data Trail is Json {
   candidates: List<Mention>?,
 }
 
-pub fn trail(state: State, key: MeaningKey) -> Trail {
-  claim result.id == id_of(state, key.entry, key.serial)
-  claim (result.candidates is not none) == needs_choice(state, key)
-  claim if home_of(state, key) is some(serial) {
-    result.home is some(home) and home.id == id_of(state, key.entry, serial)
-  } else {
-    result.home is none
-  }
+// Whether this names the meaning `key`, and has its home or else all its candidates, in order.
+pub spec fn Trail.is_for(self, state: State, key: MeaningKey) -> Bool {
+  @id == id_of(state, key.entry, key.serial)
+    and (@candidates is not none) == needs_choice(state, key)
+    and (if home_of(state, key) is some(serial) {
+      @home is some(home) and home.id == id_of(state, key.entry, serial)
+    } else {
+      @home is none
+    })
+    and if @candidates is some(candidates) and state.entries.row(key.entry) is some(entry) {
+      serials =
+        entry.lineage.order.filter(serial => has_become(entry.lineage.fates, key.serial, serial))
+      candidates.size == serials.size
+        and every i, serial in serials { candidates[i].id == id_of(state, key.entry, serial) }
+    } else {
+      true
+    }
+}
 
-  claim if result.candidates is some(candidates) and state.entries.row(key.entry) is some(entry) {
-    serials =
-      entry.lineage.order.filter(serial => has_become(entry.lineage.fates, key.serial, serial))
-    candidates.size == serials.size
-      and every i, serial in serials { candidates[i].id == id_of(state, key.entry, serial) }
-  }
+pub fn trail(state: State, key: MeaningKey) -> Trail {
+  claim result.is_for(state, key)
 
   (entry, meaning) = (meanings.entry_of(state, key), meanings.at(state, key))
   fate = match entry.lineage.fates[key.serial] {
