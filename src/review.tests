@@ -141,6 +141,19 @@ test "a cross-reference waits until each end that was split is chosen" {
   })
 }
 
+test "a cross-reference whose target was split is in the waiting list of both its entries" {
+  with_server(() => {
+    editor = set_up_editor()
+    (yaku, mayu) = (add_entry(editor, "yaku", ["liquid"]), add_entry(editor, "mayu", ["flow"]))
+    id = send(editor, [reference(yaku.meanings[0], mayu.meanings[0])]).text_at("contributions.0.id")
+    _ = split_into(editor, mayu.meanings[0], ["galaxy", "river"])
+    expect anonymous().get("/entries/{yaku.id}").int_at("waiting") == 1
+    for entry in [mayu, yaku] {
+      expect column(editor.get("/waiting?entry={entry.id}"), "contributions", "id") == [id]
+    }
+  })
+}
+
 test "a cross-reference takes an editor and two meanings, and nothing else has a target" {
   with_server(() => {
     case = waiting_example()
