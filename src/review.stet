@@ -23,11 +23,7 @@ data Wanted is http.Query { entry: Text?, from: Text = "", limit: PageSize = 50 
 // Oldest first.
 fn list_waiting(_: Editor, request: Request, wanted: Wanted) -> ContributionList {
   database.read(request, state => {
-    ids = if wanted.entry is some(id) {
-      Set.of(waiting_on(state, id, error.found(state.entries.get(id))))
-    } else {
-      all_waiting(state)
-    }
+    ids = if wanted.entry is some(id) { waiting_in(state, id) } else { all_waiting(state) }
 
     remaining = ids.keys().filter(id => id >= wanted.from).sorted()
     var page = List<ContributionView>(), bytes = 0
@@ -58,6 +54,23 @@ fn all_waiting(state: State) -> Set<Text> {
   }
 
   ids
+}
+
+// All that the entry's page counts as waiting, and the cross-references from elsewhere that wait
+// for a choice among its meanings.
+fn waiting_in(state: State, entry_id: Str) -> Set<Text> {
+  claim succeeds == state.entries.has(entry_id)
+  claim if succeeds {
+    every id: Text {
+      result.has(id)
+        == (state.contributions.row(id) is some(saved)
+          and waits(state, saved)
+          and (saved.meaning.entry == entry_id
+            or (saved.target is some(to) and to.entry == entry_id and needs_choice(state, to))))
+    }
+  }
+
+  Set.of(waiting_on(state, entry_id, error.found(state.entries.get(entry_id))))
 }
 
 // Whether the contribution `id` waits for a choice at an end that passes `test`.
