@@ -38,6 +38,8 @@
 - What was on a withdrawn meaning waits with no candidates, until it's moved or rejected.
 - A cross-reference waits while either end does. It can't be sent with the same meaning at both ends,
   though a move or a choice can put it there.
+- An entry's `waiting` counts its own contributions that wait, at either end. Its waiting list has
+  those, and also the cross-references from other entries that wait for a choice among its meanings.
 - The first choice stands, and a second gets 409. A move corrects one, and also undoes a rejection.
 - An upload is saved whole or not at all. A key that's sent again with anything different gets 409,
   and with the same content changes nothing, even after a choice or a rejection.

@@ -4,7 +4,7 @@ import json { Json }
 import server/http { Request, Response }
 import server/verbs { Verbs }
 import ./access { Editor }
-import ./contributions { ContributionList, ContributionView, view }
+import ./contributions { ContributionList, ContributionView, status_of, view }
 import ./meanings
 import ./paging { page_bytes, PageSize }
 import ./lineage { has_become }
@@ -70,7 +70,21 @@ fn waiting_in(state: State, entry_id: Str) -> Set<Text> {
     }
   }
 
-  Set.of(waiting_on(state, entry_id, error.found(state.entries.get(entry_id))))
+  var ids = Set.of(waiting_on(state, entry_id, error.found(state.entries.get(entry_id))))
+  for row in state.contributions.all_with_key(it => it.entry, entry_id) {
+    invariant every id: Text {
+      ids.has(id)
+        == (has_waiting_end(state, id, end => end.entry == entry_id)
+          or (_rest.rows_left().get(id) is none
+            and state.contributions.row(id) is some(saved)
+            and saved.meaning.entry == entry_id
+            and waits(state, saved)))
+    }
+
+    if status_of(state, row.value()) is :waiting { ids.add(row.key()) }
+  }
+
+  ids
 }
 
 // Whether the contribution `id` waits for a choice at an end that passes `test`.
