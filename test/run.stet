@@ -18,7 +18,8 @@ type Content = example(Example)
 Content is Json { tag = :member("type") }
 data Submission is Json { key: Text, meaning: Text, content: Content }
 
-const longest_text = "a".repeat(2_000)
+// JSON takes six bytes for each of these.
+const longest_text = "\u{1}".repeat(2_000)
 const admin = Login { name: "admin", password: "a long password" }
 
 // Starts the server, and waits until it says that it's ready.
@@ -49,7 +50,9 @@ fn add_entry(api: web.Client, headword: Str, count: Int) -> Entry {
 fn upload_500(api: web.Client, batch: Int, meaning: Str) {
   content = Content.example(Example { sentence: longest_text, translation: longest_text })
   items = List.filled_by(500, i => Submission { key: "{batch} {i}", meaning, content })
-  _ = api.post("/contributions", :json(json.object().put("contributions", items).finish()))
+  for chunk in items.chunks(125) {
+    _ = api.post("/contributions", :json(json.object().put("contributions", chunk).finish()))
+  }
 }
 
 // It has 1,000 meanings in its history and 5,000 examples, of which 500 wait for an editor.
@@ -67,7 +70,9 @@ fn add_largest_entry(api: web.Client) -> Entry {
 }
 
 fn fetch(api: web.Client, path: Url) -> json.Tree {
-  json.parse(api.request(path, web.Request { max_body: 64 << 20 }).body).root().tree()
+  json.parse(api.request(path, web.Request { max_body: 256 << 20, timeout: 60s }).body)
+    .root()
+    .tree()
 }
 
 fn main() {
