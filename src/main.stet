@@ -15,6 +15,7 @@ import ./alphabet_routes
 import ./contributions
 import ./editions
 import ./entries
+import ./reading
 import ./regions
 import ./reshaping
 import ./review
@@ -22,6 +23,9 @@ import ./state { database, State }
 
 // A saved contribution only changes when an editor chooses its place, moves it or rejects it.
 claim never uses State.revise_contribution except [review.choose, review.move, review.reject]
+
+// No route reads rows and then writes their JSON where the CPU limit would stop it.
+claim never uses saved_state.Database.read except [reading.reply]
 
 fn add_routes(edit router: http.Router<Text>) {
   accounts.add_routes(edit router)

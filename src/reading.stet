@@ -1,0 +1,10 @@
+// How a route reads the store. A page of the dictionary can be over 100 MB of JSON, and only work
+// that's inside `database.read` may go on past a request's CPU limit. So the JSON is written there.
+import error
+import json { Json }
+import server/http { Request, Response }
+import ./state { database, State }
+
+pub inline fn reply<T: Json>(request: Request, view: pure fn(State) -> T fails error.Error) -> Response {
+  database.read(request, state => http.json_of(200, view(state)))
+}
