@@ -10,6 +10,7 @@ import ./fields { Word }
 import ./meanings
 import ./paging { Cursor }
 import ./placement { is_attached, waits }
+import ./reading
 import ./state { Content, Contribution, database, MeaningKey, Sent, State }
 
 pub fn add_routes(edit router: http.Router<Text>) {
@@ -150,8 +151,8 @@ pub fn view(state: State, id: Str, contribution: Contribution) -> ContributionVi
 
 pub data ContributionList is Json { contributions: List<ContributionView>, next: Text? }
 
-fn list_own(caller: SignedIn<Text>, request: Request, cursor: Cursor) -> ContributionList {
-  database.read(request, state => {
+fn list_own(caller: SignedIn<Text>, request: Request, cursor: Cursor) -> Response {
+  reading.reply(request, state => {
     own = state.contributions.all_with_key(it => it.author, caller.id)
     page = own.page(cursor.from, cursor.limit, (id, contribution) => view(state, id, contribution))
     ContributionList { contributions: page.items, next: page.next }

@@ -1,18 +1,17 @@
 // The dictionary as one region's readers see it.
 import error
 import json { Json }
-import server/http { Anyone, Request }
+import server/http { Anyone, Request, Response }
 import server/verbs { Verbs }
 import ./fields { Prose }
 import ./layout { are_headings_of, Heading, Layout }
 import ./meanings
 import ./paging { page_bytes }
 import ./placement { home_of, id_of, is_attached, number_in }
+import ./reading
 import ./state { Contribution, database, Example, MeaningKey, State }
 
-pub fn add_routes(edit router: http.Router<Text>) {
-  router.with(paging.long_read, group => group.read("GET /editions/:region", show))
-}
+pub fn add_routes(edit router: http.Router<Text>) { router.read("GET /editions/:region", show) }
 
 type EntryCount = Int where 1 <= it <= 10_000
 data Wanted is http.Query { offset: Size = 0, limit: EntryCount = 10_000 }
@@ -40,8 +39,8 @@ pub data Definition is Json {
 pub data Quotation is Json { sentence: Text, translation: Prose? }
 pub data Citation is Json { entry: Text, headword: Text, homograph: Int?, number: Int }
 
-fn show(_: Anyone, request: Request, region: Str, wanted: Wanted) -> Edition {
-  database.read(request, state => edition(state, region, wanted))
+fn show(_: Anyone, request: Request, region: Str, wanted: Wanted) -> Response {
+  reading.reply(request, state => edition(state, region, wanted))
 }
 
 fn edition(state: State, region: Str, wanted: Wanted) -> Edition {

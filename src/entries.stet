@@ -11,10 +11,11 @@ import ./lineage { Lineage }
 import ./meanings { NewMeaning, RegionCodes }
 import ./paging { PageSize }
 import ./placement { has_no_loose_ends }
+import ./reading
 import ./state { database, Entry }
 
 pub fn add_routes(edit router: http.Router<Text>) {
-  router.with(paging.long_read, group => group.read("GET /entries", list))
+  router.read("GET /entries", list)
   router.read("GET /entries/:id", show)
   router.write("POST /entries", create)
   router.write("PATCH /entries/:id", respell)
@@ -26,8 +27,8 @@ data Search is http.Query { starts_with: Text = "", offset: Size = 0, limit: Pag
 data Headword is Json { id: Text, headword: Text }
 data EntryList is Json { total: Int, entries: List<Headword> }
 
-fn list(_: Anyone, request: Request, search: Search) -> EntryList {
-  database.read(request, state => {
+fn list(_: Anyone, request: Request, search: Search) -> Response {
+  reading.reply(request, state => {
     prefix = fold(search.starts_with)
     var ids = List<Text>(), headwords = List<Text>()
     for row in state.entries.all() {
@@ -46,8 +47,8 @@ fn list(_: Anyone, request: Request, search: Search) -> EntryList {
   })
 }
 
-fn show(_: Anyone, request: Request, id: Str) -> EntryView {
-  database.read(request, state => entry_view.of(state, id))
+fn show(_: Anyone, request: Request, id: Str) -> Response {
+  reading.reply(request, state => entry_view.of(state, id))
 }
 
 type FirstMeanings = List<NewMeaning> where 1 <= it.size <= 100

@@ -29,6 +29,11 @@ claim never uses saved_state.Database.read except [reading.reply]
 
 fn add_routes(edit router: http.Router<Text>) {
   accounts.add_routes(edit router)
+  router.with(reading.limits, group => add_dictionary_routes(edit group))
+  router.health("/healthz", () => true)
+}
+
+fn add_dictionary_routes(edit router: http.Router<Text>) {
   alphabet_routes.add_routes(edit router)
   editions.add_routes(edit router)
   regions.add_routes(edit router)
@@ -40,8 +45,6 @@ fn add_routes(edit router: http.Router<Text>) {
     reshaping.add_routes(edit group)
     contributions.add_routes(edit group)
   })
-
-  router.health("/healthz", () => true)
 }
 
 fn sign_in(request: http.SignInRequest) -> auth.SignIn<Text> {

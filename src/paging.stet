@@ -8,6 +8,3 @@ pub data Cursor is http.Query { from: Text = "", limit: PageSize = 50 }
 
 // A page ends with the item that takes it past this size, so that long items can still be sent.
 pub const page_bytes = 16 << 20
-
-// For a list that looks at every entry. It may go on past the CPU limit, behind other requests.
-pub const long_read = http.Options { slow: :cut }

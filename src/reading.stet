@@ -5,6 +5,12 @@ import json { Json }
 import server/http { Request, Response }
 import ./state { database, State }
 
-pub inline fn reply<T: Json>(request: Request, view: pure fn(State) -> T fails error.Error) -> Response {
+// Lets a read go on past the CPU limit even when the server is busy, behind other requests.
+pub const limits = http.Options { slow: :cut }
+
+pub inline fn reply<T: Json>(
+  request: Request,
+  view: pure fn(State) -> T fails error.Error,
+) -> Response {
   database.read(request, state => http.json_of(200, view(state)))
 }

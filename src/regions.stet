@@ -5,6 +5,7 @@ import server/http { Anyone, Request, Response }
 import server/verbs { Verbs }
 import ./access { Editor }
 import ./fields { RegionCode, Word }
+import ./reading
 import ./state { database, Region }
 
 pub fn add_routes(edit router: http.Router<Text>) {
@@ -15,8 +16,8 @@ pub fn add_routes(edit router: http.Router<Text>) {
 data RegionView is Json { code: Text, name: Text }
 data RegionList is Json { regions: List<RegionView> }
 
-fn list(_: Anyone, request: Request) -> RegionList {
-  database.read(request, state => {
+fn list(_: Anyone, request: Request) -> Response {
+  reading.reply(request, state => {
     rows = state.regions.all().to_list()
     RegionList { regions: rows.map(((code, region)) => RegionView { code, name: region.name }) }
   })

@@ -9,6 +9,7 @@ import ./entry_view { Trail }
 import ./fields { Prose }
 import ./lineage { max_meanings }
 import ./meanings { NewMeaning, RegionCodes }
+import ./reading
 import ./state { database, State }
 
 pub fn add_routes(edit router: http.Router<Text>) {
@@ -19,8 +20,8 @@ pub fn add_routes(edit router: http.Router<Text>) {
   router.write("PUT /entries/:id/order", renumber)
 }
 
-fn show(_: Anyone, request: Request, id: Str) -> Trail {
-  database.read(request, state => entry_view.trail(state, error.found(meanings.find(state, id))))
+fn show(_: Anyone, request: Request, id: Str) -> Response {
+  reading.reply(request, state => entry_view.trail(state, error.found(meanings.find(state, id))))
 }
 
 type Parts = List<NewMeaning> where 2 <= it.size <= 100

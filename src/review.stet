@@ -9,10 +9,11 @@ import ./meanings
 import ./paging { page_bytes, PageSize }
 import ./lineage { has_become }
 import ./placement { id_of, needs_choice, waits }
+import ./reading
 import ./state { Contribution, database, Entry, MeaningKey, State }
 
 pub fn add_routes(edit router: http.Router<Text>) {
-  router.with(paging.long_read, group => group.read("GET /waiting", list_waiting))
+  router.read("GET /waiting", list_waiting)
   router.write("POST /contributions/:id/choice", choose)
   router.write("POST /contributions/:id/move", move)
   router.write("POST /contributions/:id/rejection", reject)
@@ -21,8 +22,8 @@ pub fn add_routes(edit router: http.Router<Text>) {
 data Wanted is http.Query { entry: Text?, from: Text = "", limit: PageSize = 50 }
 
 // Oldest first.
-fn list_waiting(_: Editor, request: Request, wanted: Wanted) -> ContributionList {
-  database.read(request, state => {
+fn list_waiting(_: Editor, request: Request, wanted: Wanted) -> Response {
+  reading.reply(request, state => {
     ids = if wanted.entry is some(id) { waiting_in(state, id) } else { all_waiting(state) }
 
     remaining = ids.keys().filter(id => id >= wanted.from).sorted()
