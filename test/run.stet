@@ -1,9 +1,10 @@
 // Runs the built server, for what a simulation can't show: real sockets and files, and the
-// largest entry that the limits allow. PROGRAM has the server's path,
-// PORT a free port, and URL its address.
+// largest entry and edition that the limits allow. PROGRAM has the server's path, PORT a free port,
+// and URL its address.
 import exec
 import json { Json }
 import settings
+import tasks
 import unix
 import web
 
@@ -14,7 +15,8 @@ data Gloss is Json { gloss: Text }
 data Meaning is Json { id: Text }
 data Entry is Json { id: Text, meanings: List<Meaning> }
 data Example { sentence: Text, translation: Text }
-type Content = example(Example)
+data Spelling { region: Text, form: Text }
+type Content = example(Example) | spelling(Spelling)
 Content is Json { tag = :member("type") }
 data Submission is Json { key: Text, meaning: Text, content: Content }
 
@@ -42,22 +44,25 @@ fn start() -> exec.Child {
 
 fn glosses(count: Int) -> List<Gloss> { List.filled(count, Gloss { gloss: longest_text }) }
 
-fn add_entry(api: web.Client, headword: Str, count: Int) -> Entry {
-  body = json.object().put("headword", headword).put("meanings", glosses(count))
+fn add_entry(api: web.Client, headword: Str, meanings: [Gloss]) -> Entry {
+  body = json.object().put("headword", headword).put("meanings", meanings)
   api.post_json<Entry>("/entries", body.finish())
 }
 
-fn upload_500(api: web.Client, batch: Int, meaning: Str) {
-  content = Content.example(Example { sentence: longest_text, translation: longest_text })
-  items = List.filled_by(500, i => Submission { key: "{batch} {i}", meaning, content })
+fn upload(api: web.Client, items: [Submission]) {
   for chunk in items.chunks(125) {
     _ = api.post("/contributions", :json(json.object().put("contributions", chunk).finish()))
   }
 }
 
+fn upload_500(api: web.Client, batch: Int, meaning: Str) {
+  content = Content.example(Example { sentence: longest_text, translation: longest_text })
+  upload(api, List.filled_by(500, i => Submission { key: "{batch} {i}", meaning, content }))
+}
+
 // It has 1,000 meanings in its history and 5,000 examples, of which 500 wait for an editor.
 fn add_largest_entry(api: web.Client) -> Entry {
-  var entry = add_entry(api, "a".repeat(200), 100)
+  var entry = add_entry(api, "a".repeat(200), glosses(100))
   first = copy entry.meanings[0].id
   for _ in 0..9 {
     body = json.object().put("parts", glosses(100)).finish()
@@ -67,6 +72,16 @@ fn add_largest_entry(api: web.Client) -> Entry {
   upload_500(api, 0, first)
   for batch in 1..10 { upload_500(api, batch, entry.meanings[batch].id) }
   entry
+}
+
+// Adds all the entries that there's room for, and uses the rest of the member's 100,000
+// contributions to give them the longest spellings.
+fn fill_dictionary(api: web.Client) {
+  added = tasks.map_index(99_998, max_tasks: 64, i => add_entry(api, "{i}", [Gloss { gloss: "a" }]))
+  upload(api, List.filled_by(95_000, i => {
+    content = Content.spelling(Spelling { region: "quito", form: "{i}".pad_start(200, 'y') })
+    Submission { key: "{i}", meaning: added[i].meanings[0].id, content }
+  }))
 }
 
 fn fetch(api: web.Client, path: Url) -> json.Tree {
@@ -83,7 +98,7 @@ fn main() {
   _ = api.request("/regions/quito", web.Request { method: "PUT", body: :json(`{"name":"Quito"}`) })
 
   largest = add_largest_entry(api)
-  _ = add_entry(api, "yaku", 1)
+  _ = add_entry(api, "yaku", glosses(1))
 
   // All of it is really on the disk.
   _ = exec.stop(server, :kill, 0s)
@@ -94,6 +109,9 @@ fn main() {
   edition = fetch(api, "/editions/quito")
   if edition.at("total").int() != 2 or edition.at("next").int() != 1 { panic("a wrong edition") }
   if fetch(api, "/waiting?limit=200").at("next").opt_text() is none { panic("a wrong queue") }
+
+  fill_dictionary(api)
+  if fetch(api, "/editions/quito").at("total").int() != 100_000 { panic("a wrong full edition") }
 
   // On Windows, :term is a kill.
   stopped = exec.stop(server, :term, 10s)
