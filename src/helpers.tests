@@ -3,7 +3,10 @@ import json
 import server/scenarios { Reply, TestClient, anonymous, as_user }
 import ./access { Role }
 import ./editions { Edition }
+import ./fields { Word }
+import ./lineage { Lineage }
 import ./main
+import ./state { Content, Contribution, Entry, Meaning, MeaningKey, Sent, Spelling, State }
 
 pub fn with_server(scene: fn()) {
   scenarios.run(main.main, settings: ["ADMIN_NAME=admin", "ADMIN_PASSWORD=admin password"], scene)
@@ -122,4 +125,24 @@ pub fn printed(path: Str) -> List<Text> {
   }
 
   lines
+}
+
+// For a test that needs no server. Each entry has one meaning, with these spellings in Quito.
+pub fn spelled_dictionary(entries: Int, forms: [Word]) -> State {
+  var state = State(), history = Lineage()
+  serial = history.add() catch _ { panic("a new entry has room") }
+  for i in 0..entries {
+    id = i.zero_pad(32)
+    meaning = MeaningKey { entry: id, serial }
+    state.entries.put(id, Entry { headword: "yaku", lineage: history })
+    state.meanings.put(meaning, Meaning { id, gloss: "water", regions: [] })
+    for form in forms {
+      key = state.contributions.size().zero_pad(32)
+      content = Content.spelling(Spelling { region: "quito", form })
+      sent = Sent { author: "ann", key, meaning: id, content }
+      state.add_contribution(key, Contribution { sent, received_at: Moment.epoch(), meaning })
+    }
+  }
+
+  state
 }

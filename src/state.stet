@@ -105,6 +105,8 @@ pub type State {
 
 pub State is store.Tables
 
+pub fn State.new() -> State { State {} }
+
 pub fn State.add_contribution(edit self, id: Str, take contribution: Contribution) {
   claim not (old @contributions).has(id) and @contributions.differs_only_at(old @contributions, id)
 

@@ -1,0 +1,16 @@
+import tasks
+import ./fields { Word }
+import ./helpers { spelled_dictionary }
+import ./reading
+
+// Every page of an edition needs the whole layout, so a reader can't ask for less.
+test "a hundredth of a full dictionary is laid out in a hundredth of a request's memory" (
+  drawn: Char,
+) {
+  // Folding makes the last two of these twice and three times as long.
+  char = each(drawn, 'a', '\u{344}', '\u{1d160}')
+  form = Word.of("{char}".repeat(200 / char.utf8_size())) else return
+  state = spelled_dictionary(1_000, [form])
+  limits = tasks.Limits { memory: (reading.limits.memory else (256 << 20)) / 100 }
+  expect tasks.isolated(limits: limits, () => Layout(state, "quito").headings.size) == 1_000
+}
