@@ -82,6 +82,9 @@ fn Alphabet.first_letter(self, text: [u8]) -> Int? {
   longest
 }
 
+// One item of a sort key. It's small because an edition holds the keys of all its entries at once.
+pub type Rank = i16
+
 // The key that a text should have. Each letter is one item, which is its position in the alphabet.
 // A space comes before every letter. Anything else comes after them all, in Unicode's order.
 spec fn ranks(letters: [Text], text: [u8]) -> [Int] {
@@ -96,19 +99,20 @@ spec fn ranks(letters: [Text], text: [u8]) -> [Int] {
 pub spec fn Alphabet.key_of(self, word: Text) -> [Int] { ranks(@letters, fold(word).bytes) }
 
 // Words are in alphabetical order when their keys are in ascending order.
-pub fn Alphabet.sort_key(self, word: Str) -> List<Int> {
+pub fn Alphabet.sort_key(self, word: Str) -> List<Rank> {
   claim result == ranks(@letters, fold(word).bytes)
 
   folded = fold(word)
-  var key = List<Int>(), rest = folded.bytes
+  var key = List<Rank>(), rest = folded.bytes
+  key.reserve(folded.size)
   while not rest.is_empty() {
     invariant key + ranks(@letters, rest) == ranks(@letters, folded.bytes)
 
     if @first_letter(rest) is some(found) {
-      key.push(found)
+      key.push(Rank(found))
       rest = rest[@letters[found].size..]
     } else {
-      key.push(if rest[0] == ' ' { -1 } else { max_letters + Int(rest[0]) })
+      key.push(if rest[0] == ' ' { -1 } else { max_letters + Rank(rest[0]) })
       rest = rest[1..]
     }
   }
@@ -117,7 +121,7 @@ pub fn Alphabet.sort_key(self, word: Str) -> List<Int> {
 }
 
 // `at` is a word's position in the list that was sorted.
-pub data Ranked { at: Int, key: List<Int> }
+pub data Ranked { at: Int, key: List<Rank> }
 
 // Puts words in alphabetical order. Those that are spelled alike stay in the order they came in.
 pub fn Alphabet.sort(self, words: [Text]) -> List<Ranked> {

@@ -11,6 +11,6 @@ test "a hundredth of a full dictionary is laid out in a hundredth of a request's
   char = each(drawn, 'a', '\u{344}', '\u{1d160}')
   form = Word.of("{char}".repeat(200 / char.utf8_size())) else return
   state = spelled_dictionary(1_000, [form])
-  limits = tasks.Limits { memory: (reading.limits.memory else (256 << 20)) / 100 }
+  limits = tasks.Limits { memory: (reading.limits.memory else panic("reads have a limit")) / 100 }
   expect tasks.isolated(limits: limits, () => Layout(state, "quito").headings.size) == 1_000
 }

@@ -5,8 +5,9 @@ import json { Json }
 import server/http { Request, Response }
 import ./state { database, State }
 
-// Lets a read go on past the CPU limit even when the server is busy, behind other requests.
-pub const limits = http.Options { slow: :cut }
+// Lets a read go on past the CPU limit even when the server is busy, behind other requests. The
+// memory is for a full dictionary's layout, together with the largest page.
+pub const limits = http.Options { slow: :cut, memory: 512 << 20 }
 
 pub inline fn reply<T: Json>(
   request: Request,
