@@ -1,9 +1,10 @@
 import json
 import tasks
 import server/scenarios { TestClient, anonymous }
+import ./fields { Word }
 import ./helpers {
   add_entry, example, fetch_edition, join_as, merged, printed, reference, send, set_up_editor,
-  sign_up, spelling, split_into, with_server,
+  sign_up, spelled_dictionary, spelling, split_into, with_server,
 }
 
 with scenarios
@@ -144,4 +145,14 @@ test "two contributors' equal examples are both shown, and their equal spellings
 
     expect printed("quito") == ["yacu 1. water [yacu] <a> <a>"]
   })
+}
+
+// Anyone can ask for this page, as often as they like. A test's CPU time is a count of steps, so
+// the limit doesn't depend on the machine.
+test "an entry that's full of spellings is quick to write" {
+  forms = List.filled_by(5_000, i => Word("{i}".pad_start(200, 'a')))
+  state = spelled_dictionary(1, forms)
+  limits = tasks.Limits { cpu: :total(50ms) }
+  page = tasks.isolated(limits: limits, () => edition(state, "quito", Wanted {}))
+  expect page.entries[0].meanings[0].spellings.size == 5_000
 }

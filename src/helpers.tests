@@ -6,7 +6,7 @@ import ./editions { Edition }
 import ./fields { Word }
 import ./lineage { Lineage }
 import ./main
-import ./state { Content, Contribution, Entry, Meaning, MeaningKey, Sent, Spelling, State }
+import ./state { Content, Contribution, Entry, Meaning, MeaningKey, Region, Sent, Spelling, State }
 
 pub fn with_server(scene: fn()) {
   scenarios.run(main.main, settings: ["ADMIN_NAME=admin", "ADMIN_PASSWORD=admin password"], scene)
@@ -131,6 +131,7 @@ pub fn printed(path: Str) -> List<Text> {
 pub fn spelled_dictionary(entries: Int, forms: [Word]) -> State {
   var state = State(), history = Lineage()
   serial = history.add() catch _ { panic("a new entry has room") }
+  state.regions.put("quito", Region { name: "Quito" })
   for i in 0..entries {
     id = i.zero_pad(32)
     meaning = MeaningKey { entry: id, serial }
