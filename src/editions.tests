@@ -1,11 +1,11 @@
 import json
 import tasks
 import server/scenarios { TestClient, anonymous }
-import ./fields { Word }
 import ./helpers {
   add_entry, example, fetch_edition, join_as, merged, printed, reference, send, set_up_editor,
-  sign_up, spelled_dictionary, spelling, split_into, with_server,
+  sign_up, contribute, meaning_of, plain_dictionary, spelling, split_into, with_server,
 }
+import ./state { Reference, Spelling }
 
 with scenarios
 
@@ -149,10 +149,20 @@ test "two contributors' equal examples are both shown, and their equal spellings
 
 // Anyone can ask for this page, as often as they like. A test's CPU time is a count of steps, so
 // the limit doesn't depend on the machine.
-test "an entry that's full of spellings is quick to write" {
-  forms = List.filled_by(5_000, i => Word("{i}".pad_start(200, 'a')))
-  state = spelled_dictionary(1, forms)
+test "an entry that's full of any kind of contribution is quick to write" {
+  kind = each(0..3)
+  var state = plain_dictionary(5_001)
+  for i in 1..=5_000 {
+    text = "{i}".pad_start(200, 'a')
+    contribute(edit state, 0, match kind {
+      0 => :example(Example { sentence: text, translation: none, region: none })
+      1 => :reference(Reference { target: meaning_of(i).entry })
+      else => :spelling(Spelling { region: "quito", form: text })
+    })
+  }
+
   limits = tasks.Limits { cpu: :total(50ms) }
-  page = tasks.isolated(limits: limits, () => edition(state, "quito", Wanted {}))
-  expect page.entries[0].meanings[0].spellings.size == 5_000
+  page = tasks.isolated(limits: limits, () => edition(state, "quito", Wanted { limit: 1 }))
+  shown = page.entries[0].meanings[0]
+  expect shown.examples.size + shown.references.size + shown.spellings.size == 5_000
 }

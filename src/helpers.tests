@@ -3,10 +3,9 @@ import json
 import server/scenarios { Reply, TestClient, anonymous, as_user }
 import ./access { Role }
 import ./editions { Edition }
-import ./fields { Word }
 import ./lineage { Lineage }
 import ./main
-import ./state { Content, Contribution, Entry, Meaning, MeaningKey, Region, Sent, Spelling, State }
+import ./state { Content, Contribution, Entry, Meaning, MeaningKey, Region, Sent, State }
 
 pub fn with_server(scene: fn()) {
   scenarios.run(main.main, settings: ["ADMIN_NAME=admin", "ADMIN_PASSWORD=admin password"], scene)
@@ -127,23 +126,32 @@ pub fn printed(path: Str) -> List<Text> {
   lines
 }
 
-// For a test that needs no server. Each entry has one meaning, with these spellings in Quito.
-pub fn spelled_dictionary(entries: Int, forms: [Word]) -> State {
+// The only meaning of one of `plain_dictionary`'s entries. Its id is the same as its entry's.
+pub fn meaning_of(entry: Int) -> MeaningKey { MeaningKey { entry: entry.zero_pad(32), serial: 0 } }
+
+// For a test that needs no server. It has the region quito.
+pub fn plain_dictionary(entries: Int) -> State {
   var state = State(), history = Lineage()
-  serial = history.add() catch _ { panic("a new entry has room") }
+  _ = history.add() catch _ { panic("a new entry has room") }
   state.regions.put("quito", Region { name: "Quito" })
   for i in 0..entries {
-    id = i.zero_pad(32)
-    meaning = MeaningKey { entry: id, serial }
-    state.entries.put(id, Entry { headword: "yaku", lineage: history })
-    state.meanings.put(meaning, Meaning { id, gloss: "water", regions: [] })
-    for form in forms {
-      key = state.contributions.size().zero_pad(32)
-      content = Content.spelling(Spelling { region: "quito", form })
-      sent = Sent { author: "ann", key, meaning: id, content }
-      state.add_contribution(key, Contribution { sent, received_at: Moment.epoch(), meaning })
-    }
+    key = meaning_of(i)
+    state.entries.put(key.entry, Entry { headword: "yaku", lineage: history })
+    state.meanings.put(key, Meaning { id: key.entry, gloss: "water", regions: [] })
   }
 
   state
+}
+
+// Adds a contribution to one of `plain_dictionary`'s entries.
+pub fn contribute(edit state: State, entry: Int, content: Content) {
+  (id, meaning) = (state.contributions.size().zero_pad(32), meaning_of(entry))
+  target = if content is :reference(to) {
+    some(MeaningKey { entry: to.target, serial: 0 })
+  } else {
+    none
+  }
+
+  sent = Sent { author: "ann", key: id, meaning: meaning.entry, content }
+  state.add_contribution(id, Contribution { sent, received_at: Moment.epoch(), meaning, target })
 }
