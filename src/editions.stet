@@ -9,7 +9,7 @@ import ./meanings
 import ./paging { page_bytes }
 import ./placement { home_of, id_of, is_attached, number_in }
 import ./reading
-import ./state { Contribution, database, Example, MeaningKey, State }
+import ./state { Contribution, Example, MeaningKey, State }
 
 pub fn add_routes(edit router: http.Router<Text>) { router.read("GET /editions/:region", show) }
 
@@ -90,17 +90,17 @@ fn article(state: State, region: Str, plan: Layout, heading: Heading) -> Article
   proved require are_headings_of(state, region, plan.headings), heading.is_for(state, region)
   claim result.is_for(state, region, plan, heading)
 
-  var definitions = List.filled_by(heading.shown.size, position => {
+  var drafts = List.filled_by(heading.shown.size, position => {
     meaning =
       meanings.at(state, MeaningKey { entry: heading.entry, serial: heading.shown[position] })
-    Definition { id: meaning.id, number: position + 1, gloss: meaning.gloss }
+    Draft { definition: Definition { id: meaning.id, number: position + 1, gloss: meaning.gloss } }
   })
 
   for row in state.contributions.all_with_key(it => it.entry, heading.entry) {
-    invariant are_numbered_as(state, heading, definitions)
-    invariant every position, definition in definitions {
+    invariant are_numbered_as(state, heading, drafts.map(draft => draft.definition))
+    invariant every position, draft in drafts {
       every item: Item {
-        definition.has(item) == any id: Text {
+        draft.definition.has(item) == any id: Text {
           _rest.rows_left().get(id) is none
             and puts(state, region, plan, id, item, heading.entry, position + 1)
         }
@@ -110,14 +110,14 @@ fn article(state: State, region: Str, plan: Layout, heading: Heading) -> Article
     contribution = row.value()
     number = heading.number_of(contribution.meaning.serial) else continue
     item = item_for(state, region, plan, contribution, number) else continue
-    definitions[number - 1].add(item)
+    drafts[number - 1].add(item)
   }
 
   Article {
     id: heading.entry,
     headword: heading.headword,
     homograph: heading.homograph,
-    meanings: definitions,
+    meanings: drafts.map(draft => draft.definition),
   }
 }
 
@@ -151,15 +151,23 @@ fn item_for(
   }
 }
 
+// A definition that's being written. It may get thousands of items, so sets find the repeats.
+type Draft { definition: Definition, forms: Set<Text> = Set(), citations: Set<Citation> = Set() }
+  claim every form: Text { @forms.has(form) == @definition.spellings.has(form) }
+  claim every cited: Citation { @citations.has(cited) == @definition.references.has(cited) }
+
 // Merges can bring repeats together.
-fn Definition.add(edit self, take item: Item) {
-  claim every other: Item { @has(other) == ((old self).has(other) or other == old item) }
-  claim @id == old @id and @number == old @number
+fn Draft.add(edit self, take item: Item) {
+  claim every other: Item {
+    @definition.has(other) == ((old @definition).has(other) or other == old item)
+  }
+
+  claim @definition.id == old @definition.id and @definition.number == old @definition.number
 
   match take item {
-    :spelling(form) => @spellings.push_unique(form)
-    :example(quotation) => @examples.push(quotation)
-    :reference(citation) => @references.push_unique(citation)
+    :spelling(form) => if @forms.add(form) { @definition.spellings.push(form) }
+    :example(quotation) => @definition.examples.push(quotation)
+    :reference(citation) => if @citations.add(citation) { @definition.references.push(citation) }
   }
 }
 
