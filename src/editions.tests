@@ -147,6 +147,16 @@ test "two contributors' equal examples are both shown, and their equal spellings
   })
 }
 
+test "a spelling that was typed on two keyboards is shown once, as it was first sent" {
+  with_server(() => {
+    editor = set_up_editor()
+    thin = add_entry(editor, "llañu", ["thin"]).meanings[0]
+    forms = ["ch’añu", "ch’an\u{303}u", "ch'añu", "Ch'añu"]
+    expect send(editor, forms.map(form => spelling("quito", form, thin))).status() == 200
+    expect printed("quito") == ["ch’añu 1. thin [ch’añu] [Ch'añu]"]
+  })
+}
+
 // Anyone can ask for this page, as often as they like. A test's CPU time is a count of steps, so
 // the limit doesn't depend on the machine.
 test "an entry that's full of any kind of contribution is quick to write" {
