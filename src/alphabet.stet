@@ -39,11 +39,16 @@ pub fn southern_quechua() -> Alphabet {
   }
 }
 
-// Removes the differences that come from a keyboard and not from the word: its case, whether an
-// accent is a character of its own, and which kind of apostrophe marks an ejective.
+// Removes the differences that come from a keyboard and not from the word: whether an accent is a
+// character of its own, and which kind of apostrophe marks an ejective.
+pub fn normalize(word: Str) -> Text {
+  unicode.nfc(word).replace("’", "'").replace("ʼ", "'").replace("ꞌ", "'")
+}
+
+// Removes its case too, for sorting and searching.
 pub fn fold(word: Str) -> Text {
   if word.is_ascii() { return word.lower_ascii() }
-  unicode.nfc(unicode.lower_simple(word)).replace("’", "'").replace("ʼ", "'").replace("ꞌ", "'")
+  normalize(unicode.lower_simple(word))
 }
 
 // The position of the longest of `letters` that `text` starts with.

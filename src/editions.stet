@@ -3,6 +3,7 @@ import error
 import json { Json }
 import server/http { Anyone, Request, Response }
 import server/verbs { Verbs }
+import ./alphabet { normalize }
 import ./fields { Prose }
 import ./layout { are_headings_of, Heading, Layout }
 import ./meanings
@@ -155,6 +156,7 @@ fn item_for(
 type Draft { definition: Definition, forms: Set<Text> = Set(), citations: Set<Citation> = Set() }
   claim every form: Text { @forms.has(form) == @definition.spellings.has(form) }
   claim every cited: Citation { @citations.has(cited) == @definition.references.has(cited) }
+  claim @definition.has_no_repeats()
 
 // Merges can bring repeats together.
 fn Draft.add(edit self, take item: Item) {
@@ -190,6 +192,7 @@ spec fn Article.is_for(self, state: State, region: Str, plan: Layout, heading: H
     and @headword == heading.headword
     and @homograph == heading.homograph
     and are_numbered_as(state, heading, @meanings)
+    and (every definition in @meanings { definition.has_no_repeats() })
     and every position, definition in @meanings {
       every item: Item {
         definition.has(item) == any id: Text {
@@ -212,6 +215,16 @@ spec fn Definition.has(self, item: Item) -> Bool {
     :example(quotation) => @examples.has(quotation)
     :reference(citation) => @references.has(citation)
   }
+}
+
+// No reader sees a spelling or a cross-reference twice under one meaning.
+spec fn Definition.has_no_repeats(self) -> Bool {
+  (every j in 0..@spellings.size {
+    every i in 0..j { normalize(@spellings[i]) != normalize(@spellings[j]) }
+  })
+    and every j in 0..@references.size {
+      every i in 0..j { @references[i] != @references[j] }
+    }
 }
 
 // Whether the contribution `id` puts `item` under the meaning that has this number in this entry.
