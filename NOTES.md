@@ -48,7 +48,8 @@
 - They leave out what's waiting or rejected, and other regions' spellings and examples.
 - An entry is headed and sorted by the region's oldest spelling of its first meaning that has one, or
   else by its usual headword.
-- Equal spellings of a meaning are shown once, but equal examples are all shown.
+- A meaning's spellings are shown once, as first sent, if they differ only in the kind of apostrophe
+  or in composed and separate accents. A capital makes another spelling. Equal examples are all shown.
 - Entries that are spelled alike in an edition get homograph numbers, oldest first.
 - A cross-reference is left out if its target isn't in the edition, or if merges have made it a repeat
   or turned it on itself.

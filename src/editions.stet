@@ -91,17 +91,17 @@ fn article(state: State, region: Str, plan: Layout, heading: Heading) -> Article
   proved require are_headings_of(state, region, plan.headings), heading.is_for(state, region)
   claim result.is_for(state, region, plan, heading)
 
-  var drafts = List.filled_by(heading.shown.size, position => {
+  var definitions = List.filled_by(heading.shown.size, position => {
     meaning =
       meanings.at(state, MeaningKey { entry: heading.entry, serial: heading.shown[position] })
-    Draft { definition: Definition { id: meaning.id, number: position + 1, gloss: meaning.gloss } }
+    Definition { id: meaning.id, number: position + 1, gloss: meaning.gloss }
   })
 
   for row in state.contributions.all_with_key(it => it.entry, heading.entry) {
-    invariant are_numbered_as(state, heading, drafts.map(draft => draft.definition))
-    invariant every position, draft in drafts {
+    invariant are_numbered_as(state, heading, definitions)
+    invariant every position, definition in definitions {
       every item: Item {
-        draft.definition.has(item) == any id: Text {
+        definition.has(item) == any id: Text {
           _rest.rows_left().get(id) is none
             and puts(state, region, plan, id, item, heading.entry, position + 1)
         }
@@ -111,14 +111,14 @@ fn article(state: State, region: Str, plan: Layout, heading: Heading) -> Article
     contribution = row.value()
     number = heading.number_of(contribution.meaning.serial) else continue
     item = item_for(state, region, plan, contribution, number) else continue
-    drafts[number - 1].add(item)
+    definitions[number - 1].add(item)
   }
 
   Article {
     id: heading.entry,
     headword: heading.headword,
     homograph: heading.homograph,
-    meanings: drafts.map(draft => draft.definition),
+    meanings: definitions.map(definition => definition.without_repeats()),
   }
 }
 
@@ -152,25 +152,52 @@ fn item_for(
   }
 }
 
-// A definition that's being written. It may get thousands of items, so sets find the repeats.
-type Draft { definition: Definition, forms: Set<Text> = Set(), citations: Set<Citation> = Set() }
-  claim every form: Text { @forms.has(form) == @definition.spellings.has(form) }
-  claim every cited: Citation { @citations.has(cited) == @definition.references.has(cited) }
-  claim @definition.has_no_repeats()
-
-// Merges can bring repeats together.
-fn Draft.add(edit self, take item: Item) {
-  claim every other: Item {
-    @definition.has(other) == ((old @definition).has(other) or other == old item)
-  }
-
-  claim @definition.id == old @definition.id and @definition.number == old @definition.number
+fn Definition.add(edit self, take item: Item) {
+  claim every other: Item { @has(other) == ((old self).has(other) or other == old item) }
+  claim @id == old @id and @number == old @number
 
   match take item {
-    :spelling(form) => if @forms.add(form) { @definition.spellings.push(form) }
-    :example(quotation) => @definition.examples.push(quotation)
-    :reference(citation) => if @citations.add(citation) { @definition.references.push(citation) }
+    :spelling(form) => @spellings.push(form)
+    :example(quotation) => @examples.push(quotation)
+    :reference(citation) => @references.push(citation)
   }
+}
+
+// Contributors can send the same thing, and merges can bring repeats together.
+fn Definition.without_repeats(self) -> Definition {
+  claim result.has_no_repeats() and result.id == @id and result.number == @number
+  claim every item: Item {
+    if @has(item) { result.covers(item) } else { not result.has(item) }
+  }
+
+  Definition {
+    ..self,
+    spellings: first_of_each(@spellings, form => normalize(form)),
+    references: first_of_each(@references, citation => citation),
+  }
+}
+
+// Keeps the first item with each key. There may be thousands, so a set finds the repeats.
+inline fn first_of_each<T: Copy + Equal, K: Key + Copy>(
+  items: [T],
+  key: pure fn(T) -> K,
+) -> List<T> {
+  var kept = List<T>(), seen = Set<K>()
+  for done, item in items {
+    invariant every k: K {
+      seen.has(k) == any first in kept { key(first) == k }
+    }
+
+    invariant every first in kept { items.has(first) }
+    invariant every i in 0..done { seen.has(key(items[i])) }
+    invariant every j in 0..kept.size {
+      every i in 0..j { key(kept[i]) != key(kept[j]) }
+    }
+
+    if seen.add(key(item)) { kept.push(item) }
+  }
+
+  kept
 }
 
 // Returns none if the target waits for an editor, or isn't in this edition.
@@ -195,9 +222,11 @@ spec fn Article.is_for(self, state: State, region: Str, plan: Layout, heading: H
     and (every definition in @meanings { definition.has_no_repeats() })
     and every position, definition in @meanings {
       every item: Item {
-        definition.has(item) == any id: Text {
+        is_put = any id: Text {
           puts(state, region, plan, id, item, heading.entry, position + 1)
         }
+
+        if is_put { definition.covers(item) } else { not definition.has(item) }
       }
     }
 }
@@ -215,6 +244,12 @@ spec fn Definition.has(self, item: Item) -> Bool {
     :example(quotation) => @examples.has(quotation)
     :reference(citation) => @references.has(citation)
   }
+}
+
+// Whether it has the item, or the same spelling from another keyboard.
+spec fn Definition.covers(self, item: Item) -> Bool {
+  :spelling(form) = item else return @has(item)
+  any shown in @spellings { normalize(shown) == normalize(form) }
 }
 
 // No reader sees a spelling or a cross-reference twice under one meaning.
