@@ -26,6 +26,11 @@ test "case, composed accents and the kind of apostrophe make no difference" {
   expect Alphabet(["Q’", "N\u{303}"]).letters == ["q'", "ñ"]
 }
 
+test "a dotted capital I and a final sigma are no exceptions" {
+  (a, b) = each(("İnti", "I\u{307}nti"), ("ΟΣ", "ος"))
+  expect southern_quechua().sort_key(a) == southern_quechua().sort_key(b)
+}
+
 test "a space comes before the letters, and other characters after them" {
   expect_order(southern_quechua(), ["", "a", "a y", "aa", "ay", "a-a", "ab", "aé", "a中"])
   expect_order(Alphabet([]), ["a", "b", "ch", "d"])
