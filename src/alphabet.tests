@@ -31,6 +31,17 @@ test "a dotted capital I and a final sigma are no exceptions" {
   expect southern_quechua().sort_key(a) == southern_quechua().sort_key(b)
 }
 
+test "every character folds as its separate accents and its capital do" {
+  for code in 0..0x30000 {
+    char = Char.of(u32(code)) else continue
+    folded = fold("{char}")
+    expect fold(unicode.nfd("{char}")) == folded
+
+    // Only Turkish and Azerbaijani pair I with the dotless ı.
+    if char != 'ı' { expect fold("{unicode.upper_char(char)}") == folded }
+  }
+}
+
 test "a space comes before the letters, and other characters after them" {
   expect_order(southern_quechua(), ["", "a", "a y", "aa", "ay", "a-a", "ab", "aé", "a中"])
   expect_order(Alphabet([]), ["a", "b", "ch", "d"])
