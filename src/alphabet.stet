@@ -48,7 +48,7 @@ pub fn normalize(word: Str) -> Text {
 // Removes its case too, for sorting and searching.
 pub fn fold(word: Str) -> Text {
   if word.is_ascii() { return word.lower_ascii() }
-  normalize(unicode.lower_simple(word))
+  normalize(unicode.fold_simple(unicode.nfd(word)))
 }
 
 // The position of the longest of `letters` that `text` starts with.
