@@ -13,5 +13,6 @@ pub inline fn reply<T: Json>(
   request: Request,
   view: pure fn(State) -> T fails error.Error,
 ) -> Response {
-  database.read(request, state => http.json_of(200, view(state)))
+  // Unless it's shared, the reply is copied out of the read, and that counts toward the limit too.
+  database.read(request, state => http.json_of(200, view(state)).shared())
 }
