@@ -3,8 +3,8 @@
 import json
 import server/scenarios { TestClient, kill, start }
 import ./helpers {
-  add_entry, column, example, merged, printed, reference, send, set_up_editor, spelling, split_into,
-  with_server,
+  add_entry, column, example, fetch_edition, merged, printed, reference, send, set_up_editor,
+  spelling, split_into, with_server,
 }
 
 type Region = cusco | quito
@@ -29,6 +29,7 @@ type Step =
   | give_spelling(Pick, Region, Form)
   | refer(Pick, Pick)
   | choose(Pick, Pick)
+  | move(Pick, Pick, Pick)
   | reject(Pick)
   | crash
 
@@ -104,6 +105,11 @@ fn Model.give(edit self, editor: TestClient, submission: Text, kind: Kind, ends:
   if not @items.any(item => item.id == id) { @items.push(Item { id, kind, ends }) }
 }
 
+// The body of a choice or a move for one of an item's ends.
+fn place(end: Int, id: Str) -> Text {
+  json.object().put(if end == 0 { "meaning" } else { "target" }, id).finish()
+}
+
 // Contributions pick from all the meanings that there have ever been, so many of them are late.
 fn Model.take_step(edit self, editor: TestClient, step: Step, name: Str) {
   match step {
@@ -162,10 +168,19 @@ fn Model.take_step(edit self, editor: TestClient, step: Step, name: Str) {
       chosen = @pick_current(m) else return
       (candidates, waits) = @replay(@items[at].ends[end])
       is_allowed = waits and candidates.has(chosen.id) and not @items[at].is_rejected
-      body = json.object().put(if end == 0 { "meaning" } else { "target" }, chosen.id).finish()
+      body = place(end, chosen.id)
       status = editor.post("/contributions/{@items[at].id}/choice", body).status()
       expect status == if is_allowed { 200 } else { 409 }
       if is_allowed { @items[at].ends[end] = chosen.id }
+    }
+    :move(n, m, which_end) => {
+      if @items.is_empty() { return }
+      chosen = @pick_current(m) else return
+      edit item = @items[Int(n) % @items.size]
+      end = Int(which_end) % item.ends.size
+      expect editor.post("/contributions/{item.id}/move", place(end, chosen.id)).status() == 200
+      item.ends[end] = chosen.id
+      item.is_rejected = false
     }
     :reject(n) => {
       if @items.is_empty() { return }
@@ -252,6 +267,14 @@ fn Model.compare(self, editor: TestClient) {
     }
   }
 
+  var from = ""
+  for chunk in waiting.chunks(2) {
+    page = editor.get("/waiting?limit=2&from={from}")
+    expect column(page, "contributions", "id") == chunk.map(item => item.id)
+    expect page.contains("next") == (chunk.last() != waiting.last())
+    if page.contains("next") { from = page.text_at("next") }
+  }
+
   statuses: List<Text> = @items.map(item => {
     if item.is_rejected { "rejected" } else if @is_waiting(item) { "waiting" } else { "attached" }
   })
@@ -274,8 +297,11 @@ test "the server agrees with a log of edits" (steps: Steps) with scenarios {
     }
 
     for i, step in steps {
+      was = fetch_edition("quito")
       model.take_step(editor, step, "s{i}")
       model.compare(editor)
+      now = fetch_edition("quito")
+      expect now == was or now.revision > was.revision
     }
   })
 }
