@@ -18,6 +18,10 @@ pub data BadLetter { at: Int }
 
 pub fn Alphabet.new(written: [Text]) -> Alphabet {
   require written.size <= max_letters
+  claim if succeeds {
+    result.letters.size == written.size
+      and every at, text in written { result.letters[at] == fold(text) }
+  }
 
   var letters = List<Text>()
   for at, text in written {

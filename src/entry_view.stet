@@ -149,6 +149,13 @@ fn MeaningView.add(edit self, state: State, id: Str, contribution: Contribution)
 // A current meaning, as it's mentioned away from its entry.
 pub data Mention is Json { id: Text, entry: Text, headword: Text, number: Int, gloss: Text }
 
+// Whether this has the meaning's id, and the number that it has on its entry's page.
+spec fn Mention.is_of(self, state: State, entry: Text, serial: Int) -> Bool {
+  @id == id_of(state, entry, serial)
+    and state.entries.row(entry) is some(saved)
+    and saved.lineage.order.get(@number - 1) == serial
+}
+
 fn mention(state: State, entry: Entry, key: MeaningKey) -> Mention {
   claim result.id == id_of(state, key.entry, key.serial)
   claim entry.lineage.order.get(result.number - 1) == key.serial
@@ -180,7 +187,7 @@ pub spec fn Trail.is_for(self, state: State, key: MeaningKey) -> Bool {
   @id == id_of(state, key.entry, key.serial)
     and (@candidates is not none) == needs_choice(state, key)
     and (if home_of(state, key) is some(serial) {
-      @home is some(home) and home.id == id_of(state, key.entry, serial)
+      @home is some(home) and home.is_of(state, key.entry, serial)
     } else {
       @home is none
     })
@@ -188,7 +195,7 @@ pub spec fn Trail.is_for(self, state: State, key: MeaningKey) -> Bool {
       serials =
         entry.lineage.order.filter(serial => has_become(entry.lineage.fates, key.serial, serial))
       candidates.size == serials.size
-        and every i, serial in serials { candidates[i].id == id_of(state, key.entry, serial) }
+        and every i, serial in serials { candidates[i].is_of(state, key.entry, serial) }
     } else {
       true
     }
