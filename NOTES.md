@@ -12,6 +12,18 @@
   edition shows. A number isn't accepted, because it differs between editions as well as over time.
 - **Who may write?** The spec doesn't say how someone becomes a contributor. Anyone may read and
   sign up, and an admin hands out the roles.
+- **Should an editor approve a spelling before it heads an entry?** None does, so any contributor can
+  change a headword in a region's edition, until an editor rejects the spelling.
+- **Should a move be refused if it puts a cross-reference on its own target?** An upload is, but a move
+  or a choice isn't. It's then "attached" and on the entry's page, but in no edition.
+- **What of Quito's spelling or example for a meaning that only Cusco uses?** It's "attached", but in
+  no edition until the meaning is used in Quito. It could wait for an editor instead.
+- **Should one contributor be able to fill an entry?** Ten uploads can. Any upload with a new item for
+  that entry then gets 409, which doesn't say which item, until editors reject some, one at a time.
+  A share for each contributor would stop that.
+- **Are ‘, ´ and ` apostrophes, and should invisible characters count?** They all sort after the
+  alphabet, as a no-break space does. So a pasted soft hyphen or byte-order mark moves a word, and a
+  spelling can be invisible. They could be folded or refused.
 
 ## Rules that must always hold
 1. What I contributed is never lost, reworded or saved twice, however late or often I send it.
@@ -36,8 +48,7 @@
 - What was already attached to a meaning waits after a split too, just as late work does.
 - A contribution has one home. If a spelling suits both parts of a split, send it again for the other.
 - What was on a withdrawn meaning waits with no candidates, until it's moved or rejected.
-- A cross-reference waits while either end does. It can't be sent with the same meaning at both ends,
-  though a move or a choice can put it there.
+- A cross-reference waits while either end does. It can't be sent with the same meaning at both ends.
 - An entry's `waiting` counts its own contributions that wait, at either end. Its waiting list has
   those, and also the cross-references from other entries that wait for a choice among its meanings.
 - The first choice stands, and a second gets 409. A move corrects one, and also undoes a rejection.
