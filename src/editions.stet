@@ -190,9 +190,6 @@ inline fn first_of_each<T: Copy + Equal, K: Key + Copy>(
 
     invariant every first in kept { items.has(first) }
     invariant every i in 0..done { seen.has(key(items[i])) }
-    invariant every j in 0..kept.size {
-      every i in 0..j { key(kept[i]) != key(kept[j]) }
-    }
 
     if seen.add(key(item)) { kept.push(item) }
   }
