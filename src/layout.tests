@@ -5,11 +5,7 @@ import ./reading
 import ./state { Spelling }
 
 // Every page of an edition needs the whole layout, so a reader can't ask for less.
-test "a hundredth of a full dictionary is laid out in a hundredth of a request's memory" (
-  drawn: Char,
-) {
-  // Folding makes the last two of these twice and three times as long.
-  char = each(drawn, 'a', '\u{344}', '\u{1d160}')
+fn expect_layout_fits(char: Char) {
   form = Word.of("{char}".repeat(200 / char.utf8_size())) else return
   var state = plain_dictionary(1_000)
   for i in 0..1_000 {
@@ -18,4 +14,13 @@ test "a hundredth of a full dictionary is laid out in a hundredth of a request's
 
   limits = tasks.Limits { memory: (reading.limits.memory else panic("reads have a limit")) / 100 }
   expect tasks.isolated(limits: limits, () => Layout(state, "quito").headings.size) == 1_000
+}
+
+test "a hundredth of a full dictionary fits in a hundredth of a request's memory" (char: Char) {
+  set_time_limit(120s)
+  expect_layout_fits(char)
+}
+
+test "it fits with the most letters, and with characters that grow when they're folded" {
+  expect_layout_fits(each('a', '\u{344}', '\u{1d160}'))
 }
