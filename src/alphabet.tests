@@ -42,6 +42,42 @@ test "every character folds as its separate accents and its capital do" {
   }
 }
 
+// As README.md lists them.
+table Apostrophe | char: Char {
+  straight       | '\u{27}'
+  grave          | '\u{60}'
+  acute          | '\u{b4}'
+  turned_comma   | '\u{2bb}'
+  modifier       | '\u{2bc}'
+  opening_quote  | '\u{2018}'
+  closing_quote  | '\u{2019}'
+  saltillo       | '\u{a78c}'
+}
+
+// Sorting and homographs go by the key, searches and letters by `fold`, and repeats by `normalize`.
+fn expect_filed_alike(a: Str, b: Str) {
+  expect southern_quechua().sort_key(a) == southern_quechua().sort_key(b)
+  expect fold(a) == fold(b) and normalize(a) == normalize(b)
+}
+
+test "no choice of apostrophes changes where a word is filed" (
+  parts: [(Text, Apostrophe)],
+  end: Text,
+) {
+  typed = parts.map(((text, apostrophe)) => "{text}{apostrophe.char}").join("")
+  straight = parts.map(((text, _)) => "{text}'").join("")
+  expect_filed_alike(typed + end, straight + end)
+}
+
+test "just the listed characters are read as something else" {
+  for code in 0..0x110000 {
+    char = Char.of(u32(code)) else continue
+    composed = unicode.nfc("{char}")
+    is_apostrophe = Apostrophe.all.any(apostrophe => composed == "{apostrophe.char}")
+    expect normalize("{char}") == if is_apostrophe { "'" } else { composed }
+  }
+}
+
 test "a space comes before the letters, and other characters after them" {
   expect_order(southern_quechua(), ["", "a", "a y", "aa", "ay", "a-a", "ab", "aé", "a中"])
   expect_order(Alphabet([]), ["a", "b", "ch", "d"])
