@@ -21,7 +21,7 @@
 - **Should one contributor be able to fill an entry?** Ten uploads can. Any upload with a new item for
   that entry then gets 409, which doesn't say which item, until editors reject some, one at a time.
   A share for each contributor would stop that.
-- **Are ‘, ´ and ` apostrophes, and should invisible characters count?** They all sort after the
+- **Should invisible characters count?** They all sort after the
   alphabet, as a no-break space does. So a pasted soft hyphen or byte-order mark moves a word, and a
   spelling can be invisible. They could be folded or refused.
 
@@ -67,7 +67,8 @@
 
 **Sorting**
 - A new project has Southern Quechua's alphabet, until an editor replaces it.
-- Case, composed or separate accents, and the apostrophes ' ’ ʼ ꞌ make no difference.
+- Case, and composed or separate accents, make no difference. So U+1FEF and U+1FFD, which Unicode
+  defines as the same as ` and ´, are apostrophes with them.
 - Unless they're letters, a space sorts before the alphabet, and other characters after it in
   Unicode's order. That includes hyphens and accented vowels.
 - `starts_with` compares characters, so `ch` also finds words that begin with chh.

@@ -46,13 +46,25 @@ pub fn southern_quechua() -> Alphabet {
 // Removes the differences that come from a keyboard and not from the word: whether an accent is a
 // character of its own, and which kind of apostrophe marks an ejective.
 pub fn normalize(word: Str) -> Text {
-  unicode.nfc(word).replace("’", "'").replace("ʼ", "'").replace("ꞌ", "'")
+  if is_plain(word) { return word }
+  var normal = ""
+  normal.reserve(word.size)
+  for char in unicode.nfc(word).chars { normal.push_char(read_as(char)) }
+  normal
 }
 
 // Removes its case too, for sorting and searching.
 pub fn fold(word: Str) -> Text {
-  if word.is_ascii() { return word.lower_ascii() }
+  if is_plain(word) { return word.lower_ascii() }
   normalize(unicode.fold_simple(unicode.nfd(word)))
+}
+
+// Most words have nothing to normalize.
+fn is_plain(word: Str) -> Bool { word.is_ascii() and not word.has('`') }
+
+table read_as(char: Char) -> Char {
+  '’' or 'ʼ' or 'ꞌ' or '´' or '`' or '‘' or 'ʻ' => '\''
+  else => char
 }
 
 // The position of the longest of `letters` that `text` starts with.
