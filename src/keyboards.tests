@@ -1,6 +1,6 @@
 // What a keyboard does to a word makes no difference to where it's filed, and it's shown as typed.
 import server/scenarios { anonymous }
-import ./helpers { add_entry, column, printed, set_up_editor, with_server }
+import ./helpers { add_entry, column, printed, send, set_up_editor, spelling, with_server }
 
 with scenarios
 
@@ -34,5 +34,62 @@ test "an alphabet can't have one ejective twice, from two keyboards" {
   with_server(() => {
     refused = set_up_editor().put("/alphabet", `{"letters":["a","k'","k´"]}`)
     expect refused.status() == 400 and refused.text_at("field") == "letters[2]"
+  })
+}
+
+test "a pasted word is filed as it looks" {
+  with_server(() => {
+    editor = set_up_editor()
+    for word in [
+      "wasi",
+      "c\u{ad}haka",
+      "chaki",
+      "\u{feff}allqu",
+      "chaka",
+      "mamani",
+      "mama\u{a0}qucha",
+    ] {
+      _ = add_entry(editor, word, ["a"])
+    }
+
+    expect printed("quito") == [
+      "\u{feff}allqu 1. a",
+      "c\u{ad}haka(1) 1. a",
+      "chaka(2) 1. a",
+      "chaki 1. a",
+      "mama\u{a0}qucha 1. a",
+      "mamani 1. a",
+      "wasi 1. a",
+    ]
+
+    expect starting_with(each("cha", "ch\u{200b}a")) == ["c\u{ad}haka", "chaka", "chaki"]
+  })
+}
+
+test "spellings that look alike are all kept as sent, and an edition shows the first" {
+  with_server(() => {
+    editor = set_up_editor()
+    entry = add_entry(editor, "kaspi", ["stick"])
+    forms: List<Text> = ["k´aspi", "k'aspi", "k'as\u{200b}pi", "K'aspi"]
+
+    // Each key has its form in it, so the keys look alike too.
+    items = forms.map(form => spelling("quito", form, entry.meanings[0]))
+    expect send(editor, items).status() == 200
+    expect column(anonymous().get("/entries/{entry.id}"), "meanings.0.spellings", "form") == forms
+    expect printed("quito") == ["k´aspi 1. stick [k´aspi] [K'aspi]"]
+
+    refused = send(editor, [items[0].replace(`"form":"k´aspi"`, `"form":"k'aspi"`)])
+    expect refused.status() == 409 and refused.text_at("error") == "key_reused"
+  })
+}
+
+test "a letter is saved without its invisible characters, and needs something else" {
+  with_server(() => {
+    editor = set_up_editor()
+    refused = editor.put("/alphabet", `{"letters":["a","\u200b"]}`)
+    expect refused.status() == 400 and refused.text_at("field") == "letters[1]"
+
+    saved = editor.put("/alphabet", `{"letters":["c\u00adh","\u00a0"]}`)
+    expect saved.json_at("letters") == `["ch"," "]`
   })
 }
