@@ -69,12 +69,41 @@ test "no choice of apostrophes changes where a word is filed" (
   expect_filed_alike(typed + end, straight + end)
 }
 
+// As README.md lists them.
+table Invisible    | char: Char {
+  soft_hyphen      | '\u{ad}'
+  zero_width_space | '\u{200b}'
+  non_joiner       | '\u{200c}'
+  joiner           | '\u{200d}'
+  word_joiner      | '\u{2060}'
+  byte_order_mark  | '\u{feff}'
+}
+
+test "no invisible character changes where a word is filed" (
+  parts: [(Text, Invisible)],
+  end: Text,
+) {
+  pasted = parts.map(((text, invisible)) => "{text}{invisible.char}").join("")
+  expect_filed_alike(pasted + end, parts.map(((text, _)) => text).join("") + end)
+}
+
+test "an invisible character doesn't part a letter, an accent from its letter, or two accents" {
+  (start, end) = each(("ch", "´aki"), ("N", "\u{303}awi"), ("α\u{345}", "\u{301}"))
+  expect_filed_alike("{start}{each(Invisible.all).char}{end}", start + end)
+}
+
+test "a no-break space is filed as a space" (words: [Text]) {
+  expect_filed_alike(words.join("\u{a0}"), words.join(" "))
+}
+
 test "just the listed characters are read as something else" {
   for code in 0..0x110000 {
     char = Char.of(u32(code)) else continue
-    composed = unicode.nfc("{char}")
-    is_apostrophe = Apostrophe.all.any(apostrophe => composed == "{apostrophe.char}")
-    expect normalize("{char}") == if is_apostrophe { "'" } else { composed }
+    var expected = unicode.nfc("{char}")
+    if Apostrophe.all.any(apostrophe => expected == "{apostrophe.char}") { expected = "'" }
+    if Invisible.all.any(invisible => char == invisible.char) { expected = "" }
+    if char == '\u{a0}' { expected = " " }
+    expect normalize("{char}") == expected
   }
 }
 
