@@ -21,9 +21,6 @@
 - **Should one contributor be able to fill an entry?** Ten uploads can. Any upload with a new item for
   that entry then gets 409, which doesn't say which item, until editors reject some, one at a time.
   A share for each contributor would stop that.
-- **Should invisible characters count?** They all sort after the
-  alphabet, as a no-break space does. So a pasted soft hyphen or byte-order mark moves a word, and a
-  spelling can be invisible. They could be folded or refused.
 
 ## Rules that must always hold
 1. What I contributed is never lost, reworded or saved twice, however late or often I send it.
@@ -34,6 +31,8 @@
 5. Sorting treats the longest matching letter of the project's alphabet as a single letter.
 6. A cross-reference in my edition gives the number that its meaning has in that same edition.
 7. Only editors change entries, meanings, regions and the alphabet, or choose where something goes.
+8. Which of README.md's apostrophes I type, or which of its invisible characters I paste, never
+   changes where a word is filed.
 
 ## Other rules
 **Meanings**
@@ -59,8 +58,9 @@
 - They leave out what's waiting or rejected, and other regions' spellings and examples.
 - An entry is headed and sorted by the region's oldest spelling of its first meaning that has one, or
   else by its usual headword.
-- A meaning's spellings are shown once, as first sent, if they differ only in the kind of apostrophe
-  or in composed and separate accents. A capital makes another spelling. Equal examples are all shown.
+- A meaning's spellings are shown once, as first sent, if they differ only in the characters that
+  README.md lists, or in composed and separate accents. A capital makes another spelling. Equal
+  examples are all shown.
 - Entries that are spelled alike in an edition get homograph numbers, oldest first.
 - A cross-reference is left out if its target isn't in the edition, or if merges have made it a repeat
   or turned it on itself.
@@ -71,6 +71,7 @@
   defines as the same as ` and ´, are apostrophes with them.
 - Unless they're letters, a space sorts before the alphabet, and other characters after it in
   Unicode's order. That includes hyphens and accented vowels.
+- A space counts even if only invisible characters come before it or after it.
 - `starts_with` compares characters, so `ch` also finds words that begin with chh.
 
 **Accounts and limits**

@@ -43,28 +43,42 @@ pub fn southern_quechua() -> Alphabet {
   }
 }
 
-// Removes the differences that come from a keyboard and not from the word: whether an accent is a
-// character of its own, and which kind of apostrophe marks an ejective.
-pub fn normalize(word: Str) -> Text {
-  if is_plain(word) { return word }
-  var normal = ""
-  normal.reserve(word.size)
-  for char in unicode.nfc(word).chars { normal.push_char(read_as(char)) }
-  normal
-}
+// Removes the differences that come from a keyboard and not from the word: characters that nobody
+// can see, whether an accent is a character of its own, and the kind of apostrophe or space.
+pub fn normalize(word: Str) -> Text { unicode.nfc(as_read(word)) }
 
 // Removes its case too, for sorting and searching.
 pub fn fold(word: Str) -> Text {
-  if is_plain(word) { return word.lower_ascii() }
-  normalize(unicode.fold_simple(unicode.nfd(word)))
+  plain = as_read(word)
+  if plain.is_ascii() { return plain.lower_ascii() }
+
+  // Folding the case turns a capital Ꞌ into the apostrophe ꞌ.
+  unicode.nfc(unicode.fold_simple(unicode.nfd(plain))).replace("ꞌ", "'")
 }
 
-// Most words have nothing to normalize.
-fn is_plain(word: Str) -> Bool { word.is_ascii() and not word.has('`') }
+// Returns none for a character that's read as itself.
+fn substitute_for(char: Char) -> Str? {
+  match char {
+    '’' | 'ʼ' | 'ꞌ' | '´' | '`' | '‘' | 'ʻ' => "'"
+    '\u{1fef}' | '\u{1ffd}' => "'"  // Unicode defines these as the same as ` and ´.
+    '\u{ad}' | '\u{200b}' | '\u{200c}' | '\u{200d}' | '\u{2060}' | '\u{feff}' => ""
+    '\u{a0}' => " "
+    else => none
+  }
+}
 
-table read_as(char: Char) -> Char {
-  '’' or 'ʼ' or 'ꞌ' or '´' or '`' or '‘' or 'ʻ' => '\''
-  else => char
+// This comes before accents are composed, since an invisible character can stand before one.
+fn as_read(word: Str) -> Text {
+  if word.is_ascii() { return word.replace("`", "'") }  // This is quicker, for most words.
+  var done = "", start = 0
+  for (at, char) in unicode.char_indices(word) {
+    substitute = substitute_for(char) else continue
+    done.add(word[start..at])
+    done.add(substitute)
+    start = at + char.utf8_size()
+  }
+
+  done + word[start..]
 }
 
 // The position of the longest of `letters` that `text` starts with.
