@@ -1,6 +1,6 @@
 // What a keyboard does to a word makes no difference to where it's filed, and it's shown as typed.
 import server/scenarios { anonymous }
-import ./helpers { add_entry, column, printed, send, set_up_editor, spelling, with_server }
+import ./helpers { add_entry, column, example, printed, send, set_up_editor, spelling, with_server }
 
 with scenarios
 
@@ -91,5 +91,30 @@ test "a letter is saved without its invisible characters, and needs something el
 
     saved = editor.put("/alphabet", `{"letters":["c\u00adh","\u00a0"]}`)
     expect saved.json_at("letters") == `["ch"," "]`
+  })
+}
+
+test "an upload with a spelling that nobody can see saves nothing" {
+  with_server(() => {
+    editor = set_up_editor()
+    lake = add_entry(editor, "qucha", ["lake"]).meanings[0]
+    refused = send(editor, [example("a", lake), spelling("quito", "\u{200b}", lake)])
+    expect refused.status() == 400 and refused.text_at("field") == "contributions[1].content.form"
+    expect editor.get("/contributions").int_at("contributions.size") == 0
+  })
+}
+
+test "an entry can't be given a headword that nobody can see" {
+  with_server(() => {
+    editor = set_up_editor()
+    qucha = add_entry(editor, "qucha", ["lake"])
+    for refused in [
+      editor.post("/entries", `{"headword":"\ufeff \u00ad","meanings":[{"gloss":"a"}]}`),
+      editor.patch("/entries/{qucha.id}", `{"headword":"\ufeff \u00ad"}`),
+    ] {
+      expect refused.status() == 400 and refused.text_at("field") == "headword"
+    }
+
+    expect printed("quito") == ["qucha 1. lake"]
   })
 }
