@@ -56,6 +56,9 @@ pub fn fold(word: Str) -> Text {
   unicode.nfc(unicode.fold_simple(unicode.nfd(plain))).replace("ꞌ", "'")
 }
 
+// Whether it has nothing but invisible characters and spaces.
+pub fn looks_blank(word: Str) -> Bool { unicode.trim(as_read(word)).is_empty() }
+
 // Returns none for a character that's read as itself.
 fn substitute_for(char: Char) -> Str? {
   match char {

@@ -96,6 +96,13 @@ test "a no-break space is filed as a space" (words: [Text]) {
   expect_filed_alike(words.join("\u{a0}"), words.join(" "))
 }
 
+test "invisible characters and spaces look blank, unless there's something among them" (
+  invisibles: [Invisible],
+) {
+  blank = invisibles.map(invisible => "{invisible.char}").join(each("", " ", "\u{a0}", "\u{3000}"))
+  expect looks_blank(blank) and not looks_blank(blank + each("a", "´", "-") + blank)
+}
+
 test "just the listed characters are read as something else" {
   for code in 0..0x110000 {
     char = Char.of(u32(code)) else continue

@@ -3,7 +3,7 @@ import json { Json }
 import server/saved_state { Tx }
 import server/store
 import ./access { Role }
-import ./alphabet { Alphabet, southern_quechua }
+import ./alphabet { Alphabet, looks_blank, southern_quechua }
 import ./fields { Prose, RegionCode, Word }
 import ./lineage { Lineage }
 import ./placement { has_no_loose_ends }
@@ -46,6 +46,10 @@ pub fn Content.region(self) -> RegionCode? {
     :spelling(spelling) => spelling.region
     :reference(_) => none
   }
+}
+
+pub fn Content.is_blank_spelling(self) -> Bool {
+  self is :spelling(spelling) and looks_blank(spelling.form)
 }
 
 // A contribution just as its author sent it. `meaning` is an id.
@@ -219,6 +223,19 @@ pub State is saved_state.Stored {
     kept_to_current =
       tx.keeps_rule("a contribution is only moved to a current meaning", moves_to_current)
     proved require kept_to_current
+
+    // `Word` can't say this, since an earlier version may have saved blank ones.
+    words_show = entries.all_new_values(
+      before.entries,
+      entry => entry.headword,
+      word => not looks_blank(word),
+    )
+      and contributions.all_changes(before.contributions, (_, was, now) => {
+        was is not none or (now is some(new) and not new.sent.content.is_blank_spelling())
+      })
+
+    kept_words_show = tx.keeps_rule("a new headword or spelling isn't blank", words_show)
+    proved require kept_words_show
 
     by_its_author = contributions.all_new_values(
       before.contributions,

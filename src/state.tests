@@ -146,6 +146,29 @@ test "a contribution is only moved to a current meaning" {
   expect broken_rule(:editor, state => state.contributions.put("r0", retargeted)) == rule
 }
 
+fn blank_spelling() -> Contribution {
+  content = Content.spelling(Spelling { region: "cusco", form: "\u{200b}" })
+  Contribution { ..example("ann", "b"), sent: Sent { ..example("ann", "b").sent, content } }
+}
+
+test "a new headword or spelling isn't blank" {
+  rule = "a new headword or spelling isn't blank"
+  (id, blank) = (each("yaku", "unu"), Entry { ..yaku(), headword: "\u{200b}" })
+  expect broken_rule(:admin, state => state.entries.put(id, blank)) == rule
+  expect broken_rule(:admin, state => state.contributions.put("c1", blank_spelling())) == rule
+}
+
+test "an editor can still work on a blank headword or spelling that's already saved" {
+  var before = sample(), entry = Entry { ..yaku(), headword: "\u{200b}" }
+  before.entries.put("yaku", entry)
+  before.contributions.put("c1", blank_spelling())
+
+  _ = entry.lineage.split(0, 2)
+  expect broken_rule_from(before, :editor, state => state.entries.put("yaku", entry)) is none
+  rejected = Contribution { ..blank_spelling(), is_rejected: true }
+  expect broken_rule_from(before, :editor, state => state.contributions.put("c1", rejected)) is none
+}
+
 test "a contributor adds only their own work" {
   rule = "a contributor adds only their own work"
   (own, forged) = (example("ann", "b"), example("bo", "b"))
