@@ -49,7 +49,13 @@ fn upload(contributor: Contributor, request: Request, body: Upload) -> Response 
     var receipts = List<Receipt>()
     for at, submission in body.contributions {
       (id, contribution) = receive(edit state, edit tx, submission) catch refusal {
-        fail error.with_field(refusal, "contributions[{at}]")
+        fail match take refusal {
+          error.Error(reason) => error.with_field(reason, "contributions[{at}]")
+          BlankSpelling(_) => error.with_field(
+            error.bad_request("must have a character that can be seen"),
+            "contributions[{at}].content.form",
+          )
+        }
       }
 
       receipts.push(Receipt { id, key: submission.key, status: status_of(state, contribution) })
@@ -58,6 +64,8 @@ fn upload(contributor: Contributor, request: Request, body: Upload) -> Response 
     http.json_of(200, Receipts { contributions: receipts })
   })
 }
+
+data BlankSpelling {}
 
 fn receive(edit state: State, edit tx: Tx, submission: Submission) -> (Text, Contribution) {
   // What's acknowledged is saved, just as it was sent.
@@ -106,6 +114,9 @@ fn receive(edit state: State, edit tx: Tx, submission: Submission) -> (Text, Con
     meaning: meanings.named(state, "meaning", meaning),
     target,
   }
+
+  // Its type can't refuse this, since one that's already saved still gets its receipt.
+  if content.is_blank_spelling() { fail BlankSpelling {} }
 
   id = tx.new_id()
   state.add_contribution(id, contribution)

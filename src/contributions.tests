@@ -1,9 +1,11 @@
 import tasks
+import server/saved_state
 import server/scenarios { anonymous, day, kill, start, wait }
 import ./helpers {
-  add_entry, column, example, join_as, merged, send, set_up_editor, sign_in_as, spelling,
-  split_into, with_server,
+  add_entry, column, contribute, meaning_of, plain_dictionary, example, join_as, merged, send,
+  set_up_editor, sign_in_as, spelling, split_into, with_server,
 }
+import ./state { Spelling }
 
 with scenarios
 
@@ -142,6 +144,17 @@ test "a spelling needs a region that exists, and waits after a split" {
     expect late.text_at("contributions.0.status") == "waiting"
     expect spellings(yaku.id, 0).is_empty() and spellings(yaku.id, 1).is_empty()
   })
+}
+
+test "a blank spelling that an earlier version saved still gets its receipt" {
+  var state = plain_dictionary(1), tx = saved_state.fake_tx("ann", Moment.epoch())
+  content = Content.spelling(Spelling { region: "quito", form: "\u{200b}" })
+  contribute(edit state, 0, content)
+  saved = state.contributions.all().to_list()[0]
+
+  again = Submission { key: saved.1.sent.key, meaning: meaning_of(0).entry, content }
+  expect receive(edit state, edit tx, again) == saved
+  expect receive(edit state, edit tx, Submission { ..again, key: "new" }) fails BlankSpelling {}
 }
 
 test "an example is shown everywhere in the words that were sent" {

@@ -6,7 +6,7 @@ import server/verbs { Verbs }
 import ./access { Editor }
 import ./alphabet { fold }
 import ./entry_view { EntryView }
-import ./fields { Prose, Word }
+import ./fields { Prose, VisibleWord }
 import ./lineage { Lineage }
 import ./meanings { NewMeaning, RegionCodes }
 import ./paging { PageSize }
@@ -52,7 +52,7 @@ fn show(_: Anyone, request: Request, id: Str) -> Response {
 }
 
 type FirstMeanings = List<NewMeaning> where 1 <= it.size <= 100
-data NewEntry is Json { headword: Word, meanings: FirstMeanings }
+data NewEntry is Json { headword: VisibleWord, meanings: FirstMeanings }
 
 fn create(editor: Editor, request: Request, new: NewEntry) -> Response {
   database.write(request, editor.caller, (state, tx) => {
@@ -69,7 +69,7 @@ fn create(editor: Editor, request: Request, new: NewEntry) -> Response {
   })
 }
 
-data NewHeadword is Json { headword: Word }
+data NewHeadword is Json { headword: VisibleWord }
 
 fn respell(editor: Editor, request: Request, id: Str, new: NewHeadword) -> Response {
   database.write(request, editor.caller, (state, _) => {

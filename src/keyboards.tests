@@ -118,3 +118,12 @@ test "an entry can't be given a headword that nobody can see" {
     expect printed("quito") == ["qucha 1. lake"]
   })
 }
+
+test "a key, an example or a region's name may still be invisible" {
+  with_server(() => {
+    editor = set_up_editor()
+    lake = add_entry(editor, "qucha", ["lake"]).meanings[0]
+    expect send(editor, [example("\u{200b}", lake)]).status() == 200
+    expect editor.put("/regions/lima", `{"name":"\u200b"}`).status() == 200
+  })
+}
