@@ -96,6 +96,17 @@ pub fn send(contributor: TestClient, submissions: [Text]) -> Reply {
   contributor.post("/contributions", "\{\"contributions\":[{submissions.join(",")}]}")
 }
 
+// Sends examples whose sentences count from "0".
+pub fn fill(contributor: TestClient, meaning: Str, count: Int) {
+  for items in List.filled_by(count, i => example("{i}", meaning)).chunks(500) {
+    expect send(contributor, items).status() == 200
+  }
+}
+
+pub fn expect_conflict(reply: Reply, code: Str) {
+  expect reply.status() == 409 and reply.text_at("error") == code
+}
+
 // The body of a choice or a move.
 pub fn place_on(meaning: Str) -> Text { json.object().put("meaning", meaning).finish() }
 
