@@ -1,7 +1,7 @@
 // What happens to uploads and moves when an entry has all the contributions that it can.
 import server/scenarios { Reply, TestClient }
 import ./helpers {
-  add_entry, example, expect_conflict, fetch_edition, fill, place_on, send, set_up_editor,
+  add_entry, example, expect_conflict, fetch_edition, fill, join_as, place_on, send, set_up_editor,
   with_server,
 }
 
@@ -40,5 +40,46 @@ test "an upload names its first item that doesn't fit, and a move that doesn't f
     move = "/contributions/{saved.text_at("contributions.0.id")}/move"
     expect_conflict(editor.post(move, place_on(water)), "entry_full")
     expect example_counts() == [1, 5_000]
+  })
+}
+
+// There are few of these, so they're often sent twice. Each entry has room for two.
+type Serial = Int where 0 <= it < 4
+data Item { is_for_yaku: Bool, serial: Serial }
+type Items = List<Item> where 1 <= it.size <= 8
+type Uploads = List<Items> where 1 <= it.size <= 10
+
+test "an upload is saved if it fits, and otherwise names the item that's one too many" (
+  uploads: Uploads,
+) {
+  set_time_limit(120s)
+  with_server(() => {
+    Case { editor, water, lake } = yaku_with(4_998)
+    fill(join_as(:contributor, "ann"), lake, 4_998)
+    var saved = Set<Item>()
+    for items in uploads {
+      reply = send(editor, items.map(item => {
+        example("{item.is_for_yaku} {item.serial}", if item.is_for_yaku { water } else { lake })
+      }))
+
+      var wanted = copy saved, too_many: Int? = none
+      for at, item in items {
+        wanted.add(item)
+        if wanted.count(other => other.is_for_yaku == item.is_for_yaku) > 2 {
+          too_many = at
+          break
+        }
+      }
+
+      if too_many is some(at) {
+        expect_no_room_at(reply, at)
+      } else {
+        expect reply.status() == 200
+        saved = wanted
+      }
+    }
+
+    for_yaku = saved.count(item => item.is_for_yaku)
+    expect example_counts() == [4_998 + saved.size - for_yaku, 4_998 + for_yaku]
   })
 }

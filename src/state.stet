@@ -256,11 +256,9 @@ pub State is saved_state.Stored {
       contributions.count_by(it => it.entry, contribution.meaning.entry) <= 5_000
     })
 
-    tx.guard_rule(
-      "an entry has at most 5,000 contributions",
-      entries_have_room,
-      message: "An entry can have at most 5,000 contributions.",
-    )
+    // Each route refuses this itself, since only the route can say what doesn't fit.
+    kept_room = tx.keeps_rule("an entry has at most 5,000 contributions", entries_have_room)
+    proved require kept_room
 
     tx.guard_rule(
       "there are at most 100,000 entries",
