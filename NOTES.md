@@ -53,6 +53,8 @@
 - The first choice stands, and a second gets 409. A move corrects one, and also undoes a rejection.
 - An upload is saved whole or not at all. A key that's sent again with anything different gets 409,
   and with the same content changes nothing, even after a choice or a rejection.
+- `entry_full` comes only if nothing else is wrong with any item of the upload. It comes before the
+  refusal for a member's own limit.
 - A headword or a spelling is blank with any of Unicode's spaces among its invisible characters. One
   that's already saved stays, and can head an entry, until an editor changes or rejects it. Sending
   such a spelling again gets its receipt.

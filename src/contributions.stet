@@ -46,23 +46,53 @@ data Receipts is Json { contributions: List<Receipt> }
 // All of an upload is saved, or none of it.
 fn upload(contributor: Contributor, request: Request, body: Upload) -> Response {
   database.write(request, contributor.caller, (state, tx) => {
-    var receipts = List<Receipt>()
-    for at, submission in body.contributions {
-      (id, contribution) = receive(edit state, edit tx, submission) catch refusal {
-        fail match take refusal {
-          error.Error(reason) => error.with_field(reason, "contributions[{at}]")
-          BlankSpelling(_) => error.with_field(
-            error.bad_request("must have a character that can be seen"),
-            "contributions[{at}].content.form",
-          )
-        }
-      }
-
-      receipts.push(Receipt { id, key: submission.key, status: status_of(state, contribution) })
-    }
-
+    receipts = receive_all(edit state, edit tx, body.contributions)
     http.json_of(200, Receipts { contributions: receipts })
   })
+}
+
+fn receive_all(edit state: State, edit tx: Tx, submissions: [Submission]) -> List<Receipt> {
+  claim if succeeds { only_adds_what_fits(old state, state) }
+
+  var receipts = List<Receipt>(), first_without_room: Int? = none
+  for at, submission in submissions {
+    invariant first_without_room is not none or only_adds_what_fits(old state, state)
+
+    (id, contribution) = receive(edit state, edit tx, submission) catch refusal {
+      fail match take refusal {
+        error.Error(reason) => error.with_field(reason, "contributions[{at}]")
+        BlankSpelling(_) => error.with_field(
+          error.bad_request("must have a character that can be seen"),
+          "contributions[{at}].content.form",
+        )
+      }
+    }
+
+    if first_without_room is none and state.is_overfull(contribution.meaning.entry) {
+      first_without_room = at
+    }
+
+    receipts.push(Receipt { id, key: submission.key, status: status_of(state, contribution) })
+  }
+
+  // This waits until now, since an item that's wrong in itself is refused first.
+  if first_without_room is some(at) { fail error.with_field(entry_full(), "contributions[{at}]") }
+  receipts
+}
+
+// Whether what was saved is untouched, and each new contribution's entry has room for it.
+spec fn only_adds_what_fits(before: State, after: State) -> Bool {
+  every id: Text {
+    if before.contributions.row(id) is none and after.contributions.row(id) is some(added) {
+      after.contributions.rows_with(it => it.entry, added.meaning.entry).size() <= 5_000
+    } else {
+      identical(after.contributions.row(id), before.contributions.row(id))
+    }
+  }
+}
+
+pub fn entry_full() -> error.Error {
+  error.conflict("An entry can have at most 5,000 contributions.", code: "entry_full")
 }
 
 data BlankSpelling {}

@@ -1,4 +1,5 @@
 // What happens to uploads and moves when an entry has all the contributions that it can.
+import tasks
 import server/scenarios { Reply, TestClient }
 import ./helpers {
   add_entry, example, expect_conflict, fetch_edition, fill, join_as, place_on, send, set_up_editor,
@@ -39,6 +40,41 @@ test "an upload names its first item that doesn't fit, and a move that doesn't f
     expect saved.status() == 200
     move = "/contributions/{saved.text_at("contributions.0.id")}/move"
     expect_conflict(editor.post(move, place_on(water)), "entry_full")
+    expect example_counts() == [1, 5_000]
+  })
+}
+
+test "a bad item is refused before a full entry is, wherever it comes in the upload" {
+  set_time_limit(120s)
+  with_server(() => {
+    Case { editor, water, .. } = yaku_with(5_000)
+    refused = send(editor, [example("a", water), example("b", "nothing")])
+    expect refused.status() == 400 and refused.text_at("field") == "contributions[1]"
+  })
+}
+
+test "a full entry's contributions can be moved within it, and a rejected one takes no room" {
+  set_time_limit(120s)
+  with_server(() => {
+    Case { editor, water, .. } = yaku_with(5_000)
+    path = "/contributions/{send(editor, [example("0", water)]).text_at("contributions.0.id")}"
+    expect editor.post("{path}/move", place_on(water)).status() == 200
+    expect editor.post("{path}/rejection", "").status() == 200
+    expect send(editor, [example("a", water), example("0", water)]).status() == 200
+    expect_conflict(editor.post("{path}/move", place_on(water)), "entry_full")
+  })
+}
+
+test "when two uploads want an entry's last place at once, one gets it" {
+  set_time_limit(120s)
+  with_server(() => {
+    Case { editor, water, lake } = yaku_with(4_999)
+    replies = simulate(only: [], () => tasks.map_index(2, i => {
+      send(editor, [example("a{i}", lake), example("b{i}", water)])
+    }))
+
+    expect replies.map(reply => reply.status()).sorted() == [200, 409]
+    expect_no_room_at(replies[if replies[0].status() == 409 { 0 } else { 1 }], 1)
     expect example_counts() == [1, 5_000]
   })
 }

@@ -4,7 +4,7 @@ import json { Json }
 import server/http { Request, Response }
 import server/verbs { Verbs }
 import ./access { Editor }
-import ./contributions { ContributionList, ContributionView, status_of, view }
+import ./contributions { ContributionList, ContributionView, entry_full, status_of, view }
 import ./meanings
 import ./paging { page_bytes, PageSize }
 import ./lineage { has_become }
@@ -263,6 +263,7 @@ inline fn revise(
     var contribution = error.found(state.contributions.get(id))
     change(state, edit contribution)
     state.revise_contribution(id, contribution)
+    if state.is_overfull(contribution.meaning.entry) { fail entry_full() }
     http.json_of(200, view(state, id, contribution))
   })
 }

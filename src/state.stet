@@ -123,6 +123,11 @@ pub fn State.revise_contribution(edit self, id: Str, take contribution: Contribu
   @contributions.put(id, contribution)
 }
 
+// A route asks this after it has added or moved a contribution, and fails if so.
+pub fn State.is_overfull(self, entry_id: Text) -> Bool {
+  @contributions.count_by(it => it.entry, entry_id) > 5_000
+}
+
 fn State.is_current(self, key: MeaningKey) -> Bool {
   @entries.get(key.entry) is some(entry) and entry.lineage.is_current(key.serial)
 }
