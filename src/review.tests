@@ -1,8 +1,8 @@
 import tasks
-import server/scenarios { TestClient, anonymous }
+import server/scenarios { Reply, TestClient, anonymous }
 import ./helpers {
-  add_entry, column, example, merged, join_as, place_on, reference, send, set_up_editor, split_into,
-  with_server,
+  add_entry, column, example, expect_conflict, merged, join_as, place_on, printed, reference, send,
+  set_up_editor, split_into, with_server,
 }
 
 with scenarios
@@ -200,5 +200,55 @@ test "an example waits whether its part is split just before the choice or just 
     }
 
     expect case.example_counts() == [0, 0, 0, 0]
+  })
+}
+
+// qucha has the meanings sea and lake, and `id` is a cross-reference from the first to the second.
+data Link { editor: TestClient, entry: Text, sea: Text, lake: Text, id: Text }
+
+fn sea_to_lake() -> Link {
+  editor = set_up_editor()
+  qucha = add_entry(editor, "qucha", ["sea", "lake"])
+  (sea, lake) = (qucha.meanings[0], qucha.meanings[1])
+  id = send(editor, [reference(sea, lake)]).text_at("contributions.0.id")
+  Link { editor, entry: qucha.id, sea, lake, id }
+}
+
+fn Link.post(self, action: Str, meaning: Str? = none, target: Str? = none) -> Reply {
+  body = json.object().put("meaning", meaning).put("target", target).finish()
+  @editor.post("/contributions/{@id}/{action}", body)
+}
+
+// Both ends then wait. Returns the ids of ocean and pond.
+fn Link.merge_and_split(self) -> (Text, Text) {
+  parts = split_into(@editor, merged(@editor, @entry, [@sea, @lake], "water"), ["ocean", "pond"])
+  (parts[0], parts[1])
+}
+
+test "a move can turn a cross-reference around, but can't point it at its own meaning" {
+  with_server(() => {
+    link = sea_to_lake()
+    expect_conflict(link.post("move", meaning: link.lake), "self_reference")
+    expect_conflict(link.post("move", target: link.sea), "self_reference")
+    expect printed("quito") == ["qucha 1. sea see qucha 2", "qucha 2. lake"]
+
+    expect link.post("move", meaning: link.lake, target: link.sea).status() == 200
+    expect printed("quito") == ["qucha 1. sea", "qucha 2. lake see qucha 1"]
+  })
+}
+
+test "no choice, of both ends or of the last, points a cross-reference at its own meaning" {
+  with_server(() => {
+    link = sea_to_lake()
+    (ocean, pond) = link.merge_and_split()
+    expect_conflict(link.post("choice", meaning: ocean, target: ocean), "self_reference")
+    waiting = link.editor.get("/waiting")
+    for end in ["meaning", "target"] {
+      expect column(waiting, "contributions.0.{end}.candidates", "id") == [ocean, pond]
+    }
+
+    expect link.post("choice", meaning: ocean).text_at("status") == "waiting"
+    expect_conflict(link.post("choice", target: ocean), "self_reference")
+    expect link.post("choice", target: pond).text_at("status") == "attached"
   })
 }
