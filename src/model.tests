@@ -1,10 +1,10 @@
 // Runs generated histories on the server and on a plain model, which shares no code with it. The
 // model keeps a log of edits, and replays all of it to find where a contribution belongs.
 import json
-import server/scenarios { TestClient, kill, start }
+import server/scenarios { Reply, TestClient, kill, start }
 import ./helpers {
-  add_entry, column, example, fetch_edition, merged, printed, reference, send, set_up_editor,
-  spelling, split_into, with_server,
+  add_entry, column, example, expect_conflict, fetch_edition, merged, printed, reference, send,
+  set_up_editor, spelling, split_into, with_server,
 }
 
 type Region = cusco | quito
@@ -110,6 +110,16 @@ fn place(end: Int, id: Str) -> Text {
   json.object().put(if end == 0 { "meaning" } else { "target" }, id).finish()
 }
 
+// Follows a choice or a move that's refused only if both ends would have the same home.
+fn Model.settle(edit self, reply: Reply, at: Int, end: Int, id: Str) {
+  var item = Item { ..@items[at], is_rejected: false }
+  item.ends[end] = id
+  homes = item.ends.filter_map(each => @home(each))
+  if homes.size == 2 and homes[0] == homes[1] { return expect_conflict(reply, "self_reference") }
+  expect reply.status() == 200
+  @items[at] = item
+}
+
 // Contributions pick from all the meanings that there have ever been, so many of them are late.
 fn Model.take_step(edit self, editor: TestClient, step: Step, name: Str) {
   match step {
@@ -168,19 +178,18 @@ fn Model.take_step(edit self, editor: TestClient, step: Step, name: Str) {
       chosen = @pick_current(m) else return
       (candidates, waits) = @replay(@items[at].ends[end])
       is_allowed = waits and candidates.has(chosen.id) and not @items[at].is_rejected
-      body = place(end, chosen.id)
-      status = editor.post("/contributions/{@items[at].id}/choice", body).status()
-      expect status == if is_allowed { 200 } else { 409 }
-      if is_allowed { @items[at].ends[end] = chosen.id }
+      reply = editor.post("/contributions/{@items[at].id}/choice", place(end, chosen.id))
+      if is_allowed { return @settle(reply, at, end, chosen.id) }
+      is_open = waits and not @items[at].is_rejected
+      expect_conflict(reply, if is_open { "not_a_candidate" } else { "not_waiting" })
     }
     :move(n, m, which_end) => {
       if @items.is_empty() { return }
       chosen = @pick_current(m) else return
-      edit item = @items[Int(n) % @items.size]
-      end = Int(which_end) % item.ends.size
-      expect editor.post("/contributions/{item.id}/move", place(end, chosen.id)).status() == 200
-      item.ends[end] = chosen.id
-      item.is_rejected = false
+      at = Int(n) % @items.size
+      end = Int(which_end) % @items[at].ends.size
+      reply = editor.post("/contributions/{@items[at].id}/move", place(end, chosen.id))
+      @settle(reply, at, end, chosen.id)
     }
     :reject(n) => {
       if @items.is_empty() { return }
@@ -282,8 +291,7 @@ fn Model.compare(self, editor: TestClient) {
   expect column(editor.get("/contributions"), "contributions", "status") == statuses
 }
 
-test "the server agrees with a log of edits" (steps: Steps) with scenarios {
-  set_time_limit(120s)
+fn expect_agreement(steps: [Step]) {
   with_server(() => {
     editor = set_up_editor()
     var model = Model {}
@@ -304,4 +312,20 @@ test "the server agrees with a log of edits" (steps: Steps) with scenarios {
       expect now == was or now.revision > was.revision
     }
   })
+}
+
+test "the server agrees with a log of edits" (steps: Steps) with scenarios {
+  set_time_limit(120s)
+  expect_agreement(steps)
+}
+
+// Drawn histories seldom get this far. The cross-reference is within one entry or between two.
+test "it agrees on each move or choice of a cross-reference, after each kind of edit"
+    with scenarios {
+  set_time_limit(120s)
+  var steps: List<Step> = [:refer(0, each(1, 2))]
+  steps.push(each(Step.put_first(0), :merge(0, 0), :merge(2, 0), :split(0), :split(1), :reject(0)))
+  to: Pick = each(0, 1, 2)
+  steps.push(each(Step.move(0, to, 0), :move(0, to, 1), :choose(0, to)))
+  expect_agreement(steps)
 }

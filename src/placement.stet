@@ -49,6 +49,13 @@ pub spec fn is_attached_to(
     and home_of(state, contribution.meaning) == serial
 }
 
+// Whether it's a cross-reference that's attached to the very meaning that it points at.
+pub spec fn points_at_itself(state: State, contribution: Contribution) -> Bool {
+  contribution.target is some(target)
+    and home_of(state, target) is some(home)
+    and is_attached_to(state, contribution, target.entry, home)
+}
+
 pub spec fn is_used_in(state: State, region: Str, entry: Text, serial: Int) -> Bool {
   meaning = state.meanings.row(MeaningKey { entry, serial }) else return false
   meaning.regions.is_empty() or any code in meaning.regions { code == region }

@@ -6,7 +6,7 @@ import ./access { Role }
 import ./alphabet { Alphabet, looks_blank, southern_quechua }
 import ./fields { Prose, RegionCode, Word }
 import ./lineage { Lineage }
-import ./placement { has_no_loose_ends }
+import ./placement { has_no_loose_ends, points_at_itself }
 
 pub const max_regions = 200
 const max_entries = 100_000
@@ -128,6 +128,22 @@ pub fn State.is_overfull(self, entry_id: Text) -> Bool {
   @contributions.count_by(it => it.entry, entry_id) > 5_000
 }
 
+pub fn State.is_self_reference(self, contribution: Contribution) -> Bool {
+  claim result == points_at_itself(self, contribution)
+
+  target = contribution.target else return false
+  not contribution.is_rejected
+    and target.entry == contribution.meaning.entry
+    and @home(target) is some(home)
+    and @home(contribution.meaning) == home
+}
+
+// Unlike `meanings.home`, this takes any key, since the rules have to judge a wrong one.
+fn State.home(self, key: MeaningKey) -> Int? {
+  entry = try @entries.get(key.entry)
+  if 0 <= key.serial < entry.lineage.fates.size { entry.lineage.home(key.serial) } else { none }
+}
+
 fn State.is_current(self, key: MeaningKey) -> Bool {
   @entries.get(key.entry) is some(entry) and entry.lineage.is_current(key.serial)
 }
@@ -228,6 +244,15 @@ pub State is saved_state.Stored {
     kept_to_current =
       tx.keeps_rule("a contribution is only moved to a current meaning", moves_to_current)
     proved require kept_to_current
+
+    // A merge can still bring the ends together, before or after the cross-reference arrives.
+    ends_differ = contributions.all_changes(before.contributions, (_, was, now) => {
+      (some(_), some(later)) = (was, now) else return true
+      not after.is_self_reference(later)
+    })
+
+    kept_apart = tx.keeps_rule("a cross-reference is never moved onto itself", ends_differ)
+    proved require kept_apart
 
     // `Word` can't say this, since an earlier version may have saved blank ones.
     words_show = entries.all_new_values(

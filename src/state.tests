@@ -146,6 +146,13 @@ test "a contribution is only moved to a current meaning" {
   expect broken_rule(:editor, state => state.contributions.put("r0", retargeted)) == rule
 }
 
+test "a cross-reference is never moved onto itself" {
+  saved = cross_reference("bo", "r")
+  moved = each(Contribution { ..saved, meaning: key(2) }, Contribution { ..saved, target: key(0) })
+  expect broken_rule(:editor, state => state.contributions.put("r0", moved))
+    == "a cross-reference is never moved onto itself"
+}
+
 fn blank_spelling() -> Contribution {
   content = Content.spelling(Spelling { region: "cusco", form: "\u{200b}" })
   Contribution { ..example("ann", "b"), sent: Sent { ..example("ann", "b").sent, content } }
