@@ -14,8 +14,6 @@
   sign up, and an admin hands out the roles.
 - **Should an editor approve a spelling before it heads an entry?** None does, so any contributor can
   change a headword in a region's edition, until an editor rejects the spelling.
-- **Should a move be refused if it puts a cross-reference on its own target?** An upload is, but a move
-  or a choice isn't. It's then "attached" and on the entry's page, but in no edition.
 - **What of Quito's spelling or example for a meaning that only Cusco uses?** It's "attached", but in
   no edition until the meaning is used in Quito. It could wait for an editor instead.
 - **Should one contributor be able to fill an entry?** Ten uploads can. Any upload with a new item for
@@ -33,6 +31,7 @@
 7. Only editors change entries, meanings, regions and the alphabet, or choose where something goes.
 8. Which of README.md's apostrophes I type, or which of its invisible characters I paste, never
    changes where a word is filed.
+9. No move or choice leaves a cross-reference pointing at its own meaning.
 
 ## Other rules
 **Meanings**
@@ -48,6 +47,8 @@
 - A contribution has one home. If a spelling suits both parts of a split, send it again for the other.
 - What was on a withdrawn meaning waits with no candidates, until it's moved or rejected.
 - A cross-reference waits while either end does. It can't be sent with the same meaning at both ends.
+- A merge may bring its ends together, even before it's uploaded. It then stays attached. Every other
+  refusal of a move or a choice, including `entry_full`, comes before `self_reference`.
 - An entry's `waiting` counts its own contributions that wait, at either end. Its waiting list has
   those, and also the cross-references from other entries that wait for a choice among its meanings.
 - The first choice stands, and a second gets 409. A move corrects one, and also undoes a rejection.

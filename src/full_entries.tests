@@ -2,8 +2,8 @@
 import tasks
 import server/scenarios { Reply, TestClient }
 import ./helpers {
-  add_entry, example, expect_conflict, fetch_edition, fill, join_as, place_on, send, set_up_editor,
-  with_server,
+  add_entry, example, expect_conflict, fetch_edition, fill, join_as, place_on, reference, send,
+  set_up_editor, with_server,
 }
 
 with scenarios
@@ -50,6 +50,15 @@ test "a bad item is refused before a full entry is, wherever it comes in the upl
     Case { editor, water, .. } = yaku_with(5_000)
     refused = send(editor, [example("a", water), example("b", "nothing")])
     expect refused.status() == 400 and refused.text_at("field") == "contributions[1]"
+  })
+}
+
+test "a move that doesn't fit is refused for that, even if it points a cross-reference at itself" {
+  set_time_limit(120s)
+  with_server(() => {
+    Case { editor, water, lake } = yaku_with(5_000)
+    id = send(editor, [reference(lake, water)]).text_at("contributions.0.id")
+    expect_conflict(editor.post("/contributions/{id}/move", place_on(water)), "entry_full")
   })
 }
 

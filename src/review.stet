@@ -8,7 +8,7 @@ import ./contributions { ContributionList, ContributionView, entry_full, status_
 import ./meanings
 import ./paging { page_bytes, PageSize }
 import ./lineage { has_become }
-import ./placement { id_of, needs_choice, waits }
+import ./placement { id_of, needs_choice, points_at_itself, waits }
 import ./reading
 import ./state { Contribution, database, Entry, MeaningKey, State }
 
@@ -155,7 +155,7 @@ fn apply_choice(state: State, edit contribution: Contribution, place: Place) {
     }
   }
 
-  // An editor can always choose a candidate.
+  // An editor can always choose a candidate, though `save` may then refuse where that leaves it.
   claim succeeds
     == (not old contribution.is_rejected
       and can_choose(state, old contribution.meaning, place.meaning)
@@ -262,8 +262,19 @@ inline fn revise(
   database.write(request, editor.caller, (state, _) => {
     var contribution = error.found(state.contributions.get(id))
     change(state, edit contribution)
-    state.revise_contribution(id, contribution)
-    if state.is_overfull(contribution.meaning.entry) { fail entry_full() }
+    save(edit state, id, contribution)
     http.json_of(200, view(state, id, contribution))
   })
+}
+
+// A failure discards the change.
+fn save(edit state: State, id: Str, contribution: Contribution) {
+  claim fails
+    == (state.is_overfull(contribution.meaning.entry) or points_at_itself(state, contribution))
+
+  state.revise_contribution(id, contribution)
+  if state.is_overfull(contribution.meaning.entry) { fail entry_full() }
+  if state.is_self_reference(contribution) {
+    fail error.conflict("a meaning can't refer to itself", code: "self_reference")
+  }
 }

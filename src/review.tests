@@ -1,9 +1,12 @@
 import tasks
+import server/saved_state
 import server/scenarios { Reply, TestClient, anonymous }
+import ./entry_view
 import ./helpers {
-  add_entry, column, example, expect_conflict, merged, join_as, place_on, printed, reference, send,
-  set_up_editor, split_into, with_server,
+  add_entry, column, contribute, meaning_of, plain_dictionary, example, expect_conflict, merged,
+  join_as, place_on, printed, reference, send, set_up_editor, split_into, with_server,
 }
+import ./state { Reference }
 
 with scenarios
 
@@ -168,16 +171,15 @@ test "a cross-reference takes an editor and two meanings, and nothing else has a
   })
 }
 
-test "a cross-reference that's moved onto its own target is listed once when both ends wait" {
-  with_server(() => {
-    editor = set_up_editor()
-    yaku = add_entry(editor, "yaku", ["water", "river"])
-    id = send(editor, [reference(yaku.meanings[0], yaku.meanings[1])]).text_at("contributions.0.id")
-    expect editor.post("/contributions/{id}/move", place_on(yaku.meanings[1])).status() == 200
-    _ = split_into(editor, yaku.meanings[1], ["a", "b"])
-    expect column(editor.get("/waiting"), "contributions", "id") == [id]
-    expect anonymous().get("/entries/{yaku.id}").int_at("waiting") == 1
-  })
+// No route does this any more, but saved data may have one.
+test "a cross-reference that was moved onto its own target is listed once when both ends wait" {
+  var state = plain_dictionary(1), tx = saved_state.fake_tx("eva", Moment.epoch())
+  contribute(edit state, 0, :reference(Reference { target: meaning_of(0).entry }))
+  parts = ["a", "b"].map(gloss => meanings.NewMeaning { gloss, regions: none })
+  meanings.split(edit state, edit tx, meaning_of(0), parts)
+
+  expect all_waiting(state).keys() == state.contributions.all().keys()
+  expect entry_view.of(state, meaning_of(0).entry).waiting == 1
 }
 
 test "an example waits whether its part is split just before the choice or just after" {
@@ -243,6 +245,8 @@ test "no choice, of both ends or of the last, points a cross-reference at its ow
     (ocean, pond) = link.merge_and_split()
     expect_conflict(link.post("choice", meaning: ocean, target: ocean), "self_reference")
     waiting = link.editor.get("/waiting")
+    expect column(waiting, "contributions", "id") == [link.id]
+    expect anonymous().get("/entries/{link.entry}").int_at("waiting") == 1
     for end in ["meaning", "target"] {
       expect column(waiting, "contributions.0.{end}.candidates", "id") == [ocean, pond]
     }
@@ -250,5 +254,36 @@ test "no choice, of both ends or of the last, points a cross-reference at its ow
     expect link.post("choice", meaning: ocean).text_at("status") == "waiting"
     expect_conflict(link.post("choice", target: ocean), "self_reference")
     expect link.post("choice", target: pond).text_at("status") == "attached"
+  })
+}
+
+test "a cross-reference whose ends were merged can be rejected or moved apart, but not put back" {
+  with_server(() => {
+    link = sea_to_lake()
+    water = merged(link.editor, link.entry, [link.sea, link.lake], "water")
+    river = add_entry(link.editor, "mayu", ["river"]).meanings[0]
+    expect_conflict(link.post("choice", meaning: water), "not_waiting")
+    expect_conflict(link.post("move", meaning: link.lake), "retired")
+    expect_conflict(link.post("move", meaning: water), "self_reference")
+
+    expect link.editor.post("/contributions/{link.id}/rejection", "").status() == 200
+    expect_conflict(link.post("move", target: water), "self_reference")
+    expect link.editor.get("/contributions").text_at("contributions.0.status") == "rejected"
+    expect link.post("move", target: river).status() == 200
+    expect printed("quito") == ["mayu 1. river", "qucha 1. water see mayu 1"]
+  })
+}
+
+test "when two editors choose one meaning for the two ends at once, the second is refused" {
+  with_server(() => {
+    link = sea_to_lake()
+    (ocean, _) = link.merge_and_split()
+    statuses = simulate(only: [], () => tasks.map_index(2, i => {
+      reply = if i == 0 { link.post("choice", ocean) } else { link.post("choice", target: ocean) }
+      reply.status()
+    }))
+
+    expect statuses.sorted() == [200, 409]
+    expect column(link.editor.get("/waiting"), "contributions", "id") == [link.id]
   })
 }
