@@ -9,11 +9,14 @@ import ./helpers {
 
 type Region = cusco | quito
 
-// These are in alphabetical order, which isn't the order of their characters.
-table Form | text: Str {
-  chuku    | "chuku"
-  chhala   | "chhala"
-  chaki    | "ch'aki"
+// Forms with the same `rank` are one word from several keyboards. The ranks are in alphabetical
+// order, which isn't the order of their characters.
+table Form      | text: Str     | rank: Int {
+  chuku         | "chuku"       | 0
+  pasted_chuku  | "c\u{ad}huku" | 0
+  chhala        | "chhala"      | 1
+  chaki         | "ch'aki"      | 2
+  spanish_chaki | "ch´aki"      | 2
 }
 
 // A `Pick` chooses from whatever there is to choose from.
@@ -227,7 +230,7 @@ fn Model.form(self, entry: Int, region: Region) -> Form {
 fn Model.listed(self, region: Region) -> List<Int> {
   [0, 1]
     .filter(entry => not @shown(entry, region).is_empty())
-    .sorted_by(entry => Int(@form(entry, region)))
+    .sorted_by(entry => @form(entry, region).rank)
 }
 
 // As in "chuku(2) 1".
@@ -235,15 +238,17 @@ fn Model.citation(self, id: Str, region: Region) -> Text? {
   entry = @meaning(id).entry
   number = (try @shown(entry, region).find(id)) + 1
   form = @form(entry, region)
-  is_homograph = @listed(region).count(other => @form(other, region) == form) == 2
+  is_homograph = @listed(region).count(other => @form(other, region).rank == form.rank) == 2
   if is_homograph { "{form.text}({entry + 1}) {number}" } else { "{form.text} {number}" }
 }
 
 fn Model.line(self, id: Str, region: Region) -> Text {
-  var spellings = Set<Text>(), examples = "", references = Set<Text>()
+  var spellings = Map<Int, Text>(), examples = "", references = Set<Text>()
   for item in @attached(id) {
     match item.kind {
-      :spelling(its_region, form) => if its_region == region { spellings.add(" [{form.text}]") }
+      :spelling(its_region, form) => if its_region == region {
+        _ = spellings.get_or_insert(form.rank, " [{form.text}]")
+      }
       :example(sentence) => examples += " <{sentence}>"
       :reference => if @home(item.ends[1]) is some(to)
           and to != id
@@ -254,7 +259,7 @@ fn Model.line(self, id: Str, region: Region) -> Text {
   }
 
   start_of_line = @citation(id, region) else panic("it isn't shown")
-  "{start_of_line}. {@meaning(id).gloss}{spellings.keys().join("")}{examples}{references.keys().join("")}"
+  "{start_of_line}. {@meaning(id).gloss}{spellings.values().join("")}{examples}{references.keys().join("")}"
 }
 
 fn Model.compare(self, editor: TestClient) {
