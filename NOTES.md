@@ -1,24 +1,7 @@
 # Notes
 
 ## Open questions
-- **Does an example wait if its meaning was split, and the parts were merged again?** The spec asks
-  an editor "when a meaning has become several", and also says that an example for a meaning "that
-  has since been split" waits. It waits, with the merged meaning as the only candidate.
-- **Does a regional spelling belong to an entry or to a meaning?** To a meaning, since the spec has
-  it follow splits and merges. So after a split it waits for an editor, as an example does.
-- **What makes the numbers differ between editions?** A meaning may be limited to some regions. An
-  edition leaves out the other regions' meanings, and numbers the rest from 1.
-- **How does an offline contributor name a meaning?** By its permanent id, which every entry and
-  edition shows. A number isn't accepted, because it differs between editions as well as over time.
-- **Who may write?** The spec doesn't say how someone becomes a contributor. Anyone may read and
-  sign up, and an admin hands out the roles.
-- **Should an editor approve a spelling before it heads an entry?** None does, so any contributor can
-  change a headword in a region's edition, until an editor rejects the spelling.
-- **What of Quito's spelling or example for a meaning that only Cusco uses?** It's "attached", but in
-  no edition until the meaning is used in Quito. It could wait for an editor instead.
-- **Should one contributor be able to fill an entry?** Ten uploads can. Any upload with a new item for
-  that entry then gets 409, which doesn't say which item, until editors reject some, one at a time.
-  A share for each contributor would stop that.
+None.
 
 ## Rules that must always hold
 1. What I contributed is never lost, reworded or saved twice, however late or often I send it.
@@ -38,12 +21,19 @@
 - Splits and merges stay within one entry. They retire their meanings, and the new ones get new ids.
 - The parts of a split take its place in the numbering. A merged meaning takes its earliest source's.
 - Editing a retired meaning gets 409.
+- A contributor names a meaning by its permanent id, which every entry and edition shows. A number
+  isn't accepted, because it differs between editions as well as over time.
 - A meaning with no `regions` is used everywhere. Unless the editor gives others, parts keep the
   regions of what was split, and a merged meaning has those of all its sources.
 - An entry whose meanings are all withdrawn leaves the lists and editions. Nothing is ever deleted.
 
 **Contributions**
 - What was already attached to a meaning waits after a split too, just as late work does.
+- It still waits if the parts are merged again, with the merged meaning as its only candidate.
+- A regional spelling belongs to a meaning, and not to its entry. So after a split it waits for an
+  editor, as an example does.
+- Quito's spelling or example for a meaning that only Cusco uses stays attached. It's in no edition
+  until the meaning is used in Quito.
 - A contribution has one home. If a spelling suits both parts of a split, send it again for the other.
 - What was on a withdrawn meaning waits with no candidates, until it's moved or rejected.
 - A cross-reference waits while either end does. It can't be sent with the same meaning at both ends.
@@ -62,8 +52,11 @@
 
 **Editions**
 - They leave out what's waiting or rejected, and other regions' spellings and examples.
+- A meaning may be limited to some regions. An edition leaves out the other regions' meanings, and
+  numbers the rest from 1.
 - An entry is headed and sorted by the region's oldest spelling of its first meaning that has one, or
   else by its usual headword.
+- A spelling needs no approval, so any contributor's can head an entry until an editor rejects it.
 - A meaning's spellings are shown once, as first sent, if they differ only in the characters that
   README.md lists, or in composed and separate accents. A capital makes another spelling. Equal
   examples are all shown.
@@ -81,10 +74,12 @@
 - `starts_with` compares characters, so `ch` also finds words that begin with chh.
 
 **Accounts and limits**
-- A new member is a reader. An admin's role can't be changed.
+- Anyone may read and sign up. A new member is a reader, and an admin hands out the other roles. An
+  admin's role can't be changed.
 - There can be 100,000 entries, 200 regions and 200 letters of up to 32 bytes.
 - An entry can have 1,000 meanings, counting retired ones, and 5,000 contributions that aren't
   rejected. A member can have 100,000 contributions.
+- Contributors get no separate shares of an entry, so one of them can fill it.
 - A request can have 4 MiB, 500 contributions or 100 new meanings. A headword, spelling, name or key
   can have 200 bytes, and a gloss, sentence or translation 2,000.
 - A page has up to 200 items, or 10,000 entries in an edition. It ends early if they're very long.
