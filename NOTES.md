@@ -15,6 +15,9 @@ None.
 8. Which of README.md's apostrophes I type, or which of its invisible characters I paste, never
    changes where a word is filed.
 9. No move or choice leaves a cross-reference pointing at its own meaning.
+10. A join or a transfer never changes a contribution's status, or which meaning it's on, whether
+    it's sent before or after.
+11. Every current meaning is in exactly one entry, with exactly one number.
 
 ## Other rules
 **Meanings**
@@ -25,7 +28,20 @@ None.
   isn't accepted, because it differs between editions as well as over time.
 - A meaning with no `regions` is used everywhere. Unless the editor gives others, parts keep the
   regions of what was split, and a merged meaning has those of all its sources.
-- An entry whose meanings are all withdrawn leaves the lists and editions. Nothing is ever deleted.
+- An entry with no current meanings leaves the lists and editions until it gets one. Nothing is ever
+  deleted.
+
+**Joins and transfers**
+- A meaning that travels keeps its id, gloss and regions, and stays current. It goes after the
+  receiving entry's meanings, and those that are left close up.
+- The receiving entry keeps its id, usual headword and age. A joined entry never comes back. Reading
+  it, or its waiting list, answers as for the entry that it became. Editing it, or naming it as
+  `into`, gets 409 `retired`.
+- A retired meaning belongs to its home's entry. With no home, it belongs to the entry in which it
+  lost it, or the one that this entry became. A contribution belongs where its `meaning` does.
+- Refusals come in this order: a bad body (400), an unknown `:id` (404), an entry into itself or an
+  unknown `into` (400), a joined entry at either end (409), the meanings as in a merge, `too_many`,
+  and `entry_full`.
 
 **Contributions**
 - What was already attached to a meaning waits after a split too, just as late work does.
@@ -39,8 +55,11 @@ None.
 - A cross-reference waits while either end does. It can't be sent with the same meaning at both ends.
 - A merge may bring its ends together, even before it's uploaded. It then stays attached. Every other
   refusal of a move or a choice, including `entry_full`, comes before `self_reference`.
-- An entry's `waiting` counts its own contributions that wait, at either end. Its waiting list has
-  those, and also the cross-references from other entries that wait for a choice among its meanings.
+- The candidates are the current meanings that the waiting one has become, in whichever entries: the
+  oldest entry's first, then by number. Any of them can be chosen, if its entry has room.
+- An entry's `waiting` counts the contributions that belong to it and wait, at either end. Its waiting
+  list has those, the cross-references whose waiting target belongs to it, and whatever has a
+  candidate there, once each.
 - The first choice stands, and a second gets 409. A move corrects one, and also undoes a rejection.
 - An upload is saved whole or not at all. A key that's sent again with anything different gets 409,
   and with the same content changes nothing, even after a choice or a rejection.
@@ -76,9 +95,9 @@ None.
 **Accounts and limits**
 - Anyone may read and sign up. A new member is a reader, and an admin hands out the other roles. An
   admin's role can't be changed.
-- There can be 100,000 entries, 200 regions and 200 letters of up to 32 bytes.
+- There can be 100,000 entries, counting joined ones, 200 regions and 200 letters of up to 32 bytes.
 - An entry can have 1,000 meanings, counting retired ones, and 5,000 contributions that aren't
-  rejected. A member can have 100,000 contributions.
+  rejected. Both count what belongs to it now. A member can have 100,000 contributions.
 - Contributors get no separate shares of an entry, so one of them can fill it.
 - A request can have 4 MiB, 500 contributions or 100 new meanings. A headword, spelling, name or key
   can have 200 bytes, and a gloss, sentence or translation 2,000.
