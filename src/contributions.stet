@@ -68,7 +68,7 @@ fn receive_all(edit state: State, edit tx: Tx, submissions: [Submission]) -> Lis
       }
     }
 
-    if first_without_room is none and state.is_overfull(contribution.meaning.entry) {
+    if first_without_room is none and state.is_overfull(contribution.entry()) {
       first_without_room = at
     }
 
@@ -84,7 +84,7 @@ fn receive_all(edit state: State, edit tx: Tx, submissions: [Submission]) -> Lis
 spec fn only_adds_what_fits(before: State, after: State) -> Bool {
   every id: Text {
     if before.contributions.row(id) is none and after.contributions.row(id) is some(added) {
-      after.contributions.rows_with(it => it.entry, added.meaning.entry).size() <= 5_000
+      after.contributions.rows_with(it => it.entry, added.entry()).size() <= 5_000
     } else {
       identical(after.contributions.row(id), before.contributions.row(id))
     }

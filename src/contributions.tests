@@ -152,7 +152,7 @@ test "a blank spelling that an earlier version saved still gets its receipt" {
   contribute(edit state, 0, content)
   saved = state.contributions.all().to_list()[0]
 
-  again = Submission { key: saved.1.sent.key, meaning: meaning_of(0).entry, content }
+  again = Submission { key: saved.1.sent.key, meaning: meaning_of(0).origin, content }
   expect receive(edit state, edit tx, again) == saved
   expect receive(edit state, edit tx, Submission { ..again, key: "new" }) fails BlankSpelling {}
 }

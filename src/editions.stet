@@ -6,9 +6,10 @@ import server/verbs { Verbs }
 import ./alphabet { normalize }
 import ./fields { Prose }
 import ./layout { are_headings_of, Heading, Layout }
+import ./lineage
 import ./meanings
 import ./paging { page_bytes }
-import ./placement { home_of, id_of, is_attached, number_in }
+import ./placement { entry_of, home_of, id_of, is_attached, number_in }
 import ./reading
 import ./state { Contribution, Example, MeaningKey, State }
 
@@ -92,8 +93,7 @@ fn article(state: State, region: Str, plan: Layout, heading: Heading) -> Article
   claim result.is_for(state, region, plan, heading)
 
   var definitions = List.filled_by(heading.shown.size, position => {
-    meaning =
-      meanings.at(state, MeaningKey { entry: heading.entry, serial: heading.shown[position] })
+    meaning = meanings.at(state, heading.shown[position])
     Definition { id: meaning.id, number: position + 1, gloss: meaning.gloss }
   })
 
@@ -109,7 +109,7 @@ fn article(state: State, region: Str, plan: Layout, heading: Heading) -> Article
     }
 
     contribution = row.value()
-    number = heading.number_of(contribution.meaning.serial) else continue
+    number = heading.number_of(meanings.home(state, contribution.meaning)) else continue
     item = item_for(state, region, plan, contribution, number) else continue
     definitions[number - 1].add(item)
   }
@@ -143,10 +143,10 @@ fn item_for(
     :example(Example { sentence, translation, .. }) => :example(Quotation { sentence, translation })
     :spelling(spelling) => :spelling(spelling.form)
     :reference(_) => {
-      citation = try cite(plan, contribution.referred_to())
+      citation = try cite(state, plan, contribution.referred_to())
 
       // Merges can make a meaning refer to itself.
-      if citation.entry == contribution.meaning.entry and citation.number == number { return none }
+      if citation.entry == contribution.entry() and citation.number == number { return none }
       :reference(citation)
     }
   }
@@ -198,13 +198,14 @@ inline fn first_of_each<T: Copy + Equal, K: Key + Copy>(
 }
 
 // Returns none if the target waits for an editor, or isn't in this edition.
-fn cite(plan: Layout, target: MeaningKey) -> Citation? {
-  heading = try plan.find(target.entry)
+fn cite(state: State, plan: Layout, target: MeaningKey) -> Citation? {
+  standing = lineage.standing(state, target)
+  heading = try plan.find(standing.entry)
   Citation {
     entry: heading.entry,
     headword: heading.headword,
     homograph: heading.homograph,
-    number: try heading.number_of(target.serial),
+    number: try heading.number_of(standing.home),
   }
 }
 
@@ -230,8 +231,7 @@ spec fn Article.is_for(self, state: State, region: Str, plan: Layout, heading: H
 
 spec fn are_numbered_as(state: State, heading: Heading, definitions: [Definition]) -> Bool {
   definitions.size == heading.shown.size and every position, definition in definitions {
-    definition.number == position + 1
-      and definition.id == id_of(state, heading.entry, heading.shown[position])
+    definition.number == position + 1 and definition.id == id_of(state, heading.shown[position])
   }
 }
 
@@ -271,8 +271,8 @@ spec fn puts(
 ) -> Bool {
   saved = state.contributions.row(id) else return false
   is_attached(state, saved)
-    and saved.meaning.entry == entry
-    and number_in(state, region, saved.meaning) == number
+    and saved.entry() == entry
+    and number_in(state, region, entry, saved.meaning) == number
     and item.is_from(state, region, plan, saved, number)
 }
 
@@ -292,9 +292,9 @@ spec fn Item.is_from(
       and sent.sentence == quotation.sentence
       and sent.translation == quotation.translation
     :reference(citation) => saved.target is some(target)
-      and citation.entry == target.entry
-      and citation.number == number_in(state, region, target)
-      and (citation.entry != saved.meaning.entry or citation.number != number)
+      and citation.entry == entry_of(state, target)
+      and citation.number == number_in(state, region, citation.entry, target)
+      and (citation.entry != saved.entry() or citation.number != number)
       and any heading in plan.headings {
         heading.entry == citation.entry
           and heading.headword == citation.headword
@@ -323,5 +323,5 @@ pub proof fn a_citation_leads_to_its_target(
     and home_of(state, target) is some(home)
     and cited.meanings.get(citation.number - 1) is some(found)
     and found.number == citation.number
-    and found.id == id_of(state, target.entry, home)
+    and found.id == id_of(state, home)
 }

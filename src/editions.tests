@@ -166,7 +166,7 @@ test "an entry that's full of any kind of contribution is quick to write" {
     text = "{i}".pad_start(200, 'a')
     contribute(edit state, 0, match kind {
       0 => :example(Example { sentence: text, translation: none, region: none })
-      1 => :reference(Reference { target: meaning_of(i).entry })
+      1 => :reference(Reference { target: meaning_of(i).origin })
       else => :spelling(Spelling { region: "quito", form: text })
     })
   }

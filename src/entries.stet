@@ -7,7 +7,6 @@ import ./access { Editor }
 import ./alphabet { fold }
 import ./entry_view { EntryView }
 import ./fields { Prose, VisibleWord }
-import ./lineage { Lineage }
 import ./meanings { NewMeaning, RegionCodes }
 import ./paging { PageSize }
 import ./placement { has_no_loose_ends }
@@ -33,7 +32,7 @@ fn list(_: Anyone, request: Request, search: Search) -> Response {
     var ids = List<Text>(), headwords = List<Text>()
     for row in state.entries.all() {
       entry = row.value()
-      if entry.lineage.order.is_empty() or not fold(entry.headword).starts_with(prefix) { continue }
+      if entry.order.is_empty() or not fold(entry.headword).starts_with(prefix) { continue }
       ids.push(row.key())
       headwords.push(entry.headword)
     }
@@ -58,7 +57,7 @@ fn create(editor: Editor, request: Request, new: NewEntry) -> Response {
   database.write(request, editor.caller, (state, tx) => {
     id = tx.new_id()
     spec was_sound = has_no_loose_ends(state)
-    state.entries.insert(id, Entry { headword: new.headword, lineage: Lineage() })
+    state.entries.insert(id, Entry { headword: new.headword })
     for meaning in new.meanings {
       invariant if was_sound { has_no_loose_ends(state) }
 
@@ -96,6 +95,6 @@ fn reword(editor: Editor, request: Request, id: Str, new: Rewording) -> Response
     if new.gloss is some(gloss) { meaning.gloss = gloss }
     if new.regions is some(codes) { meaning.regions = meanings.known_regions(state, codes) }
     state.meanings.put(key, meaning)
-    http.json_of(200, entry_view.of(state, key.entry))
+    http.json_of(200, entry_view.of(state, meanings.entry(state, key)))
   })
 }

@@ -3,9 +3,11 @@ import error
 import json { Json }
 import ./fields { Prose, RegionCode }
 import ./meanings
-import ./lineage { has_become }
-import ./placement { home_of, id_of, is_attached_to, needs_choice, waits }
-import ./state { Contribution, Entry, Example, Meaning, MeaningKey, Spelling, State }
+import ./lineage
+import ./placement {
+  entry_of, home_of, id_of, is_attached_to, is_candidate, needs_choice, numbering, waits,
+}
+import ./state { Contribution, Example, Meaning, MeaningKey, Spelling, State }
 
 // `waiting` counts the contributions that aren't shown because they wait for an editor.
 pub data EntryView is Json { id: Text, headword: Text, meanings: List<MeaningView>, waiting: Int }
@@ -30,17 +32,14 @@ pub fn of(state: State, entry_id: Str) -> EntryView {
 
   // Each current meaning has its number, and lists just the contributions that are attached to it.
   claim if succeeds and state.entries.row(entry_id) is some(entry) {
-    result.meanings.size == entry.lineage.order.size
-      and every position, serial in entry.lineage.order {
-        view = result.meanings[position]
-        view.number == position + 1
-          and view.id == id_of(state, entry_id, serial)
-          and every id: Text {
-            view.lists(id)
-              == (state.contributions.row(id) is some(saved)
-                and is_attached_to(state, saved, entry_id, serial))
-          }
+    result.meanings.size == entry.order.size and every position, key in entry.order {
+      view = result.meanings[position]
+      view.number == position + 1 and view.id == id_of(state, key) and every id: Text {
+        view.lists(id)
+          == (state.contributions.row(id) is some(saved)
+            and is_attached_to(state, saved, entry_id, key))
       }
+    }
   }
 
   claim if succeeds {
@@ -48,10 +47,9 @@ pub fn of(state: State, entry_id: Str) -> EntryView {
   }
 
   entry = error.found(state.entries.get(entry_id))
-  order = entry.lineage.order
+  order = entry.order
   var views = List.filled_by(order.size, position => {
-    Meaning { id, gloss, regions } =
-      meanings.at(state, MeaningKey { entry: entry_id, serial: order[position] })
+    Meaning { id, gloss, regions } = meanings.at(state, order[position])
     MeaningView { id, number: position + 1, gloss, regions }
   })
 
@@ -60,21 +58,20 @@ pub fn of(state: State, entry_id: Str) -> EntryView {
   for done, row in rows {
     invariant waiting == rows[..done].count(earlier => waits(state, earlier.1))
     invariant views.size == order.size
-    invariant every position, serial in order {
-      views[position].number == position + 1
-        and views[position].id == id_of(state, entry_id, serial)
+    invariant every position, key in order {
+      views[position].number == position + 1 and views[position].id == id_of(state, key)
     }
 
-    invariant every position, serial in order {
+    invariant every position, key in order {
       every id: Text {
         views[position].lists(id) == any i in 0..done {
-          rows[i].0 == id and is_attached_to(state, rows[i].1, entry_id, serial)
+          rows[i].0 == id and is_attached_to(state, rows[i].1, entry_id, key)
         }
       }
     }
 
     (id, contribution) = row
-    home = entry.lineage.home(contribution.meaning.serial) else {
+    home = meanings.home(state, contribution.meaning) else {
       waiting += 1
       continue
     }
@@ -89,15 +86,13 @@ pub fn of(state: State, entry_id: Str) -> EntryView {
 // The entry's contributions that aren't rejected, with their ids.
 fn given_to(state: State, entry_id: Str) -> List<(Text, Contribution)> {
   claim every row in result {
-    state.contributions.row(row.0) == row.1
-      and not row.1.is_rejected
-      and row.1.meaning.entry == entry_id
+    state.contributions.row(row.0) == row.1 and not row.1.is_rejected and row.1.entry() == entry_id
   }
 
   claim every id: Text {
     if state.contributions.row(id) is some(saved)
         and not saved.is_rejected
-        and saved.meaning.entry == entry_id {
+        and saved.entry() == entry_id {
       any row in result { row.0 == id }
     }
   }
@@ -119,8 +114,7 @@ spec fn MeaningView.lists(self, id: Str) -> Bool {
 fn MeaningView.add(edit self, state: State, id: Str, contribution: Contribution) -> Bool {
   claim result == not (contribution.target is some(target) and needs_choice(state, target))
   claim if result and contribution.target is some(target) {
-    home_of(state, target) is some(home)
-      and @references.last()?.target.id == id_of(state, target.entry, home)
+    home_of(state, target) is some(home) and @references.last()?.target.id == id_of(state, home)
   }
 
   claim every other: Text {
@@ -136,10 +130,7 @@ fn MeaningView.add(edit self, state: State, id: Str, contribution: Contribution)
     :spelling(Spelling { region, form }) => @spellings.push(SpellingView { id, region, form })
     :reference(_) => {
       target = meanings.home(state, contribution.referred_to()) else return false
-      @references.push(ReferenceView {
-        id,
-        target: mention(state, meanings.entry_of(state, target), target),
-      })
+      @references.push(ReferenceView { id, target: mention(state, target) })
     }
   }
 
@@ -149,26 +140,31 @@ fn MeaningView.add(edit self, state: State, id: Str, contribution: Contribution)
 // A current meaning, as it's mentioned away from its entry.
 pub data Mention is Json { id: Text, entry: Text, headword: Text, number: Int, gloss: Text }
 
-// Whether this has the meaning's id, and the number that it has on its entry's page.
-spec fn Mention.is_of(self, state: State, entry: Text, serial: Int) -> Bool {
-  @id == id_of(state, entry, serial)
-    and state.entries.row(entry) is some(saved)
-    and saved.lineage.order.get(@number - 1) == serial
+// Whether this has the meaning's id and entry, and the number that it has on that entry's page.
+spec fn Mention.is_of(self, state: State, key: MeaningKey) -> Bool {
+  @id == id_of(state, key)
+    and @entry == entry_of(state, key)
+    and numbering(state, @entry).get(@number - 1) == key
 }
 
-fn mention(state: State, entry: Entry, key: MeaningKey) -> Mention {
-  claim result.id == id_of(state, key.entry, key.serial)
-  claim entry.lineage.order.get(result.number - 1) == key.serial
+fn mention(state: State, key: MeaningKey) -> Mention {
+  claim result.is_of(state, key)
 
-  meaning = meanings.at(state, key)
-  position = entry.lineage.order.find(key.serial) else panic("the meaning isn't current")
-  Mention {
-    id: meaning.id,
-    entry: key.entry,
-    headword: entry.headword,
-    number: position + 1,
-    gloss: meaning.gloss,
-  }
+  (meaning, entry_id) = (meanings.at(state, key), meanings.entry(state, key))
+
+  // A page can have thousands of these, so the entry isn't copied.
+  shown = state.entries.read(entry_id, entry => {
+    position = entry.order.find(key) else panic("the meaning isn't current")
+    Mention {
+      id: meaning.id,
+      entry: entry_id,
+      headword: entry.headword,
+      number: position + 1,
+      gloss: meaning.gloss,
+    }
+  })
+
+  shown else panic("a meaning has no entry")
 }
 
 // A meaning that may be retired, and where it leads now. If it has no `home`, an editor chooses
@@ -184,48 +180,64 @@ pub data Trail is Json {
 
 // Whether this names the meaning `key`, and has its home or else all its candidates, in order.
 pub spec fn Trail.is_for(self, state: State, key: MeaningKey) -> Bool {
-  @id == id_of(state, key.entry, key.serial)
+  @id == id_of(state, key)
+    and @entry == entry_of(state, key)
     and (@candidates is not none) == needs_choice(state, key)
-    and (if home_of(state, key) is some(serial) {
-      @home is some(home) and home.is_of(state, key.entry, serial)
+    and (if home_of(state, key) is some(its_home) {
+      @home is some(home) and home.is_of(state, its_home)
     } else {
       @home is none
     })
-    and if @candidates is some(candidates) and state.entries.row(key.entry) is some(entry) {
-      serials =
-        entry.lineage.order.filter(serial => has_become(entry.lineage.fates, key.serial, serial))
-      candidates.size == serials.size
-        and every i, serial in serials { candidates[i].is_of(state, key.entry, serial) }
-    } else {
-      true
+    and if @candidates is some(candidates) { are_candidates(state, key, candidates) } else { true }
+}
+
+// Whether these are just the meaning's candidates: the oldest entry's first, then by number.
+spec fn are_candidates(state: State, key: MeaningKey, mentions: [Mention]) -> Bool {
+  (every shown in mentions {
+    any later: MeaningKey {
+      is_candidate(state, key, later) and shown.is_of(state, later)
     }
+  })
+    and (every later: MeaningKey {
+      not is_candidate(state, key, later) or any shown in mentions { shown.is_of(state, later) }
+    })
+    and every i in 1..mentions.size {
+      (mentions[i - 1].entry, mentions[i - 1].number) < (mentions[i].entry, mentions[i].number)
+    }
+}
+
+fn candidates_of(state: State, key: MeaningKey) -> List<Mention> {
+  claim are_candidates(state, key, result)
+
+  var mentions = meanings.candidates(state, key).map(later => mention(state, later))
+  mentions.sort_by(shown => (shown.entry[..], shown.number))
+  mentions
 }
 
 pub fn trail(state: State, key: MeaningKey) -> Trail {
   claim result.is_for(state, key)
 
-  (entry, meaning) = (meanings.entry_of(state, key), meanings.at(state, key))
-  fate = match entry.lineage.fates[key.serial] {
+  (standing, meaning) = (lineage.standing(state, key), meanings.at(state, key))
+  fate = match standing.fate {
     :current => "current"
     :merged(_) => "merged"
-    :split(_) => "split"
+    :split => "split"
     :withdrawn => "withdrawn"
   }
 
   var shown = Trail {
     id: meaning.id,
-    entry: key.entry,
+    entry: standing.entry,
     gloss: meaning.gloss,
     fate,
     home: none,
     candidates: none,
   }
 
-  if entry.lineage.home(key.serial) is some(serial) {
-    shown.home = mention(state, entry, MeaningKey { ..key, serial })
+  if standing.home is some(home) {
+    shown.home = mention(state, home)
   } else {
-    serials = entry.lineage.descendants(key.serial)
-    shown.candidates = serials.map(serial => mention(state, entry, MeaningKey { ..key, serial }))
+    shown.candidates = candidates_of(state, key)
   }
 
   shown

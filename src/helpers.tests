@@ -3,7 +3,7 @@ import json
 import server/scenarios { Reply, TestClient, anonymous, as_user }
 import ./access { Role }
 import ./editions { Edition }
-import ./lineage { Lineage }
+import ./lineage
 import ./main
 import ./state { Content, Contribution, Entry, Meaning, MeaningKey, Region, Sent, State }
 
@@ -138,17 +138,17 @@ pub fn printed(path: Str) -> List<Text> {
 }
 
 // The only meaning of one of `plain_dictionary`'s entries. Its id is the same as its entry's.
-pub fn meaning_of(entry: Int) -> MeaningKey { MeaningKey { entry: entry.zero_pad(32), serial: 0 } }
+pub fn meaning_of(entry: Int) -> MeaningKey { MeaningKey { origin: entry.zero_pad(32), serial: 0 } }
 
 // For a test that needs no server. It has the region quito.
 pub fn plain_dictionary(entries: Int) -> State {
-  var state = State(), history = Lineage()
-  _ = history.add() catch _ { panic("a new entry has room") }
+  var state = State()
   state.regions.put("quito", Region { name: "Quito" })
   for i in 0..entries {
     key = meaning_of(i)
-    state.entries.put(key.entry, Entry { headword: "yaku", lineage: history })
-    state.meanings.put(key, Meaning { id: key.entry, gloss: "water", regions: [] })
+    state.entries.put(key.origin, Entry { headword: "yaku" })
+    _ = lineage.add(edit state, key.origin) catch _ { panic("a new entry has room") }
+    state.meanings.put(key, Meaning { id: key.origin, gloss: "water", regions: [] })
   }
 
   state
@@ -158,11 +158,11 @@ pub fn plain_dictionary(entries: Int) -> State {
 pub fn contribute(edit state: State, entry: Int, content: Content) {
   (id, meaning) = (state.contributions.size().zero_pad(32), meaning_of(entry))
   target = if content is :reference(to) {
-    some(MeaningKey { entry: to.target, serial: 0 })
+    some(MeaningKey { origin: to.target, serial: 0 })
   } else {
     none
   }
 
-  sent = Sent { author: "ann", key: id, meaning: meaning.entry, content }
+  sent = Sent { author: "ann", key: id, meaning: meaning.origin, content }
   state.add_contribution(id, Contribution { sent, received_at: Moment.epoch(), meaning, target })
 }

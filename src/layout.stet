@@ -1,37 +1,25 @@
 // Which entries and meanings a region's edition has, and how they're spelled, ordered and numbered.
 import ./alphabet { Alphabet, Ranked }
-import ./lineage { home_in, Lineage }
 import ./meanings
 import ./placement { is_used_in, number_in, shown_in, spelling_in }
 import ./state { Entry, MeaningKey, State }
 
-// An entry's place in an edition. `shown` has the serials of its meanings there, in order. Entries
+// An entry's place in an edition. `shown` has its meanings there, in order. Entries
 // that are spelled alike are told apart by `homograph`, which counts from 1.
-pub data Heading {
-  entry: Text,
-  headword: Text,
-  homograph: Int? = none,
-  lineage: Lineage,
-  shown: List<Int>,
-}
+pub data Heading { entry: Text, headword: Text, homograph: Int? = none, shown: List<MeaningKey> }
 
-// The number that this edition gives to the meaning that `serial` leads to.
-pub fn Heading.number_of(self, serial: Int) -> Int? {
-  require 0 <= serial < @lineage.fates.size
-  claim (result is not none) == (home_in(@lineage.fates, serial) is some(home) and @shown.has(home))
-  claim if result is some(number) {
-    1 <= number <= @shown.size and home_in(@lineage.fates, serial) == @shown[number - 1]
-  }
+// The number that this edition gives to a current meaning, if it's under this heading.
+pub fn Heading.number_of(self, home: MeaningKey?) -> Int? {
+  claim (result is not none) == (home is some(key) and @shown.has(key))
+  claim if result is some(number) { 1 <= number <= @shown.size and home == @shown[number - 1] }
 
-  position = try @shown.find(try @lineage.home(serial))
+  position = try @shown.find(try home)
   position + 1
 }
 
-// Whether this has the entry's history, and just the meanings that are used in the region.
+// Whether this has just the entry's meanings that are used in the region.
 pub spec fn Heading.has_meanings_of(self, state: State, region: Str) -> Bool {
-  state.entries.row(@entry) is some(entry)
-    and @lineage == entry.lineage
-    and @shown == shown_in(state, region, @entry)
+  state.entries.row(@entry) is not none and @shown == shown_in(state, region, @entry)
 }
 
 // A headword is one of the region's own spellings, or the usual one if the region has none.
@@ -59,7 +47,8 @@ spec fn is_ahead(state: State, region: Str, id: Text, other: Text) -> Bool {
 }
 
 spec fn number_for(state: State, region: Str, id: Text) -> Int? {
-  number_in(state, region, (try state.contributions.row(id)).meaning)
+  saved = try state.contributions.row(id)
+  number_in(state, region, saved.entry(), saved.meaning)
 }
 
 pub type Layout { pub readonly headings: List<Heading>, positions: Map<Text, Int> }
@@ -136,17 +125,17 @@ fn heading_for(state: State, region: Str, id: Str, entry: Entry) -> Heading? {
   claim (result is none) == shown_in(state, region, id).is_empty()
   claim if result is some(heading) { heading.entry == id and heading.is_for(state, region) }
 
-  order = entry.lineage.order
-  var shown = List<Int>()
-  for done, serial in order {
-    invariant shown == order[..done].filter(earlier => is_used_in(state, region, id, earlier))
+  order = entry.order
+  var shown = List<MeaningKey>()
+  for done, key in order {
+    invariant shown == order[..done].filter(earlier => is_used_in(state, region, earlier))
 
-    regions = meanings.at(state, MeaningKey { entry: id, serial }).regions
-    if regions.is_empty() or regions.any(code => code == region) { shown.push(serial) }
+    regions = meanings.at(state, key).regions
+    if regions.is_empty() or regions.any(code => code == region) { shown.push(key) }
   }
 
   if shown.is_empty() { return none }
-  var heading = Heading { entry: id, headword: entry.headword, lineage: entry.lineage, shown }
+  var heading = Heading { entry: id, headword: entry.headword, shown }
   if regional_spelling(state, region, heading) is some(form) { heading.headword = form }
   heading
 }
@@ -195,7 +184,7 @@ fn regional_spelling(state: State, region: Str, heading: Heading) -> Text? {
 
     contribution = row.value()
     :spelling(spelling) = contribution.sent.content else panic("the index has only spellings")
-    number = heading.number_of(contribution.meaning.serial) else continue
+    number = heading.number_of(meanings.home(state, contribution.meaning)) else continue
     prove number_for(state, region, row.key()) == number
     if best is some((best_number, _)) and best_number <= number { continue }
     best = (number, spelling.form)
@@ -226,10 +215,7 @@ pub spec fn is_in_order(alphabet: Alphabet, headings: [Heading]) -> Bool {
 }
 
 spec fn Heading.is_numbered_copy_of(self, plain: Heading) -> Bool {
-  @entry == plain.entry
-    and @headword == plain.headword
-    and @lineage == plain.lineage
-    and @shown == plain.shown
+  @entry == plain.entry and @headword == plain.headword and @shown == plain.shown
 }
 
 spec fn are_oldest_first(headings: [Heading]) -> Bool {

@@ -1,66 +1,88 @@
-fn with_meanings(count: Int) -> Lineage {
-  var lineage = Lineage()
-  for _ in 0..count { _ = lineage.add() }
-  lineage
+import ./entry_view
+import ./meanings
+import ./state { Meaning }
+
+fn key(serial: Int) -> MeaningKey { MeaningKey { origin: "yaku", serial } }
+
+fn keys(serials: [Int]) -> List<MeaningKey> { serials.map(serial => key(serial)) }
+
+fn with_meanings(count: Int) -> State {
+  var state = State()
+  state.entries.put("yaku", Entry { headword: "yaku" })
+  for _ in 0..count { _ = add(edit state, "yaku") }
+  state
+}
+
+// In the order that an editor is offered them.
+fn offered(state: State, waiting: MeaningKey) -> List<MeaningKey> {
+  var described = copy state
+  for each_key in state.standings.all().keys() {
+    described.meanings.put(each_key, Meaning { id: "{each_key}", gloss: "a", regions: [] })
+  }
+
+  mentions = entry_view.trail(described, waiting).candidates else panic("it has a home")
+  mentions.map(shown => meanings.find(described, shown.id) else panic("it has no id"))
 }
 
 test "a contribution follows any number of merges" {
-  var lineage = with_meanings(4)
-  first = lineage.merge([2, 0])
-  expect lineage.order == [first, 1, 3]
-  second = lineage.merge([3, first])
-  expect lineage.order == [second, 1]
-  expect lineage.home(each(0, 2, 3, first)) == second and lineage.home(1) == 1
+  var state = with_meanings(4)
+  first = merge(edit state, "yaku", keys([2, 0]))
+  expect order_of(state, "yaku") == [first, key(1), key(3)]
+  second = merge(edit state, "yaku", [key(3), first])
+  expect order_of(state, "yaku") == [second, key(1)]
+  expect standing(state, each(key(0), key(2), key(3), first)).home == second
+  expect standing(state, key(1)).home == key(1)
 }
 
 test "a contribution waits if there's a split on its way" {
-  var lineage = with_meanings(3)
-  merged = lineage.merge([0, 1])
-  parts = lineage.split(merged, 2)
-  expect lineage.order == parts + [2]
-  expect lineage.home(0) is none and lineage.descendants(0) == parts
+  var state = with_meanings(3)
+  merged = merge(edit state, "yaku", keys([0, 1]))
+  parts = split(edit state, merged, 2)
+  expect order_of(state, "yaku") == parts + [key(2)]
+  expect standing(state, key(0)).home is none and offered(state, key(0)) == parts
 
-  smaller = lineage.split(parts[0], 2)
-  wider = lineage.merge([parts[1], 2])
-  expect lineage.home(0) is none and lineage.descendants(0) == smaller + [wider]
-  expect lineage.home(2) == wider
+  smaller = split(edit state, parts[0], 2)
+  wider = merge(edit state, "yaku", [parts[1], key(2)])
+  expect standing(state, key(0)).home is none and offered(state, key(0)) == smaller + [wider]
+  expect standing(state, key(2)).home == wider
 }
 
 test "a contribution still waits once the parts are merged again" {
-  var lineage = with_meanings(1)
-  parts = lineage.split(0, 2)
-  whole = lineage.merge(parts)
-  expect lineage.home(0) is none and lineage.descendants(0) == [whole]
+  var state = with_meanings(1)
+  parts = split(edit state, key(0), 2)
+  whole = merge(edit state, "yaku", parts)
+  expect standing(state, key(0)).home is none and offered(state, key(0)) == [whole]
 }
 
 test "a withdrawn meaning leads nowhere" {
-  var lineage = with_meanings(2)
-  lineage.withdraw(0)
-  expect lineage.order == [1] and lineage.home(0) is none and lineage.descendants(0).is_empty()
+  var state = with_meanings(2)
+  withdraw(edit state, key(0))
+  expect order_of(state, "yaku") == [key(1)]
+  expect standing(state, key(0)).home is none and offered(state, key(0)).is_empty()
 }
 
 test "a renumbering has to list each current meaning once" {
-  var lineage = with_meanings(4)
-  lineage.withdraw(3)
-  lineage.renumber([2, 0, 1])
-  expect lineage.order == [2, 0, 1] and lineage.home(0) == 0
-  expect lineage.renumber([0, 1]) fails :not_each_once
-  expect lineage.renumber([0, 1, 2, 2]) fails :not_each_once
-  expect lineage.renumber([0, 1, 2, 3]) fails :not_current
+  var state = with_meanings(4)
+  withdraw(edit state, key(3))
+  renumber(edit state, "yaku", keys([2, 0, 1]))
+  expect order_of(state, "yaku") == keys([2, 0, 1]) and standing(state, key(0)).home == key(0)
+  expect renumber(edit state, "yaku", keys([0, 1])) fails :not_each_once
+  expect renumber(edit state, "yaku", keys([0, 1, 2, 2])) fails :not_each_once
+  expect renumber(edit state, "yaku", keys([0, 1, 2, 3])) fails :not_current
 }
 
 test "a retired meaning can't be split, merged or withdrawn" {
-  var lineage = with_meanings(2)
-  _ = lineage.split(0, 2)
-  expect lineage.split(0, 2) fails :not_current
-  expect lineage.merge([1, 0]) fails :not_current
-  expect lineage.withdraw(0) fails :not_current
+  var state = with_meanings(2)
+  _ = split(edit state, key(0), 2)
+  expect split(edit state, key(0), 2) fails :not_current
+  expect merge(edit state, "yaku", keys([1, 0])) fails :not_current
+  expect withdraw(edit state, key(0)) fails :not_current
 }
 
 test "a full history takes no more meanings" {
-  var lineage = with_meanings(999)
-  expect lineage.split(0, 2) fails :too_many
-  _ = lineage.merge([0, 1])
-  expect lineage.add() fails :too_many
-  expect lineage.merge([2, 3]) fails :too_many
+  var state = with_meanings(999)
+  expect split(edit state, key(0), 2) fails :too_many
+  _ = merge(edit state, "yaku", keys([0, 1]))
+  expect add(edit state, "yaku") fails :too_many
+  expect merge(edit state, "yaku", keys([2, 3])) fails :too_many
 }

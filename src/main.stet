@@ -20,6 +20,7 @@ import ./regions
 import ./reshaping
 import ./review
 import ./state { database, State }
+import ./upgrade
 
 // A saved contribution only changes when an editor chooses its place, moves it or rejects it.
 claim never uses State.revise_contribution except [review.choose, review.move, review.reject]
@@ -60,6 +61,7 @@ fn main() {
   // Check the settings first, since opening the data may upgrade it, and that can't be undone.
   http_config.validate(host)
   with saved_state.Store = database.open() {
+    upgrade.run()
     members.add_admin_from_env("ADMIN_NAME", "ADMIN_PASSWORD", database, role: Int(Role.admin))
     cores.each(config.core_count(port), _ => {
       http.serve(

@@ -2,9 +2,10 @@
 import error
 import json { Json }
 import server/saved_state { Tx }
+import ./descent { descendants }
 import ./fields { Prose, RegionCode }
 import ./lineage { max_meanings, Refusal }
-import ./placement { has_no_loose_ends, home_of, is_meaning }
+import ./placement { entry_of, has_no_loose_ends, home_of, is_meaning, numbering }
 import ./state { Entry, max_regions, Meaning, MeaningKey, State }
 
 pub type RegionCodes = List<RegionCode> where it.size <= max_regions
@@ -32,21 +33,23 @@ pub fn current(state: State, field: Str, id: Str) -> MeaningKey {
 }
 
 pub fn check_current(state: State, key: MeaningKey) {
-  if not entry_of(state, key).lineage.is_current(key.serial) { fail explained(:not_current) }
+  if not state.is_current(key) { fail explained(:not_current) }
 }
 
-// Every key comes from a lineage or a contribution, and meanings are never removed.
+// Every key comes from the history, and meanings are never removed.
 pub fn at(state: State, key: MeaningKey) -> Meaning {
   state.meanings.get(key) else panic("a meaning has no row")
 }
 
-pub fn entry_of(state: State, key: MeaningKey) -> Entry {
-  state.entries.get(key.entry) else panic("a meaning has no entry")
-}
+// The id of the entry that a meaning belongs to.
+pub fn entry(state: State, key: MeaningKey) -> Text { lineage.standing(state, key).entry }
 
 // The current meaning that `key` leads to, or none if an editor has to choose one.
-pub fn home(state: State, key: MeaningKey) -> MeaningKey? {
-  MeaningKey { ..key, serial: try entry_of(state, key).lineage.home(key.serial) }
+pub fn home(state: State, key: MeaningKey) -> MeaningKey? { lineage.standing(state, key).home }
+
+// The current meanings that `key` has become.
+pub fn candidates(state: State, key: MeaningKey) -> List<MeaningKey> {
+  descendants(state.standings, key).keys().filter(later => state.is_current(later))
 }
 
 // Returns the codes sorted and without repeats, or fails if one isn't a region's.
@@ -60,7 +63,7 @@ pub fn known_regions(state: State, codes: [RegionCode]) -> List<RegionCode> {
   known
 }
 
-// Saves the text of a meaning that has just been added to its entry's lineage.
+// Saves the text of a meaning that has just been added to the history.
 fn describe(
   edit state: State,
   edit tx: Tx,
@@ -72,104 +75,25 @@ fn describe(
   state.meanings.insert(key, Meaning { id: tx.new_id(), gloss: new.gloss, regions })
 }
 
-// Whether all that led to `retired` in this entry now leads to `successor`, or waits if there's
-// none, while everything else in the dictionary has the home that it had.
-spec fn redirects(
-  before: State,
-  after: State,
-  entry: Str,
-  retired: [Int],
-  successor: Int?,
-) -> Bool {
-  every given: MeaningKey {
-    if is_meaning(before, given) {
-      was = home_of(before, given)
-      is_affected = given.entry == entry and was is some(serial) and retired.has(serial)
-      home_of(after, given) == if is_affected { successor } else { was }
-    }
-  }
-}
-
-// The serials of an entry's current meanings, in the order that they're numbered.
-spec fn numbering(state: State, entry_id: Str) -> [Int] {
-  entry = state.entries.row(entry_id) else return []
-  entry.lineage.order
-}
-
-// The serial that an entry's next new meaning gets.
-spec fn next_serial(state: State, entry_id: Str) -> Int {
-  entry = state.entries.row(entry_id) else return 0
-  entry.lineage.fates.size
-}
-
 pub fn add(edit state: State, edit tx: Tx, entry_id: Str, new: NewMeaning) {
-  claim if succeeds { redirects(old state, state, entry_id, [], none) }
-  claim if succeeds and has_no_loose_ends(old state) { has_no_loose_ends(state) }
-  claim state.entries.differs_only_at(old state.entries, entry_id)
-  claim if succeeds {
-    numbering(state, entry_id)
-      == numbering(old state, entry_id) + [next_serial(old state, entry_id)]
-  }
-
-  var entry = error.found(state.entries.get(entry_id))
-  serial = entry.lineage.add() catch refusal { fail explained(refusal) }
-  state.entries.put(entry_id, entry)
-  describe(edit state, edit tx, MeaningKey { entry: entry_id, serial }, new, [])
+  if not state.entries.has(entry_id) { fail error.not_found() }
+  key = lineage.add(edit state, entry_id) catch refusal { fail explained(refusal) }
+  describe(edit state, edit tx, key, new, [])
 }
 
 pub fn split(edit state: State, edit tx: Tx, key: MeaningKey, parts: [NewMeaning]) {
   require 2 <= parts.size <= max_meanings
-  claim if succeeds { redirects(old state, state, key.entry, [key.serial], none) }
-  claim if succeeds and has_no_loose_ends(old state) { has_no_loose_ends(state) }
-  claim state.entries.differs_only_at(old state.entries, key.entry)
 
-  // The parts are numbered where the meaning was, and the others keep their order.
-  claim if succeeds {
-    was = numbering(old state, key.entry)
-    first = next_serial(old state, key.entry)
-    was.find(key.serial) is some(place)
-      and numbering(state, key.entry)
-        == was[..place] + range_list(first, first + parts.size) + was[place + 1..]
-  }
-
-  var entry = entry_of(state, key)
-  serials = entry.lineage.split(key.serial, parts.size) catch refusal { fail explained(refusal) }
-  state.entries.put(key.entry, entry)
+  added = lineage.split(edit state, key, parts.size) catch refusal { fail explained(refusal) }
   regions = at(state, key).regions
-  for i, serial in serials {
-    invariant every other: MeaningKey {
-      is_new = other.entry == key.entry and serials[0] <= other.serial < serials[0] + i
-      (state.meanings.row(other) is not none)
-        == (is_new or (old state).meanings.row(other) is not none)
-    }
-
-    describe(edit state, edit tx, MeaningKey { ..key, serial }, parts[i], regions)
-  }
+  for i, part in added { describe(edit state, edit tx, part, parts[i], regions) }
 }
 
-pub fn merge(edit state: State, edit tx: Tx, entry_id: Str, serials: [Int], new: NewMeaning) {
-  require not serials.is_empty()
-  claim if succeeds {
-    (old state).entries.row(entry_id) is some(entry)
-      and redirects(old state, state, entry_id, serials, entry.lineage.fates.size)
-  }
+pub fn merge(edit state: State, edit tx: Tx, entry_id: Str, keys: [MeaningKey], new: NewMeaning) {
+  require not keys.is_empty()
 
-  claim state.entries.differs_only_at(old state.entries, entry_id)
-
-  // The new meaning gets the lowest of their numbers, and the others keep their order.
-  claim if succeeds {
-    was = numbering(old state, entry_id)
-    now = numbering(state, entry_id)
-    successor = next_serial(old state, entry_id)
-    now.find(successor) == was.find_where(serial => serials.has(serial))
-      and now.filter(serial => serial != successor) == was.filter(serial => not serials.has(serial))
-  }
-
-  var entry = error.found(state.entries.get(entry_id))
-  merged = entry.lineage.merge(serials) catch refusal { fail explained(refusal) }
-  state.entries.put(entry_id, entry)
-  used_in = serials.map(serial => at(state, MeaningKey { entry: entry_id, serial }).regions)
-  describe(edit state, edit tx, MeaningKey { entry: entry_id, serial: merged }, new, union(used_in))
+  merged = lineage.merge(edit state, entry_id, keys) catch refusal { fail explained(refusal) }
+  describe(edit state, edit tx, merged, new, union(keys.map(key => at(state, key).regions)))
 }
 
 // An empty list stands for every region.
@@ -181,26 +105,11 @@ fn union(lists: [List<RegionCode>]) -> List<RegionCode> {
 }
 
 pub fn withdraw(edit state: State, key: MeaningKey) {
-  claim if succeeds { redirects(old state, state, key.entry, [key.serial], none) }
-  claim state.entries.differs_only_at(old state.entries, key.entry)
-  claim if succeeds {
-    numbering(state, key.entry)
-      == numbering(old state, key.entry).filter(other => other != key.serial)
-  }
-
-  var entry = entry_of(state, key)
-  entry.lineage.withdraw(key.serial) catch refusal { fail explained(refusal) }
-  state.entries.put(key.entry, entry)
+  lineage.withdraw(edit state, key) catch refusal { fail explained(refusal) }
 }
 
-pub fn renumber(edit state: State, entry_id: Str, order: [Int]) {
-  claim redirects(old state, state, entry_id, [], none)
-  claim state.entries.differs_only_at(old state.entries, entry_id)
-  claim if succeeds { state.entries.row(entry_id)?.lineage.order == order }
-
-  var entry = error.found(state.entries.get(entry_id))
-  entry.lineage.renumber(order) catch refusal { fail explained(refusal) }
-  state.entries.put(entry_id, entry)
+pub fn renumber(edit state: State, entry_id: Str, order: [MeaningKey]) {
+  lineage.renumber(edit state, entry_id, order) catch refusal { fail explained(refusal) }
 }
 
 fn explained(refusal: Refusal) -> error.Error {

@@ -10,7 +10,7 @@ import ./fields { Prose }
 import ./lineage { max_meanings }
 import ./meanings { NewMeaning, RegionCodes }
 import ./reading
-import ./state { database, State }
+import ./state { database, MeaningKey, State }
 
 pub fn add_routes(edit router: http.Router<Text>) {
   router.read("GET /meanings/:id", show)
@@ -31,7 +31,7 @@ fn split(editor: Editor, request: Request, id: Str, body: Split) -> Response {
   database.write(request, editor.caller, (state, tx) => {
     key = error.found(meanings.find(state, id))
     meanings.split(edit state, edit tx, key, body.parts)
-    http.json_of(200, entry_view.of(state, key.entry))
+    http.json_of(200, entry_view.of(state, meanings.entry(state, key)))
   })
 }
 
@@ -39,7 +39,7 @@ fn withdraw(editor: Editor, request: Request, id: Str) -> Response {
   database.write(request, editor.caller, (state, _) => {
     key = error.found(meanings.find(state, id))
     meanings.withdraw(edit state, key)
-    http.json_of(200, entry_view.of(state, key.entry))
+    http.json_of(200, entry_view.of(state, meanings.entry(state, key)))
   })
 }
 
@@ -48,13 +48,13 @@ data Merge is Json { meanings: MeaningIds, gloss: Prose, regions: RegionCodes? }
 
 fn merge(editor: Editor, request: Request, id: Str, body: Merge) -> Response {
   database.write(request, editor.caller, (state, tx) => {
-    serials = serials_in(state, id, body.meanings)
-    if Set.of(serials).size < 2 {
+    keys = keys_in(state, id, body.meanings)
+    if Set.of(keys).size < 2 {
       fail error.bad_request("a merge takes at least two meanings")
     }
 
     merged = NewMeaning { gloss: body.gloss, regions: body.regions }
-    meanings.merge(edit state, edit tx, id, serials, merged)
+    meanings.merge(edit state, edit tx, id, keys, merged)
     http.json_of(200, entry_view.of(state, id))
   })
 }
@@ -63,20 +63,20 @@ data Order is Json { meanings: MeaningIds }
 
 fn renumber(editor: Editor, request: Request, id: Str, body: Order) -> Response {
   database.write(request, editor.caller, (state, _) => {
-    order = serials_in(state, id, body.meanings)
+    order = keys_in(state, id, body.meanings)
     meanings.renumber(edit state, id, order)
     http.json_of(200, entry_view.of(state, id))
   })
 }
 
-fn serials_in(state: State, entry_id: Str, ids: [Text]) -> List<Int> {
+fn keys_in(state: State, entry_id: Str, ids: [Text]) -> List<MeaningKey> {
   if not state.entries.has(entry_id) { fail error.not_found() }
   ids.map(id => {
     key = meanings.named(state, "meanings", id)
-    if key.entry != entry_id {
+    if meanings.entry(state, key) != entry_id {
       fail error.bad_request("a meaning belongs to another entry", code: "other_entry")
     }
 
-    key.serial
+    key
   })
 }

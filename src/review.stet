@@ -7,10 +7,9 @@ import ./access { Editor }
 import ./contributions { ContributionList, ContributionView, entry_full, status_of, view }
 import ./meanings
 import ./paging { page_bytes, PageSize }
-import ./lineage { has_become }
-import ./placement { id_of, needs_choice, points_at_itself, waits }
+import ./placement { entry_of, id_of, is_candidate, needs_choice, points_at_itself, waits }
 import ./reading
-import ./state { Contribution, database, Entry, MeaningKey, State }
+import ./state { Contribution, database, MeaningKey, State }
 
 pub fn add_routes(edit router: http.Router<Text>) {
   router.read("GET /waiting", list_waiting)
@@ -45,16 +44,7 @@ fn all_waiting(state: State) -> Set<Text> {
     result.has(id) == (state.contributions.row(id) is some(saved) and waits(state, saved))
   }
 
-  var ids = Set<Text>()
-  for row in state.entries.all() {
-    invariant every id: Text {
-      ids.has(id) == has_waiting_end(state, id, end => _rest.rows_left().get(end.entry) is none)
-    }
-
-    ids.extend(waiting_on(state, row.key(), row.value()))
-  }
-
-  ids
+  contributions_at(state, state.standings.all_by(it => it.homeless).keys())
 }
 
 // All that the entry's page counts as waiting, and the cross-references from elsewhere that wait
@@ -66,19 +56,23 @@ fn waiting_in(state: State, entry_id: Str) -> Set<Text> {
       result.has(id)
         == (state.contributions.row(id) is some(saved)
           and waits(state, saved)
-          and (saved.meaning.entry == entry_id
-            or (saved.target is some(to) and to.entry == entry_id and needs_choice(state, to))))
+          and (saved.entry() == entry_id
+            or (saved.target is some(to)
+              and entry_of(state, to) == entry_id
+              and needs_choice(state, to))))
     }
   }
 
-  var ids = Set.of(waiting_on(state, entry_id, error.found(state.entries.get(entry_id))))
+  if not state.entries.has(entry_id) { fail error.not_found() }
+  homeless = state.standings.all_with_key(it => it.homeless, entry_id).keys()
+  var ids = contributions_at(state, homeless)
   for row in state.contributions.all_with_key(it => it.entry, entry_id) {
     invariant every id: Text {
       ids.has(id)
-        == (has_waiting_end(state, id, end => end.entry == entry_id)
+        == (has_end_in(state, id, homeless)
           or (_rest.rows_left().get(id) is none
             and state.contributions.row(id) is some(saved)
-            and saved.meaning.entry == entry_id
+            and saved.entry() == entry_id
             and waits(state, saved)))
     }
 
@@ -88,31 +82,21 @@ fn waiting_in(state: State, entry_id: Str) -> Set<Text> {
   ids
 }
 
-// Whether the contribution `id` waits for a choice at an end that passes `test`.
-spec fn has_waiting_end(state: State, id: Str, test: fn(MeaningKey) -> Bool) -> Bool {
+// Whether the contribution `id` has one of these meanings at either end, and isn't rejected.
+spec fn has_end_in(state: State, id: Str, keys: [MeaningKey]) -> Bool {
   saved = state.contributions.row(id) else return false
   not saved.is_rejected
-    and ((needs_choice(state, saved.meaning) and test(saved.meaning))
-      or (saved.target is some(target) and needs_choice(state, target) and test(target)))
+    and (keys.has(saved.meaning) or (saved.target is some(target) and keys.has(target)))
 }
 
-// The contributions that wait for a choice among this entry's meanings.
-fn waiting_on(state: State, entry_id: Str, entry: Entry) -> List<Text> {
-  proved require state.entries.row(entry_id) == entry
-  claim every id: Text {
-    result.has(id) == has_waiting_end(state, id, end => end.entry == entry_id)
-  }
+fn contributions_at(state: State, keys: [MeaningKey]) -> Set<Text> {
+  claim every id: Text { result.has(id) == has_end_in(state, id, keys) }
 
-  var ids = List<Text>()
-  for serial in 0..entry.lineage.fates.size {
-    invariant every id: Text {
-      ids.has(id)
-        == has_waiting_end(state, id, end => end.entry == entry_id and end.serial < serial)
-    }
+  var ids = Set<Text>()
+  for done, key in keys {
+    invariant every id: Text { ids.has(id) == has_end_in(state, id, keys[..done]) }
 
-    if entry.lineage.home(serial) is not none { continue }
-    key = MeaningKey { entry: entry_id, serial }
-    ids.append(state.contributions.all_with_key(it => it.meaning, key).keys())
+    ids.extend(state.contributions.all_with_key(it => it.meaning, key).keys())
   }
 
   ids
@@ -174,11 +158,8 @@ fn apply_choice(state: State, edit contribution: Contribution, place: Place) {
 // Whether `chosen` is the meaning `id`, and one of the current ones that `waiting` has become.
 spec fn is_choice(state: State, waiting: MeaningKey, id: Str, chosen: MeaningKey) -> Bool {
   needs_choice(state, waiting)
-    and id_of(state, chosen.entry, chosen.serial) == id
-    and chosen.entry == waiting.entry
-    and state.entries.row(waiting.entry) is some(entry)
-    and entry.lineage.order.has(chosen.serial)
-    and has_become(entry.lineage.fates, waiting.serial, chosen.serial)
+    and id_of(state, chosen) == id
+    and is_candidate(state, waiting, chosen)
 }
 
 // An end that a request leaves out needs no candidate.
@@ -205,8 +186,7 @@ fn candidate(state: State, waiting: MeaningKey, field: Str, id: Str) -> MeaningK
 
   if meanings.home(state, waiting) is not none { fail not_waiting() }
   chosen = meanings.named(state, field, id)
-  serials = meanings.entry_of(state, waiting).lineage.descendants(waiting.serial)
-  if chosen.entry != waiting.entry or not serials.has(chosen.serial) {
+  if not meanings.candidates(state, waiting).has(chosen) {
     fail error.conflict("that meaning isn't one of the candidates", code: "not_a_candidate")
   }
 
@@ -222,7 +202,7 @@ fn apply_move(state: State, edit contribution: Contribution, place: Place) {
   claim if succeeds { not contribution.is_rejected }
   claim if succeeds {
     if place.meaning is some(id) {
-      id_of(state, contribution.meaning.entry, contribution.meaning.serial) == id
+      id_of(state, contribution.meaning) == id
     } else {
       contribution.meaning == old contribution.meaning
     }
@@ -230,7 +210,7 @@ fn apply_move(state: State, edit contribution: Contribution, place: Place) {
 
   claim if succeeds {
     if place.target is some(id) {
-      contribution.target is some(target) and id_of(state, target.entry, target.serial) == id
+      contribution.target is some(target) and id_of(state, target) == id
     } else {
       contribution.target == old contribution.target
     }
@@ -269,11 +249,10 @@ inline fn revise(
 
 // A failure discards the change.
 fn save(edit state: State, id: Str, contribution: Contribution) {
-  claim fails
-    == (state.is_overfull(contribution.meaning.entry) or points_at_itself(state, contribution))
+  claim fails == (state.is_overfull(contribution.entry()) or points_at_itself(state, contribution))
 
   state.revise_contribution(id, contribution)
-  if state.is_overfull(contribution.meaning.entry) { fail entry_full() }
+  if state.is_overfull(contribution.entry()) { fail entry_full() }
   if state.is_self_reference(contribution) {
     fail error.conflict("a meaning can't refer to itself", code: "self_reference")
   }

@@ -174,12 +174,12 @@ test "a cross-reference takes an editor and two meanings, and nothing else has a
 // No route does this any more, but saved data may have one.
 test "a cross-reference that was moved onto its own target is listed once when both ends wait" {
   var state = plain_dictionary(1), tx = saved_state.fake_tx("eva", Moment.epoch())
-  contribute(edit state, 0, :reference(Reference { target: meaning_of(0).entry }))
+  contribute(edit state, 0, :reference(Reference { target: meaning_of(0).origin }))
   parts = ["a", "b"].map(gloss => meanings.NewMeaning { gloss, regions: none })
   meanings.split(edit state, edit tx, meaning_of(0), parts)
 
   expect all_waiting(state).keys() == state.contributions.all().keys()
-  expect entry_view.of(state, meaning_of(0).entry).waiting == 1
+  expect entry_view.of(state, meaning_of(0).origin).waiting == 1
 }
 
 test "an example waits whether its part is split just before the choice or just after" {

@@ -5,19 +5,30 @@ import server/store
 import ./access { Role }
 import ./alphabet { Alphabet, looks_blank, southern_quechua }
 import ./fields { Prose, RegionCode, Word }
-import ./lineage { Lineage }
+import ./lineage { max_meanings, Standings }
 import ./placement { has_no_loose_ends, points_at_itself }
+import ./upgrade { OldLineage }
 
 pub const max_regions = 200
 const max_entries = 100_000
 
 pub data Region { name: Word }
 
-pub data Entry { headword: Word, lineage: Lineage }
+pub data Entry {
+  headword: Word,
+  order: List<MeaningKey> = [],  // the current meanings, in the order that they're numbered
 
-// `serial` is the meaning's place in its entry's lineage, and not its number.
-pub data MeaningKey { entry: Text, serial: Int }
+  // What an earlier version saved. upgrade.stet converts it as the server starts.
+  old_lineage: OldLineage? = none,
+}
+
+pub Entry is store.Row { old_lineage as "lineage" }
+
+// A meaning has this for good. `origin` is the entry in which it was made, and `serial` counts the
+// meanings that were made there before it.
+pub data MeaningKey { origin: Text, serial: Int }
 pub MeaningKey is Ordered
+pub MeaningKey is store.Row { origin as "entry" }
 
 // Clients know a meaning by its `id`. One with no `regions` is used everywhere.
 pub data Meaning { id: Text, gloss: Prose, regions: List<RegionCode> }
@@ -66,6 +77,8 @@ pub data Contribution {
   is_rejected: Bool = false,
 } where (target is not none) == (sent.content is :reference(_))
 
+pub fn Contribution.entry(self) -> Str { @meaning.origin }
+
 pub fn Contribution.referred_to(self) -> MeaningKey {
   require @sent.content is :reference(_)
 
@@ -85,11 +98,11 @@ pub ContributionIndexes is store.Indexes<Text, Contribution> {
     @key.add_unique((contribution.sent.author, contribution.sent.key))
     @author.add(contribution.sent.author)
     if contribution.is_rejected { return }
-    @entry.add(contribution.meaning.entry)
+    @entry.add(contribution.entry())
     @meaning.add(contribution.meaning)
     if contribution.target is some(target) { @meaning.add(target) }
     if contribution.sent.content is :spelling(spelling) {
-      @spelling.add((spelling.region, contribution.meaning.entry))
+      @spelling.add((spelling.region, contribution.entry()))
     }
   }
 }
@@ -102,6 +115,7 @@ pub type State {
   pub regions: store.Table<Text, Region> = store.Table(),  // by code
   pub entries: store.Table<Text, Entry> = store.Table(),   // by id
   pub meanings: store.Table<MeaningKey, Meaning, store.InMemory, MeaningIndexes> = store.Table(),
+  pub standings: Standings = store.Table(),
 
   // By id, so in the order that they arrived. Only the two methods below edit it.
   pub readonly contributions: Contributions = store.Table(),
@@ -123,6 +137,14 @@ pub fn State.revise_contribution(edit self, id: Str, take contribution: Contribu
   @contributions.put(id, contribution)
 }
 
+// Whether this change converts an old entry. No route can, since none is left when they start.
+fn is_upgrade(before: State, after: State) -> Bool {
+  not after.entries.all_changes(before.entries, (_, was, now) => {
+    (some(earlier), some(later)) = (was, now) else return true
+    earlier.old_lineage is none or later.old_lineage is not none
+  })
+}
+
 // A route asks this after it has added or moved a contribution, and fails if so.
 pub fn State.is_overfull(self, entry_id: Text) -> Bool {
   @contributions.count_by(it => it.entry, entry_id) > 5_000
@@ -133,19 +155,26 @@ pub fn State.is_self_reference(self, contribution: Contribution) -> Bool {
 
   target = contribution.target else return false
   not contribution.is_rejected
-    and target.entry == contribution.meaning.entry
     and @home(target) is some(home)
     and @home(contribution.meaning) == home
 }
 
 // Unlike `meanings.home`, this takes any key, since the rules have to judge a wrong one.
-fn State.home(self, key: MeaningKey) -> Int? {
-  entry = try @entries.get(key.entry)
-  if 0 <= key.serial < entry.lineage.fates.size { entry.lineage.home(key.serial) } else { none }
+fn State.home(self, key: MeaningKey) -> MeaningKey? { (try @standings.get(key)).home }
+
+pub fn State.is_current(self, key: MeaningKey) -> Bool {
+  @standings.get(key) is some(standing) and standing.fate is :current
 }
 
-fn State.is_current(self, key: MeaningKey) -> Bool {
-  @entries.get(key.entry) is some(entry) and entry.lineage.is_current(key.serial)
+// Whether a meaning whose home was `was` may now have the home `now`.
+fn State.is_next_home(self, was: MeaningKey?, now: MeaningKey?) -> Bool {
+  if now == was { return true }
+  old_home = @standings.get(was else return false) else return false
+  match old_home.fate {
+    :current => false
+    :merged(into) => now == into
+    :split | :withdrawn => now is none
+  }
 }
 
 fn State.has_id(self, key: MeaningKey, id: Str) -> Bool {
@@ -172,21 +201,26 @@ pub State is saved_state.Stored {
     is_unchanged = after.alphabet == before.alphabet
       and after.entries.all_changes(before.entries, (_, _, _) => false)
       and after.meanings.all_changes(before.meanings, (_, _, _) => false)
+      and after.standings.all_changes(before.standings, (_, _, _) => false)
       and after.contributions.all_changes(before.contributions, (_, _, _) => false)
 
-    if not is_unchanged { after.revision += 1 }
+    if not is_unchanged and not is_upgrade(before, after) { after.revision += 1 }
   }
 
   // This runs after every change, whichever route made it. If a rule is broken, nothing is saved.
   fn rules(before: State, after: State, edit tx: Tx) {
+    if is_upgrade(before, after) { return }
+
     // A new table won't compile until it's listed here.
-    State { revision: _, alphabet, regions, entries, meanings, contributions } = after
+    State { revision: _, alphabet, regions, entries, meanings, standings, contributions } = after
+
     is_editor = Role.editor.is_held_by(tx.role)
 
     only_editors = (is_editor or alphabet == before.alphabet)
       and regions.all_changes(before.regions, (_, _, _) => is_editor)
       and entries.all_changes(before.entries, (_, _, _) => is_editor)
       and meanings.all_changes(before.meanings, (_, _, _) => is_editor)
+      and standings.all_changes(before.standings, (_, _, _) => is_editor)
       and contributions.all_old_rows(before.contributions, _ => is_editor)
       and contributions.all_new_values(
         before.contributions,
@@ -200,13 +234,32 @@ pub State is saved_state.Stored {
     kept_regions_stay = tx.keeps_rule("a region is never removed", regions_stay)
     proved require kept_regions_stay
 
-    history_grows = entries.all_changes(before.entries, (_, was, now) => {
-      earlier = was else return true
-      now is some(later) and later.lineage.continues(earlier.lineage)
-    })
+    history_grows = entries.all_changes(before.entries, (_, _, now) => now is not none)
+      and standings.all_changes(before.standings, (_, was, now) => {
+        later = now else return false
+        earlier = was else return true
+        later.split_from == earlier.split_from
+          and (earlier.fate is :current or later.fate == earlier.fate)
+      })
 
     kept_history_grows = tx.keeps_rule("an entry's history is only added to", history_grows)
     proved require kept_history_grows
+
+    homes_follow = standings.all_changes(before.standings, (_, was, now) => {
+      (some(earlier), some(later)) = (was, now) else return true
+      after.is_next_home(earlier.home, later.home)
+    })
+
+    tx.guard_rule("a home only changes when that meaning is retired", homes_follow)
+
+    histories_fit = standings.all_new_values(
+      before.standings,
+      standing => standing.entry,
+      id => standings.count_by(it => it.entry, id) <= max_meanings,
+    )
+
+    kept_fit = tx.keeps_rule("an entry has at most 1,000 meanings", histories_fit)
+    proved require kept_fit
 
     ids_stay =
       meanings.all_changes(before.meanings, (_, was, now) => was is none or now?.id == was?.id)
@@ -228,8 +281,9 @@ pub State is saved_state.Stored {
       tx.keeps_rule("a new contribution is on the meanings that it names", starts_as_named)
     proved require kept_as_named
 
-    // Its home is worked out from the history, so moving it too would make an editor's choice.
-    stays_put = entries.all_changes(before.entries, (_, _, _) => false)
+    // Its home follows from the history, so moving it too would make an editor's choice.
+    stays_put = (entries.all_changes(before.entries, (_, _, _) => false)
+        and standings.all_changes(before.standings, (_, _, _) => false))
       or contributions.all_old_rows(before.contributions, _ => false)
     kept_in_place = tx.keeps_rule("editing an entry leaves its contributions alone", stays_put)
     proved require kept_in_place
@@ -283,7 +337,7 @@ pub State is saved_state.Stored {
 
     entries_have_room = contributions.all_changes(before.contributions, (_, _, now) => {
       contribution = now else return true
-      contributions.count_by(it => it.entry, contribution.meaning.entry) <= 5_000
+      contributions.count_by(it => it.entry, contribution.entry()) <= 5_000
     })
 
     // Each route refuses this itself, since only the route can say what doesn't fit.

@@ -1,22 +1,18 @@
 // These tests break each rule in `State.rules` on purpose. The routes never do, so nothing else
 // would notice if a rule were weakened or removed.
+import ./lineage { Standing }
 
-fn key(serial: Int) -> MeaningKey { MeaningKey { entry: "yaku", serial } }
+fn key(serial: Int) -> MeaningKey { MeaningKey { origin: "yaku", serial } }
 
 fn meaning(id: Str) -> Meaning { Meaning { id, gloss: "water", regions: [] } }
 
 // Of its three meanings, the second is withdrawn.
-fn yaku() -> Entry {
-  var history = Lineage()
-  {
-    _ = history.add()
-    history.withdraw(history.add())
-    _ = history.add()
-  } catch _ {
-    panic("the sample is wrong")
-  }
+fn yaku() -> Entry { Entry { headword: "yaku", order: [key(0), key(2)] } }
 
-  Entry { headword: "yaku", lineage: history }
+fn current(serial: Int) -> Standing { Standing { entry: "yaku", home: key(serial) } }
+
+fn split_first(edit state: State) -> List<MeaningKey> {
+  lineage.split(edit state, key(0), 2) catch _ { panic("the sample is wrong") }
 }
 
 fn example(author: Str, name: Str) -> Contribution {
@@ -39,6 +35,8 @@ fn sample() -> State {
   state.regions.put("cusco", Region { name: "Cusco" })
   state.entries.put("yaku", yaku())
   for serial in 0..3 { state.meanings.put(key(serial), meaning("m{serial}")) }
+  for serial in [0, 2] { state.standings.put(key(serial), current(serial)) }
+  state.standings.put(key(1), Standing { entry: "yaku", fate: :withdrawn, home: none })
   state.contributions.put("c0", example("bo", "a"))
   state.contributions.put("r0", cross_reference("bo", "r"))
   state
@@ -66,6 +64,7 @@ test "only an editor changes the dictionary" {
   expect_only_editors_may(state => state.contributions.put("c1", cross_reference("ann", "b")))
   moved = Contribution { ..example("bo", "a"), meaning: key(2) }
   expect_only_editors_may(state => state.contributions.put("c0", moved))
+  expect_only_editors_may(state => state.standings.put(key(3), current(3)))
   expect_only_editors_may(state => state.alphabet = one_letter)
   expect_only_editors_may(state => state.regions.put("quito", Region { name: "Quito" }))
   expect_only_editors_may(state => state.entries.put("yaku", Entry { ..yaku(), headword: "unu" }))
@@ -81,10 +80,31 @@ test "a region is never removed" {
 
 test "an entry's history is only added to" {
   rule = "an entry's history is only added to"
-  var revived = Entry { headword: "yaku", lineage: Lineage() }
-  for _ in 0..3 { _ = revived.lineage.add() }
-  expect broken_rule(:admin, state => state.entries.put("yaku", revived)) == rule
+  expect broken_rule(:admin, state => state.standings.put(key(1), current(1))) == rule
+  adopted = Standing { ..current(2), split_from: key(1) }
+  expect broken_rule(:admin, state => state.standings.put(key(2), adopted)) == rule
+  expect broken_rule(:admin, state => state.standings.remove(key(1))) == rule
   expect broken_rule(:admin, state => state.entries.remove("yaku")) == rule
+}
+
+test "a home only changes when that meaning is retired" {
+  (serial, standing) = each(
+    (1, Standing { entry: "yaku", fate: :withdrawn, home: key(0) }),
+    (0, Standing { ..current(0), home: key(2) }),
+    (0, Standing { ..current(0), home: none }),
+    (0, Standing { entry: "yaku", fate: :split, home: key(2) }),
+    (0, Standing { entry: "yaku", fate: :merged(key(2)), home: none }),
+  )
+
+  expect broken_rule(:admin, state => state.standings.put(key(serial), standing))
+    == "a home only changes when that meaning is retired"
+}
+
+test "an entry has at most 1,000 meanings" {
+  size = each(1_000, 1_001)
+  broken =
+    broken_rule(:editor, state => for i in 3..size { state.standings.put(key(i), current(i)) })
+  expect (broken is none) == (size == 1_000)
 }
 
 test "a meaning keeps its id for good" {
@@ -124,13 +144,10 @@ test "a new contribution is on the meanings that it names" {
 }
 
 test "editing an entry leaves its contributions alone" {
-  var entry = yaku()
-  first_part = entry.lineage.split(0, 2)[0]
-  expect broken_rule(:editor, state => state.entries.put("yaku", entry)) is none
+  expect broken_rule(:editor, state => { _ = split_first(edit state) }) is none
 
-  guessed = Contribution { ..example("bo", "a"), meaning: key(first_part) }
   broken = broken_rule(:editor, state => {
-    state.entries.put("yaku", entry)
+    guessed = Contribution { ..example("bo", "a"), meaning: split_first(edit state)[0] }
     state.contributions.put("c0", guessed)
   })
 
@@ -139,7 +156,7 @@ test "editing an entry leaves its contributions alone" {
 
 test "a contribution is only moved to a current meaning" {
   rule = "a contribution is only moved to a current meaning"
-  place = each(key(1), key(9), MeaningKey { entry: "inti", serial: 0 })
+  place = each(key(1), key(9), MeaningKey { origin: "inti", serial: 0 })
   moved = Contribution { ..example("bo", "a"), meaning: place }
   expect broken_rule(:editor, state => state.contributions.put("c0", moved)) == rule
   retargeted = Contribution { ..cross_reference("bo", "r"), target: place }
@@ -166,12 +183,11 @@ test "a new headword or spelling isn't blank" {
 }
 
 test "an editor can still work on a blank headword or spelling that's already saved" {
-  var before = sample(), entry = Entry { ..yaku(), headword: "\u{200b}" }
-  before.entries.put("yaku", entry)
+  var before = sample()
+  before.entries.put("yaku", Entry { ..yaku(), headword: "\u{200b}" })
   before.contributions.put("c1", blank_spelling())
 
-  _ = entry.lineage.split(0, 2)
-  expect broken_rule_from(before, :editor, state => state.entries.put("yaku", entry)) is none
+  expect broken_rule_from(before, :editor, state => { _ = split_first(edit state) }) is none
   rejected = Contribution { ..blank_spelling(), is_rejected: true }
   expect broken_rule_from(before, :editor, state => state.contributions.put("c1", rejected)) is none
 }
@@ -185,15 +201,15 @@ test "a contributor adds only their own work" {
 }
 
 fn has_room_for(count: Int, entry_count: Int) -> Bool {
-  places = List.filled_by(entry_count, i => MeaningKey { entry: "entry {i}", serial: 0 })
+  places = List.filled_by(entry_count, i => MeaningKey { origin: "entry {i}", serial: 0 })
   var before = sample()
-  for place in places { before.meanings.put(place, meaning(place.entry)) }
+  for place in places { before.meanings.put(place, meaning(place.origin)) }
   broken = broken_rule_from(
     before,
     :contributor,
     state => for i in 0..count {
       (own, place) = (example("ann", "{i}"), places[i % entry_count])
-      sent = Sent { ..own.sent, meaning: place.entry }
+      sent = Sent { ..own.sent, meaning: place.origin }
       state.contributions.put("{i}", Contribution { ..own, sent, meaning: place })
     },
   )
