@@ -138,7 +138,7 @@ fn receive(edit state: State, edit tx: Tx, submission: Submission) -> (Text, Con
     target = meanings.named(state, "target", reference.target)
   }
 
-  contribution = Contribution {
+  var contribution = Contribution {
     sent,
     received_at: tx.now,
     meaning: meanings.named(state, "meaning", meaning),
@@ -149,6 +149,7 @@ fn receive(edit state: State, edit tx: Tx, submission: Submission) -> (Text, Con
   if content.is_blank_spelling() { fail BlankSpelling {} }
 
   id = tx.new_id()
+  contribution.file_under(meanings.entry(state, contribution.meaning))
   state.add_contribution(id, contribution)
   (id, contribution)
 }

@@ -49,9 +49,9 @@ data Gloss is json.Json { gloss: Text }
 // The ids of an entry, and of its meanings in order.
 pub data Ids { id: Text, meanings: List<Text> }
 
-pub fn add_entry(editor: TestClient, headword: Str, glosses: [Str]) -> Ids {
+pub fn add_entry(editor: TestClient, headword: Str, texts: [Str]) -> Ids {
   body =
-    json.object().put("headword", headword).put("meanings", glosses.map(gloss => Gloss { gloss }))
+    json.object().put("headword", headword).put("meanings", texts.map(gloss => Gloss { gloss }))
 
   added = editor.post("/entries", body.finish())
   expect added.status() == 201
@@ -59,8 +59,8 @@ pub fn add_entry(editor: TestClient, headword: Str, glosses: [Str]) -> Ids {
 }
 
 // Returns the ids of the parts.
-pub fn split_into(editor: TestClient, meaning: Str, glosses: [Str]) -> List<Text> {
-  body = json.object().put("parts", glosses.map(gloss => Gloss { gloss })).finish()
+pub fn split_into(editor: TestClient, meaning: Str, texts: [Str]) -> List<Text> {
+  body = json.object().put("parts", texts.map(gloss => Gloss { gloss })).finish()
   expect editor.post("/meanings/{meaning}/split", body).status() == 200
   column(editor.get("/meanings/{meaning}"), "candidates", "id")
 }
@@ -71,6 +71,19 @@ pub fn merged(editor: TestClient, entry: Str, meanings: [Text], gloss: Str) -> T
   expect editor.post("/entries/{entry}/merge", body).status() == 200
   editor.get("/meanings/{meanings[0]}").text_at("home.id")
 }
+
+pub fn transferred(editor: TestClient, from: Str, meanings: [Text], into: Str) -> Reply {
+  body = json.object().put("meanings", meanings).put("into", into).finish()
+  editor.post("/entries/{from}/transfer", body)
+}
+
+pub fn glosses(entry: Str) -> List<Text> {
+  column(anonymous().get("/entries/{entry}"), "meanings", "gloss")
+}
+
+pub fn headwords() -> List<Text> { column(anonymous().get("/entries"), "entries", "headword") }
+
+pub fn waiting_count(entry: Str) -> Int { anonymous().get("/entries/{entry}").int_at("waiting") }
 
 fn submission(key: Str, meaning: Str, content: Str) -> Text {
   "\{\"key\":{json.quote(key)},\"meaning\":{json.quote(meaning)},\"content\":{content}}"

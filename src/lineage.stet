@@ -156,3 +156,27 @@ pub fn renumber(edit state: State, entry_id: Str, order: [MeaningKey]) {
   if not has_each_once { fail Refusal.not_each_once }
   set_order(edit state, entry_id, copy order)
 }
+
+// Puts some of an entry's current meanings after another's, with all that was merged into them.
+pub fn transfer(edit state: State, from: Str, into: Str, keys: [MeaningKey]) {
+  proved require from != into, keys.all_distinct(key => key)
+
+  order = order_of(state, from)
+  if not keys.all(key => order.has(key)) { fail Refusal.not_current }
+  travellers = state.standings
+    .all_with_key(it => it.entry, from)
+    .keys()
+    .filter(key => standing(state, key).home is some(home) and keys.has(home))
+
+  check_room(state, into, travellers.size)
+  relocate(edit state.standings, travellers, into)
+  set_order(edit state, from, order.filter(key => not keys.has(key)))
+  set_order(edit state, into, order_of(state, into) + keys)
+}
+
+fn relocate(edit standings: Standings, keys: [MeaningKey], entry: Text) {
+  for key in keys {
+    row = standings.get(key) else panic("a meaning has no history")
+    standings.put(key, Standing { ..row, entry })
+  }
+}

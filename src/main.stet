@@ -20,6 +20,7 @@ import ./regions
 import ./reshaping
 import ./review
 import ./state { database, State }
+import ./travel
 import ./upgrade
 
 // A saved contribution only changes when an editor chooses its place, moves it or rejects it.
@@ -44,6 +45,7 @@ fn add_dictionary_routes(edit router: http.Router<Text>) {
   router.with(http.Options { max_body: 4 << 20 }, group => {
     entries.add_routes(edit group)
     reshaping.add_routes(edit group)
+    travel.add_routes(edit group)
     contributions.add_routes(edit group)
   })
 }

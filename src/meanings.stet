@@ -32,6 +32,19 @@ pub fn current(state: State, field: Str, id: Str) -> MeaningKey {
   key
 }
 
+// Finds the `meanings` of a request's body, which have to belong to the entry in its path.
+pub fn in_entry(state: State, entry_id: Str, ids: [Text]) -> List<MeaningKey> {
+  if not state.entries.has(entry_id) { fail error.not_found() }
+  ids.map(id => {
+    key = named(state, "meanings", id)
+    if entry(state, key) != entry_id {
+      fail error.bad_request("a meaning belongs to another entry", code: "other_entry")
+    }
+
+    key
+  })
+}
+
 pub fn check_current(state: State, key: MeaningKey) {
   if not state.is_current(key) { fail explained(:not_current) }
 }
@@ -112,7 +125,7 @@ pub fn renumber(edit state: State, entry_id: Str, order: [MeaningKey]) {
   lineage.renumber(edit state, entry_id, order) catch refusal { fail explained(refusal) }
 }
 
-fn explained(refusal: Refusal) -> error.Error {
+pub fn explained(refusal: Refusal) -> error.Error {
   match refusal {
     :not_current => error.conflict("a meaning has been split, merged or withdrawn", code: "retired")
     :not_each_once => error.conflict("list each current meaning once", code: "not_each_once")

@@ -120,7 +120,8 @@ pub spec fn is_consistent(state: State) -> Bool {
 }
 
 // Whether, besides that, just the meanings in the history have a gloss and an id, and each
-// contribution is on such meanings. `State.rules` proves that every change keeps this true.
+// contribution is on such meanings, and filed under its meaning's entry. `State.rules` proves that
+// every change keeps this true.
 pub spec fn has_no_loose_ends(state: State) -> Bool {
   is_consistent(state)
     and (every key: MeaningKey {
@@ -129,6 +130,7 @@ pub spec fn has_no_loose_ends(state: State) -> Bool {
     and every id: Text {
       if state.contributions.row(id) is some(saved) {
         is_meaning(state, saved.meaning)
+          and (saved.is_rejected or entry_of(state, saved.meaning) == saved.entry())
           and if saved.target is some(target) { is_meaning(state, target) } else { true }
       }
     }

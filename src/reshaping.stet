@@ -10,7 +10,7 @@ import ./fields { Prose }
 import ./lineage { max_meanings }
 import ./meanings { NewMeaning, RegionCodes }
 import ./reading
-import ./state { database, MeaningKey, State }
+import ./state { database }
 
 pub fn add_routes(edit router: http.Router<Text>) {
   router.read("GET /meanings/:id", show)
@@ -48,7 +48,7 @@ data Merge is Json { meanings: MeaningIds, gloss: Prose, regions: RegionCodes? }
 
 fn merge(editor: Editor, request: Request, id: Str, body: Merge) -> Response {
   database.write(request, editor.caller, (state, tx) => {
-    keys = keys_in(state, id, body.meanings)
+    keys = meanings.in_entry(state, id, body.meanings)
     if Set.of(keys).size < 2 {
       fail error.bad_request("a merge takes at least two meanings")
     }
@@ -63,20 +63,8 @@ data Order is Json { meanings: MeaningIds }
 
 fn renumber(editor: Editor, request: Request, id: Str, body: Order) -> Response {
   database.write(request, editor.caller, (state, _) => {
-    order = keys_in(state, id, body.meanings)
+    order = meanings.in_entry(state, id, body.meanings)
     meanings.renumber(edit state, id, order)
     http.json_of(200, entry_view.of(state, id))
-  })
-}
-
-fn keys_in(state: State, entry_id: Str, ids: [Text]) -> List<MeaningKey> {
-  if not state.entries.has(entry_id) { fail error.not_found() }
-  ids.map(id => {
-    key = meanings.named(state, "meanings", id)
-    if meanings.entry(state, key) != entry_id {
-      fail error.bad_request("a meaning belongs to another entry", code: "other_entry")
-    }
-
-    key
   })
 }

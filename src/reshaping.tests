@@ -1,13 +1,9 @@
 import tasks
 import server/scenarios { anonymous }
 import ./entry_view { EntryView }
-import ./helpers { add_entry, column, merged, set_up_editor, split_into, with_server }
+import ./helpers { add_entry, column, glosses, merged, set_up_editor, split_into, with_server }
 
 with scenarios
-
-fn glosses(entry_id: Str) -> List<Text> {
-  column(anonymous().get("/entries/{entry_id}"), "meanings", "gloss")
-}
 
 fn listing(ids: [Text]) -> Text { json.object().put("meanings", ids).finish() }
 

@@ -242,6 +242,7 @@ inline fn revise(
   database.write(request, editor.caller, (state, _) => {
     var contribution = error.found(state.contributions.get(id))
     change(state, edit contribution)
+    contribution.file_under(meanings.entry(state, contribution.meaning))
     save(edit state, id, contribution)
     http.json_of(200, view(state, id, contribution))
   })

@@ -75,9 +75,23 @@ pub data Contribution {
   meaning: MeaningKey,
   target: MeaningKey? = none,
   is_rejected: Bool = false,
+  filed_under: Text? = none,  // See `entry`.
 } where (target is not none) == (sent.content is :reference(_))
 
-pub fn Contribution.entry(self) -> Str { @meaning.origin }
+// The entry that its meaning belongs to. The indexes can only see this row, so it's noted here if
+// the meaning has left its origin. A rejected one isn't indexed by entry, or kept up to date.
+pub fn Contribution.entry(self) -> Str {
+  if @filed_under is some(entry) { entry } else { @meaning.origin }
+}
+
+pub fn Contribution.file_under(edit self, entry: Str) {
+  @filed_under = if entry == @meaning.origin { none } else { entry }
+}
+
+// Whether it's on the same meanings as `other`, and so has the same status.
+pub fn Contribution.is_placed_like(self, other: Contribution) -> Bool {
+  @meaning == other.meaning and @target == other.target and @is_rejected == other.is_rejected
+}
 
 pub fn Contribution.referred_to(self) -> MeaningKey {
   require @sent.content is :reference(_)
@@ -117,7 +131,7 @@ pub type State {
   pub meanings: store.Table<MeaningKey, Meaning, store.InMemory, MeaningIndexes> = store.Table(),
   pub standings: Standings = store.Table(),
 
-  // By id, so in the order that they arrived. Only the two methods below edit it.
+  // By id, so in the order that they arrived. Only the three methods below edit it.
   pub readonly contributions: Contributions = store.Table(),
 }
 
@@ -135,6 +149,17 @@ pub fn State.add_contribution(edit self, id: Str, take contribution: Contributio
 // routes call this.
 pub fn State.revise_contribution(edit self, id: Str, take contribution: Contribution) {
   @contributions.put(id, contribution)
+}
+
+// Files an entry's contributions where their meanings are, after some of those have left it.
+pub fn State.refile_contributions(edit self, entry_id: Text) {
+  for id in @contributions.all_with_key(it => it.entry, entry_id).keys() {
+    var contribution = @contributions.get(id) else panic("it was just listed")
+    entry = lineage.standing(self, contribution.meaning).entry
+    if entry == entry_id { continue }
+    contribution.file_under(entry)
+    @contributions.put(id, contribution)
+  }
 }
 
 // Whether this change converts an old entry. No route can, since none is left when they start.
@@ -252,6 +277,18 @@ pub State is saved_state.Stored {
 
     tx.guard_rule("a home only changes when that meaning is retired", homes_follow)
 
+    nothing_travels = standings.all_changes(before.standings, (_, was, now) => {
+      was is none or now?.entry == was?.entry
+    })
+
+    only_travels = standings.all_changes(before.standings, (_, was, now) => {
+      (some(earlier), some(later)) = (was, now) else return false
+      later.fate == earlier.fate and later.home == earlier.home
+    })
+
+    kept_homes = tx.keeps_rule("travel changes no meaning's home", nothing_travels or only_travels)
+    proved require kept_homes
+
     histories_fit = standings.all_new_values(
       before.standings,
       standing => standing.entry,
@@ -284,7 +321,11 @@ pub State is saved_state.Stored {
     // Its home follows from the history, so moving it too would make an editor's choice.
     stays_put = (entries.all_changes(before.entries, (_, _, _) => false)
         and standings.all_changes(before.standings, (_, _, _) => false))
-      or contributions.all_old_rows(before.contributions, _ => false)
+      or contributions.all_changes(before.contributions, (_, was, now) => {
+        earlier = was else return true
+        now is some(later) and later.is_placed_like(earlier)
+      })
+
     kept_in_place = tx.keeps_rule("editing an entry leaves its contributions alone", stays_put)
     proved require kept_in_place
 
@@ -301,8 +342,8 @@ pub State is saved_state.Stored {
 
     // A merge can still bring the ends together, before or after the cross-reference arrives.
     ends_differ = contributions.all_changes(before.contributions, (_, was, now) => {
-      (some(_), some(later)) = (was, now) else return true
-      not after.is_self_reference(later)
+      (some(earlier), some(later)) = (was, now) else return true
+      later.is_placed_like(earlier) or not after.is_self_reference(later)
     })
 
     kept_apart = tx.keeps_rule("a cross-reference is never moved onto itself", ends_differ)

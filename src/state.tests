@@ -100,6 +100,17 @@ test "a home only changes when that meaning is retired" {
     == "a home only changes when that meaning is retired"
 }
 
+test "travel changes no meaning's home" {
+  travelled = Standing { ..current(2), entry: "unu" }
+  expect broken_rule(:editor, state => state.standings.put(key(2), travelled)) is none
+  broken = broken_rule(:editor, state => {
+    state.standings.put(key(2), travelled)
+    _ = split_first(edit state)
+  })
+
+  expect broken == "travel changes no meaning's home"
+}
+
 test "an entry has at most 1,000 meanings" {
   size = each(1_000, 1_001)
   broken =

@@ -1,0 +1,127 @@
+import json
+import server/scenarios { anonymous }
+import ./helpers {
+  add_entry, column, example, expect_conflict, fetch_edition, glosses, headwords, join_as, merged,
+  place_on, printed, reference, send, set_up_editor, split_into, transferred, waiting_count,
+  with_server,
+}
+
+with scenarios
+
+test "a meaning goes to a new entry and back, and cross-references follow it" {
+  with_server(() => {
+    editor = set_up_editor()
+    chaka = add_entry(editor, "chaka", ["bridge", "thigh", "crossbeam"])
+    foot = add_entry(editor, "chaki", ["foot"]).meanings[0]
+    (bridge, thigh, crossbeam) = (chaka.meanings[0], chaka.meanings[1], chaka.meanings[2])
+    expect send(editor, [reference(foot, thigh), reference(bridge, crossbeam)]).status() == 200
+
+    body = json.object().put("meanings", [thigh]).put("headword", "chaka").finish()
+    second = editor.post("/entries/{chaka.id}/transfer", body)
+    expect second.status() == 201 and column(second, "meanings", "id") == [thigh]
+    expect printed("quito") == [
+      "chaka(1) 1. bridge see chaka(1) 2",
+      "chaka(1) 2. crossbeam",
+      "chaka(2) 1. thigh",
+      "chaki 1. foot see chaka(2) 1",
+    ]
+
+    expect transferred(editor, second.text_at("id"), [thigh], chaka.id).status() == 200
+    expect printed("quito") == [
+      "chaka 1. bridge see chaka 2",
+      "chaka 2. crossbeam",
+      "chaka 3. thigh",
+      "chaki 1. foot see chaka 3",
+    ]
+
+    expect glosses(second.text_at("id")).is_empty()
+  })
+}
+
+test "a retired meaning belongs to its home's entry, and stays where it lost its home" {
+  with_server(() => {
+    editor = set_up_editor()
+    qucha = add_entry(editor, "qucha", ["sea", "ocean"])
+    (yaku, sea) = (add_entry(editor, "yaku", ["water"]), qucha.meanings[0])
+    both = merged(editor, qucha.id, qucha.meanings, "salt water")
+    expect transferred(editor, qucha.id, [both], yaku.id).status() == 200
+    expect headwords() == ["yaku"]
+
+    expect send(editor, [example("late", sea)]).text_at("contributions.0.status") == "attached"
+    expect printed("quito") == ["yaku 1. water", "yaku 2. salt water <late>"]
+    expect anonymous().get("/meanings/{sea}").text_at("entry") == yaku.id
+
+    parts = split_into(editor, both, ["bay", "gulf"])
+    expect editor.get("/contributions").text_at("contributions.0.status") == "waiting"
+    expect waiting_count(yaku.id) == 1 and waiting_count(qucha.id) == 0
+
+    expect transferred(editor, yaku.id, parts, qucha.id).status() == 200
+    expect headwords() == ["qucha", "yaku"]
+    expect anonymous().get("/meanings/{sea}").text_at("entry") == yaku.id
+    expect waiting_count(yaku.id) == 1 and waiting_count(qucha.id) == 0
+  })
+}
+
+test "a transfer that's refused changes nothing" {
+  with_server(() => {
+    editor = set_up_editor()
+    qucha = add_entry(editor, "qucha", ["sea", "lake", "pond"])
+    yaku = add_entry(editor, "yaku", ["water"])
+    (sea, lake, pond) = (qucha.meanings[0], qucha.meanings[1], qucha.meanings[2])
+    expect editor.delete("/meanings/{pond}").status() == 200
+    was = fetch_edition("quito")
+
+    expect transferred(join_as(:contributor, "ann"), qucha.id, [sea], yaku.id).status() == 403
+    expect transferred(editor, qucha.id, [], yaku.id).status() == 400
+    expect transferred(editor, qucha.id, [sea, sea], yaku.id).status() == 400
+    expect transferred(editor, qucha.id, [sea], qucha.id).status() == 400
+    expect transferred(editor, "nothing", [sea], yaku.id).status() == 404
+    expect_conflict(transferred(editor, qucha.id, [sea, pond], yaku.id), "retired")
+    for (ids, into, code) in [
+      ([sea, yaku.meanings[0]], yaku.id, "other_entry"),
+      ([pond, "nothing"], yaku.id, "unknown_meaning"),
+      ([sea, lake], "nothing", "unknown_entry"),
+    ] {
+      refused = transferred(editor, qucha.id, ids, into)
+      expect refused.status() == 400 and refused.text_at("error") == code
+    }
+
+    path = "/entries/{qucha.id}/transfer"
+    for body in [
+      json.object().put("meanings", [sea]).finish(),
+      json.object().put("meanings", [sea]).put("into", yaku.id).put("headword", "unu").finish(),
+      json.object().put("meanings", [sea]).put("headword", "\u{200b}").finish(),
+    ] {
+      expect editor.post(path, body).status() == 400
+    }
+
+    to_new = json.object().put("meanings", [pond]).put("headword", "unu").finish()
+    expect_conflict(editor.post(path, to_new), "retired")
+    expect glosses(qucha.id) == ["sea", "lake"] and fetch_edition("quito") == was
+
+    received = transferred(editor, qucha.id, [lake, sea], yaku.id)
+    expect column(received, "meanings", "gloss") == ["water", "lake", "sea"]
+    expect fetch_edition("quito").revision == was.revision + 1
+  })
+}
+
+test "a cross-reference whose ends were merged, and a rejected example, go with their meaning" {
+  with_server(() => {
+    editor = set_up_editor()
+    (qucha, yaku) = (add_entry(editor, "qucha", ["sea", "lake"]), add_entry(editor, "yaku", ["a"]))
+    (sea, lake) = (qucha.meanings[0], qucha.meanings[1])
+    sent = send(editor, [reference(sea, lake), example("b", sea)])
+    path = "/contributions/{sent.text_at("contributions.1.id")}"
+    expect editor.post("{path}/rejection", "").status() == 200
+    both = merged(editor, qucha.id, qucha.meanings, "both")
+
+    received = transferred(editor, qucha.id, [both], yaku.id)
+    expect received.text_at("meanings.1.references.0.target.entry") == yaku.id
+    own = editor.get("/contributions")
+    expect column(own, "contributions", "status") == ["attached", "rejected"]
+    expect column(own, "contributions", "meaning.entry") == [yaku.id, yaku.id]
+
+    expect editor.post("{path}/move", place_on(both)).status() == 200
+    expect printed("quito") == ["yaku 1. a", "yaku 2. both <b>"]
+  })
+}
