@@ -85,6 +85,11 @@ pub fn headwords() -> List<Text> { column(anonymous().get("/entries"), "entries"
 
 pub fn waiting_count(entry: Str) -> Int { anonymous().get("/entries/{entry}").int_at("waiting") }
 
+// The keys of what's on a waiting list.
+pub fn waiting_keys(editor: TestClient, query: Str) -> List<Text> {
+  column(editor.get("/waiting{query}"), "contributions", "key")
+}
+
 fn submission(key: Str, meaning: Str, content: Str) -> Text {
   "\{\"key\":{json.quote(key)},\"meaning\":{json.quote(meaning)},\"content\":{content}}"
 }

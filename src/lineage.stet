@@ -25,6 +25,7 @@ pub data Standing {
 pub data StandingIndexes {
   entry: store.Index<Text>,
   homeless: store.Index<Text>,  // by entry
+  merged_into: store.Index<MeaningKey>,
   split_from: store.Index<MeaningKey>,
 }
 
@@ -32,6 +33,7 @@ pub StandingIndexes is store.Indexes<MeaningKey, Standing> {
   fn add_keys(edit self, _key: MeaningKey, standing: Standing) {
     @entry.add(standing.entry)
     if standing.home is none { @homeless.add(standing.entry) }
+    if standing.fate is :merged(into) { @merged_into.add(into) }
     if standing.split_from is some(whole) { @split_from.add(whole) }
   }
 }

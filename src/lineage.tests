@@ -1,6 +1,7 @@
 import ./entry_view
 import ./meanings
 import ./state { Meaning }
+import ./descent
 
 fn key(serial: Int) -> MeaningKey { MeaningKey { origin: "yaku", serial } }
 
@@ -85,4 +86,12 @@ test "a full history takes no more meanings" {
   _ = merge(edit state, "yaku", keys([0, 1]))
   expect add(edit state, "yaku") fails :too_many
   expect merge(edit state, "yaku", keys([2, 3])) fails :too_many
+}
+
+// There are 2 to the power of 333 paths from the first meaning to the last.
+test "a meaning that's split and merged again and again has one candidate" {
+  var state = with_meanings(1), last = key(0)
+  for _ in 0..333 { last = merge(edit state, "yaku", split(edit state, last, 2)) }
+  expect offered(state, key(0)) == [last]
+  expect descent.ancestors(state.standings, [last]).size == 1_000
 }

@@ -107,6 +107,11 @@ spec fn stands_right(state: State, key: MeaningKey) -> Bool {
         entry_of(state, into) == standing.entry and home_of(state, into) == standing.home
       :split | :withdrawn => standing.home is none
     }
+    and (if standing.split_from is some(whole) {
+      state.standings.row(whole)?.fate == :split
+    } else {
+      true
+    })
     and if standing.home is some(home) { entry.order.has(home) } else { true }
 }
 

@@ -5,11 +5,15 @@ import server/http { Request, Response }
 import server/verbs { Verbs }
 import ./access { Editor }
 import ./contributions { ContributionList, ContributionView, entry_full, status_of, view }
+import ./descent { ancestors, has_become }
 import ./meanings
 import ./paging { page_bytes, PageSize }
-import ./placement { entry_of, id_of, is_candidate, needs_choice, points_at_itself, waits }
+import ./placement {
+  entry_of, id_of, is_candidate, needs_choice, numbering, points_at_itself, waits,
+}
 import ./reading
 import ./state { Contribution, database, MeaningKey, State }
+import ./lineage
 
 pub fn add_routes(edit router: http.Router<Text>) {
   router.read("GET /waiting", list_waiting)
@@ -47,8 +51,7 @@ fn all_waiting(state: State) -> Set<Text> {
   contributions_at(state, state.standings.all_by(it => it.homeless).keys())
 }
 
-// All that the entry's page counts as waiting, and the cross-references from elsewhere that wait
-// for a choice among its meanings.
+// All that the entry's page counts as waiting, and whatever else waits at an end that concerns it.
 fn waiting_in(state: State, entry_id: Str) -> Set<Text> {
   claim succeeds == state.entries.has(entry_id)
   claim if succeeds {
@@ -57,14 +60,18 @@ fn waiting_in(state: State, entry_id: Str) -> Set<Text> {
         == (state.contributions.row(id) is some(saved)
           and waits(state, saved)
           and (saved.entry() == entry_id
-            or (saved.target is some(to)
-              and entry_of(state, to) == entry_id
-              and needs_choice(state, to))))
+            or concerns(state, entry_id, saved.meaning)
+            or (saved.target is some(target) and concerns(state, entry_id, target))))
     }
   }
 
-  if not state.entries.has(entry_id) { fail error.not_found() }
+  entry = error.found(state.entries.get(entry_id))
   homeless = state.standings.all_with_key(it => it.homeless, entry_id).keys()
+    + ancestors(state.standings, entry.order).keys().filter(key => {
+      standing = lineage.standing(state, key)
+      standing.home is none and standing.entry != entry_id
+    })
+
   var ids = contributions_at(state, homeless)
   for row in state.contributions.all_with_key(it => it.entry, entry_id) {
     invariant every id: Text {
@@ -80,6 +87,13 @@ fn waiting_in(state: State, entry_id: Str) -> Set<Text> {
   }
 
   ids
+}
+
+// Whether a meaning needs a choice, and either belongs to the entry or has a candidate there.
+spec fn concerns(state: State, entry_id: Str, key: MeaningKey) -> Bool {
+  needs_choice(state, key)
+    and (entry_of(state, key) == entry_id
+      or any later in numbering(state, entry_id) { has_become(state.standings, key, later) })
 }
 
 // Whether the contribution `id` has one of these meanings at either end, and isn't rejected.

@@ -1,9 +1,9 @@
 import json
-import server/scenarios { anonymous }
+import server/scenarios { TestClient, anonymous }
 import ./helpers {
   add_entry, column, example, expect_conflict, fetch_edition, glosses, headwords, join_as, merged,
   place_on, printed, reference, send, set_up_editor, split_into, transferred, waiting_count,
-  with_server,
+  waiting_keys, with_server,
 }
 
 with scenarios
@@ -123,5 +123,59 @@ test "a cross-reference whose ends were merged, and a rejected example, go with 
 
     expect editor.post("{path}/move", place_on(both)).status() == 200
     expect printed("quito") == ["yaku 1. a", "yaku 2. both <b>"]
+  })
+}
+
+// Those of the oldest contribution that waits, as in "yaku 2. lake".
+fn candidates(editor: TestClient, end: Str = "meaning") -> List<Text> {
+  (list, path) = (editor.get("/waiting"), "contributions.0.{end}.candidates")
+  List.filled_by(list.int_at("{path}.size"), i => {
+    at = "{path}.{i}"
+    "{list.text_at("{at}.headword")} {list.int_at("{at}.number")}. {list.text_at("{at}.gloss")}"
+  })
+}
+
+test "what waits still waits, with its candidates in whichever entries" {
+  with_server(() => {
+    editor = set_up_editor()
+    yaku = add_entry(editor, "yaku", ["water"])
+    qucha = add_entry(editor, "qucha", ["body of water"])
+    first = send(editor, [example("first", qucha.meanings[0])]).text_at("contributions.0.id")
+    lake = split_into(editor, qucha.meanings[0], ["sea", "lake"])[1]
+    expect transferred(editor, qucha.id, [lake], yaku.id).status() == 200
+    expect candidates(editor) == ["yaku 2. lake", "qucha 1. sea"]
+    expect waiting_count(qucha.id) == 1 and waiting_count(yaku.id) == 0
+    for query in ["", "?entry={qucha.id}", "?entry={yaku.id}"] {
+      expect waiting_keys(editor, query) == ["first"]
+    }
+
+    late = send(editor, [example("second", qucha.meanings[0])])
+    expect late.text_at("contributions.0.status") == "waiting"
+    expect editor.post("/contributions/{first}/choice", place_on(lake)).status() == 200
+    expect printed("quito") == ["qucha 1. sea", "yaku 1. water", "yaku 2. lake <first>"]
+  })
+}
+
+test "a waiting target is listed wherever its parts go, through more merges and splits" {
+  with_server(() => {
+    editor = set_up_editor()
+    (yaku, qucha) = (add_entry(editor, "yaku", ["water"]), add_entry(editor, "qucha", ["a", "b"]))
+    (mayu, unu) = (add_entry(editor, "mayu", ["river"]), add_entry(editor, "unu", ["drink"]))
+    id = send(editor, [reference(unu.meanings[0], qucha.meanings[0])]).text_at("contributions.0.id")
+    parts = split_into(editor, merged(editor, qucha.id, qucha.meanings, "ab"), ["sea", "lake"])
+    expect transferred(editor, qucha.id, parts, mayu.id).status() == 200
+    flow = merged(editor, mayu.id, [mayu.meanings[0], parts[1]], "flow")
+    smaller = split_into(editor, flow, ["brook", "stream"])
+    expect transferred(editor, mayu.id, smaller.reversed(), yaku.id).status() == 200
+    expect candidates(editor, "target") == ["yaku 2. stream", "yaku 3. brook", "mayu 1. sea"]
+
+    is_listed_in = [yaku, qucha, mayu, unu].map(it => waiting_keys(editor, "?entry={it.id}").size)
+    expect is_listed_in == [1, 1, 1, 1]
+    expect editor.delete("/meanings/{parts[0]}").status() == 200
+    expect waiting_keys(editor, "?entry={mayu.id}").is_empty()
+
+    choice = json.object().put("target", smaller[0]).finish()
+    expect editor.post("/contributions/{id}/choice", choice).status() == 200
+    expect printed("quito")[0] == "unu 1. drink see yaku 3"
   })
 }
