@@ -47,7 +47,7 @@ fn list(_: Anyone, request: Request, search: Search) -> Response {
 }
 
 fn show(_: Anyone, request: Request, id: Str) -> Response {
-  reading.reply(request, state => entry_view.of(state, id))
+  reading.reply(request, state => entry_view.of(state, meanings.entry_today(state, id)))
 }
 
 type FirstMeanings = List<NewMeaning> where 1 <= it.size <= 100
@@ -72,7 +72,7 @@ data NewHeadword is Json { headword: VisibleWord }
 
 fn respell(editor: Editor, request: Request, id: Str, new: NewHeadword) -> Response {
   database.write(request, editor.caller, (state, _) => {
-    entry = error.found(state.entries.get(id))
+    entry = meanings.editable_entry(state, id)
     state.entries.put(id, Entry { ..entry, headword: new.headword })
     http.json_of(200, entry_view.of(state, id))
   })

@@ -25,10 +25,10 @@ pub fn sign_in_as(name: Str) -> TestClient {
 
 // Signs someone up, and has the admin give them a role.
 pub fn join_as(role: Role, name: Str) -> TestClient {
-  joined = anonymous().post("/join", login(name))
+  member = anonymous().post("/join", login(name))
   body = json.object().put("role", role.name).finish()
-  expect sign_in_as("admin").put("/members/{joined.text_at("id")}/role", body).status() == 204
-  as_user(name).with_login(joined)
+  expect sign_in_as("admin").put("/members/{member.text_at("id")}/role", body).status() == 204
+  as_user(name).with_login(member)
 }
 
 // Returns an editor, who has added the regions cusco and quito.
@@ -75,6 +75,10 @@ pub fn merged(editor: TestClient, entry: Str, meanings: [Text], gloss: Str) -> T
 pub fn transferred(editor: TestClient, from: Str, meanings: [Text], into: Str) -> Reply {
   body = json.object().put("meanings", meanings).put("into", into).finish()
   editor.post("/entries/{from}/transfer", body)
+}
+
+pub fn joined(editor: TestClient, from: Str, into: Str) -> Reply {
+  editor.post("/entries/{from}/join", json.object().put("into", into).finish())
 }
 
 pub fn glosses(entry: Str) -> List<Text> {

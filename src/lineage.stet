@@ -176,6 +176,18 @@ pub fn transfer(edit state: State, from: Str, into: Str, keys: [MeaningKey]) {
   set_order(edit state, into, order_of(state, into) + keys)
 }
 
+// Puts all of an entry's meanings in another, with the current ones after that entry's own.
+pub fn join(edit state: State, from: Str, into: Str) {
+  proved require from != into
+
+  entry = state.entries.get(from) else panic("there's no such entry")
+  travellers = state.standings.all_with_key(it => it.entry, from).keys()
+  check_room(state, into, travellers.size)
+  relocate(edit state.standings, travellers, into)
+  state.entries.put(from, Entry { ..entry, order: [], joined_to: into })
+  set_order(edit state, into, order_of(state, into) + entry.order)
+}
+
 fn relocate(edit standings: Standings, keys: [MeaningKey], entry: Text) {
   for key in keys {
     row = standings.get(key) else panic("a meaning has no history")

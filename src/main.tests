@@ -4,8 +4,8 @@ import server/access_test { Customer }
 import server/request_search
 import server/scenarios
 import ./helpers {
-  add_entry, column, example, send, join_as, merged, place_on, reference, sign_in_as, sign_up,
-  spelling, split_into, transferred, with_server,
+  add_entry, column, example, send, join_as, joined, merged, place_on, reference, sign_in_as,
+  sign_up, spelling, split_into, transferred, with_server,
 }
 
 // The two tests below find each route by themselves, and copy the requests that are sent here.
@@ -38,6 +38,7 @@ fn set_up_team(name: Str) -> Customer {
   expect transferred(editor, unu.id, unu.meanings[..2], yaku.id).status() == 200
   to_new = json.object().put("meanings", [parts[0]]).put("headword", "para").finish()
   expect editor.post("/entries/{yaku.id}/transfer", to_new).status() == 201
+  expect joined(editor, unu.id, yaku.id).status() == 200
   expect reader.get("/editions/cusco").status() == 200
   Customer {
     people: [admin, editor, contributor, reader],

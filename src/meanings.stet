@@ -32,9 +32,26 @@ pub fn current(state: State, field: Str, id: Str) -> MeaningKey {
   key
 }
 
+pub fn editable_entry(state: State, id: Str) -> Entry {
+  found = error.found(state.entries.get(id))
+  if found.joined_to is not none {
+    fail error.conflict("that entry has been joined to another", code: "retired")
+  }
+
+  found
+}
+
+// The id of the entry that this one has become, through any number of joins. A join is always into
+// an entry that isn't joined, so they never form a circle.
+pub fn entry_today(state: State, id: Str) -> Text {
+  var today: Text = id
+  while error.found(state.entries.get(today)).joined_to is some(next) { today = next }
+  today
+}
+
 // Finds the `meanings` of a request's body, which have to belong to the entry in its path.
 pub fn in_entry(state: State, entry_id: Str, ids: [Text]) -> List<MeaningKey> {
-  if not state.entries.has(entry_id) { fail error.not_found() }
+  _ = editable_entry(state, entry_id)
   ids.map(id => {
     key = named(state, "meanings", id)
     if entry(state, key) != entry_id {
@@ -89,7 +106,7 @@ fn describe(
 }
 
 pub fn add(edit state: State, edit tx: Tx, entry_id: Str, new: NewMeaning) {
-  if not state.entries.has(entry_id) { fail error.not_found() }
+  _ = editable_entry(state, entry_id)
   key = lineage.add(edit state, entry_id) catch refusal { fail explained(refusal) }
   describe(edit state, edit tx, key, new, [])
 }

@@ -100,6 +100,7 @@ pub spec fn spelling_in(state: State, region: Str, entry: Text, id: Text) -> Tex
 spec fn stands_right(state: State, key: MeaningKey) -> Bool {
   standing = state.standings.row(key) else return true
   state.entries.row(standing.entry) is some(entry)
+    and entry.joined_to is none
     and entry.order.has(key) == (standing.fate is :current)
     and match standing.fate {
       :current => standing.home == key

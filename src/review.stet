@@ -27,7 +27,11 @@ data Wanted is http.Query { entry: Text?, from: Text = "", limit: PageSize = 50 
 // Oldest first.
 fn list_waiting(_: Editor, request: Request, wanted: Wanted) -> Response {
   reading.reply(request, state => {
-    ids = if wanted.entry is some(id) { waiting_in(state, id) } else { all_waiting(state) }
+    ids = if wanted.entry is some(id) {
+      waiting_in(state, meanings.entry_today(state, id))
+    } else {
+      all_waiting(state)
+    }
 
     remaining = ids.keys().filter(id => id >= wanted.from).sorted()
     var page = List<ContributionView>(), bytes = 0

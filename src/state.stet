@@ -17,6 +17,7 @@ pub data Region { name: Word }
 pub data Entry {
   headword: Word,
   order: List<MeaningKey> = [],  // the current meanings, in the order that they're numbered
+  joined_to: Text? = none,       // the entry that it became, which may since have been joined too
 
   // What an earlier version saved. upgrade.stet converts it as the server starts.
   old_lineage: OldLineage? = none,
@@ -269,6 +270,14 @@ pub State is saved_state.Stored {
 
     kept_history_grows = tx.keeps_rule("an entry's history is only added to", history_grows)
     proved require kept_history_grows
+
+    joins_are_final = entries.all_changes(before.entries, (_, was, _) => {
+      earlier = was else return true
+      earlier.joined_to is none
+    })
+
+    kept_final = tx.keeps_rule("a joined entry never changes", joins_are_final)
+    proved require kept_final
 
     homes_follow = standings.all_changes(before.standings, (_, was, now) => {
       (some(earlier), some(later)) = (was, now) else return true

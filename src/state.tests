@@ -87,6 +87,15 @@ test "an entry's history is only added to" {
   expect broken_rule(:admin, state => state.entries.remove("yaku")) == rule
 }
 
+test "a joined entry never changes" {
+  var before = sample()
+  joined = Entry { headword: "unu", joined_to: "yaku" }
+  before.entries.put("unu", joined)
+  edited = each(Entry { ..joined, joined_to: none }, Entry { ..joined, headword: "uno" })
+  expect broken_rule_from(before, :admin, state => state.entries.put("unu", edited))
+    == "a joined entry never changes"
+}
+
 test "a home only changes when that meaning is retired" {
   (serial, standing) = each(
     (1, Standing { entry: "yaku", fate: :withdrawn, home: key(0) }),

@@ -13,6 +13,7 @@ import ./state { database, Entry, MeaningKey, State }
 
 pub fn add_routes(edit router: http.Router<Text>) {
   router.write("POST /entries/:id/transfer", transfer)
+  router.write("POST /entries/:id/join", join)
 }
 
 type Travellers = List<Text>
@@ -32,6 +33,16 @@ fn transfer(editor: Editor, request: Request, id: Str, body: Transfer) -> Respon
   })
 }
 
+data Join is Json { into: Text }
+
+fn join(editor: Editor, request: Request, id: Str, body: Join) -> Response {
+  database.write(request, editor.caller, (state, _) => {
+    check_entries(state, id, body.into)
+    join_entries(edit state, id, body.into)
+    http.json_of(200, entry_view.of(state, body.into))
+  })
+}
+
 fn check_entries(state: State, from: Str, into: Str) {
   if not state.entries.has(from) { fail error.not_found() }
   if into == from {
@@ -41,10 +52,18 @@ fn check_entries(state: State, from: Str, into: Str) {
   if not state.entries.has(into) {
     fail error.with_field(error.bad_request("there's no such entry", code: "unknown_entry"), "into")
   }
+
+  _ = meanings.editable_entry(state, from)
+  _ = meanings.editable_entry(state, into)
 }
 
 fn transfer_meanings(edit state: State, from: Str, into: Str, keys: [MeaningKey]) {
   lineage.transfer(edit state, from, into, keys) catch refusal { fail explained(refusal) }
+  bring_contributions(edit state, from, into)
+}
+
+fn join_entries(edit state: State, from: Str, into: Str) {
+  lineage.join(edit state, from, into) catch refusal { fail explained(refusal) }
   bring_contributions(edit state, from, into)
 }
 

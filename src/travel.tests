@@ -1,9 +1,9 @@
 import json
-import server/scenarios { TestClient, anonymous }
+import server/scenarios { TestClient, anonymous, kill, start }
 import ./helpers {
-  add_entry, column, example, expect_conflict, fetch_edition, glosses, headwords, join_as, merged,
-  place_on, printed, reference, send, set_up_editor, split_into, transferred, waiting_count,
-  waiting_keys, with_server,
+  add_entry, column, example, expect_conflict, fetch_edition, glosses, headwords, join_as, joined,
+  spelling, merged, place_on, printed, reference, send, set_up_editor, split_into, transferred,
+  waiting_count, waiting_keys, with_server,
 }
 
 with scenarios
@@ -62,7 +62,7 @@ test "a retired meaning belongs to its home's entry, and stays where it lost its
   })
 }
 
-test "a transfer that's refused changes nothing" {
+test "a transfer or a join that's refused changes nothing" {
   with_server(() => {
     editor = set_up_editor()
     qucha = add_entry(editor, "qucha", ["sea", "lake", "pond"])
@@ -85,6 +85,11 @@ test "a transfer that's refused changes nothing" {
       refused = transferred(editor, qucha.id, ids, into)
       expect refused.status() == 400 and refused.text_at("error") == code
     }
+
+    expect joined(join_as(:contributor, "bo"), qucha.id, yaku.id).status() == 403
+    expect joined(editor, qucha.id, qucha.id).status() == 400
+    expect joined(editor, qucha.id, "nothing").text_at("error") == "unknown_entry"
+    expect joined(editor, "nothing", yaku.id).status() == 404
 
     path = "/entries/{qucha.id}/transfer"
     for body in [
@@ -153,6 +158,10 @@ test "what waits still waits, with its candidates in whichever entries" {
     expect late.text_at("contributions.0.status") == "waiting"
     expect editor.post("/contributions/{first}/choice", place_on(lake)).status() == 200
     expect printed("quito") == ["qucha 1. sea", "yaku 1. water", "yaku 2. lake <first>"]
+
+    expect joined(editor, qucha.id, yaku.id).int_at("waiting") == 1
+    expect candidates(editor) == ["yaku 2. lake", "yaku 3. sea"]
+    expect waiting_keys(editor, "?entry={qucha.id}") == ["second"]
   })
 }
 
@@ -177,5 +186,91 @@ test "a waiting target is listed wherever its parts go, through more merges and 
     choice = json.object().put("target", smaller[0]).finish()
     expect editor.post("/contributions/{id}/choice", choice).status() == 200
     expect printed("quito")[0] == "unu 1. drink see yaku 3"
+  })
+}
+
+test "a joined entry's meanings keep their ids and contributions, through any number of joins" {
+  with_server(() => {
+    editor = set_up_editor()
+    qucha = add_entry(editor, "qucha", ["sea", "lake"])
+    qocha = add_entry(editor, "qocha", ["lagoon", "pond"])
+    yaku = add_entry(editor, "yaku", ["water"])
+    (lagoon, water) = (qocha.meanings[0], yaku.meanings[0])
+    sent = send(editor, [example("a", lagoon), reference(water, qocha.meanings[1])])
+    earlier = fetch_edition("quito").revision
+
+    page = joined(editor, qocha.id, qucha.id)
+    expect page.status() == 200 and page.text_at("id") == qucha.id
+    expect column(page, "meanings", "id") == qucha.meanings + qocha.meanings
+    expect fetch_edition("quito").revision == earlier + 1
+    expect printed("quito") == [
+      "qucha 1. sea",
+      "qucha 2. lake",
+      "qucha 3. lagoon <a>",
+      "qucha 4. pond",
+      "yaku 1. water see qucha 4",
+    ]
+
+    _ = merged(editor, qucha.id, [qucha.meanings[1], lagoon], "both")
+    expect send(editor, [example("b", lagoon)]).text_at("contributions.0.status") == "attached"
+    for _ in 0..2 {
+      expect printed("quito")
+        == ["qucha 1. sea", "qucha 2. both <a> <b>", "qucha 3. pond", "yaku 1. water see qucha 3"]
+      kill()
+      start([])
+    }
+
+    kucha = add_entry(editor, "kucha", ["pool"])
+    expect joined(editor, qucha.id, kucha.id).status() == 200
+    expect anonymous().get("/entries/{qocha.id}").text_at("id") == kucha.id
+    expect glosses(qocha.id) == ["pool", "sea", "both", "pond"]
+    expect_conflict(editor.patch("/entries/{qocha.id}", `{"headword":"qhocha"}`), "retired")
+    expect_conflict(joined(editor, qocha.id, yaku.id), "retired")
+    expect_conflict(joined(editor, kucha.id, qocha.id), "retired")
+    expect_conflict(transferred(editor, yaku.id, [water], qucha.id), "retired")
+
+    again = send(editor, [example("a", lagoon)])
+    expect again.json_at("contributions.0") == sent.json_at("contributions.0")
+    expect anonymous().get("/entries/{kucha.id}").int_at("meanings.2.examples.size") == 2
+  })
+}
+
+test "a joined entry takes no edit, while one that was only emptied comes back" {
+  with_server(() => {
+    editor = set_up_editor()
+    (qucha, qocha) = (add_entry(editor, "qucha", ["sea"]), add_entry(editor, "qocha", ["a", "b"]))
+    expect transferred(editor, qucha.id, qucha.meanings, qocha.id).status() == 200
+    expect headwords() == ["qocha"]
+    expect editor.post("/entries/{qucha.id}/meanings", `{"gloss":"lake"}`).status() == 201
+    expect headwords() == ["qucha", "qocha"]  // The alphabet has no o.
+
+    expect joined(editor, qocha.id, qucha.id).status() == 200
+    path = "/entries/{qocha.id}"
+    both = json.object().put("meanings", qocha.meanings).put("gloss", "ab").finish()
+    expect_conflict(editor.post("{path}/meanings", `{"gloss":"c"}`), "retired")
+    expect_conflict(editor.post("{path}/merge", both), "retired")
+    expect_conflict(editor.put("{path}/order", `{"meanings":[]}`), "retired")
+    expect_conflict(transferred(editor, qocha.id, qocha.meanings, qucha.id), "retired")
+    expect headwords() == ["qucha"] and glosses(qucha.id) == ["lake", "a", "b", "sea"]
+  })
+}
+
+test "each region heads a joined entry by its own spelling" {
+  with_server(() => {
+    editor = set_up_editor()
+    (qucha, qocha) = (add_entry(editor, "qucha", ["sea"]), add_entry(editor, "qocha", ["pond"]))
+    (water, pond) = (add_entry(editor, "yaku", ["water"]).meanings[0], qocha.meanings[0])
+    expect editor.patch("/meanings/{qucha.meanings[0]}", `{"regions":["cusco"]}`).status() == 200
+    _ = send(editor, [
+      reference(water, pond),
+      spelling("quito", "kucha", pond),
+      spelling("cusco", "qhocha", pond),
+    ])
+
+    expect joined(editor, qocha.id, qucha.id).status() == 200
+    expect printed("quito") == ["kucha 1. pond [kucha]", "yaku 1. water see kucha 1"]
+    expect printed("cusco")
+      == ["qhocha 1. sea", "qhocha 2. pond [qhocha]", "yaku 1. water see qhocha 2"]
+    expect headwords() == ["qucha", "yaku"]
   })
 }

@@ -63,7 +63,7 @@ fn convert(edit state: State, id: Str) {
   }
 
   order = history.order.map(serial => MeaningKey { origin: id, serial })
-  state.entries.put(id, Entry { headword: entry.headword, order })
+  state.entries.put(id, Entry { ..entry, order, old_lineage: none })
 }
 
 // By serial.
