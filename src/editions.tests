@@ -3,7 +3,7 @@ import tasks
 import server/scenarios { TestClient, anonymous }
 import ./helpers {
   add_entry, example, fetch_edition, join_as, merged, printed, reference, send, set_up_editor,
-  sign_up, contribute, meaning_of, plain_dictionary, spelling, split_into, with_server,
+  sign_up, contribute, meaning_of, plain_dictionary, spelling, split_into, joined, with_server,
 }
 import ./state { Reference, Spelling }
 
@@ -130,6 +130,23 @@ test "an edition that's read during a renumbering has all the old numbers or all
         lines = printed("cusco")
         expect lines == ["mayu 1. c see yaku 2", "yaku 1. a", "yaku 2. b"]
           or lines == ["mayu 1. c see yaku 1", "yaku 1. b", "yaku 2. a"]
+      }
+    }))
+  })
+}
+
+test "an edition that's read during a join has all the old numbers or all the new" {
+  with_server(() => {
+    editor = set_up_editor()
+    (yaku, unu) = (add_entry(editor, "yaku", ["a"]), add_entry(editor, "unu", ["b"]))
+    _ = send(editor, [reference(yaku.meanings[0], unu.meanings[0])])
+    _ = simulate(only: [], () => tasks.map_index(3, i => {
+      if i == 0 {
+        expect joined(editor, unu.id, yaku.id).status() == 200
+      } else {
+        lines = printed("cusco")
+        expect lines == ["unu 1. b", "yaku 1. a see unu 1"]
+          or lines == ["yaku 1. a see yaku 2", "yaku 2. b"]
       }
     }))
   })

@@ -1,9 +1,9 @@
-// What happens to uploads and moves when an entry has all the contributions that it can.
+// What happens to uploads, moves, joins and transfers when an entry has all that it can.
 import tasks
-import server/scenarios { Reply, TestClient }
+import server/scenarios { Reply, TestClient, anonymous }
 import ./helpers {
   add_entry, example, expect_conflict, fetch_edition, fill, join_as, place_on, reference, send,
-  set_up_editor, with_server,
+  set_up_editor, with_server, joined, transferred, merged, split_into, glosses, waiting_count,
 }
 
 with scenarios
@@ -85,6 +85,75 @@ test "when two uploads want an entry's last place at once, one gets it" {
     expect replies.map(reply => reply.status()).sorted() == [200, 409]
     expect_no_room_at(replies[if replies[0].status() == 409 { 0 } else { 1 }], 1)
     expect example_counts() == [1, 5_000]
+  })
+}
+
+fn entry_of(meaning: Str) -> Text { anonymous().get("/meanings/{meaning}").text_at("entry") }
+
+test "a join or a transfer needs room for the contributions that come with it" {
+  set_time_limit(120s)
+  with_server(() => {
+    editor = set_up_editor()
+    yaku = add_entry(editor, "yaku", ["water"])
+    fill(editor, yaku.meanings[0], 4_999)
+    qucha = add_entry(editor, "qucha", ["sea", "lake"])
+    (sea, lake) = (qucha.meanings[0], qucha.meanings[1])
+    _ = send(editor, [example("a", sea), example("b", sea), example("c", lake)])
+    was = fetch_edition("quito")
+    expect_conflict(joined(editor, qucha.id, yaku.id), "entry_full")
+    expect_conflict(transferred(editor, qucha.id, [sea], yaku.id), "entry_full")
+    expect fetch_edition("quito") == was
+
+    expect transferred(editor, qucha.id, [lake], yaku.id).status() == 200
+    expect_no_room_at(send(editor, [example("d", lake)]), 0)
+
+    // What leaves gives its room back.
+    expect transferred(editor, yaku.id, [lake], qucha.id).status() == 200
+    expect send(editor, [example("d", lake), example("e", yaku.meanings[0])]).status() == 200
+  })
+}
+
+test "what waits takes room in a join but not in a transfer, and a choice elsewhere needs room" {
+  set_time_limit(120s)
+  with_server(() => {
+    Case { editor, water, lake } = yaku_with(5_000)
+    (yaku, qucha) = (entry_of(water), entry_of(lake))
+    id = send(editor, [example("a", lake)]).text_at("contributions.0.id")
+    parts = split_into(editor, lake, ["pond", "pool"])
+    expect transferred(editor, qucha, parts, yaku).status() == 200
+    expect_conflict(editor.post("/contributions/{id}/choice", place_on(parts[0])), "entry_full")
+    expect_conflict(joined(editor, qucha, yaku), "entry_full")
+    expect waiting_count(qucha) == 1
+
+    expect editor.post("/contributions/{id}/rejection", "").status() == 200
+    expect joined(editor, qucha, yaku).status() == 200
+  })
+}
+
+test "retired meanings count toward the 1,000 of the entry that they belong to" {
+  set_time_limit(120s)
+  with_server(() => {
+    editor = set_up_editor()
+    hundred: List<Str> = List.filled(100, "a")
+    yaku = add_entry(editor, "yaku", hundred[..98])
+    for id in yaku.meanings[..9] { _ = split_into(editor, id, hundred) }
+    qucha = add_entry(editor, "qucha", ["sea", "ocean", "lake", "pond"])
+    both = merged(editor, qucha.id, qucha.meanings[..2], "both")
+    (lake, pond) = (qucha.meanings[2], qucha.meanings[3])
+
+    // There's no room for this example either, but `too_many` comes first.
+    fill(editor, yaku.meanings[9], 5_000)
+    expect send(editor, [example("a", both)]).status() == 200
+    expect_conflict(transferred(editor, qucha.id, [both], yaku.id), "too_many")
+    expect_conflict(joined(editor, qucha.id, yaku.id), "too_many")
+    expect transferred(editor, qucha.id, [lake], yaku.id).status() == 200
+    expect transferred(editor, qucha.id, [pond], yaku.id).status() == 200
+    expect_conflict(editor.post("/entries/{yaku.id}/meanings", `{"gloss":"a"}`), "too_many")
+
+    // What leaves gives its room back.
+    expect transferred(editor, yaku.id, [yaku.meanings[10]], qucha.id).status() == 200
+    expect editor.post("/entries/{yaku.id}/meanings", `{"gloss":"a"}`).status() == 201
+    expect glosses(qucha.id) == ["both", "a"]
   })
 }
 

@@ -1,4 +1,5 @@
 import json
+import tasks
 import server/scenarios { TestClient, anonymous, kill, start }
 import ./helpers {
   add_entry, column, example, expect_conflict, fetch_edition, glosses, headwords, join_as, joined,
@@ -272,5 +273,41 @@ test "each region heads a joined entry by its own spelling" {
     expect printed("cusco")
       == ["qhocha 1. sea", "qhocha 2. pond [qhocha]", "yaku 1. water see qhocha 2"]
     expect headwords() == ["qucha", "yaku"]
+  })
+}
+
+test "when two entries are joined into each other at once, one join stands" {
+  with_server(() => {
+    editor = set_up_editor()
+    pair = [add_entry(editor, "qucha", ["sea"]), add_entry(editor, "qocha", ["pond"])]
+    statuses = simulate(only: [], () => {
+      tasks.map_index(2, i => joined(editor, pair[i].id, pair[1 - i].id).status())
+    })
+
+    expect statuses.sorted() == [200, 409]
+    expect glosses(pair[each(0, 1)].id)
+      == if statuses[0] == 200 { ["pond", "sea"] } else { ["sea", "pond"] }
+  })
+}
+
+test "a meaning that's sent to two entries at once ends up in one, with what's uploaded meanwhile" {
+  with_server(() => {
+    editor = set_up_editor()
+    qucha = add_entry(editor, "qucha", ["lake"])
+    others = [add_entry(editor, "mayu", ["river"]), add_entry(editor, "yaku", ["water"])]
+    statuses = simulate(only: [], () => tasks.map_index(3, i => {
+      if i == 2 {
+        return send(editor, [example("a", qucha.meanings[0])]).status()
+      }
+
+      transferred(editor, qucha.id, qucha.meanings, others[i].id).status()
+    }))
+
+    if statuses == [200, 400, 200] {
+      expect printed("quito") == ["mayu 1. river", "mayu 2. lake <a>", "yaku 1. water"]
+    } else {
+      expect statuses == [400, 200, 200]
+      expect printed("quito") == ["mayu 1. river", "yaku 1. water", "yaku 2. lake <a>"]
+    }
   })
 }
