@@ -4,7 +4,7 @@ import json
 import server/scenarios { Reply, TestClient, kill, start }
 import ./helpers {
   add_entry, column, example, expect_conflict, fetch_edition, merged, printed, reference, send,
-  set_up_editor, spelling, split_into, with_server,
+  set_up_editor, joined, transferred, waiting_count, spelling, split_into, with_server,
 }
 
 type Region = cusco | quito
@@ -34,12 +34,16 @@ type Step =
   | choose(Pick, Pick)
   | move(Pick, Pick, Pick)
   | reject(Pick)
+  | transfer(Pick, Pick, Pick)
+  | transfer_to_new(Pick, Form)
+  | join(Pick, Pick)
   | crash
 
 type Steps = List<Step> where it.size <= 30
 
+// A retired meaning's `entry` is where it was when it was retired.
 data Meaning { id: Text, entry: Int, gloss: Text, regions: List<Region> }
-data Entry { id: Text, form: Form, order: List<Text> }
+data Entry { id: Text, form: Form, order: List<Text>, became: Int? = none }
 
 // An edit that put `added` in place of `retired`.
 data Edit { retired: List<Text>, added: List<Text> }
@@ -81,6 +85,36 @@ fn Model.replay(self, id: Str) -> (List<Text>, Bool) {
 fn Model.home(self, id: Str) -> Text? {
   (became, waits) = @replay(id)
   if waits { none } else { became[0] }
+}
+
+fn Model.today(self, entry: Int) -> Int {
+  if @entries[entry].became is some(next) { @today(next) } else { entry }
+}
+
+// Its home's entry, or else what became of the entry in which it lost its home.
+fn Model.belongs(self, id: Str) -> Int {
+  var last: Text = id
+  for change in @log {
+    if not change.retired.has(last) { continue }
+    [successor] = change.added else break
+    last = successor
+  }
+
+  @today(@meaning(last).entry)
+}
+
+// The oldest entry's first, then by number.
+fn Model.candidates(self, id: Str) -> List<Text> {
+  (became, waits) = @replay(id)
+  @entries.flat_map(entry => entry.order).filter(each => waits and became.has(each))
+}
+
+fn Model.carry(edit self, ids: [Text], from: Int, into: Int) {
+  @entries[from].order.retain(id => not ids.has(id))
+  @entries[into].order.extend(ids)
+  for edit meaning in @meanings {
+    if ids.has(meaning.id) { meaning.entry = into }
+  }
 }
 
 fn Model.is_waiting(self, item: Item) -> Bool {
@@ -200,6 +234,42 @@ fn Model.take_step(edit self, editor: TestClient, step: Step, name: Str) {
       expect editor.post("/contributions/{item.id}/rejection", "").status() == 200
       item.is_rejected = true
     }
+    :transfer(n, m, to) => {
+      first = @pick_current(n) else return
+      (from, into) = (first.entry, Int(to) % @entries.size)
+      var ids: List<Text> = [first.id]
+      ids.push_unique(pick(@entries[from].order, m))
+      reply = transferred(editor, @entries[from].id, ids, @entries[into].id)
+      if from == into {
+        expect reply.status() == 400
+      } else if @entries[into].became is not none {
+        expect_conflict(reply, "retired")
+      } else {
+        @carry(ids, from, into)
+        expect column(reply, "meanings", "id") == @entries[into].order
+      }
+    }
+    :transfer_to_new(n, form) => {
+      meaning = @pick_current(n) else return
+      body = json.object().put("meanings", [meaning.id]).put("headword", form.text).finish()
+      reply = editor.post("/entries/{@entries[meaning.entry].id}/transfer", body)
+      expect reply.status() == 201
+      @entries.push(Entry { id: reply.text_at("id"), form, order: [] })
+      @carry([meaning.id], meaning.entry, @entries.size - 1)
+    }
+    :join(n, m) => {
+      (from, into) = (Int(n) % @entries.size, Int(m) % @entries.size)
+      reply = joined(editor, @entries[from].id, @entries[into].id)
+      if from == into {
+        expect reply.status() == 400
+      } else if @entries[from].became is not none or @entries[into].became is not none {
+        expect_conflict(reply, "retired")
+      } else {
+        @carry(copy @entries[from].order, from, into)
+        @entries[from].became = into
+        expect column(reply, "meanings", "id") == @entries[into].order
+      }
+    }
     :crash => {
       kill()
       start([])
@@ -228,7 +298,8 @@ fn Model.form(self, entry: Int, region: Region) -> Form {
 }
 
 fn Model.listed(self, region: Region) -> List<Int> {
-  [0, 1]
+  List
+    .filled_by(@entries.size, entry => entry)
     .filter(entry => not @shown(entry, region).is_empty())
     .sorted_by(entry => @form(entry, region).rank)
 }
@@ -238,8 +309,9 @@ fn Model.citation(self, id: Str, region: Region) -> Text? {
   entry = @meaning(id).entry
   number = (try @shown(entry, region).find(id)) + 1
   form = @form(entry, region)
-  is_homograph = @listed(region).count(other => @form(other, region).rank == form.rank) == 2
-  if is_homograph { "{form.text}({entry + 1}) {number}" } else { "{form.text} {number}" }
+  alike = @listed(region).filter(other => @form(other, region).rank == form.rank)
+  homograph = (try alike.find(entry)) + 1
+  if alike.size > 1 { "{form.text}({homograph}) {number}" } else { "{form.text} {number}" }
 }
 
 fn Model.line(self, id: Str, region: Region) -> Text {
@@ -262,6 +334,20 @@ fn Model.line(self, id: Str, region: Region) -> Text {
   "{start_of_line}. {@meaning(id).gloss}{spellings.values().join("")}{examples}{references.keys().join("")}"
 }
 
+fn Model.compare_waiting(self, editor: TestClient, id: Str, entry: Int) {
+  waiting = @items.filter(item => @is_waiting(item))
+  expect waiting_count(id) == waiting.count(item => @belongs(item.ends[0]) == entry)
+  listed = waiting.filter(item => {
+    @belongs(item.ends[0]) == entry or item.ends.any(end => {
+      (@home(end) is none and @belongs(end) == entry)
+        or @candidates(end).any(candidate => @meaning(candidate).entry == entry)
+    })
+  })
+
+  expect column(editor.get("/waiting?entry={id}"), "contributions", "id")
+    == listed.map(item => item.id)
+}
+
 fn Model.compare(self, editor: TestClient) {
   for region in Region.all {
     ids = @listed(region).flat_map(entry => @shown(entry, region))
@@ -273,13 +359,15 @@ fn Model.compare(self, editor: TestClient) {
   expect column(queue, "contributions", "id") == waiting.map(item => item.id)
   for i, item in waiting {
     for end, id in item.ends {
-      (candidates, waits) = @replay(id)
-      path = "contributions.{i}.{if end == 0 { "meaning" } else { "target" }}.candidates"
-      if waits {
-        expect column(queue, path, "id").sorted() == candidates.sorted()
+      path = "contributions.{i}.{if end == 0 { "meaning" } else { "target" }}"
+      expect queue.text_at("{path}.entry") == @entries[@belongs(id)].id
+      if @home(id) is none {
+        expect column(queue, "{path}.candidates", "id") == @candidates(id)
       }
     }
   }
+
+  for at, entry in @entries { @compare_waiting(editor, entry.id, @today(at)) }
 
   var from = ""
   for chunk in waiting.chunks(2) {
@@ -293,7 +381,10 @@ fn Model.compare(self, editor: TestClient) {
     if item.is_rejected { "rejected" } else if @is_waiting(item) { "waiting" } else { "attached" }
   })
 
-  expect column(editor.get("/contributions"), "contributions", "status") == statuses
+  own = editor.get("/contributions")
+  expect column(own, "contributions", "status") == statuses
+  expect column(own, "contributions", "meaning.entry")
+    == @items.map(item => @entries[@belongs(item.ends[0])].id)
 }
 
 fn expect_agreement(steps: [Step]) {
@@ -333,4 +424,14 @@ test "it agrees on each move or choice of a cross-reference, after each kind of 
   to: Pick = each(0, 1, 2)
   steps.push(each(Step.move(0, to, 0), :move(0, to, 1), :choose(0, to)))
   expect_agreement(steps)
+}
+
+// Each meaning has something on it from the start, and more comes late.
+test "it agrees on each kind of travel, between each two kinds of edit" with scenarios {
+  set_time_limit(120s)
+  var steps: List<Step> = [:give_spelling(0, :quito, :chhala), :refer(1, 2), :refer(3, 0)]
+  steps.push(each(Step.merge(0, 0), :split(0), :withdraw(0)))
+  steps.push(each(Step.transfer(0, 0, 1), :transfer_to_new(0, :chuku), :join(0, 1), :join(1, 0)))
+  steps.push(each(Step.merge(2, 0), :split(2), :transfer(2, 0, 0), :join(1, 0)))
+  expect_agreement(steps + [:give_example(0), :choose(0, 2)])
 }
