@@ -193,3 +193,23 @@ test "an entry that's full of any kind of contribution is quick to write" {
   shown = page.entries[0].meanings[0]
   expect shown.examples.size + shown.references.size + shown.spellings.size == 5_000
 }
+
+// Each entry of a thousand is joined into the next, so the first of them travels 999 times.
+test "an edition is as quick to write after thousands of joins" {
+  set_time_limit(120s)
+  var state = plain_dictionary(2_000)
+  if each(false, true) {
+    for i in 0..2_000 {
+      if i % 1_000 == 999 { continue }
+      lineage.join(edit state, meaning_of(i).origin, meaning_of(i + 1).origin)
+    }
+  }
+
+  for i in 0..8_000 {
+    contribute(edit state, i % 2_000, :reference(Reference { target: meaning_of(i / 4).origin }))
+  }
+
+  limits = tasks.Limits { cpu: :total(30ms) }
+  page = tasks.isolated(limits: limits, () => edition(state, "quito", Wanted {}))
+  expect page.entries.sum(entry => entry.meanings.sum(it => it.references.size)) == 7_996
+}

@@ -186,5 +186,7 @@ pub fn contribute(edit state: State, entry: Int, content: Content) {
   }
 
   sent = Sent { author: "ann", key: id, meaning: meaning.origin, content }
-  state.add_contribution(id, Contribution { sent, received_at: Moment.epoch(), meaning, target })
+  var contribution = Contribution { sent, received_at: Moment.epoch(), meaning, target }
+  contribution.file_under(lineage.standing(state, meaning).entry)
+  state.add_contribution(id, contribution)
 }

@@ -6,14 +6,36 @@ import ./state { Entry, MeaningKey, State }
 
 // An entry's place in an edition. `shown` has its meanings there, in order. Entries
 // that are spelled alike are told apart by `homograph`, which counts from 1.
-pub data Heading { entry: Text, headword: Text, homograph: Int? = none, shown: List<MeaningKey> }
+pub type Heading {
+  pub readonly entry: Text,
+  pub readonly headword: Text,
+  pub readonly homograph: Int? = none,
+  pub readonly shown: List<MeaningKey>,
+  shortcuts: Map<MeaningKey, Int>,
+}
+  claim every key, position in @shortcuts { @shown.find(key) == position }
+
+// Joins can make an entry long, and each contribution looks its meaning up. A short list is quicker
+// to search than to index, so it gets no shortcuts.
+fn shortcuts_to(shown: [MeaningKey]) -> Map<MeaningKey, Int> {
+  claim every key, position in result { shown.find(key) == position }
+
+  var shortcuts = Map<MeaningKey, Int>()
+  if shown.size < 32 { return shortcuts }
+  for position, key in shown {
+    if not shortcuts.has(key) { shortcuts[key] = position }
+  }
+
+  shortcuts
+}
 
 // The number that this edition gives to a current meaning, if it's under this heading.
 pub fn Heading.number_of(self, home: MeaningKey?) -> Int? {
   claim (result is not none) == (home is some(key) and @shown.has(key))
   claim if result is some(number) { 1 <= number <= @shown.size and home == @shown[number - 1] }
 
-  position = try @shown.find(try home)
+  wanted = try home
+  position = try (@shortcuts.get(wanted) else @shown.find(wanted))
   position + 1
 }
 
@@ -135,7 +157,8 @@ fn heading_for(state: State, region: Str, id: Str, entry: Entry) -> Heading? {
   }
 
   if shown.is_empty() { return none }
-  var heading = Heading { entry: id, headword: entry.headword, shown }
+  shortcuts = shortcuts_to(shown)
+  var heading = Heading { entry: id, headword: entry.headword, shown, shortcuts }
   if regional_spelling(state, region, heading) is some(form) { heading.headword = form }
   heading
 }
