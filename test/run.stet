@@ -77,11 +77,24 @@ fn add_largest_entry(api: web.Client) -> Entry {
 // Adds all the entries that there's room for, and uses the rest of the member's 100,000
 // contributions to give them the longest spellings.
 fn fill_dictionary(api: web.Client) {
-  added = tasks.map_index(99_998, max_tasks: 64, i => add_entry(api, "{i}", [Gloss { gloss: "a" }]))
+  added = tasks.map_index(99_997, max_tasks: 64, i => add_entry(api, "{i}", [Gloss { gloss: "a" }]))
   upload(api, List.filled_by(95_000, i => {
     content = Content.spelling(Spelling { region: "quito", form: "{i}".pad_start(200, 'y') })
     Submission { key: "{i}", meaning: added[i].meanings[0].id, content }
   }))
+}
+
+// Transfers all of its current meanings to a new entry, and then joins what's left to that.
+fn take_elsewhere(api: web.Client, entry: Entry) {
+  ids = entry.meanings.map(meaning => meaning.id)
+  transfer = json.object().put("meanings", ids).put("headword", "a".repeat(200)).finish()
+  into = post(api, "/entries/{entry.id}/transfer", transfer).at("id").text()
+  _ = post(api, "/entries/{entry.id}/join", json.object().put("into", into).finish())
+}
+
+fn post(api: web.Client, path: Url, body: Text) -> json.Tree {
+  request = web.Request { method: "POST", body: :json(body), max_body: 256 << 20, timeout: 60s }
+  json.parse(api.request(path, request).body).root().tree()
 }
 
 fn fetch(api: web.Client, path: Url) -> json.Tree {
@@ -98,6 +111,7 @@ fn main() {
   _ = api.request("/regions/quito", web.Request { method: "PUT", body: :json(`{"name":"Quito"}`) })
 
   largest = add_largest_entry(api)
+  take_elsewhere(api, largest)
   _ = add_entry(api, "yaku", glosses(1))
 
   // All of it is really on the disk.
@@ -110,8 +124,9 @@ fn main() {
   if edition.at("total").int() != 2 or edition.at("next").int() != 1 { panic("a wrong edition") }
   if fetch(api, "/waiting?limit=200").at("next").opt_text() is none { panic("a wrong queue") }
 
+  // The joined entry counts toward the 100,000, and isn't in the edition.
   fill_dictionary(api)
-  if fetch(api, "/editions/quito").at("total").int() != 100_000 { panic("a wrong full edition") }
+  if fetch(api, "/editions/quito").at("total").int() != 99_999 { panic("a wrong full edition") }
 
   // On Windows, :term is a kill.
   stopped = exec.stop(server, :term, 10s)
