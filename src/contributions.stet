@@ -9,7 +9,7 @@ import ./entry_view { Trail }
 import ./fields { Word }
 import ./meanings
 import ./paging { Cursor }
-import ./placement { is_attached, waits }
+import ./placement { entry_of, is_attached, waits }
 import ./reading
 import ./state { Content, Contribution, database, MeaningKey, Sent, State }
 
@@ -52,11 +52,14 @@ fn upload(contributor: Contributor, request: Request, body: Upload) -> Response 
 }
 
 fn receive_all(edit state: State, edit tx: Tx, submissions: [Submission]) -> List<Receipt> {
-  claim if succeeds { only_adds_what_fits(old state, state) }
+  claim if succeeds {
+    only_adds_what_fits(old state, state) and are_new_ones_sound(old state, state)
+  }
 
   var receipts = List<Receipt>(), first_without_room: Int? = none
   for at, submission in submissions {
     invariant first_without_room is not none or only_adds_what_fits(old state, state)
+    invariant are_new_ones_sound(old state, state)
 
     (id, contribution) = receive(edit state, edit tx, submission) catch refusal {
       fail match take refusal {
@@ -87,6 +90,17 @@ spec fn only_adds_what_fits(before: State, after: State) -> Bool {
       after.contributions.rows_with(it => it.entry, added.entry()).size() <= 5_000
     } else {
       identical(after.contributions.row(id), before.contributions.row(id))
+    }
+  }
+}
+
+// Whether each new contribution can be seen, and is on and filed with the meaning that it names.
+spec fn are_new_ones_sound(before: State, after: State) -> Bool {
+  every id: Text {
+    if before.contributions.row(id) is none and after.contributions.row(id) is some(added) {
+      not added.sent.content.is_blank_spelling()
+        and entry_of(before, added.meaning) == added.entry()
+        and before.is_placed_as_sent(added)
     }
   }
 }

@@ -7,11 +7,12 @@ import ./access { Editor }
 import ./alphabet { fold }
 import ./entry_view { EntryView }
 import ./fields { Prose, VisibleWord }
+import ./lineage { max_meanings, size_of }
 import ./meanings { NewMeaning, RegionCodes }
 import ./paging { PageSize }
 import ./placement { has_no_loose_ends }
 import ./reading
-import ./state { database, Entry }
+import ./state { database, Entry, MeaningKey, State }
 
 pub fn add_routes(edit router: http.Router<Text>) {
   router.read("GET /entries", list)
@@ -57,15 +58,30 @@ fn create(editor: Editor, request: Request, new: NewEntry) -> Response {
   database.write(request, editor.caller, (state, tx) => {
     id = tx.new_id()
     spec was_sound = has_no_loose_ends(state)
+    spec before = state
     state.entries.insert(id, Entry { headword: new.headword })
     for meaning in new.meanings {
       invariant if was_sound { has_no_loose_ends(state) }
+      invariant only_adds_to(before, state, id)
 
       meanings.add(edit state, edit tx, id, meaning)
     }
 
     Created(entry_view.of(state, id)).respond()
   })
+}
+
+// Whether any new meanings are current ones that fit in this entry, and the rest are untouched.
+spec fn only_adds_to(before: State, after: State, entry_id: Text) -> Bool {
+  every key: MeaningKey {
+    if before.standings.row(key) is none and after.standings.row(key) is some(added) {
+      added.entry == entry_id
+        and added.home == key
+        and size_of(after.standings, entry_id) <= max_meanings
+    } else {
+      after.standings.row(key) == before.standings.row(key)
+    }
+  }
 }
 
 data NewHeadword is Json { headword: VisibleWord }

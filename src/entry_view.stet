@@ -31,7 +31,10 @@ pub fn of(state: State, entry_id: Str) -> EntryView {
   claim succeeds == state.entries.has(entry_id)
 
   // Each current meaning has its number, and lists just the contributions that are attached to it.
-  claim if succeeds and state.entries.row(entry_id) is some(entry) {
+  // `is_consistent` says that no entry has one twice.
+  claim if succeeds
+      and state.entries.row(entry_id) is some(entry)
+      and entry.order.all_distinct(key => key) {
     result.meanings.size == entry.order.size and every position, key in entry.order {
       view = result.meanings[position]
       view.number == position + 1 and view.id == id_of(state, key) and every id: Text {
@@ -62,7 +65,7 @@ pub fn of(state: State, entry_id: Str) -> EntryView {
       views[position].number == position + 1 and views[position].id == id_of(state, key)
     }
 
-    invariant every position, key in order {
+    invariant not order.all_distinct(key => key) or every position, key in order {
       every id: Text {
         views[position].lists(id) == any i in 0..done {
           rows[i].0 == id and is_attached_to(state, rows[i].1, entry_id, key)

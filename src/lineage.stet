@@ -4,7 +4,10 @@
 // contributor saw. Nothing that's attached to a meaning is moved. It goes by that meaning's home,
 // so work that arrives late ends up just where it would have if it had been on time.
 import server/store
-import ./placement { entry_of, home_of, is_consistent, numbering }
+import ./descent { has_become }
+import ./placement {
+  entry_of, home_of, is_consistent, is_meaning, is_open, is_step, numbering, stands_right,
+}
 import ./state { Entry, MeaningKey, State }
 
 // This counts the retired ones too.
@@ -48,12 +51,12 @@ pub fn standing(state: State, key: MeaningKey) -> Standing {
 }
 
 // How many meanings belong to an entry, counting the retired ones.
-pub spec fn size_of(state: State, entry_id: Text) -> Int {
-  state.standings.rows_with(it => it.entry, entry_id).size()
+pub spec fn size_of(standings: Standings, entry_id: Text) -> Int {
+  standings.rows_with(it => it.entry, entry_id).size()
 }
 
 fn check_room(state: State, entry_id: Text, count: Size) {
-  claim succeeds == (size_of(state, entry_id) + count <= max_meanings)
+  claim succeeds == (size_of(state.standings, entry_id) + count <= max_meanings)
 
   if state.standings.count_by(it => it.entry, entry_id) + count > max_meanings {
     fail Refusal.too_many
@@ -66,11 +69,14 @@ fn order_of(state: State, entry_id: Str) -> List<MeaningKey> {
 
 fn set_order(edit state: State, entry_id: Str, take order: List<MeaningKey>) {
   entry = state.entries.get(entry_id) else panic("a meaning has no entry")
+  if entry.joined_to is not none { panic("a joined entry has no meanings") }
   state.entries.put(entry_id, Entry { ..entry, order })
 }
 
 // Keys for the entry's next new meanings.
 fn new_keys(state: State, entry_id: Str, count: Size) -> List<MeaningKey> {
+  claim result.size == count
+
   made_here = state.standings.all()
     .from(MeaningKey { origin: entry_id, serial: 0 })
     .through(MeaningKey { origin: entry_id, serial: Int.max_value() })
@@ -81,26 +87,149 @@ fn new_keys(state: State, entry_id: Str, count: Size) -> List<MeaningKey> {
 
 // Adds current meanings, and leaves it to the caller to number them.
 fn insert_all(edit standings: Standings, keys: [MeaningKey], entry: Text, split_from: MeaningKey?) {
-  for key in keys {
+  claim keys.all_distinct(key => key) and every key in keys { (old standings).row(key) is none }
+  claim every key: MeaningKey {
+    standings.row(key)
+      == if keys.has(key) {
+        some(Standing { entry, home: key, split_from })
+      } else {
+        (old standings).row(key)
+      }
+  }
+
+  claim size_of(standings, entry) <= size_of(old standings, entry) + keys.size
+
+  for done, key in keys {
+    invariant keys[..done].all_distinct(each_key => each_key)
+    invariant every i in 0..done { (old standings).row(keys[i]) is none }
+    invariant every other: MeaningKey {
+      standings.row(other)
+        == if keys[..done].has(other) {
+          some(Standing { entry, home: other, split_from })
+        } else {
+          (old standings).row(other)
+        }
+    }
+
     standings.insert(key, Standing { entry, home: key, split_from })
   }
 }
 
 // Gives the `retired` meanings this fate, and all that led to them the home that it leads to.
 fn retire(edit standings: Standings, entry_id: Text, retired: [MeaningKey], fate: Fate) {
+  claim every key: MeaningKey {
+    standings.row(key) == after_retiring(old standings, key, entry_id, retired, fate)
+  }
+
+  claim size_of(standings, entry_id) <= size_of(old standings, entry_id)
+
   successor = if fate is :merged(into) { some(into) } else { none }
-  for key in standings.all_with_key(it => it.entry, entry_id).keys() {
+  members = standings.all_with_key(it => it.entry, entry_id).keys()
+  for done, key in members {
+    invariant every other: MeaningKey {
+      standings.row(other)
+        == if members[..done].has(other) {
+          after_retiring(old standings, other, entry_id, retired, fate)
+        } else {
+          (old standings).row(other)
+        }
+    }
+
     var row = standings.get(key) else panic("it was just listed")
     home = row.home else continue
     if not retired.has(home) { continue }
-    if key == home { row.fate = fate }
+    if row.fate is :current { row.fate = fate }
     row.home = successor
     standings.put(key, row)
   }
 }
 
+spec fn after_retiring(
+  standings: Standings,
+  key: MeaningKey,
+  entry_id: Text,
+  retired: [MeaningKey],
+  fate: Fate,
+) -> Standing? {
+  row = try standings.row(key)
+  if row.entry == entry_id and row.home is some(home) and retired.has(home) {
+    Standing {
+      ..row,
+      fate: if row.fate is :current { fate } else { row.fate },
+      home: if fate is :merged(into) { some(into) } else { none },
+    }
+  } else {
+    row
+  }
+}
+
+// Whether all that led to `retired` in this entry now leads to `successor`, or waits if there's
+// none, while everything else in the dictionary has the home that it had.
+pub spec fn redirects(
+  before: State,
+  after: State,
+  entry_id: Str,
+  retired: [MeaningKey],
+  successor: MeaningKey?,
+) -> Bool {
+  every given: MeaningKey {
+    if is_meaning(before, given) {
+      was = home_of(before, given)
+      is_affected = entry_of(before, given) == entry_id and was is some(home) and retired.has(home)
+      entry_of(after, given) == entry_of(before, given)
+        and home_of(after, given) == if is_affected { successor } else { was }
+    }
+  }
+}
+
+// Whether these are just the meanings that are new, and each is its own home in this entry.
+pub spec fn adds(before: State, after: State, entry_id: Text, added: [MeaningKey]) -> Bool {
+  (every key in added {
+    not is_meaning(before, key)
+      and after.is_current(key)
+      and home_of(after, key) == key
+      and entry_of(after, key) == entry_id
+  })
+    and (every key: MeaningKey {
+      is_meaning(after, key) == (is_meaning(before, key) or added.has(key))
+    })
+}
+
+// Whether what was retired is as it was, and no meaning has other sources.
+pub spec fn continues(before: State, after: State) -> Bool {
+  every key: MeaningKey {
+    if before.standings.row(key) is some(was) {
+      after.standings.row(key) is some(now)
+        and now.split_from == was.split_from
+        and (was.fate is :current or now.fate == was.fate)
+    }
+  }
+}
+
+// Whether an edit keeps the history, and leaves a consistent dictionary consistent.
+pub spec fn is_sound_edit(before: State, after: State) -> Bool {
+  continues(before, after)
+    and if is_consistent(before) { is_consistent(after) and is_step(before, after) } else { true }
+}
+
 // Adds a meaning with the entry's last number.
 pub fn add(edit state: State, entry_id: Str) -> MeaningKey {
+  proved require is_open(state, entry_id)
+  claim succeeds == (size_of(old state.standings, entry_id) < max_meanings)
+  claim if fails { identical(state, old state) }
+  claim if succeeds {
+    adds(old state, state, entry_id, [result]) and redirects(old state, state, entry_id, [], none)
+  }
+
+  claim if succeeds {
+    numbering(state, entry_id) == numbering(old state, entry_id) + [result]
+  }
+
+  claim if succeeds { state.standings.differs_only_at(old state.standings, result) }
+  claim if succeeds { size_of(state.standings, entry_id) <= max_meanings }
+
+  claim if succeeds { is_sound_edit(old state, state) }
+
   check_room(state, entry_id, 1)
   added = new_keys(state, entry_id, 1)
   insert_all(edit state.standings, added, entry_id, none)
@@ -111,6 +240,39 @@ pub fn add(edit state: State, entry_id: Str) -> MeaningKey {
 // Replaces a meaning with `count` new ones, which take its place in the numbering.
 pub fn split(edit state: State, key: MeaningKey, count: Int) -> List<MeaningKey> {
   require 2 <= count <= max_meanings
+  claim if entry_of(old state, key) is some(entry_id) {
+    succeeds
+      == (numbering(old state, entry_id).has(key)
+        and size_of(old state.standings, entry_id) + count <= max_meanings)
+  }
+
+  claim if fails { identical(state, old state) }
+  claim if succeeds and entry_of(old state, key) is some(entry_id) {
+    result.size == count
+      and adds(old state, state, entry_id, result)
+      and size_of(state.standings, entry_id) <= max_meanings
+  }
+
+  claim if succeeds { is_sound_edit(old state, state) }
+
+  // It has become its parts, and nothing else.
+  claim if succeeds and is_consistent(old state) {
+    every later: MeaningKey {
+      has_become(state.standings, key, later) == (later == key or result.has(later))
+    }
+  }
+
+  // The parts are numbered where the meaning was, and the others keep their order.
+  claim if succeeds and entry_of(old state, key) is some(entry_id) {
+    was = numbering(old state, entry_id)
+    was.find(key) is some(place)
+      and numbering(state, entry_id) == was[..place] + result + was[place + 1..]
+  }
+
+  // Whatever led to this meaning now waits, and nothing else is affected.
+  claim if succeeds and entry_of(old state, key) is some(entry_id) {
+    redirects(old state, state, entry_id, [key], none)
+  }
 
   entry_id = standing(state, key).entry
   order = order_of(state, entry_id)
@@ -120,6 +282,28 @@ pub fn split(edit state: State, key: MeaningKey, count: Int) -> List<MeaningKey>
   retire(edit state.standings, entry_id, [key], :split)
   insert_all(edit state.standings, parts, entry_id, key)
   set_order(edit state, entry_id, order[..position] + parts + order[position + 1..])
+  prove if is_consistent(old state) {
+    order.all_distinct(each_key => each_key) and every part in parts { not order.has(part) }
+  }
+
+  prove if is_consistent(old state) {
+    numbering(state, entry_id).all_distinct(each_key => each_key)
+  } by {
+    stays_distinct(order, position, parts)
+  }
+
+  prove if is_consistent(old state) { is_sound_edit(old state, state) } by {
+    replacing_is_sound(old state, state, entry_id, [key], :split, parts, key)
+  }
+
+  prove if is_consistent(old state) {
+    every later: MeaningKey {
+      has_become(state.standings, key, later) == (later == key or parts.has(later))
+    }
+  } by {
+    descent.ends_at(state.standings, key, parts)
+  }
+
   parts
 }
 
@@ -127,6 +311,23 @@ pub fn split(edit state: State, key: MeaningKey, count: Int) -> List<MeaningKey>
 // the numbering.
 pub fn merge(edit state: State, entry_id: Str, keys: [MeaningKey]) -> MeaningKey {
   require not keys.is_empty()
+  claim succeeds
+    == (keys.all(key => numbering(old state, entry_id).has(key))
+      and size_of(old state.standings, entry_id) < max_meanings)
+  claim if fails { identical(state, old state) }
+  claim if succeeds { adds(old state, state, entry_id, [result]) }
+  claim if succeeds { size_of(state.standings, entry_id) <= max_meanings }
+  claim if succeeds { is_sound_edit(old state, state) }
+
+  // It gets the lowest of their numbers, and the others keep their order.
+  claim if succeeds and is_consistent(old state) {
+    (was, now) = (numbering(old state, entry_id), numbering(state, entry_id))
+    now.find(result) == was.find_where(key => keys.has(key))
+      and now.filter(key => key != result) == was.filter(key => not keys.has(key))
+  }
+
+  // Whatever led to one of them now leads to the new one, and nothing else is affected.
+  claim if succeeds { redirects(old state, state, entry_id, keys, result) }
 
   order = order_of(state, entry_id)
   if not keys.all(key => order.has(key)) { fail Refusal.not_current }
@@ -134,14 +335,52 @@ pub fn merge(edit state: State, entry_id: Str, keys: [MeaningKey]) -> MeaningKey
   added = new_keys(state, entry_id, 1)
   retire(edit state.standings, entry_id, keys, :merged(added[0]))
   insert_all(edit state.standings, added, entry_id, none)
-  position = order.find_where(key => keys.has(key)) else panic("they have numbers")
-  later = order[position..].filter(key => not keys.has(key))
-  set_order(edit state, entry_id, order[..position] + added + later)
+  set_order(edit state, entry_id, after_merging(order, keys, added[0]))
+  prove if is_consistent(old state) { is_sound_edit(old state, state) } by {
+    prove not order.has(added[0]) and order.all_distinct(key => key)
+    replacing_is_sound(old state, state, entry_id, keys, :merged(added[0]), added, none)
+  }
+
   added[0]
+}
+
+fn after_merging(
+  order: [MeaningKey],
+  sources: [MeaningKey],
+  merged: MeaningKey,
+) -> List<MeaningKey> {
+  claim every key: MeaningKey {
+    result.has(key) == (key == merged or (order.has(key) and not sources.has(key)))
+  }
+
+  claim if not order.has(merged) {
+    result.find(merged) == order.find_where(key => sources.has(key))
+      and result.filter(key => key != merged) == order.filter(key => not sources.has(key))
+  }
+
+  claim if not order.has(merged) and order.all_distinct(key => key) {
+    result.all_distinct(key => key)
+  }
+
+  position = order.find_where(key => sources.has(key)) else panic("they have numbers")
+  order[..position] + [merged] + order[position..].filter(key => not sources.has(key))
 }
 
 // Retires a meaning that has no successor.
 pub fn withdraw(edit state: State, key: MeaningKey) {
+  claim if entry_of(old state, key) is some(entry_id) {
+    succeeds == numbering(old state, entry_id).has(key)
+  }
+
+  claim if fails { identical(state, old state) }
+  claim every other: MeaningKey { is_meaning(state, other) == is_meaning(old state, other) }
+  claim if succeeds { is_sound_edit(old state, state) }
+  claim if succeeds and is_consistent(old state) { state.standings.row(key)?.fate == :withdrawn }
+  claim if succeeds and entry_of(old state, key) is some(entry_id) {
+    numbering(state, entry_id) == numbering(old state, entry_id).filter(other => other != key)
+      and redirects(old state, state, entry_id, [key], none)
+  }
+
   entry_id = standing(state, key).entry
   order = order_of(state, entry_id)
   if not order.has(key) { fail Refusal.not_current }
@@ -151,6 +390,14 @@ pub fn withdraw(edit state: State, key: MeaningKey) {
 
 // Numbers an entry's current meanings in a new order, which has to list each of them once.
 pub fn renumber(edit state: State, entry_id: Str, order: [MeaningKey]) {
+  claim if numbering(old state, entry_id).all_distinct(key => key) {
+    succeeds == is_permutation(order, numbering(old state, entry_id))
+  }
+
+  claim identical(state.standings, old state.standings)  // So everything keeps its home.
+  claim numbering(state, entry_id) == if succeeds { order } else { numbering(old state, entry_id) }
+  claim if succeeds { is_sound_edit(old state, state) }
+
   current = order_of(state, entry_id)
   if not order.all(key => current.has(key)) { fail Refusal.not_current }
   has_each_once = current.all(key => order.has(key))
@@ -161,24 +408,90 @@ pub fn renumber(edit state: State, entry_id: Str, order: [MeaningKey]) {
 
 // Puts some of an entry's current meanings after another's, with all that was merged into them.
 pub fn transfer(edit state: State, from: Str, into: Str, keys: [MeaningKey]) {
-  proved require from != into, keys.all_distinct(key => key)
+  proved require from != into, is_open(state, into), keys.all_distinct(key => key)
+  claim if fails { identical(state, old state) }
+  claim if succeeds { is_sound_edit(old state, state) }
+  claim if succeeds {
+    numbering(state, from) == numbering(old state, from).filter(key => not keys.has(key))
+      and numbering(state, into) == numbering(old state, into) + keys
+  }
+
+  claim if succeeds {
+    carries(
+      old state,
+      state,
+      from,
+      into,
+      key => home_of(old state, key) is some(home) and keys.has(home),
+    )
+  }
+
+  claim if succeeds { size_of(state.standings, into) <= max_meanings }
 
   order = order_of(state, from)
   if not keys.all(key => order.has(key)) { fail Refusal.not_current }
-  travellers = state.standings
-    .all_with_key(it => it.entry, from)
-    .keys()
-    .filter(key => standing(state, key).home is some(home) and keys.has(home))
-
+  travellers = led_to(state, from, keys)
   check_room(state, into, travellers.size)
   relocate(edit state.standings, travellers, into)
   set_order(edit state, from, order.filter(key => not keys.has(key)))
   set_order(edit state, into, order_of(state, into) + keys)
+  prove every key: MeaningKey {
+    numbering(state, from).has(key) == (order.has(key) and not keys.has(key))
+  }
+
+  prove every key: MeaningKey {
+    numbering(state, into).has(key) == (numbering(old state, into).has(key) or keys.has(key))
+  }
+
+  prove every id: Text {
+    id == from or id == into or state.entries.row(id) == (old state).entries.row(id)
+  }
+
+  prove if is_consistent(old state) {
+    every key in keys {
+      entry_of(old state, key) == from
+        and home_of(old state, key) == key
+        and not numbering(old state, into).has(key)
+    }
+  }
+
+  prove if is_consistent(old state) { numbering(state, from).all_distinct(key => key) }
+  prove if is_consistent(old state) { numbering(state, into).all_distinct(key => key) }
+  prove every key: MeaningKey {
+    if is_consistent(old state) { stands_right(state, key) }
+  } by {
+    prove stands_right(old state, key)
+  }
+}
+
+// The meanings of this entry that have one of these homes.
+fn led_to(state: State, entry_id: Text, homes: [MeaningKey]) -> List<MeaningKey> {
+  claim every key: MeaningKey {
+    result.has(key)
+      == (entry_of(state, key) == entry_id
+        and home_of(state, key) is some(home)
+        and homes.has(home))
+  }
+
+  members = state.standings.all_with_key(it => it.entry, entry_id).keys()
+  members.filter(key => standing(state, key).home is some(home) and homes.has(home))
 }
 
 // Puts all of an entry's meanings in another, with the current ones after that entry's own.
 pub fn join(edit state: State, from: Str, into: Str) {
-  proved require from != into
+  proved require from != into, is_open(state, from), is_open(state, into)
+  claim succeeds
+    == (size_of(old state.standings, from) + size_of(old state.standings, into) <= max_meanings)
+  claim if fails { identical(state, old state) }
+  claim if succeeds { is_sound_edit(old state, state) }
+  claim if succeeds {
+    numbering(state, from).is_empty()
+      and numbering(state, into) == numbering(old state, into) + numbering(old state, from)
+      and state.entries.row(from)?.joined_to == into
+  }
+
+  claim if succeeds { carries(old state, state, from, into, _ => true) }
+  claim if succeeds { size_of(state.standings, into) <= max_meanings }
 
   entry = state.entries.get(from) else panic("there's no such entry")
   travellers = state.standings.all_with_key(it => it.entry, from).keys()
@@ -189,8 +502,110 @@ pub fn join(edit state: State, from: Str, into: Str) {
 }
 
 fn relocate(edit standings: Standings, keys: [MeaningKey], entry: Text) {
-  for key in keys {
+  claim every key: MeaningKey {
+    was = (old standings).row(key)
+    standings.row(key)
+      == if keys.has(key) { was.map(row => Standing { ..row, entry }) } else { was }
+  }
+
+  claim size_of(standings, entry) <= size_of(old standings, entry) + keys.size
+
+  for done, key in keys {
+    invariant every other: MeaningKey {
+      was = (old standings).row(other)
+      standings.row(other)
+        == if keys[..done].has(other) { was.map(saved => Standing { ..saved, entry }) } else { was }
+    }
+
     row = standings.get(key) else panic("a meaning has no history")
     standings.put(key, Standing { ..row, entry })
   }
+}
+
+// Whether just those of `from`'s meanings that travel now belong to `into`, and nothing else has
+// happened to any meaning. Both entries keep their headwords, and the others are untouched.
+pub spec fn carries(
+  before: State,
+  after: State,
+  from: Str,
+  into: Text,
+  travels: fn(MeaningKey) -> Bool,
+) -> Bool {
+  (every key: MeaningKey {
+    was = before.standings.row(key)
+    after.standings.row(key)
+      == if entry_of(before, key) == from and travels(key) {
+        was.map(row => Standing { ..row, entry: into })
+      } else {
+        was
+      }
+  })
+    and every id: Text {
+      after.entries.row(id)?.headword == before.entries.row(id)?.headword
+        and (id == from or id == into or after.entries.row(id) == before.entries.row(id))
+    }
+}
+
+proof fn stays_distinct(order: [MeaningKey], position: Int, parts: [MeaningKey]) {
+  require 0 <= position < order.size, order.all_distinct(key => key), parts.all_distinct(key => key)
+  require every part in parts { not order.has(part) }
+  claim (order[..position] + parts + order[position + 1..]).all_distinct(key => key)
+}
+
+// A split or a merge retires some of an entry's meanings, and numbers new ones in their place.
+proof fn replacing_is_sound(
+  before: State,
+  after: State,
+  entry: Text,
+  retired: [MeaningKey],
+  fate: Fate,
+  added: [MeaningKey],
+  split_from: MeaningKey?,
+) {
+  require is_consistent(before),
+    is_open(after, entry),
+    after.entries.differs_only_at(before.entries, entry)
+  require every key in retired { numbering(before, entry).has(key) }
+  require every key in added { not is_meaning(before, key) }
+  require fate is :split or (fate is :merged(into) and added.has(into))
+  require if split_from is some(whole) { fate is :split and retired.has(whole) }
+  require every key: MeaningKey {
+    after.standings.row(key)
+      == if added.has(key) {
+        some(Standing { entry, home: key, split_from })
+      } else {
+        after_retiring(before.standings, key, entry, retired, fate)
+      }
+  }
+
+  require numbering(after, entry).all_distinct(key => key)
+  require every key: MeaningKey {
+    numbering(after, entry).has(key)
+      == (added.has(key) or (numbering(before, entry).has(key) and not retired.has(key)))
+  }
+
+  claim is_sound_edit(before, after)
+
+  prove every key in retired {
+    entry_of(before, key) == entry
+      and before.is_current(key)
+      and home_of(before, key) == key
+      and after.standings.row(key)?.fate == fate
+  } by {
+    prove entry_of(before, key) == entry and stands_right(before, key)
+  }
+
+  prove every key: MeaningKey { stands_right(after, key) } by {
+    prove stands_right(before, key)
+    if before.standings.row(key) is some(was) {
+      prove not added.has(key)
+      if was.fate is :merged(into) { prove not added.has(into) }
+      if was.split_from is some(whole) {
+        prove not added.has(whole) and after.standings.row(whole)?.fate == :split
+      }
+    }
+  }
+
+  prove is_consistent(after)
+  prove is_step(before, after)
 }

@@ -4,8 +4,11 @@ import json { Json }
 import server/saved_state { Tx }
 import ./descent { descendants }
 import ./fields { Prose, RegionCode }
-import ./lineage { max_meanings, Refusal }
-import ./placement { entry_of, has_no_loose_ends, home_of, is_meaning, numbering }
+import ./lineage { adds, is_sound_edit, max_meanings, redirects, Refusal, size_of }
+import ./placement {
+  entry_of, has_no_loose_ends, home_of, id_of, is_candidate, is_consistent, is_meaning, is_open,
+  numbering,
+}
 import ./state { Entry, max_regions, Meaning, MeaningKey, State }
 
 pub type RegionCodes = List<RegionCode> where it.size <= max_regions
@@ -51,6 +54,12 @@ pub fn entry_today(state: State, id: Str) -> Text {
 
 // Finds the `meanings` of a request's body, which have to belong to the entry in its path.
 pub fn in_entry(state: State, entry_id: Str, ids: [Text]) -> List<MeaningKey> {
+  claim if succeeds {
+    is_open(state, entry_id)
+      and result.size == ids.size
+      and every i, key in result { id_of(state, key) == ids[i] }
+  }
+
   _ = editable_entry(state, entry_id)
   ids.map(id => {
     key = named(state, "meanings", id)
@@ -79,6 +88,9 @@ pub fn home(state: State, key: MeaningKey) -> MeaningKey? { lineage.standing(sta
 
 // The current meanings that `key` has become.
 pub fn candidates(state: State, key: MeaningKey) -> List<MeaningKey> {
+  claim every later: MeaningKey { result.has(later) == is_candidate(state, key, later) }
+  claim result.all_distinct(later => later)
+
   descendants(state.standings, key).keys().filter(later => state.is_current(later))
 }
 
@@ -106,24 +118,90 @@ fn describe(
 }
 
 pub fn add(edit state: State, edit tx: Tx, entry_id: Str, new: NewMeaning) {
+  claim if succeeds { redirects(old state, state, entry_id, [], none) }
+  claim if succeeds { is_sound_edit(old state, state) }
+  claim if succeeds and has_no_loose_ends(old state) { has_no_loose_ends(state) }
+  claim state.entries.differs_only_at(old state.entries, entry_id)
+  claim if succeeds { size_of(state.standings, entry_id) <= max_meanings }
+  claim if succeeds {
+    any added: MeaningKey {
+      adds(old state, state, entry_id, [added])
+        and state.standings.differs_only_at(old state.standings, added)
+        and numbering(state, entry_id) == numbering(old state, entry_id) + [added]
+    }
+  }
+
   _ = editable_entry(state, entry_id)
   key = lineage.add(edit state, entry_id) catch refusal { fail explained(refusal) }
   describe(edit state, edit tx, key, new, [])
 }
 
-pub fn split(edit state: State, edit tx: Tx, key: MeaningKey, parts: [NewMeaning]) {
+pub fn split(
+  edit state: State,
+  edit tx: Tx,
+  key: MeaningKey,
+  parts: [NewMeaning],
+) -> List<MeaningKey> {
   require 2 <= parts.size <= max_meanings
+  claim if succeeds { is_sound_edit(old state, state) }
+  claim if succeeds and has_no_loose_ends(old state) { has_no_loose_ends(state) }
+  claim if succeeds and entry_of(old state, key) is some(entry_id) {
+    redirects(old state, state, entry_id, [key], none)
+      and state.entries.differs_only_at(old state.entries, entry_id)
+  }
+
+  // The parts are numbered where the meaning was, and the others keep their order.
+  claim if succeeds and entry_of(old state, key) is some(entry_id) {
+    was = numbering(old state, entry_id)
+    was.find(key) is some(place)
+      and result.size == parts.size
+      and size_of(state.standings, entry_id) <= max_meanings
+      and adds(old state, state, entry_id, result)
+      and numbering(state, entry_id) == was[..place] + result + was[place + 1..]
+  }
 
   added = lineage.split(edit state, key, parts.size) catch refusal { fail explained(refusal) }
   regions = at(state, key).regions
-  for i, part in added { describe(edit state, edit tx, part, parts[i], regions) }
+  for i, part in added {
+    invariant every other: MeaningKey {
+      (state.meanings.row(other) is not none)
+        == (added[..i].has(other) or (old state).meanings.row(other) is not none)
+    }
+
+    describe(edit state, edit tx, part, parts[i], regions)
+  }
+
+  added
 }
 
-pub fn merge(edit state: State, edit tx: Tx, entry_id: Str, keys: [MeaningKey], new: NewMeaning) {
+pub fn merge(
+  edit state: State,
+  edit tx: Tx,
+  entry_id: Str,
+  keys: [MeaningKey],
+  new: NewMeaning,
+) -> MeaningKey {
   require not keys.is_empty()
+  claim if succeeds { is_sound_edit(old state, state) }
+  claim if succeeds and has_no_loose_ends(old state) { has_no_loose_ends(state) }
+  claim if succeeds {
+    adds(old state, state, entry_id, [result])
+      and redirects(old state, state, entry_id, keys, result)
+  }
+
+  claim state.entries.differs_only_at(old state.entries, entry_id)
+  claim if succeeds { size_of(state.standings, entry_id) <= max_meanings }
+
+  // The new meaning gets the lowest of their numbers, and the others keep their order.
+  claim if succeeds and is_consistent(old state) {
+    (was, now) = (numbering(old state, entry_id), numbering(state, entry_id))
+    now.find(result) == was.find_where(key => keys.has(key))
+      and now.filter(key => key != result) == was.filter(key => not keys.has(key))
+  }
 
   merged = lineage.merge(edit state, entry_id, keys) catch refusal { fail explained(refusal) }
   describe(edit state, edit tx, merged, new, union(keys.map(key => at(state, key).regions)))
+  merged
 }
 
 // An empty list stands for every region.
@@ -135,10 +213,24 @@ fn union(lists: [List<RegionCode>]) -> List<RegionCode> {
 }
 
 pub fn withdraw(edit state: State, key: MeaningKey) {
+  claim if succeeds { is_sound_edit(old state, state) }
+  claim if succeeds and has_no_loose_ends(old state) { has_no_loose_ends(state) }
+  claim if succeeds and entry_of(old state, key) is some(entry_id) {
+    redirects(old state, state, entry_id, [key], none)
+      and state.entries.differs_only_at(old state.entries, entry_id)
+      and numbering(state, entry_id) == numbering(old state, entry_id).filter(other => other != key)
+  }
+
   lineage.withdraw(edit state, key) catch refusal { fail explained(refusal) }
 }
 
 pub fn renumber(edit state: State, entry_id: Str, order: [MeaningKey]) {
+  claim if succeeds { is_sound_edit(old state, state) }
+  claim if succeeds and has_no_loose_ends(old state) { has_no_loose_ends(state) }
+  claim redirects(old state, state, entry_id, [], none)
+  claim state.entries.differs_only_at(old state.entries, entry_id)
+  claim if succeeds { numbering(state, entry_id) == order }
+
   lineage.renumber(edit state, entry_id, order) catch refusal { fail explained(refusal) }
 }
 

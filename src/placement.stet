@@ -1,7 +1,9 @@
 // Where a contribution belongs, in terms of the stored data. None of this runs. The receipts, the
 // waiting list, an entry's page and the editions each work it out in their own way, and each claims
 // to agree with these definitions, and so with the others.
-import ./descent { has_become }
+import ./descent {
+  chain_grows_at_end, gave_way_to, has_become, is_inherited, is_itself, chains_stay,
+}
 import ./state { Contribution, MeaningKey, State }
 
 // What clients call a meaning.
@@ -24,6 +26,11 @@ pub spec fn is_meaning(state: State, key: MeaningKey) -> Bool {
 pub spec fn numbering(state: State, entry_id: Str) -> [MeaningKey] {
   entry = state.entries.row(entry_id) else return []
   entry.order
+}
+
+// Whether the entry exists, and hasn't been joined to another.
+pub spec fn is_open(state: State, entry_id: Str) -> Bool {
+  state.entries.row(entry_id) is some(entry) and entry.joined_to is none
 }
 
 // Whether `later` is one of the current meanings that `key` has become.
@@ -97,7 +104,7 @@ pub spec fn spelling_in(state: State, region: Str, entry: Text, id: Text) -> Tex
 }
 
 // Whether a meaning's home and entry are those that its fate gives it.
-spec fn stands_right(state: State, key: MeaningKey) -> Bool {
+pub spec fn stands_right(state: State, key: MeaningKey) -> Bool {
   standing = state.standings.row(key) else return true
   state.entries.row(standing.entry) is some(entry)
     and entry.joined_to is none
@@ -147,5 +154,84 @@ pub proof fn nothing_is_stranded(state: State, id: Text) {
   require has_no_loose_ends(state)
   claim if state.contributions.row(id) is some(saved) and not saved.is_rejected {
     is_attached(state, saved) != waits(state, saved)
+  }
+
+  // If it's attached, it's filed under the entry that numbers its home.
+  claim if state.contributions.row(id) is some(saved) and is_attached(state, saved) {
+    home_of(state, saved.meaning) is some(home) and numbering(state, saved.entry()).has(home)
+  }
+}
+
+pub proof fn a_current_meaning_has_one_place(
+  state: State,
+  key: MeaningKey,
+  entry_id: Text,
+  other_id: Text,
+  position: Int,
+  other: Int,
+) {
+  require is_consistent(state)
+  claim state.is_current(key)
+    == (entry_of(state, key) is some(id) and numbering(state, id).has(key))
+  claim if numbering(state, entry_id).get(position) == key
+      and numbering(state, other_id).get(other) == key {
+    entry_id == other_id and position == other
+  }
+}
+
+// Whether one change took `before` to `after`, as the rules on history and homes allow.
+pub spec fn is_step(before: State, after: State) -> Bool {
+  every key: MeaningKey {
+    if before.standings.row(key) is some(was) {
+      after.standings.row(key) is some(now)
+        and now.split_from == was.split_from
+        and (was.fate is :current or now.fate == was.fate)
+        and after.is_next_home(was.home, now.home)
+    } else {
+      not is_meaning(after, key) or home_of(after, key) == key
+    }
+  }
+}
+
+// However the dictionary is edited from now on, no edit makes an editor's choice for them, and none
+// pulls apart contributions that share a meaning.
+pub proof fn later_edits_never_guess(before: State, after: State, a: MeaningKey, b: MeaningKey) {
+  require is_step(before, after), is_consistent(after), is_meaning(before, a), is_meaning(before, b)
+  claim if home_of(before, a) is none { home_of(after, a) is none }
+  claim if home_of(before, a) == home_of(before, b) { home_of(after, a) == home_of(after, b) }
+}
+
+// Whether each meaning has become its home. That's so of a new dictionary, which has none.
+pub spec fn homes_are_related(state: State) -> Bool {
+  every key: MeaningKey {
+    if home_of(state, key) is some(home) { has_become(state.standings, key, home) }
+  }
+}
+
+// A contribution never lands on an unrelated meaning.
+pub proof fn homes_stay_related(before: State, after: State) {
+  require homes_are_related(before), is_step(before, after)
+  claim homes_are_related(after)
+
+  prove every key: MeaningKey {
+    if home_of(after, key) is some(home) { has_become(after.standings, key, home) }
+  } by {
+    is_itself(after.standings, key)
+    if home_of(before, key) is some(was) and home_of(after, key) is some(now) {
+      chains_stay(before.standings, after.standings, key, was)
+      if now != was { chain_grows_at_end(after.standings, key, was, now) }
+    }
+  }
+}
+
+// A contribution is only attached if there's no other current meaning that it could have gone to.
+pub proof fn a_home_is_the_only_descendant(state: State, key: MeaningKey, later: MeaningKey) {
+  require is_consistent(state), homes_are_related(state), state.is_current(later)
+  claim if home_of(state, key) is some(home) {
+    has_become(state.standings, key, later) == (later == home)
+  }
+
+  if home_of(state, key) is some(home) and has_become(state.standings, key, later) {
+    is_inherited(state.standings, at => home_of(state, at) == home, key, later)
   }
 }

@@ -30,7 +30,7 @@ data Split is Json { parts: Parts }
 fn split(editor: Editor, request: Request, id: Str, body: Split) -> Response {
   database.write(request, editor.caller, (state, tx) => {
     key = error.found(meanings.find(state, id))
-    meanings.split(edit state, edit tx, key, body.parts)
+    _ = meanings.split(edit state, edit tx, key, body.parts)
     http.json_of(200, entry_view.of(state, meanings.entry(state, key)))
   })
 }
@@ -54,7 +54,7 @@ fn merge(editor: Editor, request: Request, id: Str, body: Merge) -> Response {
     }
 
     merged = NewMeaning { gloss: body.gloss, regions: body.regions }
-    meanings.merge(edit state, edit tx, id, keys, merged)
+    _ = meanings.merge(edit state, edit tx, id, keys, merged)
     http.json_of(200, entry_view.of(state, id))
   })
 }

@@ -12,7 +12,7 @@ import ./placement {
   entry_of, id_of, is_candidate, needs_choice, numbering, points_at_itself, waits,
 }
 import ./reading
-import ./state { Contribution, database, MeaningKey, State }
+import ./state { Contribution, database, Entry, MeaningKey, State }
 import ./lineage
 
 pub fn add_routes(edit router: http.Router<Text>) {
@@ -69,13 +69,7 @@ fn waiting_in(state: State, entry_id: Str) -> Set<Text> {
     }
   }
 
-  entry = error.found(state.entries.get(entry_id))
-  homeless = state.standings.all_with_key(it => it.homeless, entry_id).keys()
-    + ancestors(state.standings, entry.order).keys().filter(key => {
-      standing = lineage.standing(state, key)
-      standing.home is none and standing.entry != entry_id
-    })
-
+  homeless = homeless_for(state, entry_id, error.found(state.entries.get(entry_id)))
   var ids = contributions_at(state, homeless)
   for row in state.contributions.all_with_key(it => it.entry, entry_id) {
     invariant every id: Text {
@@ -91,6 +85,17 @@ fn waiting_in(state: State, entry_id: Str) -> Set<Text> {
   }
 
   ids
+}
+
+fn homeless_for(state: State, entry_id: Str, entry: Entry) -> List<MeaningKey> {
+  proved require state.entries.row(entry_id) == entry
+  claim every key: MeaningKey { result.has(key) == concerns(state, entry_id, key) }
+
+  own = state.standings.all_with_key(it => it.homeless, entry_id).keys()
+  own + ancestors(state.standings, entry.order).keys().filter(key => {
+    standing = lineage.standing(state, key)
+    standing.home is none and standing.entry != entry_id
+  })
 }
 
 // Whether a meaning needs a choice, and either belongs to the entry or has a candidate there.

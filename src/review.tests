@@ -176,7 +176,7 @@ test "a cross-reference that was moved onto its own target is listed once when b
   var state = plain_dictionary(1), tx = saved_state.fake_tx("eva", Moment.epoch())
   contribute(edit state, 0, :reference(Reference { target: meaning_of(0).origin }))
   parts = ["a", "b"].map(gloss => meanings.NewMeaning { gloss, regions: none })
-  meanings.split(edit state, edit tx, meaning_of(0), parts)
+  _ = meanings.split(edit state, edit tx, meaning_of(0), parts)
 
   expect all_waiting(state).keys() == state.contributions.all().keys()
   expect entry_view.of(state, meaning_of(0).origin).waiting == 1

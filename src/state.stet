@@ -6,7 +6,7 @@ import ./access { Role }
 import ./alphabet { Alphabet, looks_blank, southern_quechua }
 import ./fields { Prose, RegionCode, Word }
 import ./lineage { max_meanings, Standings }
-import ./placement { has_no_loose_ends, points_at_itself }
+import ./placement { entry_of, has_no_loose_ends, homes_are_related, is_step, points_at_itself }
 import ./upgrade { OldLineage }
 
 pub const max_regions = 200
@@ -152,23 +152,42 @@ pub fn State.revise_contribution(edit self, id: Str, take contribution: Contribu
   @contributions.put(id, contribution)
 }
 
-// Files an entry's contributions where their meanings are, after some of those have left it.
-pub fn State.refile_contributions(edit self, entry_id: Text) {
-  for id in @contributions.all_with_key(it => it.entry, entry_id).keys() {
+// Files under `into` those of `from`'s contributions whose meanings have gone there.
+pub fn State.refile_contributions(edit self, from: Text, into: Text) {
+  claim every id: Text { is_refiled(old self, id, from, into, @contributions.row(id)) }
+
+  ids = @contributions.all_with_key(it => it.entry, from).keys()
+  for done, id in ids {
+    invariant every other: Text {
+      if ids[..done].has(other) {
+        is_refiled(old self, other, from, into, @contributions.row(other))
+      } else {
+        @contributions.row(other) == (old @contributions).row(other)
+      }
+    }
+
     var contribution = @contributions.get(id) else panic("it was just listed")
-    entry = lineage.standing(self, contribution.meaning).entry
-    if entry == entry_id { continue }
-    contribution.file_under(entry)
+    if lineage.standing(self, contribution.meaning).entry != into { continue }
+    contribution.file_under(into)
     @contributions.put(id, contribution)
+  }
+}
+
+spec fn is_refiled(before: State, id: Text, from: Text, into: Text, now: Contribution?) -> Bool {
+  was = before.contributions.row(id) else return now is none
+  if not was.is_rejected and was.entry() == from and entry_of(before, was.meaning) == into {
+    now is some(later)
+      and later.sent == was.sent
+      and later.is_placed_like(was)
+      and later.entry() == into
+  } else {
+    now == was
   }
 }
 
 // Whether this change converts an old entry. No route can, since none is left when they start.
 fn is_upgrade(before: State, after: State) -> Bool {
-  not after.entries.all_changes(before.entries, (_, was, now) => {
-    (some(earlier), some(later)) = (was, now) else return true
-    earlier.old_lineage is none or later.old_lineage is not none
-  })
+  after.entries.total_change(before.entries, upgrade.one_if_old) < 0
 }
 
 // A route asks this after it has added or moved a contribution, and fails if so.
@@ -193,7 +212,7 @@ pub fn State.is_current(self, key: MeaningKey) -> Bool {
 }
 
 // Whether a meaning whose home was `was` may now have the home `now`.
-fn State.is_next_home(self, was: MeaningKey?, now: MeaningKey?) -> Bool {
+pub fn State.is_next_home(self, was: MeaningKey?, now: MeaningKey?) -> Bool {
   if now == was { return true }
   old_home = @standings.get(was else return false) else return false
   match old_home.fate {
@@ -207,7 +226,7 @@ fn State.has_id(self, key: MeaningKey, id: Str) -> Bool {
   @meanings.get(key) is some(meaning) and meaning.id == id
 }
 
-fn State.is_placed_as_sent(self, contribution: Contribution) -> Bool {
+pub fn State.is_placed_as_sent(self, contribution: Contribution) -> Bool {
   if contribution.is_rejected or not @has_id(contribution.meaning, contribution.sent.meaning) {
     return false
   }
@@ -216,7 +235,9 @@ fn State.is_placed_as_sent(self, contribution: Contribution) -> Bool {
   contribution.target is some(target) and @has_id(target, reference.target)
 }
 
-pub proof fn a_new_dictionary_has_no_loose_ends() { claim has_no_loose_ends(State {}) }
+pub proof fn a_new_dictionary_has_no_loose_ends() {
+  claim has_no_loose_ends(State {}) and homes_are_related(State {})
+}
 
 pub const database = saved_state.Database<State>.new()
 
@@ -279,9 +300,13 @@ pub State is saved_state.Stored {
     kept_final = tx.keeps_rule("a joined entry never changes", joins_are_final)
     proved require kept_final
 
-    homes_follow = standings.all_changes(before.standings, (_, was, now) => {
-      (some(earlier), some(later)) = (was, now) else return true
-      after.is_next_home(earlier.home, later.home)
+    homes_follow = standings.all_changes(before.standings, (key, was, now) => {
+      later = now else return true
+      if was is some(earlier) {
+        after.is_next_home(earlier.home, later.home)
+      } else {
+        later.home == key
+      }
     })
 
     tx.guard_rule("a home only changes when that meaning is retired", homes_follow)
@@ -409,6 +434,7 @@ pub State is saved_state.Stored {
     // The tests of these rules skip this proof, and no route may.
     if not tx.skips_proof {
       proved require if has_no_loose_ends(before) { has_no_loose_ends(after) }
+      proved require if has_no_loose_ends(before) { is_step(before, after) }
     }
   }
 }

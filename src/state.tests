@@ -101,6 +101,7 @@ test "a home only changes when that meaning is retired" {
     (1, Standing { entry: "yaku", fate: :withdrawn, home: key(0) }),
     (0, Standing { ..current(0), home: key(2) }),
     (0, Standing { ..current(0), home: none }),
+    (3, Standing { ..current(3), home: key(2) }),
     (0, Standing { entry: "yaku", fate: :split, home: key(2) }),
     (0, Standing { entry: "yaku", fate: :merged(key(2)), home: none }),
   )

@@ -7,8 +7,11 @@ import ./access { Editor }
 import ./contributions { entry_full }
 import ./entry_view
 import ./fields { VisibleWord }
-import ./lineage { max_meanings }
+import ./lineage { carries, is_sound_edit, max_meanings, size_of }
 import ./meanings { explained }
+import ./placement {
+  has_no_loose_ends, is_attached, is_meaning, is_open, numbering, waits, home_of,
+}
 import ./state { database, Entry, MeaningKey, State }
 
 pub fn add_routes(edit router: http.Router<Text>) {
@@ -58,17 +61,77 @@ fn check_entries(state: State, from: Str, into: Str) {
 }
 
 fn transfer_meanings(edit state: State, from: Str, into: Str, keys: [MeaningKey]) {
+  proved require from != into, is_open(state, into), keys.all_distinct(key => key)
+  claim if succeeds {
+    is_sound_edit(old state, state) and size_of(state.standings, into) <= max_meanings
+  }
+
+  claim if succeeds and has_no_loose_ends(old state) { has_no_loose_ends(state) }
+  claim if succeeds {
+    keeps_contributions(old state, state, into) and not state.is_overfull(into)
+  }
+
+  claim if succeeds {
+    numbering(state, from) == numbering(old state, from).filter(key => not keys.has(key))
+      and numbering(state, into) == numbering(old state, into) + keys
+      and carries(
+        old state,
+        state,
+        from,
+        into,
+        key => home_of(old state, key) is some(home) and keys.has(home),
+      )
+  }
+
   lineage.transfer(edit state, from, into, keys) catch refusal { fail explained(refusal) }
   bring_contributions(edit state, from, into)
 }
 
 fn join_entries(edit state: State, from: Str, into: Str) {
+  proved require from != into, is_open(state, from), is_open(state, into)
+  claim if succeeds {
+    is_sound_edit(old state, state) and size_of(state.standings, into) <= max_meanings
+  }
+
+  claim if succeeds and has_no_loose_ends(old state) { has_no_loose_ends(state) }
+  claim if succeeds {
+    keeps_contributions(old state, state, into) and not state.is_overfull(into)
+  }
+
+  claim if succeeds {
+    numbering(state, from).is_empty()
+      and numbering(state, into) == numbering(old state, into) + numbering(old state, from)
+      and carries(old state, state, from, into, _ => true)
+  }
+
   lineage.join(edit state, from, into) catch refusal { fail explained(refusal) }
   bring_contributions(edit state, from, into)
 }
 
 // A failure discards the change.
 fn bring_contributions(edit state: State, from: Text, into: Text) {
-  state.refile_contributions(from)
+  state.refile_contributions(from, into)
   if state.is_overfull(into) { fail entry_full() }
+}
+
+// Whether each saved contribution is on the meanings that it was on, and each meaning has the home
+// that it had. A status depends on nothing else, so that's the same too, even for late work. At
+// most, a contribution has been filed under `into`.
+spec fn keeps_contributions(before: State, after: State, into: Str) -> Bool {
+  (every key: MeaningKey {
+    home_of(after, key) == home_of(before, key)
+      and is_meaning(after, key) == is_meaning(before, key)
+  })
+    and every id: Text {
+      if before.contributions.row(id) is some(was) {
+        after.contributions.row(id) is some(now)
+          and now.sent == was.sent
+          and now.is_placed_like(was)
+          and (now == was or now.entry() == into)
+          and waits(after, now) == waits(before, was)
+          and is_attached(after, now) == is_attached(before, was)
+      } else {
+        after.contributions.row(id) is none
+      }
+    }
 }
