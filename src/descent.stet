@@ -50,12 +50,7 @@ fn search(standings: Standings, direction: Direction, starts: [MeaningKey]) -> S
   }
 
   var found = Set.of(starts), pending = copy starts
-  prove every start in starts { has_become(standings, start, start) } by {
-    is_itself(standings, start)
-  }
-
   while pending.pop() is some(at) {
-    invariant every key in starts { found.has(key) }
     invariant every key in pending { found.has(key) }
     invariant every key: MeaningKey {
       if found.has(key) { is_reached(standings, direction, starts, key) }
@@ -151,8 +146,6 @@ proof fn has_a_chain(standings: Standings, key: MeaningKey, later: MeaningKey, s
 
 pub proof fn is_itself(standings: Standings, key: MeaningKey) {
   claim has_become(standings, key, key)
-
-  has_a_chain(standings, key, key, Steps { count: 0 })
 }
 
 pub proof fn chain_grows_at_end(
@@ -183,7 +176,6 @@ proof fn chain_grows_at_start(
   decreases steps
 
   if later == key {
-    is_itself(standings, earlier)
     chain_grows_at_end(standings, earlier, earlier, key)
   } else {
     prove every at: MeaningKey {
@@ -192,7 +184,6 @@ proof fn chain_grows_at_start(
       }
     } by {
       chain_grows_at_start(standings, earlier, key, at, steps - 1)
-      chain_grows_at_end(standings, earlier, at, later)
     }
   }
 }
@@ -334,7 +325,6 @@ pub proof fn chains_stay(before: Standings, after: Standings, key: MeaningKey, l
 
   claim has_become(after, key, later)
 
-  is_itself(after, key)
   prove every a: MeaningKey {
     every b: MeaningKey {
       if has_become(after, key, a) and gave_way_to(before, a, b) { has_become(after, key, b) }

@@ -337,7 +337,6 @@ pub fn merge(edit state: State, entry_id: Str, keys: [MeaningKey]) -> MeaningKey
   insert_all(edit state.standings, added, entry_id, none)
   set_order(edit state, entry_id, after_merging(order, keys, added[0]))
   prove if is_consistent(old state) { is_sound_edit(old state, state) } by {
-    prove not order.has(added[0]) and order.all_distinct(key => key)
     replacing_is_sound(old state, state, entry_id, keys, :merged(added[0]), added, none)
   }
 
@@ -439,10 +438,6 @@ pub fn transfer(edit state: State, from: Str, into: Str, keys: [MeaningKey]) {
     numbering(state, from).has(key) == (order.has(key) and not keys.has(key))
   }
 
-  prove every key: MeaningKey {
-    numbering(state, into).has(key) == (numbering(old state, into).has(key) or keys.has(key))
-  }
-
   prove every id: Text {
     id == from or id == into or state.entries.row(id) == (old state).entries.row(id)
   }
@@ -459,8 +454,6 @@ pub fn transfer(edit state: State, from: Str, into: Str, keys: [MeaningKey]) {
   prove if is_consistent(old state) { numbering(state, into).all_distinct(key => key) }
   prove every key: MeaningKey {
     if is_consistent(old state) { stands_right(state, key) }
-  } by {
-    prove stands_right(old state, key)
   }
 }
 
@@ -591,21 +584,7 @@ proof fn replacing_is_sound(
       and before.is_current(key)
       and home_of(before, key) == key
       and after.standings.row(key)?.fate == fate
-  } by {
-    prove entry_of(before, key) == entry and stands_right(before, key)
   }
 
-  prove every key: MeaningKey { stands_right(after, key) } by {
-    prove stands_right(before, key)
-    if before.standings.row(key) is some(was) {
-      prove not added.has(key)
-      if was.fate is :merged(into) { prove not added.has(into) }
-      if was.split_from is some(whole) {
-        prove not added.has(whole) and after.standings.row(whole)?.fate == :split
-      }
-    }
-  }
-
-  prove is_consistent(after)
-  prove is_step(before, after)
+  prove every key: MeaningKey { stands_right(after, key) }
 }

@@ -216,7 +216,6 @@ pub proof fn homes_stay_related(before: State, after: State) {
   prove every key: MeaningKey {
     if home_of(after, key) is some(home) { has_become(after.standings, key, home) }
   } by {
-    is_itself(after.standings, key)
     if home_of(before, key) is some(was) and home_of(after, key) is some(now) {
       chains_stay(before.standings, after.standings, key, was)
       if now != was { chain_grows_at_end(after.standings, key, was, now) }

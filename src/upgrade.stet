@@ -63,12 +63,7 @@ fn convert_all(edit state: State, ids: [Text]) {
   claim state.entries.sum_change(old state.entries, one_if_old) == -ids.size
   claim if is_sound_so_far(old state) { is_sound_so_far(state) }
 
-  for done, id in ids {
-    invariant state.entries.sum_change(old state.entries, one_if_old) == -done
-    invariant if is_sound_so_far(old state) { is_sound_so_far(state) }
-
-    convert(edit state, id)
-  }
+  for id in ids { convert(edit state, id) }
 }
 
 // Whether what has been converted is consistent. That's so at first, since nothing has been.
@@ -129,7 +124,6 @@ fn standings_of(entry: Str, history: OldLineage) -> List<Standing> {
 
   // A meaning only leads to later ones, so those are done first.
   for serial in reverse 0..history.fates.size {
-    invariant standings.size == history.fates.size
     invariant every done in serial..standings.size { is_converted(entry, history, standings, done) }
     invariant every at in 0..serial { standings[at] == Standing { entry, home: none } }
 
@@ -142,16 +136,7 @@ fn standings_of(entry: Str, history: OldLineage) -> List<Standing> {
       }
       :split(parts) => {
         standings[serial].fate = :split
-        spec earlier = standings
-        for part in parts {
-          invariant standings.size == earlier.size
-          invariant every at, row in standings {
-            row == earlier[at]
-              or (at > serial and row == Standing { ..earlier[at], split_from: key })
-          }
-
-          standings[part].split_from = key
-        }
+        for part in parts { standings[part].split_from = key }
       }
       :withdrawn => standings[serial].fate = :withdrawn
     }
