@@ -7,10 +7,10 @@ import ./access { Editor }
 import ./alphabet { fold }
 import ./entry_view { EntryView }
 import ./fields { Prose, VisibleWord }
-import ./lineage { max_meanings, size_of }
+import ./lineage { max_meanings, size_of, Standing }
 import ./meanings { NewMeaning, RegionCodes }
 import ./paging { PageSize }
-import ./placement { has_no_loose_ends }
+import ./placement { has_no_loose_ends, is_consistent }
 import ./reading
 import ./state { database, Entry, MeaningKey, State }
 
@@ -57,11 +57,11 @@ data NewEntry is Json { headword: VisibleWord, meanings: FirstMeanings }
 fn create(editor: Editor, request: Request, new: NewEntry) -> Response {
   database.write(request, editor.caller, (state, tx) => {
     id = tx.new_id()
-    spec was_sound = has_no_loose_ends(state)
     spec before = state
     state.entries.insert(id, Entry { headword: new.headword })
     for meaning in new.meanings {
-      invariant if was_sound { has_no_loose_ends(state) }
+      invariant if has_no_loose_ends(before) { has_no_loose_ends(state) }
+      invariant if is_consistent(before) { is_consistent(state) }
       invariant only_adds_to(before, state, id)
 
       meanings.add(edit state, edit tx, id, meaning)
@@ -75,8 +75,7 @@ fn create(editor: Editor, request: Request, new: NewEntry) -> Response {
 spec fn only_adds_to(before: State, after: State, entry_id: Text) -> Bool {
   every key: MeaningKey {
     if before.standings.row(key) is none and after.standings.row(key) is some(added) {
-      added.entry == entry_id
-        and added.home == key
+      added == Standing { entry: entry_id, home: key }
         and size_of(after.standings, entry_id) <= max_meanings
     } else {
       after.standings.row(key) == before.standings.row(key)

@@ -225,7 +225,11 @@ pub fn add(edit state: State, entry_id: Str) -> MeaningKey {
     numbering(state, entry_id) == numbering(old state, entry_id) + [result]
   }
 
-  claim if succeeds { state.standings.differs_only_at(old state.standings, result) }
+  claim if succeeds {
+    state.standings.differs_only_at(old state.standings, result)
+      and state.standings.row(result) == Standing { entry: entry_id, home: result }
+  }
+
   claim if succeeds { size_of(state.standings, entry_id) <= max_meanings }
 
   claim if succeeds { is_sound_edit(old state, state) }

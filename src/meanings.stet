@@ -4,7 +4,7 @@ import json { Json }
 import server/saved_state { Tx }
 import ./descent { descendants }
 import ./fields { Prose, RegionCode }
-import ./lineage { adds, is_sound_edit, max_meanings, redirects, Refusal, size_of }
+import ./lineage { adds, is_sound_edit, max_meanings, redirects, Refusal, size_of, Standing }
 import ./placement {
   entry_of, has_no_loose_ends, home_of, id_of, is_candidate, is_consistent, is_meaning, is_open,
   numbering,
@@ -127,6 +127,7 @@ pub fn add(edit state: State, edit tx: Tx, entry_id: Str, new: NewMeaning) {
     any added: MeaningKey {
       adds(old state, state, entry_id, [added])
         and state.standings.differs_only_at(old state.standings, added)
+        and state.standings.row(added) == Standing { entry: entry_id, home: added }
         and numbering(state, entry_id) == numbering(old state, entry_id) + [added]
     }
   }

@@ -188,9 +188,16 @@ pub spec fn is_step(before: State, after: State) -> Bool {
         and (was.fate is :current or now.fate == was.fate)
         and after.is_next_home(was.home, now.home)
     } else {
-      not is_meaning(after, key) or home_of(after, key) == key
+      not is_meaning(after, key) or starts_right(before, after, key)
     }
   }
+}
+
+// Whether a new meaning is its own home, and isn't one more part of an earlier split.
+spec fn starts_right(before: State, after: State, key: MeaningKey) -> Bool {
+  added = after.standings.row(key) else return false
+  added.home == key
+    and if added.split_from is some(whole) { before.is_current(whole) } else { true }
 }
 
 // However the dictionary is edited from now on, no edit makes an editor's choice for them, and none

@@ -6,7 +6,9 @@ import ./access { Role }
 import ./alphabet { Alphabet, looks_blank, southern_quechua }
 import ./fields { Prose, RegionCode, Word }
 import ./lineage { max_meanings, Standings }
-import ./placement { entry_of, has_no_loose_ends, homes_are_related, is_step, points_at_itself }
+import ./placement {
+  entry_of, has_no_loose_ends, homes_are_related, is_consistent, is_step, points_at_itself,
+}
 import ./upgrade { OldLineage }
 
 pub const max_regions = 200
@@ -89,9 +91,14 @@ pub fn Contribution.file_under(edit self, entry: Str) {
   @filed_under = if entry == @meaning.origin { none } else { entry }
 }
 
-// Whether it's on the same meanings as `other`, and so has the same status.
-pub fn Contribution.is_placed_like(self, other: Contribution) -> Bool {
-  @meaning == other.meaning and @target == other.target and @is_rejected == other.is_rejected
+// Whether it's just like `other`, apart from the entry that it's filed under.
+pub fn Contribution.is_like(self, other: Contribution) -> Bool {
+  Contribution { sent, received_at, meaning, target, is_rejected, filed_under: _ } = other
+  @sent == sent
+    and @received_at == received_at
+    and @meaning == meaning
+    and @target == target
+    and @is_rejected == is_rejected
 }
 
 pub fn Contribution.referred_to(self) -> MeaningKey {
@@ -176,10 +183,7 @@ pub fn State.refile_contributions(edit self, from: Text, into: Text) {
 spec fn is_refiled(before: State, id: Text, from: Text, into: Text, now: Contribution?) -> Bool {
   was = before.contributions.row(id) else return now is none
   if not was.is_rejected and was.entry() == from and entry_of(before, was.meaning) == into {
-    now is some(later)
-      and later.sent == was.sent
-      and later.is_placed_like(was)
-      and later.entry() == into
+    now is some(later) and later.is_like(was) and later.entry() == into
   } else {
     now == was
   }
@@ -357,7 +361,7 @@ pub State is saved_state.Stored {
         and standings.all_changes(before.standings, (_, _, _) => false))
       or contributions.all_changes(before.contributions, (_, was, now) => {
         earlier = was else return true
-        now is some(later) and later.is_placed_like(earlier)
+        now is some(later) and later.is_like(earlier)
       })
 
     kept_in_place = tx.keeps_rule("editing an entry leaves its contributions alone", stays_put)
@@ -377,7 +381,7 @@ pub State is saved_state.Stored {
     // A merge can still bring the ends together, before or after the cross-reference arrives.
     ends_differ = contributions.all_changes(before.contributions, (_, was, now) => {
       (some(earlier), some(later)) = (was, now) else return true
-      later.is_placed_like(earlier) or not after.is_self_reference(later)
+      later.is_like(earlier) or not after.is_self_reference(later)
     })
 
     kept_apart = tx.keeps_rule("a cross-reference is never moved onto itself", ends_differ)
@@ -434,7 +438,7 @@ pub State is saved_state.Stored {
     // The tests of these rules skip this proof, and no route may.
     if not tx.skips_proof {
       proved require if has_no_loose_ends(before) { has_no_loose_ends(after) }
-      proved require if has_no_loose_ends(before) { is_step(before, after) }
+      proved require if is_consistent(before) { is_consistent(after) and is_step(before, after) }
     }
   }
 }

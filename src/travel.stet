@@ -125,8 +125,7 @@ spec fn keeps_contributions(before: State, after: State, into: Str) -> Bool {
     and every id: Text {
       if before.contributions.row(id) is some(was) {
         after.contributions.row(id) is some(now)
-          and now.sent == was.sent
-          and now.is_placed_like(was)
+          and now.is_like(was)
           and (now == was or now.entry() == into)
           and waits(after, now) == waits(before, was)
           and is_attached(after, now) == is_attached(before, was)
