@@ -15,15 +15,15 @@ pub type Heading {
 }
   claim every key, position in @shortcuts { @shown.find(key) == position }
 
-// Joins can make an entry long, and each contribution looks its meaning up. A short list is quicker
-// to search than to index, so it gets no shortcuts.
-fn shortcuts_to(shown: [MeaningKey]) -> Map<MeaningKey, Int> {
+// Each contribution looks its meaning up. Serials soon tell an entry's own meanings apart, but
+// joins can bring in hundreds that share one, so a long entry indexes those.
+fn shortcuts_to(entry_id: Str, shown: [MeaningKey]) -> Map<MeaningKey, Int> {
   claim every key, position in result { shown.find(key) == position }
 
   var shortcuts = Map<MeaningKey, Int>()
   if shown.size < 32 { return shortcuts }
   for position, key in shown {
-    if not shortcuts.has(key) { shortcuts[key] = position }
+    if key.origin != entry_id and not shortcuts.has(key) { shortcuts[key] = position }
   }
 
   shortcuts
@@ -35,8 +35,14 @@ pub fn Heading.number_of(self, home: MeaningKey?) -> Int? {
   claim if result is some(number) { 1 <= number <= @shown.size and home == @shown[number - 1] }
 
   wanted = try home
-  position = try (@shortcuts.get(wanted) else @shown.find(wanted))
+  position = try (@shortcuts.get(wanted) else position_of(@shown, wanted))
   position + 1
+}
+
+fn position_of(keys: [MeaningKey], wanted: MeaningKey) -> Int? {
+  claim result == keys.find(wanted)
+
+  keys.find_where(key => key.serial == wanted.serial and key.origin == wanted.origin)
 }
 
 // Whether this has just the entry's meanings that are used in the region.
@@ -157,7 +163,7 @@ fn heading_for(state: State, region: Str, id: Str, entry: Entry) -> Heading? {
   }
 
   if shown.is_empty() { return none }
-  shortcuts = shortcuts_to(shown)
+  shortcuts = shortcuts_to(id, shown)
   var heading = Heading { entry: id, headword: entry.headword, shown, shortcuts }
   if regional_spelling(state, region, heading) is some(form) { heading.headword = form }
   heading
@@ -253,13 +259,13 @@ spec fn has_no_entry_twice(headings: [Heading]) -> Bool {
   }
 }
 
-fn in_order(alphabet: Alphabet, unsorted: [Heading]) -> List<Heading> {
+fn in_order(alphabet: Alphabet, take unsorted: List<Heading>) -> List<Heading> {
   proved require are_oldest_first(unsorted)
   claim every heading in result {
-    any plain in unsorted { heading.is_numbered_copy_of(plain) }
+    any plain in old unsorted { heading.is_numbered_copy_of(plain) }
   }
 
-  claim every plain in unsorted {
+  claim every plain in old unsorted {
     any heading in result { heading.entry == plain.entry }
   }
 
@@ -268,8 +274,29 @@ fn in_order(alphabet: Alphabet, unsorted: [Heading]) -> List<Heading> {
 
   sorted = alphabet.sort(unsorted.map(heading => heading.headword))
   homographs = homograph_numbers(sorted)
-  headings =
-    List.filled_by(sorted.size, i => Heading { ..unsorted[sorted[i].at], homograph: homographs[i] })
+  spec plain = unsorted
+  prove every j in 0..sorted.size {
+    every i in 0..j { sorted[i].at != sorted[j].at }
+  }
+
+  // They're moved, since a copy would double the memory that millions of meanings take.
+  var headings = List<Heading>()
+  headings.reserve(sorted.size)
+  for done, word in sorted {
+    invariant headings.size == done and unsorted.size == plain.size
+    invariant every i in done..sorted.size {
+      identical(unsorted[sorted[i].at], plain[sorted[i].at])
+    }
+
+    invariant every i, heading in headings {
+      heading.is_numbered_copy_of(plain[sorted[i].at]) and heading.homograph == homographs[i]
+    }
+
+    blank = Heading { entry: "", headword: "", shown: [], shortcuts: Map() }
+    var heading = replace(edit unsorted[word.at], blank)
+    heading.homograph = homographs[done]
+    headings.push(heading)
+  }
 
   prove every i, heading in headings { heading.key(alphabet) == sorted[i].key }
   headings

@@ -1,4 +1,5 @@
 import tasks
+import server/saved_state
 import ./fields { Word }
 import ./helpers { contribute, plain_dictionary }
 import ./reading
@@ -23,4 +24,17 @@ test "a hundredth of a full dictionary fits in a hundredth of a request's memory
 
 test "it fits with the most letters, and with characters that grow when they're folded" {
   expect_layout_fits(each('a', '\u{344}', '\u{1d160}'))
+}
+
+test "a hundredth of three million meanings fits too" {
+  set_time_limit(120s)
+  var state = plain_dictionary(300), tx = saved_state.fake_tx("eva", Moment.epoch())
+  for id in state.entries.all().keys() {
+    for _ in 1..100 {
+      meanings.add(edit state, edit tx, id, meanings.NewMeaning { gloss: "a", regions: none })
+    }
+  }
+
+  limits = tasks.Limits { memory: (reading.limits.memory else panic("reads have a limit")) / 100 }
+  expect tasks.isolated(limits: limits, () => Layout(state, "quito").headings.size) == 300
 }
