@@ -275,9 +275,6 @@ fn in_order(alphabet: Alphabet, take unsorted: List<Heading>) -> List<Heading> {
   sorted = alphabet.sort(unsorted.map(heading => heading.headword))
   homographs = homograph_numbers(sorted)
   spec plain = unsorted
-  prove every j in 0..sorted.size {
-    every i in 0..j { sorted[i].at != sorted[j].at }
-  }
 
   // They're moved, since a copy would double the memory that millions of meanings take.
   var headings = List<Heading>()

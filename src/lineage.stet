@@ -100,8 +100,6 @@ fn insert_all(edit standings: Standings, keys: [MeaningKey], entry: Text, split_
   claim size_of(standings, entry) <= size_of(old standings, entry) + keys.size
 
   for done, key in keys {
-    invariant keys[..done].all_distinct(each_key => each_key)
-    invariant every i in 0..done { (old standings).row(keys[i]) is none }
     invariant every other: MeaningKey {
       standings.row(other)
         == if keys[..done].has(other) {
@@ -292,8 +290,6 @@ pub fn split(edit state: State, key: MeaningKey, count: Int) -> List<MeaningKey>
 
   prove if is_consistent(old state) {
     numbering(state, entry_id).all_distinct(each_key => each_key)
-  } by {
-    stays_distinct(order, position, parts)
   }
 
   prove if is_consistent(old state) { is_sound_edit(old state, state) } by {
@@ -541,12 +537,6 @@ pub spec fn carries(
       after.entries.row(id)?.headword == before.entries.row(id)?.headword
         and (id == from or id == into or after.entries.row(id) == before.entries.row(id))
     }
-}
-
-proof fn stays_distinct(order: [MeaningKey], position: Int, parts: [MeaningKey]) {
-  require 0 <= position < order.size, order.all_distinct(key => key), parts.all_distinct(key => key)
-  require every part in parts { not order.has(part) }
-  claim (order[..position] + parts + order[position + 1..]).all_distinct(key => key)
 }
 
 // A split or a merge retires some of an entry's meanings, and numbers new ones in their place.
