@@ -1,7 +1,8 @@
 # Notes
 
 ## Open questions
-None.
+- Should a split's keeping part also get what's uploaded for the old meaning after the split? For now
+  that waits, by rule 3: `keeps` is the editor's choice for what was there, and they haven't seen this.
 
 ## Rules that must always hold
 1. What I contributed is never lost, reworded or saved twice, however late or often I send it.
@@ -18,6 +19,9 @@ None.
 10. A join or a transfer never changes a contribution's status, or which meaning it's on, whether
     it's sent before or after.
 11. Every current meaning is in exactly one entry, with exactly one number.
+12. What a split keeps is on the keeping part and no other, in its author's words.
+13. A split is saved with all that it keeps, or not at all.
+14. A split with no keeping part moves no contribution, so all that was on its meaning waits.
 
 ## Other rules
 **Meanings**
@@ -30,6 +34,14 @@ None.
   regions of what was split, and a merged meaning has those of all its sources.
 - An entry with no current meanings leaves the lists and editions until it gets one. Nothing is ever
   deleted.
+
+**A part that keeps**
+- It takes each end of a contribution whose home was the split meaning, whatever the part's regions.
+  That counts as the editor's choice, so the contribution's `meaning` or `target` is then that part.
+- It takes nothing that's rejected, no end that already waits, and neither end of a cross-reference
+  that merges have turned on itself.
+- A rejected contribution stays on the old meaning. So if a move restores a cross-reference by naming
+  only its other end, it waits.
 
 **Joins and transfers**
 - A meaning that travels keeps its id, gloss and regions, and stays current. It goes after the
@@ -44,10 +56,11 @@ None.
   and `entry_full`.
 
 **Contributions**
-- What was already attached to a meaning waits after a split too, just as late work does.
+- Unless a part keeps it, what was already attached to a meaning waits after a split too, just as
+  late work does.
 - It still waits if the parts are merged again, with the merged meaning as its only candidate.
-- A regional spelling belongs to a meaning, and not to its entry. So after a split it waits for an
-  editor, as an example does.
+- A regional spelling belongs to a meaning, and not to its entry. So after a split it's kept or
+  waits, as an example does.
 - Quito's spelling or example for a meaning that only Cusco uses stays attached. It's in no edition
   until the meaning is used in Quito.
 - A contribution has one home. If a spelling suits both parts of a split, send it again for the other.
