@@ -65,6 +65,23 @@ pub fn split_into(editor: TestClient, meaning: Str, texts: [Str]) -> List<Text> 
   column(editor.get("/meanings/{meaning}"), "candidates", "id")
 }
 
+data Part is json.Json { gloss: Text, keeps: Bool? }
+
+// Asks for a split in which the part at `keeper` keeps.
+pub fn try_keeping(editor: TestClient, meaning: Str, texts: [Str], keeper: Int) -> Reply {
+  parts = List.filled_by(texts.size, i => {
+    Part { gloss: texts[i], keeps: if i == keeper { true } else { none } }
+  })
+
+  editor.post("/meanings/{meaning}/split", json.object().put("parts", parts).finish())
+}
+
+// Returns the ids of the parts.
+pub fn split_keeping(editor: TestClient, meaning: Str, texts: [Str], keeper: Int) -> List<Text> {
+  expect try_keeping(editor, meaning, texts, keeper).status() == 200
+  column(editor.get("/meanings/{meaning}"), "candidates", "id")
+}
+
 // Returns the id of the new meaning.
 pub fn merged(editor: TestClient, entry: Str, meanings: [Text], gloss: Str) -> Text {
   body = json.object().put("meanings", meanings).put("gloss", gloss).finish()

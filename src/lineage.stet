@@ -1,8 +1,9 @@
 // The history of the meanings, and where that leads whatever was given for one of them.
 //
 // A split or a merge retires its meanings and adds new ones, so a key always stands for what its
-// contributor saw. Nothing that's attached to a meaning is moved. It goes by that meaning's home,
-// so work that arrives late ends up just where it would have if it had been on time.
+// contributor saw. Nothing here moves what's attached to a meaning. It goes by that meaning's home,
+// so work that arrives late ends up just where it would have if it had been on time, unless an
+// editor has chosen for what was there (keeping.stet).
 import server/store
 import ./descent { has_become }
 import ./placement {
@@ -458,7 +459,7 @@ pub fn transfer(edit state: State, from: Str, into: Str, keys: [MeaningKey]) {
 }
 
 // The meanings of this entry that have one of these homes.
-fn led_to(state: State, entry_id: Text, homes: [MeaningKey]) -> List<MeaningKey> {
+pub fn led_to(state: State, entry_id: Text, homes: [MeaningKey]) -> List<MeaningKey> {
   claim every key: MeaningKey {
     result.has(key)
       == (entry_of(state, key) == entry_id

@@ -23,8 +23,14 @@ import ./state { database, State }
 import ./travel
 import ./upgrade
 
-// A saved contribution only changes when an editor chooses its place, moves it or rejects it.
-claim never uses State.revise_contribution except [review.choose, review.move, review.reject]
+// A saved contribution only changes when an editor chooses its place, moves it, rejects it or has
+// a part of a split keep it.
+claim never uses State.revise_contribution except [
+  review.choose,
+  review.move,
+  review.reject,
+  reshaping.split,
+]
 
 // No route reads rows and then writes their JSON where the CPU limit would stop it.
 claim never uses saved_state.Database.read except [reading.reply]

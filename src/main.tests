@@ -5,7 +5,7 @@ import server/request_search
 import server/scenarios
 import ./helpers {
   add_entry, column, example, send, join_as, joined, merged, place_on, reference, sign_in_as,
-  sign_up, spelling, split_into, transferred, with_server,
+  sign_up, spelling, split_into, split_keeping, transferred, with_server,
 }
 
 // The two tests below find each route by themselves, and copy the requests that are sent here.
@@ -34,6 +34,7 @@ fn set_up_team(name: Str) -> Customer {
   order = column(editor.get("/entries/{yaku.id}"), "meanings", "id").reversed()
   renumbering = json.object().put("meanings", order).finish()
   expect editor.put("/entries/{yaku.id}/order", renumbering).status() == 200
+  _ = split_keeping(editor, order[0], ["stream", "flood"], 0)
   unu = add_entry(editor, "unu", ["drink", "tear", "broth"])
   expect transferred(editor, unu.id, unu.meanings[..2], yaku.id).status() == 200
   to_new = json.object().put("meanings", [parts[0]]).put("headword", "para").finish()

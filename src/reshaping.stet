@@ -7,6 +7,7 @@ import server/verbs { Verbs }
 import ./access { Editor }
 import ./entry_view { Trail }
 import ./fields { Prose }
+import ./keeping { Parts }
 import ./lineage { max_meanings }
 import ./meanings { NewMeaning, RegionCodes }
 import ./reading
@@ -24,13 +25,12 @@ fn show(_: Anyone, request: Request, id: Str) -> Response {
   reading.reply(request, state => entry_view.trail(state, error.found(meanings.find(state, id))))
 }
 
-type Parts = List<NewMeaning> where 2 <= it.size <= 100
 data Split is Json { parts: Parts }
 
 fn split(editor: Editor, request: Request, id: Str, body: Split) -> Response {
   database.write(request, editor.caller, (state, tx) => {
     key = error.found(meanings.find(state, id))
-    _ = meanings.split(edit state, edit tx, key, body.parts)
+    _ = keeping.split(edit state, edit tx, key, body.parts)
     http.json_of(200, entry_view.of(state, meanings.entry(state, key)))
   })
 }

@@ -226,6 +226,22 @@ pub fn State.is_next_home(self, was: MeaningKey?, now: MeaningKey?) -> Bool {
   }
 }
 
+// Whether a contribution has only gone from a meaning that this change splits to one of its parts.
+fn is_kept(before: State, after: State, was: Contribution, now: Contribution) -> Bool {
+  not was.is_rejected
+    and not now.is_rejected
+    and now.received_at == was.received_at
+    and is_same_or_part(before, after, was.meaning, now.meaning)
+    and match (was.target, now.target) {
+      (some(earlier), some(later)) => is_same_or_part(before, after, earlier, later)
+      else => now.target == was.target
+    }
+}
+
+fn is_same_or_part(before: State, after: State, was: MeaningKey, now: MeaningKey) -> Bool {
+  now == was or (before.home(was) is some(whole) and after.standings.get(now)?.split_from == whole)
+}
+
 fn State.has_id(self, key: MeaningKey, id: Str) -> Bool {
   @meanings.get(key) is some(meaning) and meaning.id == id
 }
@@ -356,15 +372,17 @@ pub State is saved_state.Stored {
       tx.keeps_rule("a new contribution is on the meanings that it names", starts_as_named)
     proved require kept_as_named
 
-    // Its home follows from the history, so moving it too would make an editor's choice.
+    // Its home follows from the history, so moving it too would make an editor's choice. Only a
+    // split can come with one.
     stays_put = (entries.all_changes(before.entries, (_, _, _) => false)
         and standings.all_changes(before.standings, (_, _, _) => false))
       or contributions.all_changes(before.contributions, (_, was, now) => {
         earlier = was else return true
-        now is some(later) and later.is_like(earlier)
+        now is some(later) and (later.is_like(earlier) or is_kept(before, after, earlier, later))
       })
 
-    kept_in_place = tx.keeps_rule("editing an entry leaves its contributions alone", stays_put)
+    kept_in_place =
+      tx.keeps_rule("editing an entry only moves what a part of a split keeps", stays_put)
     proved require kept_in_place
 
     moves_to_current = contributions.all_changes(before.contributions, (_, was, now) => {

@@ -164,15 +164,49 @@ test "a new contribution is on the meanings that it names" {
   expect broken_rule(:contributor, state => state.contributions.put("c1", late)) is none
 }
 
-test "editing an entry leaves its contributions alone" {
-  expect broken_rule(:editor, state => { _ = split_first(edit state) }) is none
+// Splits the first meaning, and saves what `revised` makes of its first part.
+fn broken_by_split(before: State, id: Str, revised: fn(MeaningKey) -> Contribution) -> Text? {
+  broken_rule_from(before, :editor, state => {
+    part = split_first(edit state)[0]
+    state.contributions.put(id, revised(part))
+  })
+}
 
+test "editing an entry only moves what a part of a split keeps" {
+  rule = "editing an entry only moves what a part of a split keeps"
+  (saved, link) = (example("bo", "a"), cross_reference("bo", "r"))
+  expect broken_rule(:editor, state => { _ = split_first(edit state) }) is none
+  expect broken_by_split(sample(), "c0", part => Contribution { ..saved, meaning: part }) is none
+  expect broken_by_split(sample(), "r0", part => Contribution { ..link, meaning: part }) is none
+
+  expect broken_by_split(sample(), "c0", _ => Contribution { ..saved, meaning: key(2) }) == rule
+  expect broken_by_split(sample(), "r0", part => Contribution { ..link, target: part }) == rule
+  expect broken_by_split(sample(), "c0", _ => Contribution { ..saved, is_rejected: true }) == rule
+
+  // What's rejected, waiting or on another meaning isn't kept.
+  var before = sample()
+  before.contributions.put(
+    "c0",
+    each(
+      Contribution { ..saved, is_rejected: true },
+      Contribution { ..saved, meaning: key(1) },
+      Contribution { ..saved, meaning: key(2) },
+    ),
+  )
+
+  expect broken_by_split(before, "c0", part => Contribution { ..saved, meaning: part }) == rule
+}
+
+test "no other edit of an entry moves a contribution" {
   broken = broken_rule(:editor, state => {
-    guessed = Contribution { ..example("bo", "a"), meaning: split_first(edit state)[0] }
-    state.contributions.put("c0", guessed)
+    merged = lineage.merge(edit state, "yaku", [key(0), key(2)]) catch _ {
+      panic("they're current")
+    }
+
+    state.contributions.put("c0", Contribution { ..example("bo", "a"), meaning: merged })
   })
 
-  expect broken == "editing an entry leaves its contributions alone"
+  expect broken == "editing an entry only moves what a part of a split keeps"
 }
 
 test "a contribution is only moved to a current meaning" {

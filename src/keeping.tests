@@ -1,0 +1,217 @@
+import server/scenarios { TestClient, anonymous, kill, start }
+import ./helpers {
+  add_entry, column, example, expect_conflict, fetch_edition, join_as, joined, merged, place_on,
+  printed, reference, send, set_up_editor, spelling, split_into, split_keeping, transferred,
+  try_keeping, waiting_count, waiting_keys, with_server,
+}
+
+with scenarios
+
+// Returns the ids of the contributions.
+fn give(editor: TestClient, submissions: [Text]) -> List<Text> {
+  column(send(editor, submissions), "contributions", "id")
+}
+
+// `end` is "meaning" or "target", and `at` is a position in the waiting list.
+fn candidates(editor: TestClient, at: Int, end: Str) -> List<Text> {
+  column(editor.get("/waiting"), "contributions.{at}.{end}.candidates", "gloss")
+}
+
+fn statuses(editor: TestClient) -> List<Text> {
+  column(editor.get("/contributions"), "contributions", "status")
+}
+
+test "a part keeps the examples, spellings and cross-references, which can then be moved or wait" {
+  with_server(() => {
+    editor = set_up_editor()
+    qucha = add_entry(editor, "qucha", ["lake", "pool"])
+    (lake, water) = (qucha.meanings[0], add_entry(editor, "yaku", ["water"]).meanings[0])
+    ids = give(editor, [
+      example("a", lake),
+      example("b", lake),
+      spelling("quito", "kucha", lake),
+      reference(water, lake),
+      reference(lake, water),
+    ])
+
+    revision = fetch_edition("quito").revision
+    reply = try_keeping(editor, lake, ["sea", "mountain lake"], 1)
+    expect reply.status() == 200 and reply.int_at("waiting") == 0
+    expect column(reply, "meanings", "gloss") == ["sea", "mountain lake", "pool"]
+    expect [0, 1, 2].map(i => reply.int_at("meanings.{i}.number")) == [1, 2, 3]
+    parts = column(reply, "meanings", "id")
+    expect not parts.has(lake) and anonymous().get("/meanings/{lake}").text_at("fate") == "split"
+
+    for _ in 0..2 {
+      expect waiting_keys(editor, "").is_empty()
+      expect fetch_edition("quito").revision == revision + 1
+      expect printed("quito") == [
+        "kucha 1. sea",
+        "kucha 2. mountain lake [kucha] <a> <b> see yaku 1",
+        "kucha 3. pool",
+        "yaku 1. water see kucha 2",
+      ]
+
+      expect printed("cusco").last() == "yaku 1. water see qucha 2"
+      kill()
+      start([])
+    }
+
+    expect_conflict(
+      editor.post("/contributions/{ids[0]}/choice", place_on(parts[0])),
+      "not_waiting",
+    )
+    expect editor.post("/contributions/{ids[0]}/move", place_on(parts[0])).status() == 200
+    _ = split_into(editor, parts[1], ["tarn", "reservoir"])
+    expect column(editor.get("/waiting"), "contributions", "id") == ids[1..]
+    for at, end in ["meaning", "meaning", "target", "meaning"] {
+      expect candidates(editor, at, end) == ["tarn", "reservoir"]
+    }
+
+    expect printed("quito") == [
+      "qucha 1. sea <a>",
+      "qucha 2. tarn",
+      "qucha 3. reservoir",
+      "qucha 4. pool",
+      "yaku 1. water",
+    ]
+  })
+}
+
+test "a part keeps what came by a join and a merge" {
+  with_server(() => {
+    editor = set_up_editor()
+    qucha = add_entry(editor, "qucha", ["sea", "ocean"])
+    qocha = add_entry(editor, "qocha", ["lagoon"])
+    all = qucha.meanings + qocha.meanings
+    _ = give(editor, [example("a", all[0]), example("b", all[1]), example("c", all[2])])
+    expect joined(editor, qocha.id, qucha.id).status() == 200
+    water = merged(editor, qucha.id, all, "water")
+    _ = split_keeping(editor, water, ["salt water", "fresh water"], 0)
+    expect printed("quito") == ["qucha 1. salt water <a> <b> <c>", "qucha 2. fresh water"]
+    expect waiting_keys(editor, "").is_empty() and waiting_count(qucha.id) == 0
+  })
+}
+
+test "a part keeps what came by a choice or a move, in the entry that the meaning has gone to" {
+  with_server(() => {
+    editor = set_up_editor()
+    qucha = add_entry(editor, "qucha", ["body of water"])
+    yaku = add_entry(editor, "yaku", ["water"])
+    ids = give(editor, [example("a", qucha.meanings[0]), example("b", yaku.meanings[0])])
+    lake = split_into(editor, qucha.meanings[0], ["sea", "lake"])[1]
+    expect editor.post("/contributions/{ids[0]}/choice", place_on(lake)).status() == 200
+    expect editor.post("/contributions/{ids[1]}/move", place_on(lake)).status() == 200
+    expect transferred(editor, qucha.id, [lake], yaku.id).status() == 200
+    _ = split_keeping(editor, lake, ["tarn", "pond"], 0)
+    expect printed("quito")
+      == ["qucha 1. sea", "yaku 1. water", "yaku 2. tarn <a> <b>", "yaku 3. pond"]
+  })
+}
+
+test "what was waiting or rejected isn't kept" {
+  with_server(() => {
+    editor = set_up_editor()
+    whole = add_entry(editor, "qucha", ["body of water"]).meanings[0]
+    _ = give(editor, [example("A", whole)])
+    lake = split_into(editor, whole, ["sea", "lake"])[1]
+    ids = give(editor, [example("B", lake), example("C", lake)])
+    expect editor.post("/contributions/{ids[1]}/rejection", "").status() == 200
+    _ = split_keeping(editor, lake, ["tarn", "pond"], 0)
+    expect printed("quito") == ["qucha 1. sea", "qucha 2. tarn <B>", "qucha 3. pond"]
+    expect statuses(editor) == ["waiting", "attached", "rejected"]
+    expect candidates(editor, 0, "meaning") == ["sea", "tarn", "pond"]
+  })
+}
+
+test "what arrives after the split waits, and sending a kept example again leaves it kept" {
+  with_server(() => {
+    editor = set_up_editor()
+    lake = add_entry(editor, "qucha", ["lake"]).meanings[0]
+    _ = give(editor, [example("early", lake)])
+    _ = split_keeping(editor, lake, ["sea", "tarn"], 1)
+    receipts = send(editor, [example("early", lake), example("late", lake)])
+    expect column(receipts, "contributions", "status") == ["attached", "waiting"]
+    expect candidates(editor, 0, "meaning") == ["sea", "tarn"]
+    expect printed("quito") == ["qucha 1. sea", "qucha 2. tarn <early>"]
+  })
+}
+
+test "one end of a cross-reference is kept while the other waits, but not both ends" {
+  with_server(() => {
+    editor = set_up_editor()
+    qucha = add_entry(editor, "qucha", ["sea", "ocean"])
+    (sea, water) = (qucha.meanings[0], add_entry(editor, "yaku", ["water"]).meanings[0])
+    ids = give(editor, [reference(sea, qucha.meanings[1]), reference(sea, water)])
+    both = merged(editor, qucha.id, qucha.meanings, "both")
+    river = split_into(editor, water, ["rain", "river"])[1]
+    gulf = split_keeping(editor, both, ["gulf", "open sea"], 0)[0]
+
+    queue = editor.get("/waiting")
+    expect column(queue, "contributions", "id") == ids
+    for end in ["meaning", "target"] { expect candidates(editor, 0, end) == ["gulf", "open sea"] }
+    expect queue.text_at("contributions.1.meaning.home.id") == gulf
+    expect candidates(editor, 1, "target") == ["rain", "river"]
+
+    choice = json.object().put("target", river).finish()
+    expect editor.post("/contributions/{ids[1]}/choice", choice).status() == 200
+    expect printed("quito")[0] == "qucha 1. gulf see yaku 2"
+  })
+}
+
+test "a part keeps another region's material, which shows once it's used there" {
+  with_server(() => {
+    editor = set_up_editor()
+    lake = add_entry(editor, "qucha", ["lake"]).meanings[0]
+    _ = give(editor, [spelling("quito", "kucha", lake), example("a", lake, "quito")])
+    parts = `{"parts":[{"gloss":"sea"},{"gloss":"tarn","regions":["cusco"],"keeps":true}]}`
+    tarn = editor.post("/meanings/{lake}/split", parts).text_at("meanings.1.id")
+    expect statuses(editor) == ["attached", "attached"] and printed("quito") == ["qucha 1. sea"]
+    expect editor.patch("/meanings/{tarn}", `{"regions":[]}`).status() == 200
+    expect printed("quito") == ["kucha 1. sea", "kucha 2. tarn [kucha] <a>"]
+  })
+}
+
+test "a wrong keeps changes nothing, and false is the same as leaving it out" {
+  with_server(() => {
+    editor = set_up_editor()
+    qucha = add_entry(editor, "qucha", ["lake"])
+    lake = qucha.meanings[0]
+    _ = give(editor, [example("a", lake)])
+    (was, path) = (fetch_edition("quito"), "/meanings/{lake}/split")
+    for body in [
+      `{"parts":[{"gloss":"a","keeps":true},{"gloss":"b","keeps":true}]}`,
+      `{"parts":[{"gloss":"a","keeps":"yes"},{"gloss":"b"}]}`,
+      `{"parts":[{"gloss":"a","keeps":null},{"gloss":"b"}]}`,
+      `{"parts":[{"gloss":"a","keeps":1},{"gloss":"b"}]}`,
+      `{"parts":[{"gloss":"a","keeps":true}]}`,
+      `{"parts":[{"gloss":"a","keeps":true},{"gloss":"b","regions":["lima"]}]}`,
+    ] {
+      expect editor.post(path, body).status() == 400
+    }
+
+    expect try_keeping(join_as(:contributor, "ann"), lake, ["a", "b"], 0).status() == 403
+    expect try_keeping(editor, "nothing", ["a", "b"], 0).status() == 404
+    expect fetch_edition("quito") == was and printed("quito") == ["qucha 1. lake <a>"]
+
+    neither = `{"parts":[{"gloss":"a","keeps":false},{"gloss":"b","keeps":false}]}`
+    expect editor.post(path, neither).status() == 200
+    expect_conflict(try_keeping(editor, lake, ["a", "b"], 0), "retired")
+    expect waiting_keys(editor, "") == ["a"]
+  })
+}
+
+test "no other route takes keeps" {
+  with_server(() => {
+    editor = set_up_editor()
+    qucha = add_entry(editor, "qucha", ["lake", "pool"])
+    (was, keeping) = (fetch_edition("quito"), `{"gloss":"a","keeps":true}`)
+    expect editor.post("/entries/{qucha.id}/meanings", keeping).status() == 400
+    expect editor.patch("/meanings/{qucha.meanings[0]}", keeping).status() == 400
+    entry = `{"headword":"yaku","meanings":[{"gloss":"a","keeps":true}]}`
+    expect editor.post("/entries", entry).status() == 400
+    merge = json.object().put("meanings", qucha.meanings).put("gloss", "a").put("keeps", true)
+    expect editor.post("/entries/{qucha.id}/merge", merge.finish()).status() == 400
+    expect fetch_edition("quito") == was
+  })
+}
