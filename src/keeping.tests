@@ -1,3 +1,4 @@
+import tasks
 import server/scenarios { TestClient, anonymous, kill, start }
 import ./helpers {
   add_entry, column, example, expect_conflict, fetch_edition, join_as, joined, merged, place_on,
@@ -213,5 +214,56 @@ test "no other route takes keeps" {
     merge = json.object().put("meanings", qucha.meanings).put("gloss", "a").put("keeps", true)
     expect editor.post("/entries/{qucha.id}/merge", merge.finish()).status() == 400
     expect fetch_edition("quito") == was
+  })
+}
+
+test "whatever fails, a split is saved with all that it keeps, or not at all" {
+  with_server(() => {
+    editor = set_up_editor()
+    lake = add_entry(editor, "qucha", ["lake"]).meanings[0]
+    water = add_entry(editor, "yaku", ["water"]).meanings[0]
+    _ = give(editor, [example("a", lake), spelling("quito", "kucha", lake), reference(water, lake)])
+    was = printed("quito")
+    reply = simulate(() => try_keeping(editor, lake, ["sea", "tarn"], 1))
+
+    kept: List<Text> = ["kucha 1. sea", "kucha 2. tarn [kucha] <a>", "yaku 1. water see kucha 2"]
+    expect printed("quito") == kept or (printed("quito") == was and reply.end is not :status(200))
+    expect waiting_keys(editor, "").is_empty()
+  })
+}
+
+test "when both ends of a cross-reference are split at once, each part keeps its end" {
+  with_server(() => {
+    editor = set_up_editor()
+    ends = ["qucha", "yaku"].map(headword => add_entry(editor, headword, ["whole"]).meanings[0])
+    _ = give(editor, [reference(ends[0], ends[1])])
+    _ = simulate(only: [], () => {
+      tasks.map_index(2, i => split_keeping(editor, ends[i], ["a", "b"], i))
+    })
+
+    expect printed("quito") == ["qucha 1. a see yaku 2", "qucha 2. b", "yaku 1. a", "yaku 2. b"]
+  })
+}
+
+test "when two splits and an upload come at once, one part keeps just what was there before it" {
+  with_server(() => {
+    (editor, ann) = (set_up_editor(), join_as(:contributor, "ann"))
+    lake = add_entry(editor, "qucha", ["lake"]).meanings[0]
+    _ = give(editor, [example("a", lake)])
+    replies = simulate(only: [], () => tasks.map_index(3, i => {
+      if i < 2 { try_keeping(editor, lake, ["x", "y"], i) } else { send(ann, [example("b", lake)]) }
+    }))
+
+    expect replies[..2].map(reply => reply.status()).sorted() == [200, 409]
+    was_in_time = replies[2].text_at("contributions.0.status") == "attached"
+    var lines: List<Text> = ["qucha 1. x", "qucha 2. y"]
+    lines[if replies[0].status() == 200 { 0 } else { 1 }] += if was_in_time {
+      " <a> <b>"
+    } else {
+      " <a>"
+    }
+
+    expect printed("quito") == lines
+    expect statuses(ann) == [if was_in_time { "attached" } else { "waiting" }]
   })
 }

@@ -4,7 +4,8 @@ import json
 import server/scenarios { Reply, TestClient, kill, start }
 import ./helpers {
   add_entry, column, example, expect_conflict, fetch_edition, merged, printed, reference, send,
-  set_up_editor, joined, transferred, waiting_count, spelling, split_into, with_server,
+  set_up_editor, joined, transferred, waiting_count, spelling, split_into, split_keeping,
+  with_server,
 }
 
 type Region = cusco | quito
@@ -24,6 +25,7 @@ type Pick = u8
 
 type Step =
   | split(Pick)
+  | split_keeping(Pick, Pick)
   | merge(Pick, Pick)
   | withdraw(Pick)
   | put_first(Pick)
@@ -137,6 +139,15 @@ fn Model.replace(edit self, entry: Int, retired: List<Text>, added: List<Meaning
   @log.push(Edit { retired, added: ids })
 }
 
+// An item is kept if just one of its ends leads to the meaning that's about to be split.
+fn Model.keep(edit self, whole: Str, part: Str) {
+  for at in 0..@items.size {
+    item = @items[at]
+    if item.is_rejected or item.ends.count(end => @home(end) == whole) != 1 { continue }
+    @items[at].ends = item.ends.map(end => if @home(end) == whole { copy part } else { end })
+  }
+}
+
 fn Model.give(edit self, editor: TestClient, submission: Text, kind: Kind, ends: List<Text>) {
   id = send(editor, [submission]).text_at("contributions.0.id")
   if not @items.any(item => item.id == id) { @items.push(Item { id, kind, ends }) }
@@ -164,6 +175,14 @@ fn Model.take_step(edit self, editor: TestClient, step: Step, name: Str) {
       whole = @pick_current(n) else return
       glosses: List<Text> = ["{name}a", "{name}b"]
       ids = split_into(editor, whole.id, glosses.map(gloss => gloss[..]))
+      parts = [0, 1].map(i => Meaning { ..whole, id: ids[i], gloss: glosses[i] })
+      @replace(whole.entry, [whole.id], parts)
+    }
+    :split_keeping(n, m) => {
+      whole = @pick_current(n) else return
+      (glosses, keeper) = (["{name}a", "{name}b"], Int(m) % 2)
+      ids = split_keeping(editor, whole.id, glosses.map(gloss => gloss[..]), keeper)
+      @keep(whole.id, ids[keeper])
       parts = [0, 1].map(i => Meaning { ..whole, id: ids[i], gloss: glosses[i] })
       @replace(whole.entry, [whole.id], parts)
     }
@@ -434,4 +453,16 @@ test "it agrees on each kind of travel, between each two kinds of edit" with sce
   steps.push(each(Step.transfer(0, 0, 1), :transfer_to_new(0, :chuku), :join(0, 1), :join(1, 0)))
   steps.push(each(Step.merge(2, 0), :split(2), :transfer(2, 0, 0), :join(1, 0)))
   expect_agreement(steps + [:give_example(0), :choose(0, 2)])
+}
+
+// The first meaning has something of each kind on it, and cross-references from both entries. A
+// move afterwards shows where a rejected one was left.
+test "it agrees on what a part keeps, between each two kinds of edit" with scenarios {
+  set_time_limit(120s)
+  var steps: List<Step> = [:refer(0, 1), :refer(2, 0), :refer(1, 0), :refer(0, 3)]
+  steps += [:give_spelling(0, :quito, :chhala), :give_example(1)]
+  steps.push(each(Step.merge(0, 0), :split(1), :withdraw(2), :reject(0), :join(0, 1), :join(1, 0)))
+  steps += [:split_keeping(0, each(0, 1)), :give_example(0)]
+  steps.push(each(Step.split_keeping(1, 0), :split(0), :transfer(0, 0, 1), :move(0, 3, 1)))
+  expect_agreement(steps)
 }
