@@ -15,8 +15,12 @@ import ./placement {
 import ./state { database, Entry, MeaningKey, State }
 
 pub fn add_routes(edit router: http.Router<Text>) {
-  router.write("POST /entries/:id/transfer", transfer)
-  router.write("POST /entries/:id/join", join)
+  // The largest entry takes 0.6 s, and on a busy machine more than the 1 s that a change usually
+  // gets.
+  router.with(http.Options { cpu: 5s }, group => {
+    group.write("POST /entries/:id/transfer", transfer)
+    group.write("POST /entries/:id/join", join)
+  })
 }
 
 type Travellers = List<Text>
