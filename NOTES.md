@@ -42,6 +42,8 @@
   that merges have turned on itself.
 - A rejected contribution stays on the old meaning. So if a move restores a cross-reference by naming
   only its other end, it waits.
+- `too_many_to_keep` comes after every other refusal of a split. Its count includes the
+  cross-references that merges have turned on themselves, once each.
 
 **Joins and transfers**
 - A meaning that travels keeps its id, gloss and regions, and stays current. It goes after the

@@ -1,9 +1,10 @@
-// What happens to uploads, moves, joins and transfers when an entry has all that it can.
+// What happens to uploads, moves, splits, joins and transfers when an entry has all that it can.
 import tasks
 import server/scenarios { Reply, TestClient, anonymous }
 import ./helpers {
   add_entry, example, expect_conflict, fetch_edition, fill, join_as, place_on, reference, send,
   set_up_editor, with_server, joined, transferred, merged, split_into, glosses, waiting_count,
+  split_keeping, try_keeping, waiting_keys, printed,
 }
 
 with scenarios
@@ -154,6 +155,47 @@ test "retired meanings count toward the 1,000 of the entry that they belong to" 
     expect transferred(editor, yaku.id, [yaku.meanings[10]], qucha.id).status() == 200
     expect editor.post("/entries/{yaku.id}/meanings", `{"gloss":"a"}`).status() == 201
     expect glosses(qucha.id) == ["both", "a"]
+  })
+}
+
+// Sends cross-references whose keys count from "reference 0".
+fn refer_often(editor: TestClient, meaning: Str, target: Str, count: Int) {
+  items = List.filled_by(count, i => reference(meaning, target, key: "reference {i}"))
+  for chunk in items.chunks(500) { expect send(editor, chunk).status() == 200 }
+}
+
+test "a part keeps all of a full entry, and the cross-references to it" {
+  set_time_limit(120s)
+  with_server(() => {
+    editor = set_up_editor()
+    lake = add_entry(editor, "qucha", ["lake"]).meanings[0]
+    fill(editor, lake, 5_000)
+    refer_often(editor, add_entry(editor, "yaku", ["water"]).meanings[0], lake, 1_000)
+    reply = try_keeping(editor, lake, ["sea", "tarn"], 1)
+    expect reply.status() == 200 and reply.int_at("meanings.1.examples.size") == 5_000
+    expect waiting_keys(editor, "").is_empty()
+    for region in ["quito", "cusco"] { expect printed(region)[2] == "yaku 1. water see qucha 2" }
+  })
+}
+
+test "a part can keep 10,000 contributions, and more can only wait" {
+  set_time_limit(120s)
+  with_server(() => {
+    Case { editor, water, lake } = yaku_with(5_000)
+    refer_often(editor, lake, water, 5_000)
+    river = add_entry(editor, "mayu", ["river"]).meanings[0]
+    dew = split_keeping(editor, water, ["rain", "dew"], 1)[1]
+    expect waiting_keys(editor, "").is_empty()
+
+    expect send(editor, [reference(river, dew)]).status() == 200
+    was = fetch_edition("quito")
+    expect_conflict(try_keeping(editor, dew, ["frost", "mist"], 1), "too_many_to_keep")
+    unknown = `{"parts":[{"gloss":"a","keeps":true},{"gloss":"b","regions":["lima"]}]}`
+    expect editor.post("/meanings/{dew}/split", unknown).text_at("error") == "unknown_region"
+    expect fetch_edition("quito") == was
+
+    _ = split_into(editor, dew, ["frost", "mist"])
+    expect waiting_count(entry_of(water)) == 5_000 and waiting_count(entry_of(lake)) == 5_000
   })
 }
 

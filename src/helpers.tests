@@ -126,9 +126,9 @@ pub fn spelling(region: Str, form: Str, meaning: Str) -> Text {
   submission("{region} {form} {meaning}", meaning, content.finish())
 }
 
-pub fn reference(meaning: Str, target: Str) -> Text {
+pub fn reference(meaning: Str, target: Str, key: Str? = none) -> Text {
   content = json.object().put("type", "reference").put("target", target)
-  submission("{meaning} {target}", meaning, content.finish())
+  submission(key else "{meaning} {target}", meaning, content.finish())
 }
 
 pub fn send(contributor: TestClient, submissions: [Text]) -> Reply {

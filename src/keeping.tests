@@ -3,8 +3,9 @@ import server/scenarios { TestClient, anonymous, kill, start }
 import ./helpers {
   add_entry, column, example, expect_conflict, fetch_edition, join_as, joined, merged, place_on,
   printed, reference, send, set_up_editor, spelling, split_into, split_keeping, transferred,
-  try_keeping, waiting_count, waiting_keys, with_server,
+  try_keeping, waiting_count, waiting_keys, with_server, contribute, meaning_of, plain_dictionary,
 }
+import ./state { Contribution, Reference }
 
 with scenarios
 
@@ -266,4 +267,19 @@ test "when two splits and an upload come at once, one part keeps just what was t
     expect printed("quito") == lines
     expect statuses(ann) == [if was_in_time { "attached" } else { "waiting" }]
   })
+}
+
+test "the limit counts a cross-reference that's turned on itself once, and nothing that's rejected" {
+  var state = plain_dictionary(3), tx = saved_state.fake_tx("eva", Moment.epoch())
+  (count, to_first) = (each(10_001, 10_002), Reference { target: meaning_of(0).origin })
+  for i in 0..count { contribute(edit state, i % 3, :reference(to_first)) }
+  [(id, first)] = state.contributions.all().limit(1).to_list() else panic("there are some")
+  state.revise_contribution(id, Contribution { ..first, is_rejected: true })
+
+  parts = [true, false].map(keeps => Part { gloss: "a", regions: none, keeps })
+  if count == 10_001 {
+    expect split(edit state, edit tx, meaning_of(0), parts).size == 2
+  } else {
+    expect split(edit state, edit tx, meaning_of(0), parts) fails error.Error { status: 409, .. }
+  }
 }

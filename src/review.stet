@@ -112,7 +112,7 @@ spec fn has_end_in(state: State, id: Str, keys: [MeaningKey]) -> Bool {
     and (keys.has(saved.meaning) or (saved.target is some(target) and keys.has(target)))
 }
 
-pub fn contributions_at(state: State, keys: [MeaningKey]) -> Set<Text> {
+fn contributions_at(state: State, keys: [MeaningKey]) -> Set<Text> {
   claim every id: Text { result.has(id) == has_end_in(state, id, keys) }
 
   var ids = Set<Text>()
