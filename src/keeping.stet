@@ -6,9 +6,12 @@ import error
 import json { Json }
 import server/saved_state { Tx }
 import ./fields { Prose }
-import ./lineage
+import ./lineage { adds, is_sound_edit, max_meanings, redirects, size_of }
 import ./meanings { NewMeaning, RegionCodes }
-import ./state { MeaningKey, State }
+import ./placement {
+  entry_of, has_end_in, has_no_loose_ends, home_of, is_meaning, numbering, points_at_itself, waits,
+}
+import ./state { Contribution, MeaningKey, State }
 
 // Other writers wait while a split saves these again. An entry has at most 5,000 contributions, so
 // it takes cross-references from other entries to pass this.
@@ -21,6 +24,34 @@ pub type Parts = List<Part>
 
 // Returns the new meanings. A failure discards the change.
 pub fn split(edit state: State, edit tx: Tx, key: MeaningKey, parts: Parts) -> List<MeaningKey> {
+  // The history and the numbering are those of any split.
+  claim if succeeds { is_sound_edit(old state, state) }
+  claim if succeeds and has_no_loose_ends(old state) { has_no_loose_ends(state) }
+  claim if succeeds and entry_of(old state, key) is some(entry_id) {
+    was = numbering(old state, entry_id)
+    was.find(key) is some(place)
+      and result.size == parts.size
+      and size_of(state.standings, entry_id) <= max_meanings
+      and adds(old state, state, entry_id, result)
+      and redirects(old state, state, entry_id, [key], none)
+      and state.entries.differs_only_at(old state.entries, entry_id)
+      and numbering(state, entry_id) == was[..place] + result + was[place + 1..]
+  }
+
+  claim if not parts.any(part => part.keeps) {
+    identical(state.contributions, old state.contributions)
+  }
+
+  claim if succeeds and has_no_loose_ends(old state) {
+    every at, part in parts {
+      if part.keeps {
+        keeps_all(old state, state, key, result[at])
+          and leaves_others_empty(state, result, result[at])
+          and does_no_harm(old state, state)
+      }
+    }
+  }
+
   described = parts.map(part => NewMeaning { gloss: part.gloss, regions: part.regions })
   keeper = parts.find_where(part => part.keeps)
     else return meanings.split(edit state, edit tx, key, described)
@@ -28,14 +59,45 @@ pub fn split(edit state: State, edit tx: Tx, key: MeaningKey, parts: Parts) -> L
   // These have to be found first, since the split takes their home away.
   sources = lineage.led_to(state, meanings.entry(state, key), [key])
   added = meanings.split(edit state, edit tx, key, described)
+  spec divided = state
   hand_over(edit state, sources, added[keeper])
+  prove every at, part in parts { part.keeps == (at == keeper) } by {
+    only_one_keeps(parts, keeper, at)
+  }
+
+  prove if has_no_loose_ends(old state) {
+    keeps_all(old state, state, key, added[keeper])
+      and leaves_others_empty(state, added, added[keeper])
+      and does_no_harm(old state, state)
+  } by {
+    handing_over_keeps(old state, divided, state, key, sources, added, added[keeper])
+  }
+
   added
 }
 
 // Moves to `part` each end of a contribution that's on one of the `sources`.
 fn hand_over(edit state: State, sources: [MeaningKey], part: MeaningKey) {
-  is_source = Set.of(sources)
-  for id in material(state, sources).keys() {
+  claim if succeeds {
+    every id: Text {
+      is_handed_over(old state, id, sources, part, state.contributions.row(id))
+    }
+  }
+
+  claim if succeeds { changes_fit(old state, state) }
+
+  (ids, is_source) = (material(state, sources).keys(), Set.of(sources))
+  for done, id in ids {
+    invariant every other: Text {
+      if ids[..done].has(other) {
+        is_handed_over(old state, other, sources, part, state.contributions.row(other))
+      } else {
+        state.contributions.row(other) == (old state).contributions.row(other)
+      }
+    }
+
+    invariant changes_fit(old state, state)
+
     var contribution = state.contributions.get(id) else panic("it was just listed")
     if is_source.has(contribution.meaning) {
       contribution.meaning = part
@@ -45,15 +107,28 @@ fn hand_over(edit state: State, sources: [MeaningKey], part: MeaningKey) {
     if contribution.target is some(target) and is_source.has(target) { contribution.target = part }
     if state.is_self_reference(contribution) { continue }
     state.revise_contribution(id, contribution)
+    if state.is_overfull(contribution.entry()) { panic("what's kept stays in its entry") }
   }
 }
 
 // The contributions that have an end on one of the `sources`, and aren't rejected. There may be
 // millions, so it stops at the first that's one too many.
 fn material(state: State, sources: [MeaningKey]) -> Set<Text> {
+  claim if succeeds {
+    every id: Text { result.has(id) == has_end_in(state, id, sources) }
+  }
+
   var ids = Set<Text>()
-  for source in sources {
+  for done, source in sources {
+    invariant every id: Text { ids.has(id) == has_end_in(state, id, sources[..done]) }
+
     for row in state.contributions.all_with_key(it => it.meaning, source) {
+      invariant every id: Text {
+        ids.has(id)
+          == (has_end_in(state, id, sources[..done])
+            or (_rest.rows_left().get(id) is none and has_end_in(state, id, [source])))
+      }
+
       ids.add(row.key())
       if ids.size > max_material {
         fail error.conflict(
@@ -65,4 +140,140 @@ fn material(state: State, sources: [MeaningKey]) -> Set<Text> {
   }
 
   ids
+}
+
+// The rest of this file is for the claims above.
+
+// Whether `part` has each end that led to `whole`, and nothing else has happened to any
+// contribution.
+spec fn keeps_all(before: State, after: State, whole: MeaningKey, part: MeaningKey) -> Bool {
+  every id: Text {
+    if before.contributions.row(id) is some(was)
+        and not was.is_rejected
+        and not points_at_itself(before, was) {
+      after.contributions.row(id) is some(now)
+        and is_moved(was, now, part, end => home_of(before, end) == whole)
+    } else {
+      after.contributions.row(id) == before.contributions.row(id)
+    }
+  }
+}
+
+// Whether `now` is `was`, with `part` in place of each end that goes there.
+spec fn is_moved(
+  was: Contribution,
+  now: Contribution,
+  part: MeaningKey,
+  goes: fn(MeaningKey) -> Bool,
+) -> Bool {
+  now.sent == was.sent
+    and now.received_at == was.received_at
+    and now.is_rejected == was.is_rejected
+    and now.meaning == (if goes(was.meaning) { part } else { was.meaning })
+    and now.target
+      == if was.target is some(target) and goes(target) { some(part) } else { was.target }
+}
+
+// Whether all that waited still does, and nothing else does unless it pointed at itself.
+spec fn does_no_harm(before: State, after: State) -> Bool {
+  every id: Text {
+    if before.contributions.row(id) is some(was) {
+      after.contributions.row(id) is some(now)
+        and (waits(after, now) == waits(before, was)
+          or (points_at_itself(before, was) and waits(after, now)))
+    }
+  }
+}
+
+// Whether no contribution is on any of the `parts` but the `keeper`, or points at one.
+spec fn leaves_others_empty(state: State, parts: [MeaningKey], keeper: MeaningKey) -> Bool {
+  every part in parts {
+    part == keeper or every id: Text {
+      if state.contributions.row(id) is some(saved) {
+        home_of(state, saved.meaning) != part
+          and if saved.target is some(target) { home_of(state, target) != part } else { true }
+      }
+    }
+  }
+}
+
+// Whether `now` is what `hand_over` should make of the contribution `id`.
+spec fn is_handed_over(
+  before: State,
+  id: Text,
+  sources: [MeaningKey],
+  part: MeaningKey,
+  now: Contribution?,
+) -> Bool {
+  was = before.contributions.row(id) else return now is none
+  home = home_of(before, if sources.has(was.meaning) { part } else { was.meaning })
+  would_meet = home is not none
+    and was.target is some(target)
+    and home_of(before, if sources.has(target) { part } else { target }) == home
+
+  if has_end_in(before, id, sources) and not would_meet {
+    now is some(later)
+      and is_moved(was, later, part, end => sources.has(end))
+      and if sources.has(was.meaning) {
+        entry_of(before, part) == later.entry()
+      } else {
+        was.entry() == later.entry()
+      }
+  } else {
+    now == was
+  }
+}
+
+// Whether each contribution that has changed is in an entry that has room for it.
+spec fn changes_fit(before: State, after: State) -> Bool {
+  every id: Text {
+    if after.contributions.row(id) is some(now) and before.contributions.row(id) != now {
+      after.contributions.rows_with(it => it.entry, now.entry()).size() <= 5_000
+    }
+  }
+}
+
+proof fn only_one_keeps(parts: [Part], keeper: Int, at: Int) {
+  require parts.count(part => part.keeps) <= 1,
+    0 <= keeper < parts.size,
+    0 <= at < parts.size,
+    parts[keeper].keeps
+  claim parts[at].keeps == (at == keeper)
+}
+
+// `divided` is the dictionary between the split and the handing over.
+proof fn handing_over_keeps(
+  before: State,
+  divided: State,
+  after: State,
+  whole: MeaningKey,
+  sources: [MeaningKey],
+  added: [MeaningKey],
+  part: MeaningKey,
+) {
+  require has_no_loose_ends(before), added.has(part), before.is_current(whole)
+  require entry_of(before, whole) is some(entry_id)
+    and adds(before, divided, entry_id, added)
+    and redirects(before, divided, entry_id, [whole], none)
+    and every key: MeaningKey {
+      sources.has(key) == (entry_of(before, key) == entry_id and home_of(before, key) == whole)
+    }
+
+  require identical(divided.contributions, before.contributions),
+    identical(after.standings, divided.standings)
+  require every id: Text {
+    is_handed_over(divided, id, sources, part, after.contributions.row(id))
+  }
+
+  claim keeps_all(before, after, whole, part)
+  claim does_no_harm(before, after)
+  claim leaves_others_empty(after, added, part)
+
+  prove every key: MeaningKey { sources.has(key) == (home_of(before, key) == whole) }
+  prove every key: MeaningKey {
+    if is_meaning(before, key) {
+      home_of(divided, key) == (if sources.has(key) { none } else { home_of(before, key) })
+        and every other in added { home_of(divided, key) != other }
+    }
+  }
 }

@@ -74,6 +74,13 @@ pub spec fn points_at_itself(state: State, contribution: Contribution) -> Bool {
     and home_of(state, target) == home_of(state, contribution.meaning)
 }
 
+// Whether the contribution `id` has one of these meanings at either end, and isn't rejected.
+pub spec fn has_end_in(state: State, id: Str, keys: [MeaningKey]) -> Bool {
+  saved = state.contributions.row(id) else return false
+  not saved.is_rejected
+    and (keys.has(saved.meaning) or (saved.target is some(target) and keys.has(target)))
+}
+
 pub spec fn is_used_in(state: State, region: Str, key: MeaningKey) -> Bool {
   meaning = state.meanings.row(key) else return false
   meaning.regions.is_empty() or any code in meaning.regions { code == region }
@@ -200,8 +207,8 @@ spec fn starts_right(before: State, after: State, key: MeaningKey) -> Bool {
     and if added.split_from is some(whole) { before.is_current(whole) } else { true }
 }
 
-// However the dictionary is edited from now on, no edit makes an editor's choice for them, and none
-// pulls apart contributions that share a meaning.
+// However the dictionary is edited from now on, the history never makes an editor's choice for
+// them, and never pulls apart meanings that share a home.
 pub proof fn later_edits_never_guess(before: State, after: State, a: MeaningKey, b: MeaningKey) {
   require is_step(before, after), is_consistent(after), is_meaning(before, a), is_meaning(before, b)
   claim if home_of(before, a) is none { home_of(after, a) is none }

@@ -9,7 +9,7 @@ import ./descent { ancestors, has_become }
 import ./meanings
 import ./paging { page_bytes, PageSize }
 import ./placement {
-  entry_of, id_of, is_candidate, needs_choice, numbering, points_at_itself, waits,
+  entry_of, has_end_in, id_of, is_candidate, needs_choice, numbering, points_at_itself, waits,
 }
 import ./reading
 import ./state { Contribution, database, Entry, MeaningKey, State }
@@ -103,13 +103,6 @@ spec fn concerns(state: State, entry_id: Str, key: MeaningKey) -> Bool {
   needs_choice(state, key)
     and (entry_of(state, key) == entry_id
       or any later in numbering(state, entry_id) { has_become(state.standings, key, later) })
-}
-
-// Whether the contribution `id` has one of these meanings at either end, and isn't rejected.
-spec fn has_end_in(state: State, id: Str, keys: [MeaningKey]) -> Bool {
-  saved = state.contributions.row(id) else return false
-  not saved.is_rejected
-    and (keys.has(saved.meaning) or (saved.target is some(target) and keys.has(target)))
 }
 
 fn contributions_at(state: State, keys: [MeaningKey]) -> Set<Text> {
