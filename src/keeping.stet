@@ -11,7 +11,7 @@ import ./meanings { NewMeaning, RegionCodes }
 import ./placement {
   entry_of, has_end_in, has_no_loose_ends, home_of, is_meaning, numbering, points_at_itself, waits,
 }
-import ./state { Contribution, MeaningKey, State }
+import ./state { Contribution, is_kept, MeaningKey, State }
 
 // Other writers wait while a split saves these again. An entry has at most 5,000 contributions, so
 // it takes cross-references from other entries to pass this.
@@ -50,6 +50,11 @@ pub fn split(edit state: State, edit tx: Tx, key: MeaningKey, parts: Parts) -> L
           and does_no_harm(old state, state)
       }
     }
+  }
+
+  // This is what `State.rules` needs, whatever was stored.
+  claim if succeeds {
+    only_keeps(old state, state) and changes_fit(old state, state)
   }
 
   described = parts.map(part => NewMeaning { gloss: part.gloss, regions: part.regions })
@@ -221,6 +226,18 @@ spec fn is_handed_over(
       }
   } else {
     now == was
+  }
+}
+
+// Whether each contribution that has changed was kept, and doesn't point at itself.
+spec fn only_keeps(before: State, after: State) -> Bool {
+  every id: Text {
+    after.contributions.row(id) == before.contributions.row(id)
+      or (before.contributions.row(id) is some(was)
+        and after.contributions.row(id) is some(now)
+        and now.sent == was.sent
+        and is_kept(before, after, was, now)
+        and not points_at_itself(after, now))
   }
 }
 

@@ -258,6 +258,10 @@ pub fn split(edit state: State, key: MeaningKey, count: Int) -> List<MeaningKey>
 
   claim if succeeds { is_sound_edit(old state, state) }
 
+  claim if succeeds {
+    every part in result { state.standings.row(part)?.split_from == key }
+  }
+
   // It has become its parts, and nothing else.
   claim if succeeds and is_consistent(old state) {
     every later: MeaningKey {

@@ -144,6 +144,10 @@ pub fn split(
   parts: [NewMeaning],
 ) -> List<MeaningKey> {
   require 2 <= parts.size <= max_meanings
+  claim if succeeds {
+    every part in result { state.standings.row(part)?.split_from == key }
+  }
+
   claim if succeeds { is_sound_edit(old state, state) }
   claim if succeeds and has_no_loose_ends(old state) { has_no_loose_ends(state) }
   claim if succeeds and entry_of(old state, key) is some(entry_id) {

@@ -227,7 +227,7 @@ pub fn State.is_next_home(self, was: MeaningKey?, now: MeaningKey?) -> Bool {
 }
 
 // Whether a contribution has only gone from a meaning that this change splits to one of its parts.
-fn is_kept(before: State, after: State, was: Contribution, now: Contribution) -> Bool {
+pub fn is_kept(before: State, after: State, was: Contribution, now: Contribution) -> Bool {
   not was.is_rejected
     and not now.is_rejected
     and now.received_at == was.received_at
