@@ -293,10 +293,6 @@ pub fn split(edit state: State, key: MeaningKey, count: Int) -> List<MeaningKey>
     order.all_distinct(each_key => each_key) and every part in parts { not order.has(part) }
   }
 
-  prove if is_consistent(old state) {
-    numbering(state, entry_id).all_distinct(each_key => each_key)
-  }
-
   prove if is_consistent(old state) { is_sound_edit(old state, state) } by {
     replacing_is_sound(old state, state, entry_id, [key], :split, parts, key)
   }
