@@ -34,7 +34,7 @@ fn set_up_team(name: Str) -> Customer {
   order = column(editor.get("/entries/{yaku.id}"), "meanings", "id").reversed()
   renumbering = json.object().put("meanings", order).finish()
   expect editor.put("/entries/{yaku.id}/order", renumbering).status() == 200
-  _ = split_keeping(editor, order[0], ["stream", "flood"], 0)
+  _ = split_keeping(editor, order[1], ["stream", "flood"], 0)
   unu = add_entry(editor, "unu", ["drink", "tear", "broth"])
   expect transferred(editor, unu.id, unu.meanings[..2], yaku.id).status() == 200
   to_new = json.object().put("meanings", [parts[0]]).put("headword", "para").finish()
