@@ -65,20 +65,30 @@ pub fn split_into(editor: TestClient, meaning: Str, texts: [Str]) -> List<Text> 
   column(editor.get("/meanings/{meaning}"), "candidates", "id")
 }
 
-data Part is json.Json { gloss: Text, keeps: Bool? }
+data Part is json.Json { gloss: Text, regions: List<Text>? = none, keeps: Bool? = none }
 
-// Asks for a split in which the part at `keeper` keeps.
-pub fn try_keeping(editor: TestClient, meaning: Str, texts: [Str], keeper: Int) -> Reply {
-  parts = List.filled_by(texts.size, i => {
-    Part { gloss: texts[i], keeps: if i == keeper { true } else { none } }
-  })
-
+// Asks for a split in which the part at `keeper` keeps, and has any `regions` that are given.
+pub fn try_keeping(
+  editor: TestClient,
+  meaning: Str,
+  texts: [Str],
+  keeper: Int,
+  regions: List<Text>? = none,
+) -> Reply {
+  var parts = texts.map(gloss => Part { gloss })
+  parts[keeper] = Part { gloss: texts[keeper], regions, keeps: true }
   editor.post("/meanings/{meaning}/split", json.object().put("parts", parts).finish())
 }
 
 // Returns the ids of the parts.
-pub fn split_keeping(editor: TestClient, meaning: Str, texts: [Str], keeper: Int) -> List<Text> {
-  expect try_keeping(editor, meaning, texts, keeper).status() == 200
+pub fn split_keeping(
+  editor: TestClient,
+  meaning: Str,
+  texts: [Str],
+  keeper: Int,
+  regions: List<Text>? = none,
+) -> List<Text> {
+  expect try_keeping(editor, meaning, texts, keeper, regions).status() == 200
   column(editor.get("/meanings/{meaning}"), "candidates", "id")
 }
 

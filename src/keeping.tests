@@ -161,16 +161,62 @@ test "one end of a cross-reference is kept while the other waits, but not both e
   })
 }
 
-test "a part keeps another region's material, which shows once it's used there" {
+test "a spelling or an example waits if its region doesn't use the keeping part" {
   with_server(() => {
     editor = set_up_editor()
+    mayu = add_entry(editor, "mayu", ["river"])
+    (river, water) = (mayu.meanings[0], add_entry(editor, "yaku", ["water"]).meanings[0])
+    ids = give(editor, [
+      spelling("quito", "mayo", river),
+      example("A", river, "quito"),
+      example("B", river, "cusco"),
+      example("C", river),
+      reference(water, river),
+    ])
+
+    parts = split_keeping(editor, river, ["big river", "stream"], 0, regions: ["cusco"])
+    for _ in 0..2 {
+      expect statuses(editor) == ["waiting", "waiting", "attached", "attached", "attached"]
+      expect printed("cusco")
+        == ["mayu 1. big river <B> <C>", "mayu 2. stream", "yaku 1. water see mayu 1"]
+      expect column(editor.get("/waiting"), "contributions", "id") == ids[..2]
+      for at in 0..2 {
+        expect candidates(editor, at, "meaning") == ["big river", "stream"]
+      }
+
+      expect waiting_count(mayu.id) == 2
+      kill()
+      start([])
+    }
+
+    for id in ids[..2] {
+      expect editor.post("/contributions/{id}/choice", place_on(parts[1])).status() == 200
+    }
+
+    expect printed("quito") == ["mayo 1. stream [mayo] <A>", "yaku 1. water"]
+    expect printed("cusco")
+      == ["mayu 1. big river <B> <C>", "mayu 2. stream", "yaku 1. water see mayu 1"]
+  })
+}
+
+test "what a part keeps goes by its own regions, or by those that it inherits" {
+  with_server(() => {
+    editor = set_up_editor()
+    river = add_entry(editor, "mayu", ["river"]).meanings[0]
     lake = add_entry(editor, "qucha", ["lake"]).meanings[0]
-    _ = give(editor, [spelling("quito", "kucha", lake), example("a", lake, "quito")])
-    parts = `{"parts":[{"gloss":"sea"},{"gloss":"tarn","regions":["cusco"],"keeps":true}]}`
-    tarn = editor.post("/meanings/{lake}/split", parts).text_at("meanings.1.id")
-    expect statuses(editor) == ["attached", "attached"] and printed("quito") == ["qucha 1. sea"]
-    expect editor.patch("/meanings/{tarn}", `{"regions":[]}`).status() == 200
-    expect printed("quito") == ["kucha 1. sea", "kucha 2. tarn [kucha] <a>"]
+    house = add_entry(editor, "wasi", ["house"]).meanings[0]
+    expect editor.patch("/meanings/{house}", `{"regions":["cusco"]}`).status() == 200
+    _ = give(editor, [
+      example("a", river, "quito"),
+      example("b", lake, "quito"),
+      example("c", house, "quito"),
+    ])
+
+    _ = split_keeping(editor, river, ["x", "y"], 0)
+    _ = split_keeping(editor, lake, ["x", "y"], 0, regions: ["quito"])
+    _ = split_keeping(editor, house, ["x", "y"], 0)
+    expect statuses(editor) == ["attached", "attached", "waiting"]
+    expect printed("quito") == ["mayu 1. x <a>", "mayu 2. y", "qucha 1. x <b>", "qucha 2. y"]
   })
 }
 
