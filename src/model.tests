@@ -25,12 +25,12 @@ type Pick = u8
 
 type Step =
   | split(Pick)
-  | split_keeping(Pick, Pick)
+  | split_keeping(Pick, Pick, Region?)
   | merge(Pick, Pick)
   | withdraw(Pick)
   | put_first(Pick)
   | limit(Pick, Region)
-  | give_example(Pick)
+  | give_example(Pick, Region?)
   | give_spelling(Pick, Region, Form)
   | refer(Pick, Pick)
   | choose(Pick, Pick)
@@ -51,7 +51,7 @@ data Entry { id: Text, form: Form, order: List<Text>, became: Int? = none }
 data Edit { retired: List<Text>, added: List<Text> }
 
 // `ends` has the meaning, and then a cross-reference's target.
-type Kind = example(Text) | spelling(Region, Form) | reference
+type Kind = example(Text, Region?) | spelling(Region, Form) | reference
 data Item { id: Text, kind: Kind, ends: List<Text>, is_rejected: Bool = false }
 
 data Model {
@@ -139,12 +139,22 @@ fn Model.replace(edit self, entry: Int, retired: List<Text>, added: List<Meaning
   @log.push(Edit { retired, added: ids })
 }
 
-// An item is kept if just one of its ends leads to the meaning that's about to be split.
-fn Model.keep(edit self, whole: Str, part: Str) {
+fn Kind.is_for(self, region: Region) -> Bool {
+  match self {
+    :example(_, named) => named is none or named == region
+    :spelling(named, _) => named == region
+    :reference => true
+  }
+}
+
+// An item is kept if just one of its ends leads to the meaning that's about to be split, and it's
+// for one of the part's regions.
+fn Model.keep(edit self, whole: Str, part: Meaning) {
   for at in 0..@items.size {
     item = @items[at]
     if item.is_rejected or item.ends.count(end => @home(end) == whole) != 1 { continue }
-    @items[at].ends = item.ends.map(end => if @home(end) == whole { copy part } else { end })
+    if not part.regions.any(region => item.kind.is_for(region)) { continue }
+    @items[at].ends = item.ends.map(end => if @home(end) == whole { part.id } else { end })
   }
 }
 
@@ -178,12 +188,14 @@ fn Model.take_step(edit self, editor: TestClient, step: Step, name: Str) {
       parts = [0, 1].map(i => Meaning { ..whole, id: ids[i], gloss: glosses[i] })
       @replace(whole.entry, [whole.id], parts)
     }
-    :split_keeping(n, m) => {
+    :split_keeping(n, m, region) => {
       whole = @pick_current(n) else return
       (glosses, keeper) = (["{name}a", "{name}b"], Int(m) % 2)
-      ids = split_keeping(editor, whole.id, glosses.map(gloss => gloss[..]), keeper)
-      @keep(whole.id, ids[keeper])
-      parts = [0, 1].map(i => Meaning { ..whole, id: ids[i], gloss: glosses[i] })
+      codes = region.map(only => [only].map(it => copy Str(it.name)))
+      ids = split_keeping(editor, whole.id, glosses.map(gloss => gloss[..]), keeper, codes)
+      var parts = [0, 1].map(i => Meaning { ..whole, id: ids[i], gloss: glosses[i] })
+      if region is some(only) { parts[keeper].regions = [only] }
+      @keep(whole.id, parts[keeper])
       @replace(whole.entry, [whole.id], parts)
     }
     :merge(n, m) => {
@@ -215,9 +227,9 @@ fn Model.take_step(edit self, editor: TestClient, step: Step, name: Str) {
       expect editor.patch("/meanings/{meaning.id}", body).status()
         == if is_retired { 409 } else { 200 }
     }
-    :give_example(n) => {
+    :give_example(n, region) => {
       id = pick(@meanings, n).id
-      @give(editor, example(name, id), :example(name), [id])
+      @give(editor, example(name, id, region?.name), :example(name, region), [id])
     }
     :give_spelling(n, region, form) => {
       id = pick(@meanings, n).id
@@ -340,7 +352,7 @@ fn Model.line(self, id: Str, region: Region) -> Text {
       :spelling(its_region, form) => if its_region == region {
         _ = spellings.get_or_insert(form.rank, " [{form.text}]")
       }
-      :example(sentence) => examples += " <{sentence}>"
+      :example(sentence, _) => if item.kind.is_for(region) { examples += " <{sentence}>" }
       :reference => if @home(item.ends[1]) is some(to)
           and to != id
           and @citation(to, region) is some(cited) {
@@ -452,7 +464,7 @@ test "it agrees on each kind of travel, between each two kinds of edit" with sce
   steps.push(each(Step.merge(0, 0), :split(0), :withdraw(0)))
   steps.push(each(Step.transfer(0, 0, 1), :transfer_to_new(0, :chuku), :join(0, 1), :join(1, 0)))
   steps.push(each(Step.merge(2, 0), :split(2), :transfer(2, 0, 0), :join(1, 0)))
-  expect_agreement(steps + [:give_example(0), :choose(0, 2)])
+  expect_agreement(steps + [:give_example(0, none), :choose(0, 2)])
 }
 
 // The first meaning has something of each kind on it, and cross-references from both entries. A
@@ -460,9 +472,20 @@ test "it agrees on each kind of travel, between each two kinds of edit" with sce
 test "it agrees on what a part keeps, between each two kinds of edit" with scenarios {
   set_time_limit(120s)
   var steps: List<Step> = [:refer(0, 1), :refer(2, 0), :refer(1, 0), :refer(0, 3)]
-  steps += [:give_spelling(0, :quito, :chhala), :give_example(1)]
+  steps += [:give_spelling(0, :quito, :chhala), :give_example(1, none)]
   steps.push(each(Step.merge(0, 0), :split(1), :withdraw(2), :reject(0), :join(0, 1), :join(1, 0)))
-  steps += [:split_keeping(0, each(0, 1)), :give_example(0)]
-  steps.push(each(Step.split_keeping(1, 0), :split(0), :transfer(0, 0, 1), :move(0, 3, 1)))
+  steps += [:split_keeping(0, each(0, 1), none), :give_example(0, none)]
+  steps.push(each(Step.split_keeping(1, 0, none), :split(0), :transfer(0, 0, 1), :move(0, 3, 1)))
   expect_agreement(steps)
+}
+
+// The first two meanings have each region's material, and may be limited or merged.
+test "it agrees on what a part keeps, for each of its regions and of the whole's" with scenarios {
+  set_time_limit(120s)
+  var steps: List<Step> = [:give_spelling(0, :quito, :chhala), :give_spelling(1, :cusco, :chuku)]
+  steps += [:give_example(0, :cusco), :give_example(1, :quito), :give_example(0, none)]
+  steps += [:refer(0, 2), :refer(3, 0)]
+  steps.push(each(Step.put_first(0), :limit(0, :cusco), :limit(0, :quito), :merge(0, 0)))
+  region: Region? = each(none, some(Region.cusco), some(Region.quito))
+  expect_agreement(steps + [:split_keeping(0, 0, region), :split_keeping(0, 1, :quito)])
 }

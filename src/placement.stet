@@ -86,6 +86,15 @@ pub spec fn is_used_in(state: State, region: Str, key: MeaningKey) -> Bool {
   meaning.regions.is_empty() or any code in meaning.regions { code == region }
 }
 
+// Whether it's a spelling or an example that names a region which doesn't use the meaning `key`.
+pub spec fn is_foreign_to(state: State, contribution: Contribution, key: MeaningKey) -> Bool {
+  match contribution.sent.content {
+    :spelling(spelling) => not is_used_in(state, spelling.region, key)
+    :example(example) => example.region is some(region) and not is_used_in(state, region, key)
+    :reference(_) => false
+  }
+}
+
 // The meanings that a region's edition has for an entry, in their order there.
 pub spec fn shown_in(state: State, region: Str, entry_id: Text) -> [MeaningKey] {
   numbering(state, entry_id).filter(key => is_used_in(state, region, key))

@@ -7,7 +7,8 @@ import ./alphabet { Alphabet, looks_blank, southern_quechua }
 import ./fields { Prose, RegionCode, Word }
 import ./lineage { max_meanings, Standings }
 import ./placement {
-  entry_of, has_no_loose_ends, homes_are_related, is_consistent, is_step, points_at_itself,
+  entry_of, has_no_loose_ends, homes_are_related, is_consistent, is_foreign_to, is_step,
+  points_at_itself,
 }
 import ./upgrade { OldLineage }
 
@@ -208,6 +209,15 @@ pub fn State.is_self_reference(self, contribution: Contribution) -> Bool {
     and @home(contribution.meaning) == home
 }
 
+// Whether any region that the contribution names uses the meaning that it's on.
+pub fn State.fits_its_region(self, contribution: Contribution) -> Bool {
+  claim result == not is_foreign_to(self, contribution, contribution.meaning)
+
+  region = contribution.sent.content.region() else return true
+  meaning = @meanings.get(contribution.meaning) else return false
+  meaning.regions.is_empty() or meaning.regions.has(region)
+}
+
 // Unlike `meanings.home`, this takes any key, since the rules have to judge a wrong one.
 fn State.home(self, key: MeaningKey) -> MeaningKey? { (try @standings.get(key)).home }
 
@@ -384,6 +394,16 @@ pub State is saved_state.Stored {
     kept_in_place =
       tx.keeps_rule("editing an entry only moves what a part of a split keeps", stays_put)
     proved require kept_in_place
+
+    // It would be in no edition, and nothing would wait. An editor may still move it there.
+    stays_in_sight = standings.all_changes(before.standings, (_, _, _) => false)
+      or contributions.all_changes(before.contributions, (_, was, now) => {
+        (some(earlier), some(later)) = (was, now) else return true
+        later.meaning == earlier.meaning or after.fits_its_region(later)
+      })
+
+    kept_in_sight = tx.keeps_rule("a part only keeps what's for its regions", stays_in_sight)
+    proved require kept_in_sight
 
     moves_to_current = contributions.all_changes(before.contributions, (_, was, now) => {
       (some(earlier), some(later)) = (was, now) else return true

@@ -197,6 +197,29 @@ test "editing an entry only moves what a part of a split keeps" {
   expect broken_by_split(before, "c0", part => Contribution { ..saved, meaning: part }) == rule
 }
 
+test "a part only keeps what's for its regions" {
+  content = each(
+    Content.spelling(Spelling { region: "quito", form: "yacu" }),
+    :example(Example { sentence: "Yakuta upyani.", translation: none, region: "quito" }),
+  )
+
+  saved = Contribution { ..example("bo", "a"), sent: Sent { ..example("bo", "a").sent, content } }
+  var before = sample()
+  before.contributions.put("c0", saved)
+  regions: List<RegionCode> = each([], ["quito"], ["cusco", "quito"], ["cusco"])
+  broken = broken_rule_from(before, :editor, state => {
+    part = split_first(edit state)[0]
+    state.meanings.put(part, Meaning { ..meaning("m3"), regions })
+    state.contributions.put("c0", Contribution { ..saved, meaning: part })
+  })
+
+  if regions == ["cusco"] {
+    expect broken == "a part only keeps what's for its regions"
+  } else {
+    expect broken is none
+  }
+}
+
 test "no other edit of an entry moves a contribution" {
   broken = broken_rule(:editor, state => {
     merged = lineage.merge(edit state, "yaku", [key(0), key(2)]) catch _ {
