@@ -1,8 +1,7 @@
 # Notes
 
 ## Open questions
-- Should a split's keeping part also get what's uploaded for the old meaning after the split? For now
-  that waits, by rule 3: `keeps` is the editor's choice for what was there, and they haven't seen this.
+None.
 
 ## Rules that must always hold
 1. What I contributed is never lost, reworded or saved twice, however late or often I send it.
@@ -22,6 +21,7 @@
 12. What a split keeps is on the keeping part and no other, in its author's words.
 13. A split is saved with all that it keeps, or not at all.
 14. A split with no keeping part moves no contribution, so all that was on its meaning waits.
+15. No split puts a region's spelling or example on a part that the region doesn't use.
 
 ## Other rules
 **Meanings**
@@ -36,14 +36,17 @@
   deleted.
 
 **A part that keeps**
-- It takes each end of a contribution whose home was the split meaning, whatever the part's regions.
-  That counts as the editor's choice, so the contribution's `meaning` or `target` is then that part.
+- It takes each end of a contribution whose home was the split meaning. That counts as the editor's
+  choice, so the contribution's `meaning` or `target` is then that part.
+- A spelling or an example waits instead if it names a region that doesn't use the part, even if that
+  region didn't use the split meaning either. An editor may still choose that part for it.
 - It takes nothing that's rejected, no end that already waits, and neither end of a cross-reference
   that merges have turned on itself.
 - A rejected contribution stays on the old meaning. So if a move restores a cross-reference by naming
   only its other end, it waits.
-- `too_many_to_keep` comes after every other refusal of a split. Its count includes the
-  cross-references that merges have turned on themselves, once each.
+- `too_many_to_keep` comes after every other refusal of a split. Its count includes what's left to
+  wait: other regions' material, and the cross-references that merges have turned on themselves, once
+  each.
 
 **Joins and transfers**
 - A meaning that travels keeps its id, gloss and regions, and stays current. It goes after the

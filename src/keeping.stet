@@ -1,7 +1,8 @@
 // A split in which one part may keep the meaning's contributions.
 //
 // The history is that of any other split, so late work still waits. What's already there is moved
-// to the keeping part, as if the editor had chosen that for each.
+// to the keeping part, as if the editor had chosen that for each. What's for a region that doesn't
+// use the part is left to wait, since it would be in no edition there.
 import error
 import json { Json }
 import server/saved_state { Tx }
@@ -9,7 +10,8 @@ import ./fields { Prose }
 import ./lineage { adds, is_sound_edit, max_meanings, redirects, size_of }
 import ./meanings { NewMeaning, RegionCodes }
 import ./placement {
-  entry_of, has_end_in, has_no_loose_ends, home_of, is_meaning, numbering, points_at_itself, waits,
+  entry_of, has_end_in, has_no_loose_ends, home_of, is_attached, is_foreign_to, is_meaning,
+  numbering, points_at_itself, waits,
 }
 import ./state { Contribution, is_kept, MeaningKey, State }
 
@@ -47,7 +49,7 @@ pub fn split(edit state: State, edit tx: Tx, key: MeaningKey, parts: Parts) -> L
       if part.keeps {
         keeps_all(old state, state, key, result[at])
           and leaves_others_empty(state, result, result[at])
-          and does_no_harm(old state, state)
+          and does_no_harm(old state, state, key, result[at])
       }
     }
   }
@@ -73,7 +75,7 @@ pub fn split(edit state: State, edit tx: Tx, key: MeaningKey, parts: Parts) -> L
   prove if has_no_loose_ends(old state) {
     keeps_all(old state, state, key, added[keeper])
       and leaves_others_empty(state, added, added[keeper])
-      and does_no_harm(old state, state)
+      and does_no_harm(old state, state, key, added[keeper])
   } by {
     handing_over_keeps(old state, divided, state, key, sources, added, added[keeper])
   }
@@ -81,7 +83,7 @@ pub fn split(edit state: State, edit tx: Tx, key: MeaningKey, parts: Parts) -> L
   added
 }
 
-// Moves to `part` each end of a contribution that's on one of the `sources`.
+// Moves to `part` each end that's on one of the `sources`, of the contributions that suit it.
 fn hand_over(edit state: State, sources: [MeaningKey], part: MeaningKey) {
   claim if succeeds {
     every id: Text {
@@ -110,7 +112,7 @@ fn hand_over(edit state: State, sources: [MeaningKey], part: MeaningKey) {
     }
 
     if contribution.target is some(target) and is_source.has(target) { contribution.target = part }
-    if state.is_self_reference(contribution) { continue }
+    if state.is_self_reference(contribution) or not state.fits_its_region(contribution) { continue }
     state.revise_contribution(id, contribution)
     if state.is_overfull(contribution.entry()) { panic("what's kept stays in its entry") }
   }
@@ -149,13 +151,14 @@ fn material(state: State, sources: [MeaningKey]) -> Set<Text> {
 
 // The rest of this file is for the claims above.
 
-// Whether `part` has each end that led to `whole`, and nothing else has happened to any
-// contribution.
+// Whether `part` has each end that led to `whole`, except for other regions' material, and nothing
+// else has happened to any contribution.
 spec fn keeps_all(before: State, after: State, whole: MeaningKey, part: MeaningKey) -> Bool {
   every id: Text {
     if before.contributions.row(id) is some(was)
         and not was.is_rejected
-        and not points_at_itself(before, was) {
+        and not points_at_itself(before, was)
+        and not is_foreign_to(after, was, part) {
       after.contributions.row(id) is some(now)
         and is_moved(was, now, part, end => home_of(before, end) == whole)
     } else {
@@ -179,13 +182,18 @@ spec fn is_moved(
       == if was.target is some(target) and goes(target) { some(part) } else { was.target }
 }
 
-// Whether all that waited still does, and nothing else does unless it pointed at itself.
-spec fn does_no_harm(before: State, after: State) -> Bool {
+// Whether all that waited still does, and nothing else does unless it pointed at itself, or was on
+// `whole` and is for a region that doesn't use `part`.
+spec fn does_no_harm(before: State, after: State, whole: MeaningKey, part: MeaningKey) -> Bool {
   every id: Text {
     if before.contributions.row(id) is some(was) {
+      is_left = points_at_itself(before, was)
+        or (is_attached(before, was)
+          and home_of(before, was.meaning) == whole
+          and is_foreign_to(after, was, part))
+
       after.contributions.row(id) is some(now)
-        and (waits(after, now) == waits(before, was)
-          or (points_at_itself(before, was) and waits(after, now)))
+        and waits(after, now) == (waits(before, was) or is_left)
     }
   }
 }
@@ -216,7 +224,7 @@ spec fn is_handed_over(
     and was.target is some(target)
     and home_of(before, if sources.has(target) { part } else { target }) == home
 
-  if has_end_in(before, id, sources) and not would_meet {
+  if has_end_in(before, id, sources) and not would_meet and not is_foreign_to(before, was, part) {
     now is some(later)
       and is_moved(was, later, part, end => sources.has(end))
       and if sources.has(was.meaning) {
@@ -229,7 +237,7 @@ spec fn is_handed_over(
   }
 }
 
-// Whether each contribution that has changed was kept, and doesn't point at itself.
+// Whether each contribution that has changed was kept, suits its part and doesn't point at itself.
 spec fn only_keeps(before: State, after: State) -> Bool {
   every id: Text {
     after.contributions.row(id) == before.contributions.row(id)
@@ -237,6 +245,7 @@ spec fn only_keeps(before: State, after: State) -> Bool {
         and after.contributions.row(id) is some(now)
         and now.sent == was.sent
         and is_kept(before, after, was, now)
+        and not is_foreign_to(after, now, now.meaning)
         and not points_at_itself(after, now))
   }
 }
@@ -277,13 +286,14 @@ proof fn handing_over_keeps(
     }
 
   require identical(divided.contributions, before.contributions),
-    identical(after.standings, divided.standings)
+    identical(after.standings, divided.standings),
+    identical(after.meanings, divided.meanings)
   require every id: Text {
     is_handed_over(divided, id, sources, part, after.contributions.row(id))
   }
 
   claim keeps_all(before, after, whole, part)
-  claim does_no_harm(before, after)
+  claim does_no_harm(before, after, whole, part)
   claim leaves_others_empty(after, added, part)
 
   prove every key: MeaningKey { sources.has(key) == (home_of(before, key) == whole) }

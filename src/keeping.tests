@@ -5,7 +5,7 @@ import ./helpers {
   printed, reference, send, set_up_editor, spelling, split_into, split_keeping, transferred,
   try_keeping, waiting_count, waiting_keys, with_server, contribute, meaning_of, plain_dictionary,
 }
-import ./state { Contribution, Reference }
+import ./state { Contribution, Reference, Region, Spelling }
 
 with scenarios
 
@@ -313,6 +313,17 @@ test "when two splits and an upload come at once, one part keeps just what was t
     expect printed("quito") == lines
     expect statuses(ann) == [if was_in_time { "attached" } else { "waiting" }]
   })
+}
+
+test "the limit counts another region's material, though it's left to wait" {
+  var state = plain_dictionary(3), tx = saved_state.fake_tx("eva", Moment.epoch())
+  state.regions.put("cusco", Region { name: "Cusco" })
+  to_first = Reference { target: meaning_of(0).origin }
+  for i in 0..10_000 { contribute(edit state, 1 + i % 2, :reference(to_first)) }
+  contribute(edit state, 0, :spelling(Spelling { region: "quito", form: "yacu" }))
+
+  parts = [true, false].map(keeps => Part { gloss: "a", regions: some(["cusco"]), keeps })
+  expect split(edit state, edit tx, meaning_of(0), parts) fails error.Error { status: 409, .. }
 }
 
 test "the limit counts a cross-reference that's turned on itself once, and nothing that's rejected" {
