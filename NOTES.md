@@ -22,6 +22,8 @@ None.
 13. A split is saved with all that it keeps, or not at all.
 14. A split with no keeping part moves no contribution, so all that was on its meaning waits.
 15. No split puts a region's spelling or example on a part that the region doesn't use.
+16. Only I or an admin can change my password, and then neither the old one nor my old tokens work.
+17. There's always at least one admin.
 
 ## Other rules
 **Meanings**
@@ -98,6 +100,8 @@ None.
   README.md lists, or in composed and separate accents. A capital makes another spelling. Equal
   examples are all shown.
 - Entries that are spelled alike in an edition get homograph numbers, oldest first.
+- `starts_with` looks only at the headword that the edition shows, and not at the usual one or at
+  other spellings. It changes no homograph number, and leaves out no cross-reference.
 - A cross-reference is left out if its target isn't in the edition, or if merges have made it a repeat
   or turned it on itself.
 
@@ -112,7 +116,10 @@ None.
 
 **Accounts and limits**
 - Anyone may read and sign up. A new member is a reader, and an admin hands out the other roles. An
-  admin's role can't be changed.
+  admin can change anyone's role but their own.
+- An admin who sets a member's password knows it, and can act as that member until they change it.
+- A reset's refusals come in this order: a bad body or password (400), the admin's own id (403), and an
+  unknown one (404).
 - There can be 100,000 entries, counting joined ones, 200 regions and 200 letters of up to 32 bytes.
 - An entry can have 1,000 meanings, counting retired ones, and 5,000 contributions that aren't
   rejected. Both count what belongs to it now. A member can have 100,000 contributions.
