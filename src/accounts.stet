@@ -1,5 +1,6 @@
-// Signing up, logging in and out, and handing out roles.
+// Signing up, logging in and out, changing passwords, and handing out roles.
 import json { Json }
+import server/account { Password }
 import server/http { Anyone, NoLimit, Request, Response, SignedIn }
 import server/members
 import server/verbs { Verbs }
@@ -16,6 +17,7 @@ pub fn add_routes(edit router: http.Router<Text>) {
   router.with(members.slow, group => {
     group.write("POST /join", join)
     group.write("POST /login", log_in)
+    group.write("PUT /password", change_password)
   })
 }
 
@@ -30,6 +32,20 @@ fn log_in(_: Anyone<NoLimit>, request: Request) -> Response {
 
 fn log_out(caller: SignedIn<Text>, request: Request) -> Response {
   members.log_out(request, caller, database)
+}
+
+data PasswordChange is Json { old_password: Password, new_password: Password }
+
+// This ends all of the caller's sessions, and replies as a login does.
+fn change_password(caller: SignedIn<Text>, request: Request, body: PasswordChange) -> Response {
+  members.new_password(
+    request,
+    caller,
+    body.old_password,
+    body.new_password,
+    database,
+    (_, member) => { member.to_response() },
+  )
 }
 
 data MemberView is Json { id: Text, name: Text, role: Role }

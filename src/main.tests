@@ -2,7 +2,7 @@
 import json
 import server/access_test { Customer }
 import server/request_search
-import server/scenarios
+import server/scenarios { as_user }
 import ./helpers {
   add_entry, column, example, send, join_as, joined, merged, place_on, reference, sign_in_as,
   sign_up, spelling, split_into, split_keeping, transferred, with_server,
@@ -11,7 +11,9 @@ import ./helpers {
 // The two tests below find each route by themselves, and copy the requests that are sent here.
 fn set_up_team(name: Str) -> Customer {
   (admin, editor) = (sign_in_as("admin"), join_as(:editor, "{name}-editor"))
-  (contributor, reader) = (join_as(:contributor, "{name}-contributor"), sign_up(name))
+  contributor = join_as(:contributor, "{name}-contributor")
+  same = json.object().put("old_password", "{name} password").put("new_password", "{name} password")
+  reader = as_user(name).with_login(sign_up(name).put("/password", same.finish()))
   expect editor.put("/regions/cusco", `{"name":"Cusco"}`).status() == 200
   expect editor.put("/alphabet", `{"letters":["a","ch","k"]}`).status() == 200
   yaku = add_entry(editor, "yaku", ["water", "river", "juice"])
@@ -46,11 +48,14 @@ fn set_up_team(name: Str) -> Customer {
     refused: [
       (editor, "/members/*"),
       (contributor, "/members/*"),
-      (contributor, "POST PUT PATCH DELETE /* except /join /login /logout /contributions"),
+      (
+        contributor,
+        "POST PUT PATCH DELETE /* except /join /login /logout /password /contributions",
+      ),
       (contributor, "/waiting"),
       (reader, "/members/*"),
       (reader, "/waiting"),
-      (reader, "POST PUT PATCH DELETE /* except /join /login /logout"),
+      (reader, "POST PUT PATCH DELETE /* except /join /login /logout /password"),
     ],
   }
 }
