@@ -118,8 +118,9 @@ None.
 - Anyone may read and sign up. A new member is a reader, and an admin hands out the other roles. An
   admin can change anyone's role but their own.
 - An admin who sets a member's password knows it, and can act as that member until they change it.
-- A reset's refusals come in this order: a bad body or password (400), the admin's own id (403), and an
-  unknown one (404).
+- A password has 8 characters to 4,096 bytes, and can't be a common one or the member's own name.
+- A reset's refusals come in this order: a bad body or password (400), the admin's own id (403), an
+  unknown one (404), and a password that's the member's name (400).
 - There can be 100,000 entries, counting joined ones, 200 regions and 200 letters of up to 32 bytes.
 - An entry can have 1,000 meanings, counting retired ones, and 5,000 contributions that aren't
   rejected. Both count what belongs to it now. A member can have 100,000 contributions.

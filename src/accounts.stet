@@ -1,8 +1,11 @@
 // Signing up, logging in and out, changing passwords, and handing out roles.
+import error
 import json { Json }
+import unicode
 import server/account { Password }
 import server/http { Anyone, NoLimit, Request, Response, SignedIn }
 import server/members
+import server/saved_state { Tx }
 import server/verbs { Verbs }
 import ./access { Admin, Role }
 import ./paging { Cursor }
@@ -18,6 +21,7 @@ pub fn add_routes(edit router: http.Router<Text>) {
     group.write("POST /join", join)
     group.write("POST /login", log_in)
     group.write("PUT /password", change_password)
+    group.write("PUT /members/:id/password", reset_password)
   })
 }
 
@@ -34,18 +38,25 @@ fn log_out(caller: SignedIn<Text>, request: Request) -> Response {
   members.log_out(request, caller, database)
 }
 
-data PasswordChange is Json { old_password: Password, new_password: Password }
+// This is one of the rules at sign-up, and the library leaves it out for a later password.
+fn check_is_not_name(password: Str, member: members.Member) {
+  if unicode.name_key(password) == unicode.name_key(member.name) {
+    fail error.bad_request(
+      "the password can't be the name that you sign in with",
+      code: "bad_password",
+    )
+  }
+}
+
+data PasswordChange is Json { old_password: Password, new_password: Text }
 
 // This ends all of the caller's sessions, and replies as a login does.
 fn change_password(caller: SignedIn<Text>, request: Request, body: PasswordChange) -> Response {
-  members.new_password(
-    request,
-    caller,
-    body.old_password,
-    body.new_password,
-    database,
-    (_, member) => { member.to_response() },
-  )
+  new_password = Password(body.new_password)
+  members.new_password(request, caller, body.old_password, new_password, database, (_, member) => {
+    check_is_not_name(body.new_password, member)
+    member.to_response()
+  })
 }
 
 data MemberView is Json { id: Text, name: Text, role: Role }
@@ -58,6 +69,30 @@ fn list_members(_: Admin, cursor: Cursor) -> MemberList {
   })
 
   MemberList { members: views, next: page.next }
+}
+
+// An admin may edit any other member, even another admin, which `members.as_staff` doesn't allow.
+// The store refuses the change if the caller has lost their role or their session meanwhile.
+fn permission_over(tx: Tx, id: Str) -> members.Permission {
+  claim succeeds == (tx.role >= Int(Role.admin) and id != tx.user_id)
+
+  if not Role.admin.is_held_by(tx.role) or id == tx.user_id {
+    fail error.new(403, "only another admin can do that", code: "outranked")
+  }
+
+  members.allowed_by_app()
+}
+
+data NewPassword is Json { password: Text }
+
+fn reset_password(admin: Admin, request: Request, id: Str, body: NewPassword) -> Response {
+  hash = members.hash_password(body.password, database)
+  database.write(request, admin, (_, tx) => {
+    permission = permission_over(tx, id)
+    check_is_not_name(body.password, error.found(tx.members.get(id)))
+    members.set_password(edit tx, id, hash, permission, database)
+    http.empty(204)
+  })
 }
 
 data NewRole is Json { role: Role }

@@ -1,7 +1,9 @@
 import json
 import tasks
 import server/scenarios { Reply, TestClient, anonymous, as_user, kill, start }
-import ./helpers { join_as, sign_in_as, sign_up, with_server }
+import ./helpers {
+  add_entry, example, join_as, printed, send, set_up_editor, sign_in_as, sign_up, with_server,
+}
 
 with scenarios
 
@@ -102,6 +104,115 @@ test "of two changes of a password at once, just one is made" {
     for i, reply in replies {
       expect (log_in_with("ann", wanted[i]).status() == 200) == (reply.status() == 200)
       expect status_for(tokens[i]) == 401
+    }
+  })
+}
+
+fn id_of(name: Str) -> Text { log_in_with(name, "{name} password").text_at("id") }
+
+fn try_reset(admin: TestClient, id: Str, password: Str) -> Reply {
+  admin.put("/members/{id}/password", json.object().put("password", password).finish())
+}
+
+test "an admin resets a password, and the member's work isn't saved twice" {
+  with_server(() => {
+    (admin, editor, ann) = (sign_in_as("admin"), set_up_editor(), join_as(:contributor, "ann"))
+    notebook = [example("n1", add_entry(editor, "qucha", ["lake"]).meanings[0])]
+    (sent, id) = (send(ann, notebook).text_at("contributions.0.id"), id_of("ann"))
+    expect try_reset(editor, id, "a new secret").status() == 403
+    expect try_reset(admin, "nobody", "a new secret").status() == 404
+    expect_refusal(try_reset(admin, id_of("admin"), "a new secret"), 403, "outranked")
+    expect_refusal(try_reset(admin, id, "short"), 400, "bad_password")
+    expect status_for(ann) == 200 and status_for(admin) == 200 and id_of("ann") == id
+
+    expect try_reset(admin, id, "a new secret").status() == 204
+    for _ in 0..2 {
+      expect status_for(ann) == 401 and log_in_with("ann", "ann password").status() == 401
+      login = log_in_with("ann", "a new secret")
+      expect login.text_at("id") == id
+      expect send(as_user("ann").with_login(login), notebook).text_at("contributions.0.id") == sent
+      expect printed("quito") == ["qucha 1. lake <n1>"]
+      kill()
+      start([])
+    }
+  })
+}
+
+test "a new password has the same rules as at sign-up" {
+  password: Text = each(
+    "",
+    "ñ".repeat(7),
+    "ñandú ñu",
+    "password",
+    "Ñustamaría",
+    " N\u{303}USTAMARÍA ",
+    "Nustamaria",
+    "a \u{0} in it",
+    " spaces around it ",
+    "n\u{303}awi n\u{303}awi",
+    "ab".repeat(2_048),
+    "ab".repeat(2_048) + "c",
+    "ñ".repeat(2_049),
+  )
+
+  // A rule may depend on the member's name, so each way is tried under the same one.
+  name = "Ñustamaría"
+  is_reset = each(false, true)
+  with_server(() => {
+    body = json.object().put("name", name).put("password", password).finish()
+    first = anonymous().post("/join", body)
+    is_allowed = first.status() == 200
+    was: Text = if is_allowed { password } else { "an old secret" }
+    member = if is_allowed {
+      first
+    } else {
+      anonymous().post("/join", json.object().put("name", name).put("password", was).finish())
+    }
+
+    reply = if is_reset {
+      try_reset(sign_in_as("admin"), member.text_at("id"), password)
+    } else {
+      try_change(as_user("member").with_login(member), was, password)
+    }
+
+    expect reply.status() == if not is_allowed { 400 } else if is_reset { 204 } else { 200 }
+    expect log_in_with(name, was).status() == 200
+    expect status_for(as_user("member").with_login(member)) == if is_allowed { 401 } else { 200 }
+  })
+}
+
+test "a thief who uses a password while it's being reset is left with no way in" {
+  with_server(() => {
+    (admin, thief, id) = (sign_in_as("admin"), sign_up("ann"), id_of("ann"))
+    replies = simulate(only: [], () => tasks.map_index(3, i => match i {
+      0 => try_reset(admin, id, "a new secret")
+      1 => try_change(thief, "ann password", "the thief's own")
+      else => log_in_with("ann", "ann password")
+    }))
+
+    expect replies[0].status() == 204 and status_for(thief) == 401
+    for reply in replies[1..] {
+      if reply.status() == 200 { expect status_for(as_user("ann").with_login(reply)) == 401 }
+    }
+
+    passwords = ["ann password", "the thief's own", "a new secret"]
+    expect passwords.map(password => log_in_with("ann", password).status()) == [401, 401, 200]
+  })
+}
+
+test "when two admins reset each other's password at once, just one does" {
+  with_server(() => {
+    (admins, names) = ([sign_in_as("admin"), join_as(:admin, "eve")], ["admin", "eve"])
+    ids = names.map(name => id_of(name))
+    replies = simulate(only: [], () => {
+      tasks.map_index(2, i => try_reset(admins[i], ids[1 - i], "a new secret"))
+    })
+
+    expect replies.count(reply => reply.status() == 204) == 1
+    for i, reply in replies {
+      has_won = reply.status() == 204
+      expect admins[i].get("/members").status() == if has_won { 200 } else { 401 }
+      expect log_in_with(names[i], "a new secret").status() == if has_won { 401 } else { 200 }
     }
   })
 }

@@ -35,6 +35,9 @@ claim never uses State.revise_contribution except [
 // No route reads rows and then writes their JSON where the CPU limit would stop it.
 claim never uses saved_state.Database.read except [reading.reply]
 
+// Nothing else can edit an account without the library's own check of who's asking.
+claim never uses members.allowed_by_app except [accounts.permission_over]
+
 fn add_routes(edit router: http.Router<Text>) {
   accounts.add_routes(edit router)
   router.with(reading.limits, group => add_dictionary_routes(edit group))

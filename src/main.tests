@@ -2,7 +2,7 @@
 import json
 import server/access_test { Customer }
 import server/request_search
-import server/scenarios { as_user }
+import server/scenarios { anonymous, as_user }
 import ./helpers {
   add_entry, column, example, send, join_as, joined, merged, place_on, reference, sign_in_as,
   sign_up, spelling, split_into, split_keeping, transferred, with_server,
@@ -14,6 +14,9 @@ fn set_up_team(name: Str) -> Customer {
   contributor = join_as(:contributor, "{name}-contributor")
   same = json.object().put("old_password", "{name} password").put("new_password", "{name} password")
   reader = as_user(name).with_login(sign_up(name).put("/password", same.finish()))
+  spare = json.object().put("name", "{name}-spare").put("password", "forgotten one").finish()
+  forgetful = anonymous().post("/join", spare).text_at("id")
+  expect admin.put("/members/{forgetful}/password", `{"password":"a new secret"}`).status() == 204
   expect editor.put("/regions/cusco", `{"name":"Cusco"}`).status() == 200
   expect editor.put("/alphabet", `{"letters":["a","ch","k"]}`).status() == 200
   yaku = add_entry(editor, "yaku", ["water", "river", "juice"])
