@@ -182,15 +182,14 @@ spec fn is_moved(
       == if was.target is some(target) and goes(target) { some(part) } else { was.target }
 }
 
-// Whether all that waited still does, and nothing else does unless it pointed at itself, or was on
-// `whole` and is for a region that doesn't use `part`.
+// Whether all that waited still does, and the only others that do were on `whole`, and either
+// pointed at themselves or are for a region that doesn't use `part`.
 spec fn does_no_harm(before: State, after: State, whole: MeaningKey, part: MeaningKey) -> Bool {
   every id: Text {
     if before.contributions.row(id) is some(was) {
-      is_left = points_at_itself(before, was)
-        or (is_attached(before, was)
-          and home_of(before, was.meaning) == whole
-          and is_foreign_to(after, was, part))
+      is_left = is_attached(before, was)
+        and home_of(before, was.meaning) == whole
+        and (points_at_itself(before, was) or is_foreign_to(after, was, part))
 
       after.contributions.row(id) is some(now)
         and waits(after, now) == (waits(before, was) or is_left)
