@@ -77,7 +77,7 @@ fn permission_over(tx: Tx, id: Str) -> members.Permission {
   claim succeeds == (tx.role >= Int(Role.admin) and id != tx.user_id)
 
   if not Role.admin.is_held_by(tx.role) or id == tx.user_id {
-    fail error.new(403, "only another admin can do that", code: "outranked")
+    fail error.new(403, code: "outranked")
   }
 
   members.allowed_by_app()
@@ -97,10 +97,10 @@ fn reset_password(admin: Admin, request: Request, id: Str, body: NewPassword) ->
 
 data NewRole is Json { role: Role }
 
-// The library refuses to change an admin's role, so there's always one left.
+// The caller stays an admin, so there's always one left.
 fn set_role(admin: Admin, request: Request, id: Str, body: NewRole) -> Response {
   database.write(request, admin, (_, tx) => {
-    members.set_role(edit tx, id, Int(body.role), members.as_staff(admin), database)
+    members.set_role(edit tx, id, Int(body.role), permission_over(tx, id), database)
     http.empty(204)
   })
 }

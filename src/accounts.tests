@@ -1,11 +1,16 @@
 import json
 import tasks
 import server/scenarios { Reply, TestClient, anonymous, as_user, kill, start }
+import ./access { Role }
 import ./helpers {
   add_entry, example, join_as, printed, send, set_up_editor, sign_in_as, sign_up, with_server,
 }
 
 with scenarios
+
+fn try_role(admin: TestClient, id: Str, role: Role) -> Reply {
+  admin.put("/members/{id}/role", json.object().put("role", role.name).finish())
+}
 
 test "a new member only reads, until an admin gives them a role, which can be taken back" {
   with_server(() => {
@@ -22,14 +27,14 @@ test "a new member only reads, until an admin gives them a role, which can be ta
   })
 }
 
-test "an editor can't hand out roles, and an admin can't lose theirs" {
+test "an editor can't hand out roles, and an admin can't change their own" {
   with_server(() => {
     (admin, editor) = (sign_in_as("admin"), join_as(:editor, "eva"))
     listed = admin.get("/members")
     (admin_id, editor_id) = (listed.text_at("members.0.id"), listed.text_at("members.1.id"))
     expect editor.get("/members").status() == 403
     expect editor.put("/members/{editor_id}/role", `{"role":"admin"}`).status() == 403
-    expect admin.put("/members/{admin_id}/role", `{"role":"reader"}`).status() == 403
+    expect_refusal(try_role(admin, admin_id, each(Role.all)), 403, "outranked")
     expect admin.put("/members/nobody/role", `{"role":"reader"}`).status() == 404
   })
 }
@@ -214,5 +219,71 @@ test "when two admins reset each other's password at once, just one does" {
       expect admins[i].get("/members").status() == if has_won { 200 } else { 401 }
       expect log_in_with(names[i], "a new secret").status() == if has_won { 401 } else { 200 }
     }
+  })
+}
+
+test "making someone an admin can be undone" {
+  with_server(() => {
+    (admin, eve) = (sign_in_as("admin"), join_as(:admin, "eve"))
+    expect eve.get("/members").status() == 200
+    expect try_role(admin, id_of("eve"), :reader).status() == 204
+    expect eve.get("/members").status() == 403 and status_for(eve) == 200
+  })
+}
+
+test "when two admins demote each other at once, just one does, and is still an admin" {
+  with_server(() => {
+    (admins, ids) = ([sign_in_as("admin"), join_as(:admin, "eve")], [id_of("admin"), id_of("eve")])
+    statuses = simulate(only: [], () => {
+      tasks.map_index(2, i => try_role(admins[i], ids[1 - i], :reader).status())
+    })
+
+    expect statuses.sorted() == [204, 403]
+    for i, status in statuses {
+      expect admins[i].get("/members").status() == if status == 204 { 200 } else { 403 }
+    }
+  })
+}
+
+test "when one admin demotes another who's resetting their password, just one does" {
+  with_server(() => {
+    (admin, eve) = (sign_in_as("admin"), join_as(:admin, "eve"))
+    (admin_id, eve_id) = (id_of("admin"), id_of("eve"))
+    (demotion, reset) = simulate(
+      only: [],
+      () => tasks.all(
+        () => {
+          _ = tasks.sleep(Duration.from_ms(each(0, 5, 50, 500)))
+          try_role(admin, eve_id, :reader).status()
+        },
+        () => try_reset(eve, admin_id, "a new secret").status(),
+      ),
+    )
+
+    expect (demotion == 204) != (reset == 204)
+    expect eve.get("/members").status() == if reset == 204 { 200 } else { 403 }
+    expect log_in_with("admin", "admin password").status() == if reset == 204 { 401 } else { 200 }
+  })
+}
+
+test "whoever runs the server gets back in by starting it with a name that's new" {
+  with_server(() => {
+    (id, ann) = (id_of("admin"), sign_up("ann"))
+    expect try_role(join_as(:admin, "eve"), id, :reader).status() == 204
+    for name in ["admin", "ann", "rescuer"] {
+      kill()
+      start(["ADMIN_NAME={name}", "ADMIN_PASSWORD=a rescue secret"])
+      expect log_in_with(name, "a rescue secret").status()
+        == if name == "rescuer" { 200 } else { 401 }
+    }
+
+    expect sign_in_as("admin").get("/members").status() == 403
+      and ann.get("/members").status() == 403
+    rescuer = as_user("rescuer").with_login(log_in_with("rescuer", "a rescue secret"))
+    expect try_role(rescuer, id_of("eve"), :reader).status() == 204
+    expect try_role(rescuer, id, :admin).status() == 204
+    expect try_reset(rescuer, id, "a new secret").status() == 204
+    admin = as_user("admin").with_login(log_in_with("admin", "a new secret"))
+    expect admin.get("/members").status() == 200
   })
 }

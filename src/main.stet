@@ -38,6 +38,11 @@ claim never uses saved_state.Database.read except [reading.reply]
 // Nothing else can edit an account without the library's own check of who's asking.
 claim never uses members.allowed_by_app except [accounts.permission_over]
 
+// No account is closed, so the last admin's can't be.
+claim never uses members.disable
+claim never uses members.remove_account
+claim never uses members.delete_account
+
 fn add_routes(edit router: http.Router<Text>) {
   accounts.add_routes(edit router)
   router.with(reading.limits, group => add_dictionary_routes(edit group))

@@ -306,6 +306,11 @@ pub State is saved_state.Stored {
       )
     tx.guard_rule("only an editor changes the dictionary", only_editors)
 
+    // This reads the roles as the change leaves them. main.stet claims that no account is closed.
+    admin_remains = tx.members.new_roles().all(new => Role.admin.is_held_by(new.role))
+      or (tx.members.get(tx.user_id) is some(caller) and Role.admin.is_held_by(caller.role))
+    tx.guard_rule("whoever lowers a role is still an admin", admin_remains)
+
     // Work that's still offline may name any region or meaning that there has ever been.
     regions_stay = regions.all_changes(before.regions, (_, _, region) => region is not none)
     kept_regions_stay = tx.keeps_rule("a region is never removed", regions_stay)

@@ -1,5 +1,6 @@
 // These tests break each rule in `State.rules` on purpose. The routes never do, so nothing else
 // would notice if a rule were weakened or removed.
+import server/members
 import ./lineage { Standing }
 
 fn key(serial: Int) -> MeaningKey { MeaningKey { origin: "yaku", serial } }
@@ -72,6 +73,18 @@ test "only an editor changes the dictionary" {
     ..meaning("m0"),
     gloss: "a",
   }))
+}
+
+test "whoever lowers a role is still an admin" {
+  var tx = saved_state.fake_tx("", Moment.epoch(), Int(Role.admin))
+  id = members.add_account(edit tx, "ann", members.no_password(), database).id
+  members.set_role(edit tx, id, Int(Role.admin), members.allowed_by_app(), database)
+  saved_state.run_rules(sample(), sample(), edit tx)
+  expect tx.broken_rule is none
+
+  members.set_role(edit tx, id, Int(Role.editor), members.allowed_by_app(), database)
+  saved_state.run_rules(sample(), sample(), edit tx)
+  expect tx.broken_rule?.text() == "whoever lowers a role is still an admin"
 }
 
 test "a region is never removed" {
