@@ -3,7 +3,7 @@ import error
 import json { Json }
 import server/http { Anyone, Request, Response }
 import server/verbs { Verbs }
-import ./alphabet { normalize }
+import ./alphabet { fold, normalize }
 import ./fields { Prose }
 import ./layout { are_headings_of, Heading, Layout }
 import ./lineage
@@ -16,7 +16,7 @@ import ./state { Contribution, Example, MeaningKey, State }
 pub fn add_routes(edit router: http.Router<Text>) { router.read("GET /editions/:region", show) }
 
 type EntryCount = Int where 1 <= it <= 10_000
-data Wanted is http.Query { offset: Size = 0, limit: EntryCount = 10_000 }
+data Wanted is http.Query { starts_with: Text = "", offset: Size = 0, limit: EntryCount = 10_000 }
 
 // `next` is the following page's offset. Pages belong together if they have the same `revision`.
 pub data Edition is Json {
@@ -48,18 +48,21 @@ fn show(_: Anyone, request: Request, region: Str, wanted: Wanted) -> Response {
 fn edition(state: State, region: Str, wanted: Wanted) -> Edition {
   claim succeeds == state.regions.has(region)
 
-  // The pages have one article for each heading, in order, and none is skipped between them.
+  // The pages have one article for each heading that matches, in order, and none is skipped
+  // between them.
   claim if succeeds {
     plan = Layout(state, region)
+    found = search(plan.headings, wanted.starts_with)
     end = wanted.offset + result.entries.size
-    result.total == plan.headings.size
+    result.total == found.size
       and (if end < result.total {
         result.next == end and end > wanted.offset
       } else {
         result.next is none
       })
       and every i, written in result.entries {
-        plan.headings.get(wanted.offset + i) is some(heading)
+        found.get(wanted.offset + i) is some(position)
+          and plan.headings.get(position) is some(heading)
           and written.is_for(state, region, plan, heading)
       }
   }
@@ -68,12 +71,13 @@ fn edition(state: State, region: Str, wanted: Wanted) -> Edition {
 
   // A page may refer to any entry, so all of them are laid out.
   plan = Layout(state, region)
-  total = plan.headings.size
+  found = search(plan.headings, wanted.starts_with)
+  total = found.size
   var entries = List<Article>(), bytes = 0, at = wanted.offset
   while at < total and entries.size < wanted.limit and bytes < page_bytes {
     invariant at == wanted.offset + entries.size and (bytes == 0 or entries.size > 0)
 
-    written = article(state, region, plan, plan.headings[at])
+    written = article(state, region, plan, plan.headings[found[at]])
     bytes += json.encode(written).size
     entries.push(written)
     at += 1
@@ -86,6 +90,25 @@ fn edition(state: State, region: Str, wanted: Wanted) -> Edition {
     entries,
     next: if at < total { at } else { none },
   }
+}
+
+// The positions of the headings that begin so, in order.
+fn search(headings: [Heading], start: Str) -> List<Int> {
+  claim every at: Int {
+    result.has(at)
+      == (0 <= at < headings.size and fold(headings[at].headword).starts_with(fold(start)))
+  }
+
+  claim every i in 1..result.size { result[i - 1] < result[i] }
+
+  prefix = fold(start)
+  var found = List<Int>()
+  for at, heading in headings {
+    // Folding every headword would slow down a whole edition.
+    if prefix.is_empty() or fold(heading.headword).starts_with(prefix) { found.push(at) }
+  }
+
+  found
 }
 
 fn article(state: State, region: Str, plan: Layout, heading: Heading) -> Article {

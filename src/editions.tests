@@ -2,8 +2,9 @@ import json
 import tasks
 import server/scenarios { TestClient, anonymous }
 import ./helpers {
-  add_entry, example, fetch_edition, join_as, merged, printed, reference, send, set_up_editor,
-  sign_up, contribute, meaning_of, plain_dictionary, spelling, split_into, joined, with_server,
+  add_entry, column, example, fetch_edition, join_as, merged, printed, reference, send,
+  set_up_editor, sign_up, contribute, meaning_of, plain_dictionary, spelling, split_into, joined,
+  with_server,
 }
 import ./state { Reference, Spelling }
 
@@ -94,6 +95,76 @@ test "a page refers to entries on other pages, and its revision shows any change
     expect fetch_edition("cusco?offset=3").entries.is_empty()
     _ = send(editor, [example("a", yaku.meanings[0])])
     expect fetch_edition("cusco").revision == first.revision + 1
+  })
+}
+
+test "a reader looks up the headword that their edition shows" {
+  with_server(() => {
+    editor = set_up_editor()
+    lake = add_entry(editor, "qucha", ["lake"]).meanings[0]
+    _ = add_entry(editor, "kucha", ["corner"])
+    moon = add_entry(editor, "killa", ["moon"]).meanings[0]
+    _ = add_entry(editor, "k'uchu", ["nook"])
+    expect send(editor, [spelling("quito", "kucha", lake), reference(moon, lake)]).status() == 200
+
+    both: List<Text> = ["kucha(1) 1. lake [kucha]", "kucha(2) 1. corner"]
+    cases: List<(Text, List<Text>, Int, Int?)> = [
+      ("KU", both, 2, none),
+      ("KU&limit=1", copy both[..1], 2, 1),
+      ("KU&offset=1", copy both[1..], 2, none),
+      ("KU&offset=3", [], 2, none),
+      ("qu", [], 0, none),
+      ("k%E2%80%99", ["k'uchu 1. nook"], 1, none),
+      ("ki", ["killa 1. moon see kucha(1) 1"], 1, none),
+    ]
+
+    for (query, lines, total, next) in cases {
+      page = fetch_edition("quito?starts_with={query}")
+      expect page.total == total and page.next == next
+      expect printed("quito?starts_with={query}") == lines
+    }
+
+    expect printed("cusco?starts_with=ku") == ["kucha 1. corner"]
+    expect fetch_edition("quito?starts_with=") == fetch_edition("quito")
+    expect anonymous().get("/editions/lima?starts_with=ku").status() == 404
+    expect column(anonymous().get("/entries?starts_with=qu"), "entries", "headword") == ["qucha"]
+  })
+}
+
+test "an edition is searched just as the list of entries is" {
+  with_server(() => {
+    editor = set_up_editor()
+    for headword in [
+      "chaki",
+      "Chhala",
+      "ch´aki",
+      "c\u{ad}huku",
+      "ñawi",
+      "N\u{303}an",
+      "nina",
+      "a\u{a0}b",
+    ] {
+      _ = add_entry(editor, headword, ["a"])
+    }
+
+    for start in [
+      "c",
+      "CH",
+      "chh",
+      "ch’",
+      "chu",
+      "n",
+      "Ñ",
+      "n\u{303}a",
+      "a ",
+      " ",
+      "\u{200b}",
+      "x",
+    ] {
+      query = "starts_with={start.percent_encode()}"
+      expect fetch_edition("quito?{query}").entries.map(entry => entry.id)
+        == column(anonymous().get("/entries?{query}"), "entries", "id")
+    }
   })
 }
 

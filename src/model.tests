@@ -383,6 +383,8 @@ fn Model.compare(self, editor: TestClient) {
   for region in Region.all {
     ids = @listed(region).flat_map(entry => @shown(entry, region))
     expect printed(region.name) == ids.map(id => @line(id, region))
+    found = ids.filter(id => @form(@meaning(id).entry, region).rank == Form.chuku.rank)
+    expect printed("{region.name}?starts_with=chu") == found.map(id => @line(id, region))
   }
 
   waiting = @items.filter(item => @is_waiting(item))
