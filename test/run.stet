@@ -127,6 +127,9 @@ fn main() {
   // The joined entry counts toward the 100,000, and isn't in the edition.
   fill_dictionary(api)
   if fetch(api, "/editions/quito").at("total").int() != 99_999 { panic("a wrong full edition") }
+  if fetch(api, "/editions/quito?starts_with=Y").at("total").int() != 95_001 {
+    panic("a wrong search")
+  }
 
   // On Windows, :term is a kill.
   stopped = exec.stop(server, :term, 10s)
