@@ -3,7 +3,7 @@ import tasks
 import server/scenarios { Reply, TestClient, anonymous, as_user, kill, start }
 import ./access { Role }
 import ./helpers {
-  add_entry, example, join_as, printed, send, set_up_editor, sign_in_as, sign_up, with_server,
+  add_entry, example, sign_up_as, printed, send, set_up_editor, sign_in_as, sign_up, with_server,
 }
 
 with scenarios
@@ -29,7 +29,7 @@ test "a new member only reads, until an admin gives them a role, which can be ta
 
 test "an editor can't hand out roles, and an admin can't change their own" {
   with_server(() => {
-    (admin, editor) = (sign_in_as("admin"), join_as(:editor, "eva"))
+    (admin, editor) = (sign_in_as("admin"), sign_up_as(:editor, "eva"))
     listed = admin.get("/members")
     (admin_id, editor_id) = (listed.text_at("members.0.id"), listed.text_at("members.1.id"))
     expect editor.get("/members").status() == 403
@@ -41,7 +41,7 @@ test "an editor can't hand out roles, and an admin can't change their own" {
 
 test "an editor who's demoted during a change either makes it or is refused" {
   with_server(() => {
-    (admin, editor) = (sign_in_as("admin"), join_as(:editor, "eva"))
+    (admin, editor) = (sign_in_as("admin"), sign_up_as(:editor, "eva"))
     path = "/members/{admin.get("/members").text_at("members.1.id")}/role"
     statuses = simulate(only: [], () => tasks.map_index(2, i => {
       if i == 0 {
@@ -121,7 +121,7 @@ fn try_reset(admin: TestClient, id: Str, password: Str) -> Reply {
 
 test "an admin resets a password, and the member's work isn't saved twice" {
   with_server(() => {
-    (admin, editor, ann) = (sign_in_as("admin"), set_up_editor(), join_as(:contributor, "ann"))
+    (admin, editor, ann) = (sign_in_as("admin"), set_up_editor(), sign_up_as(:contributor, "ann"))
     notebook = [example("n1", add_entry(editor, "qucha", ["lake"]).meanings[0])]
     (sent, id) = (send(ann, notebook).text_at("contributions.0.id"), id_of("ann"))
     expect try_reset(editor, id, "a new secret").status() == 403
@@ -207,7 +207,7 @@ test "a thief who uses a password while it's being reset is left with no way in"
 
 test "when two admins reset each other's password at once, just one does" {
   with_server(() => {
-    (admins, names) = ([sign_in_as("admin"), join_as(:admin, "eve")], ["admin", "eve"])
+    (admins, names) = ([sign_in_as("admin"), sign_up_as(:admin, "eve")], ["admin", "eve"])
     ids = names.map(name => id_of(name))
     replies = simulate(only: [], () => {
       tasks.map_index(2, i => try_reset(admins[i], ids[1 - i], "a new secret"))
@@ -224,7 +224,7 @@ test "when two admins reset each other's password at once, just one does" {
 
 test "making someone an admin can be undone" {
   with_server(() => {
-    (admin, eve) = (sign_in_as("admin"), join_as(:admin, "eve"))
+    (admin, eve) = (sign_in_as("admin"), sign_up_as(:admin, "eve"))
     expect eve.get("/members").status() == 200
     expect try_role(admin, id_of("eve"), :reader).status() == 204
     expect eve.get("/members").status() == 403 and status_for(eve) == 200
@@ -233,7 +233,8 @@ test "making someone an admin can be undone" {
 
 test "when two admins demote each other at once, just one does, and is still an admin" {
   with_server(() => {
-    (admins, ids) = ([sign_in_as("admin"), join_as(:admin, "eve")], [id_of("admin"), id_of("eve")])
+    (admins, ids) =
+      ([sign_in_as("admin"), sign_up_as(:admin, "eve")], [id_of("admin"), id_of("eve")])
     statuses = simulate(only: [], () => {
       tasks.map_index(2, i => try_role(admins[i], ids[1 - i], :reader).status())
     })
@@ -247,7 +248,7 @@ test "when two admins demote each other at once, just one does, and is still an 
 
 test "when one admin demotes another who's resetting their password, just one does" {
   with_server(() => {
-    (admin, eve) = (sign_in_as("admin"), join_as(:admin, "eve"))
+    (admin, eve) = (sign_in_as("admin"), sign_up_as(:admin, "eve"))
     (admin_id, eve_id) = (id_of("admin"), id_of("eve"))
     (demotion, reset) = simulate(
       only: [],
@@ -269,7 +270,7 @@ test "when one admin demotes another who's resetting their password, just one do
 test "whoever runs the server gets back in by starting it with a name that's new" {
   with_server(() => {
     (id, ann) = (id_of("admin"), sign_up("ann"))
-    expect try_role(join_as(:admin, "eve"), id, :reader).status() == 204
+    expect try_role(sign_up_as(:admin, "eve"), id, :reader).status() == 204
     for name in ["admin", "ann", "rescuer"] {
       kill()
       start(["ADMIN_NAME={name}", "ADMIN_PASSWORD=a rescue secret"])

@@ -1,11 +1,11 @@
 import server/scenarios { anonymous, kill, start }
-import ./helpers { join_as, with_server }
+import ./helpers { sign_up_as, with_server }
 
 with scenarios
 
 test "an editor replaces the alphabet, unless the new one has a letter twice" {
   with_server(() => {
-    editor = join_as(:editor, "eva")
+    editor = sign_up_as(:editor, "eva")
     expect anonymous().get("/alphabet").text_at("letters.2") == "chh"
     expect editor.put("/alphabet", `{"letters":["A","ts","t"]}`).status() == 200
 

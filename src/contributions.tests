@@ -2,7 +2,7 @@ import tasks
 import server/saved_state
 import server/scenarios { anonymous, day, kill, start, wait }
 import ./helpers {
-  add_entry, column, contribute, meaning_of, plain_dictionary, example, join_as, merged, send,
+  add_entry, column, contribute, meaning_of, plain_dictionary, example, sign_up_as, merged, send,
   set_up_editor, sign_in_as, spelling, split_into, with_server,
 }
 import ./state { Spelling }
@@ -15,7 +15,7 @@ fn sentences(entry_id: Str, position: Int) -> List<Text> {
 
 test "early and late examples both follow a merge and a renumbering" {
   with_server(() => {
-    (editor, ann) = (set_up_editor(), join_as(:contributor, "ann"))
+    (editor, ann) = (set_up_editor(), sign_up_as(:contributor, "ann"))
     yaku = add_entry(editor, "yaku", ["water", "river", "stream"])
     _ = send(ann, [example("early", yaku.meanings[1])])
     flow = merged(editor, yaku.id, yaku.meanings[1..], "flow")
@@ -32,7 +32,7 @@ test "early and late examples both follow a merge and a renumbering" {
 
 test "early and late examples both wait after a split" {
   with_server(() => {
-    (editor, ann) = (set_up_editor(), join_as(:contributor, "ann"))
+    (editor, ann) = (set_up_editor(), sign_up_as(:contributor, "ann"))
     yaku = add_entry(editor, "yaku", ["liquid"])
     _ = send(ann, [example("early", yaku.meanings[0])])
     _ = split_into(editor, yaku.meanings[0], ["water", "river"])
@@ -45,7 +45,7 @@ test "early and late examples both wait after a split" {
 
 test "a key is saved once for each contributor, however much later it's sent again" {
   with_server(() => {
-    (editor, ann) = (set_up_editor(), join_as(:contributor, "ann"))
+    (editor, ann) = (set_up_editor(), sign_up_as(:contributor, "ann"))
     yaku = add_entry(editor, "yaku", ["water", "river"])
     item = example("a", yaku.meanings[0])
     first = column(send(ann, [item, item]), "contributions", "id")
@@ -77,7 +77,7 @@ test "an upload with a bad item saves nothing, and says which it is" {
 
 test "an example waits whether it arrives just before a split or just after" {
   with_server(() => {
-    (editor, ann) = (set_up_editor(), join_as(:contributor, "ann"))
+    (editor, ann) = (set_up_editor(), sign_up_as(:contributor, "ann"))
     yaku = add_entry(editor, "yaku", ["liquid"])
     _ = simulate(only: [], () => tasks.map_index(3, i => {
       if i == 0 {
@@ -118,7 +118,7 @@ fn spellings(entry_id: Str, position: Int) -> List<Text> {
 
 test "no spelling overwrites another, whether they're sent at once or meet in a merge" {
   with_server(() => {
-    (editor, ann) = (set_up_editor(), join_as(:contributor, "ann"))
+    (editor, ann) = (set_up_editor(), sign_up_as(:contributor, "ann"))
     yaku = add_entry(editor, "yaku", ["water", "river"])
     items = [
       spelling("quito", "yacu", yaku.meanings[0]),
@@ -159,7 +159,7 @@ test "a blank spelling that an earlier version saved still gets its receipt" {
 
 test "an example is shown everywhere in the words that were sent" {
   with_server(() => {
-    (editor, ann) = (set_up_editor(), join_as(:contributor, "ann"))
+    (editor, ann) = (set_up_editor(), sign_up_as(:contributor, "ann"))
     yaku = add_entry(editor, "yaku", ["water"])
     (sentence, translation) = ("Ch’uya  YAKUTA upyan\u{303}i. ", `I drink "clear" <water>.`)
     content = json.object()

@@ -2,8 +2,8 @@ import json
 import tasks
 import server/scenarios { TestClient, anonymous }
 import ./helpers {
-  add_entry, column, example, fetch_edition, join_as, merged, printed, reference, send,
-  set_up_editor, sign_up, contribute, meaning_of, plain_dictionary, spelling, split_into, joined,
+  add_entry, column, contribute, example, fetch_edition, meaning_of, merged, plain_dictionary,
+  printed, reference, send, set_up_editor, sign_up, sign_up_as, spelling, split_into, try_join,
   with_server,
 }
 import ./state { Reference, Spelling }
@@ -213,7 +213,7 @@ test "an edition that's read during a join has all the old numbers or all the ne
     _ = send(editor, [reference(yaku.meanings[0], unu.meanings[0])])
     _ = simulate(only: [], () => tasks.map_index(3, i => {
       if i == 0 {
-        expect joined(editor, unu.id, yaku.id).status() == 200
+        expect try_join(editor, unu.id, yaku.id).status() == 200
       } else {
         lines = printed("cusco")
         expect lines == ["unu 1. b", "yaku 1. a see unu 1"]
@@ -225,7 +225,7 @@ test "an edition that's read during a join has all the old numbers or all the ne
 
 test "two contributors' equal examples are both shown, and their equal spellings once" {
   with_server(() => {
-    (editor, ann) = (set_up_editor(), join_as(:contributor, "ann"))
+    (editor, ann) = (set_up_editor(), sign_up_as(:contributor, "ann"))
     water = add_entry(editor, "yaku", ["water"]).meanings[0]
     for author in [editor, ann] {
       expect send(author, [example("a", water), spelling("quito", "yacu", water)]).status() == 200

@@ -2,9 +2,9 @@
 import tasks
 import server/scenarios { Reply, TestClient, anonymous }
 import ./helpers {
-  add_entry, example, expect_conflict, fetch_edition, fill, join_as, place_on, reference, send,
-  set_up_editor, with_server, joined, transferred, merged, split_into, glosses, waiting_count,
-  split_keeping, try_keeping, waiting_keys, printed,
+  add_entry, example, expect_conflict, fetch_edition, fill, glosses, merged, place_on, printed,
+  reference, send, set_up_editor, sign_up_as, split_into, split_keeping, try_join, try_keeping,
+  try_transfer, waiting_count, waiting_keys, with_server,
 }
 
 with scenarios
@@ -101,15 +101,15 @@ test "a join or a transfer needs room for the contributions that come with it" {
     (sea, lake) = (qucha.meanings[0], qucha.meanings[1])
     _ = send(editor, [example("a", sea), example("b", sea), example("c", lake)])
     was = fetch_edition("quito")
-    expect_conflict(joined(editor, qucha.id, yaku.id), "entry_full")
-    expect_conflict(transferred(editor, qucha.id, [sea], yaku.id), "entry_full")
+    expect_conflict(try_join(editor, qucha.id, yaku.id), "entry_full")
+    expect_conflict(try_transfer(editor, qucha.id, [sea], yaku.id), "entry_full")
     expect fetch_edition("quito") == was
 
-    expect transferred(editor, qucha.id, [lake], yaku.id).status() == 200
+    expect try_transfer(editor, qucha.id, [lake], yaku.id).status() == 200
     expect_no_room_at(send(editor, [example("d", lake)]), 0)
 
     // What leaves gives its room back.
-    expect transferred(editor, yaku.id, [lake], qucha.id).status() == 200
+    expect try_transfer(editor, yaku.id, [lake], qucha.id).status() == 200
     expect send(editor, [example("d", lake), example("e", yaku.meanings[0])]).status() == 200
   })
 }
@@ -121,13 +121,13 @@ test "what waits takes room in a join but not in a transfer, and a choice elsewh
     (yaku, qucha) = (entry_of(water), entry_of(lake))
     id = send(editor, [example("a", lake)]).text_at("contributions.0.id")
     parts = split_into(editor, lake, ["pond", "pool"])
-    expect transferred(editor, qucha, parts, yaku).status() == 200
+    expect try_transfer(editor, qucha, parts, yaku).status() == 200
     expect_conflict(editor.post("/contributions/{id}/choice", place_on(parts[0])), "entry_full")
-    expect_conflict(joined(editor, qucha, yaku), "entry_full")
+    expect_conflict(try_join(editor, qucha, yaku), "entry_full")
     expect waiting_count(qucha) == 1
 
     expect editor.post("/contributions/{id}/rejection", "").status() == 200
-    expect joined(editor, qucha, yaku).status() == 200
+    expect try_join(editor, qucha, yaku).status() == 200
   })
 }
 
@@ -145,14 +145,14 @@ test "retired meanings count toward the 1,000 of the entry that they belong to" 
     // There's no room for this example either, but `too_many` comes first.
     fill(editor, yaku.meanings[9], 5_000)
     expect send(editor, [example("a", both)]).status() == 200
-    expect_conflict(transferred(editor, qucha.id, [both], yaku.id), "too_many")
-    expect_conflict(joined(editor, qucha.id, yaku.id), "too_many")
-    expect transferred(editor, qucha.id, [lake], yaku.id).status() == 200
-    expect transferred(editor, qucha.id, [pond], yaku.id).status() == 200
+    expect_conflict(try_transfer(editor, qucha.id, [both], yaku.id), "too_many")
+    expect_conflict(try_join(editor, qucha.id, yaku.id), "too_many")
+    expect try_transfer(editor, qucha.id, [lake], yaku.id).status() == 200
+    expect try_transfer(editor, qucha.id, [pond], yaku.id).status() == 200
     expect_conflict(editor.post("/entries/{yaku.id}/meanings", `{"gloss":"a"}`), "too_many")
 
     // What leaves gives its room back.
-    expect transferred(editor, yaku.id, [yaku.meanings[10]], qucha.id).status() == 200
+    expect try_transfer(editor, yaku.id, [yaku.meanings[10]], qucha.id).status() == 200
     expect editor.post("/entries/{yaku.id}/meanings", `{"gloss":"a"}`).status() == 201
     expect glosses(qucha.id) == ["both", "a"]
   })
@@ -211,7 +211,7 @@ test "an upload is saved if it fits, and otherwise names the item that's one too
   set_time_limit(120s)
   with_server(() => {
     Case { editor, water, lake } = yaku_with(4_998)
-    fill(join_as(:contributor, "ann"), lake, 4_998)
+    fill(sign_up_as(:contributor, "ann"), lake, 4_998)
     var saved = Set<Item>()
     for items in uploads {
       reply = send(editor, items.map(item => {

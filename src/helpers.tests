@@ -1,4 +1,7 @@
 // Steps that the scenes share. They run the real server on a simulated network, disk and clock.
+//
+// A step that returns a `Reply`, as each `try_` one does, leaves its status for the test to judge.
+// The others expect success.
 import json
 import server/scenarios { Reply, TestClient, anonymous, as_user }
 import ./access { Role }
@@ -24,7 +27,7 @@ pub fn sign_in_as(name: Str) -> TestClient {
 }
 
 // Signs someone up, and has the admin give them a role.
-pub fn join_as(role: Role, name: Str) -> TestClient {
+pub fn sign_up_as(role: Role, name: Str) -> TestClient {
   member = anonymous().post("/join", login(name))
   body = json.object().put("role", role.name).finish()
   expect sign_in_as("admin").put("/members/{member.text_at("id")}/role", body).status() == 204
@@ -33,7 +36,7 @@ pub fn join_as(role: Role, name: Str) -> TestClient {
 
 // Returns an editor, who has added the regions cusco and quito.
 pub fn set_up_editor() -> TestClient {
-  editor = join_as(:editor, "eva")
+  editor = sign_up_as(:editor, "eva")
   expect editor.put("/regions/cusco", `{"name":"Cusco"}`).status() == 200
   expect editor.put("/regions/quito", `{"name":"Quito"}`).status() == 200
   editor
@@ -99,12 +102,12 @@ pub fn merged(editor: TestClient, entry: Str, meanings: [Text], gloss: Str) -> T
   editor.get("/meanings/{meanings[0]}").text_at("home.id")
 }
 
-pub fn transferred(editor: TestClient, from: Str, meanings: [Text], into: Str) -> Reply {
+pub fn try_transfer(editor: TestClient, from: Str, meanings: [Text], into: Str) -> Reply {
   body = json.object().put("meanings", meanings).put("into", into).finish()
   editor.post("/entries/{from}/transfer", body)
 }
 
-pub fn joined(editor: TestClient, from: Str, into: Str) -> Reply {
+pub fn try_join(editor: TestClient, from: Str, into: Str) -> Reply {
   editor.post("/entries/{from}/join", json.object().put("into", into).finish())
 }
 

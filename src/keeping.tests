@@ -1,9 +1,10 @@
 import tasks
 import server/scenarios { TestClient, anonymous, kill, start }
 import ./helpers {
-  add_entry, column, example, expect_conflict, fetch_edition, join_as, joined, merged, place_on,
-  printed, reference, send, set_up_editor, spelling, split_into, split_keeping, transferred,
-  try_keeping, waiting_count, waiting_keys, with_server, contribute, meaning_of, plain_dictionary,
+  add_entry, column, contribute, example, expect_conflict, fetch_edition, meaning_of, merged,
+  place_on, plain_dictionary, printed, reference, send, set_up_editor, sign_up_as, spelling,
+  split_into, split_keeping, try_join, try_keeping, try_transfer, waiting_count, waiting_keys,
+  with_server,
 }
 import ./state { Contribution, Reference, Region, Spelling }
 
@@ -87,7 +88,7 @@ test "a part keeps what came by a join and a merge" {
     qocha = add_entry(editor, "qocha", ["lagoon"])
     all = qucha.meanings + qocha.meanings
     _ = give(editor, [example("a", all[0]), example("b", all[1]), example("c", all[2])])
-    expect joined(editor, qocha.id, qucha.id).status() == 200
+    expect try_join(editor, qocha.id, qucha.id).status() == 200
     water = merged(editor, qucha.id, all, "water")
     _ = split_keeping(editor, water, ["salt water", "fresh water"], 0)
     expect printed("quito") == ["qucha 1. salt water <a> <b> <c>", "qucha 2. fresh water"]
@@ -104,7 +105,7 @@ test "a part keeps what came by a choice or a move, in the entry that the meanin
     lake = split_into(editor, qucha.meanings[0], ["sea", "lake"])[1]
     expect editor.post("/contributions/{ids[0]}/choice", place_on(lake)).status() == 200
     expect editor.post("/contributions/{ids[1]}/move", place_on(lake)).status() == 200
-    expect transferred(editor, qucha.id, [lake], yaku.id).status() == 200
+    expect try_transfer(editor, qucha.id, [lake], yaku.id).status() == 200
     _ = split_keeping(editor, lake, ["tarn", "pond"], 0)
     expect printed("quito")
       == ["qucha 1. sea", "yaku 1. water", "yaku 2. tarn <a> <b>", "yaku 3. pond"]
@@ -238,7 +239,7 @@ test "a wrong keeps changes nothing, and false is the same as leaving it out" {
       expect editor.post(path, body).status() == 400
     }
 
-    expect try_keeping(join_as(:contributor, "ann"), lake, ["a", "b"], 0).status() == 403
+    expect try_keeping(sign_up_as(:contributor, "ann"), lake, ["a", "b"], 0).status() == 403
     expect try_keeping(editor, "nothing", ["a", "b"], 0).status() == 404
     expect fetch_edition("quito") == was and printed("quito") == ["qucha 1. lake <a>"]
 
@@ -294,7 +295,7 @@ test "when both ends of a cross-reference are split at once, each part keeps its
 
 test "when two splits and an upload come at once, one part keeps just what was there before it" {
   with_server(() => {
-    (editor, ann) = (set_up_editor(), join_as(:contributor, "ann"))
+    (editor, ann) = (set_up_editor(), sign_up_as(:contributor, "ann"))
     lake = add_entry(editor, "qucha", ["lake"]).meanings[0]
     _ = give(editor, [example("a", lake)])
     replies = simulate(only: [], () => tasks.map_index(3, i => {

@@ -4,14 +4,14 @@ import server/access_test { Customer }
 import server/request_search
 import server/scenarios { anonymous, as_user }
 import ./helpers {
-  add_entry, column, example, send, join_as, joined, merged, place_on, reference, sign_in_as,
-  sign_up, spelling, split_into, split_keeping, transferred, with_server,
+  add_entry, column, example, merged, place_on, reference, send, sign_in_as, sign_up, sign_up_as,
+  spelling, split_into, split_keeping, try_join, try_transfer, with_server,
 }
 
 // The two tests below find each route by themselves, and copy the requests that are sent here.
 fn set_up_team(name: Str) -> Customer {
-  (admin, editor) = (sign_in_as("admin"), join_as(:editor, "{name}-editor"))
-  contributor = join_as(:contributor, "{name}-contributor")
+  (admin, editor) = (sign_in_as("admin"), sign_up_as(:editor, "{name}-editor"))
+  contributor = sign_up_as(:contributor, "{name}-contributor")
   same = json.object().put("old_password", "{name} password").put("new_password", "{name} password")
   reader = as_user(name).with_login(sign_up(name).put("/password", same.finish()))
   spare = json.object().put("name", "{name}-spare").put("password", "forgotten one").finish()
@@ -41,10 +41,10 @@ fn set_up_team(name: Str) -> Customer {
   expect editor.put("/entries/{yaku.id}/order", renumbering).status() == 200
   _ = split_keeping(editor, order[1], ["stream", "flood"], 0)
   unu = add_entry(editor, "unu", ["drink", "tear", "broth"])
-  expect transferred(editor, unu.id, unu.meanings[..2], yaku.id).status() == 200
+  expect try_transfer(editor, unu.id, unu.meanings[..2], yaku.id).status() == 200
   to_new = json.object().put("meanings", [parts[0]]).put("headword", "para").finish()
   expect editor.post("/entries/{yaku.id}/transfer", to_new).status() == 201
-  expect joined(editor, unu.id, yaku.id).status() == 200
+  expect try_join(editor, unu.id, yaku.id).status() == 200
   expect reader.get("/editions/cusco").status() == 200
   Customer {
     people: [admin, editor, contributor, reader],

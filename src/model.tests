@@ -4,7 +4,7 @@ import json
 import server/scenarios { Reply, TestClient, kill, start }
 import ./helpers {
   add_entry, column, example, expect_conflict, fetch_edition, merged, printed, reference, send,
-  set_up_editor, joined, transferred, waiting_count, spelling, split_into, split_keeping,
+  set_up_editor, spelling, split_into, split_keeping, try_join, try_transfer, waiting_count,
   with_server,
 }
 
@@ -270,7 +270,7 @@ fn Model.take_step(edit self, editor: TestClient, step: Step, name: Str) {
       (from, into) = (first.entry, Int(to) % @entries.size)
       var ids: List<Text> = [first.id]
       ids.push_unique(pick(@entries[from].order, m))
-      reply = transferred(editor, @entries[from].id, ids, @entries[into].id)
+      reply = try_transfer(editor, @entries[from].id, ids, @entries[into].id)
       if from == into {
         expect reply.status() == 400
       } else if @entries[into].became is not none {
@@ -290,7 +290,7 @@ fn Model.take_step(edit self, editor: TestClient, step: Step, name: Str) {
     }
     :join(n, m) => {
       (from, into) = (Int(n) % @entries.size, Int(m) % @entries.size)
-      reply = joined(editor, @entries[from].id, @entries[into].id)
+      reply = try_join(editor, @entries[from].id, @entries[into].id)
       if from == into {
         expect reply.status() == 400
       } else if @entries[from].became is not none or @entries[into].became is not none {

@@ -4,7 +4,7 @@ import server/scenarios { Reply, TestClient, anonymous }
 import ./entry_view
 import ./helpers {
   add_entry, column, contribute, meaning_of, plain_dictionary, example, expect_conflict, merged,
-  join_as, place_on, printed, reference, send, set_up_editor, split_into, with_server,
+  sign_up_as, place_on, printed, reference, send, set_up_editor, split_into, with_server,
 }
 import ./state { Reference }
 
@@ -160,7 +160,8 @@ test "a cross-reference whose target was split is in the waiting list of both it
 test "a cross-reference takes an editor and two meanings, and nothing else has a target" {
   with_server(() => {
     case = waiting_example()
-    expect send(join_as(:contributor, "ann"), [reference(case.sap, case.parts[0])]).status() == 403
+    expect send(sign_up_as(:contributor, "ann"), [reference(case.sap, case.parts[0])]).status()
+      == 403
     expect send(case.editor, [reference(case.sap, case.sap)]).status() == 400
     expect send(case.editor, [reference(case.sap, "nothing")]).status() == 400
     for action in ["choice", "move"] {

@@ -2,8 +2,8 @@ import json
 import tasks
 import server/scenarios { TestClient, anonymous, kill, start }
 import ./helpers {
-  add_entry, column, example, expect_conflict, fetch_edition, glosses, headwords, join_as, joined,
-  spelling, merged, place_on, printed, reference, send, set_up_editor, split_into, transferred,
+  add_entry, column, example, expect_conflict, fetch_edition, glosses, headwords, merged, place_on,
+  printed, reference, send, set_up_editor, sign_up_as, spelling, split_into, try_join, try_transfer,
   waiting_count, waiting_keys, with_server,
 }
 
@@ -27,7 +27,7 @@ test "a meaning goes to a new entry and back, and cross-references follow it" {
       "chaki 1. foot see chaka(2) 1",
     ]
 
-    expect transferred(editor, second.text_at("id"), [thigh], chaka.id).status() == 200
+    expect try_transfer(editor, second.text_at("id"), [thigh], chaka.id).status() == 200
     expect printed("quito") == [
       "chaka 1. bridge see chaka 2",
       "chaka 2. crossbeam",
@@ -45,7 +45,7 @@ test "a retired meaning belongs to its home's entry, and stays where it lost its
     qucha = add_entry(editor, "qucha", ["sea", "ocean"])
     (yaku, sea) = (add_entry(editor, "yaku", ["water"]), qucha.meanings[0])
     both = merged(editor, qucha.id, qucha.meanings, "salt water")
-    expect transferred(editor, qucha.id, [both], yaku.id).status() == 200
+    expect try_transfer(editor, qucha.id, [both], yaku.id).status() == 200
     expect headwords() == ["yaku"]
 
     expect send(editor, [example("late", sea)]).text_at("contributions.0.status") == "attached"
@@ -56,7 +56,7 @@ test "a retired meaning belongs to its home's entry, and stays where it lost its
     expect editor.get("/contributions").text_at("contributions.0.status") == "waiting"
     expect waiting_count(yaku.id) == 1 and waiting_count(qucha.id) == 0
 
-    expect transferred(editor, yaku.id, parts, qucha.id).status() == 200
+    expect try_transfer(editor, yaku.id, parts, qucha.id).status() == 200
     expect headwords() == ["qucha", "yaku"]
     expect anonymous().get("/meanings/{sea}").text_at("entry") == yaku.id
     expect waiting_count(yaku.id) == 1 and waiting_count(qucha.id) == 0
@@ -72,25 +72,25 @@ test "a transfer or a join that's refused changes nothing" {
     expect editor.delete("/meanings/{pond}").status() == 200
     was = fetch_edition("quito")
 
-    expect transferred(join_as(:contributor, "ann"), qucha.id, [sea], yaku.id).status() == 403
-    expect transferred(editor, qucha.id, [], yaku.id).status() == 400
-    expect transferred(editor, qucha.id, [sea, sea], yaku.id).status() == 400
-    expect transferred(editor, qucha.id, [sea], qucha.id).status() == 400
-    expect transferred(editor, "nothing", [sea], yaku.id).status() == 404
-    expect_conflict(transferred(editor, qucha.id, [sea, pond], yaku.id), "retired")
+    expect try_transfer(sign_up_as(:contributor, "ann"), qucha.id, [sea], yaku.id).status() == 403
+    expect try_transfer(editor, qucha.id, [], yaku.id).status() == 400
+    expect try_transfer(editor, qucha.id, [sea, sea], yaku.id).status() == 400
+    expect try_transfer(editor, qucha.id, [sea], qucha.id).status() == 400
+    expect try_transfer(editor, "nothing", [sea], yaku.id).status() == 404
+    expect_conflict(try_transfer(editor, qucha.id, [sea, pond], yaku.id), "retired")
     for (ids, into, code) in [
       ([sea, yaku.meanings[0]], yaku.id, "other_entry"),
       ([pond, "nothing"], yaku.id, "unknown_meaning"),
       ([sea, lake], "nothing", "unknown_entry"),
     ] {
-      refused = transferred(editor, qucha.id, ids, into)
+      refused = try_transfer(editor, qucha.id, ids, into)
       expect refused.status() == 400 and refused.text_at("error") == code
     }
 
-    expect joined(join_as(:contributor, "bo"), qucha.id, yaku.id).status() == 403
-    expect joined(editor, qucha.id, qucha.id).status() == 400
-    expect joined(editor, qucha.id, "nothing").text_at("error") == "unknown_entry"
-    expect joined(editor, "nothing", yaku.id).status() == 404
+    expect try_join(sign_up_as(:contributor, "bo"), qucha.id, yaku.id).status() == 403
+    expect try_join(editor, qucha.id, qucha.id).status() == 400
+    expect try_join(editor, qucha.id, "nothing").text_at("error") == "unknown_entry"
+    expect try_join(editor, "nothing", yaku.id).status() == 404
 
     path = "/entries/{qucha.id}/transfer"
     for body in [
@@ -105,7 +105,7 @@ test "a transfer or a join that's refused changes nothing" {
     expect_conflict(editor.post(path, to_new), "retired")
     expect glosses(qucha.id) == ["sea", "lake"] and fetch_edition("quito") == was
 
-    received = transferred(editor, qucha.id, [lake, sea], yaku.id)
+    received = try_transfer(editor, qucha.id, [lake, sea], yaku.id)
     expect column(received, "meanings", "gloss") == ["water", "lake", "sea"]
     expect fetch_edition("quito").revision == was.revision + 1
   })
@@ -121,7 +121,7 @@ test "a cross-reference whose ends were merged, and a rejected example, go with 
     expect editor.post("{path}/rejection", "").status() == 200
     both = merged(editor, qucha.id, qucha.meanings, "both")
 
-    received = transferred(editor, qucha.id, [both], yaku.id)
+    received = try_transfer(editor, qucha.id, [both], yaku.id)
     expect received.text_at("meanings.1.references.0.target.entry") == yaku.id
     own = editor.get("/contributions")
     expect column(own, "contributions", "status") == ["attached", "rejected"]
@@ -148,7 +148,7 @@ test "what waits still waits, with its candidates in whichever entries" {
     qucha = add_entry(editor, "qucha", ["body of water"])
     first = send(editor, [example("first", qucha.meanings[0])]).text_at("contributions.0.id")
     lake = split_into(editor, qucha.meanings[0], ["sea", "lake"])[1]
-    expect transferred(editor, qucha.id, [lake], yaku.id).status() == 200
+    expect try_transfer(editor, qucha.id, [lake], yaku.id).status() == 200
     expect candidates(editor) == ["yaku 2. lake", "qucha 1. sea"]
     expect waiting_count(qucha.id) == 1 and waiting_count(yaku.id) == 0
     for query in ["", "?entry={qucha.id}", "?entry={yaku.id}"] {
@@ -160,7 +160,7 @@ test "what waits still waits, with its candidates in whichever entries" {
     expect editor.post("/contributions/{first}/choice", place_on(lake)).status() == 200
     expect printed("quito") == ["qucha 1. sea", "yaku 1. water", "yaku 2. lake <first>"]
 
-    expect joined(editor, qucha.id, yaku.id).int_at("waiting") == 1
+    expect try_join(editor, qucha.id, yaku.id).int_at("waiting") == 1
     expect candidates(editor) == ["yaku 2. lake", "yaku 3. sea"]
     expect waiting_keys(editor, "?entry={qucha.id}") == ["second"]
   })
@@ -173,10 +173,10 @@ test "a waiting target is listed wherever its parts go, through more merges and 
     (mayu, unu) = (add_entry(editor, "mayu", ["river"]), add_entry(editor, "unu", ["drink"]))
     id = send(editor, [reference(unu.meanings[0], qucha.meanings[0])]).text_at("contributions.0.id")
     parts = split_into(editor, merged(editor, qucha.id, qucha.meanings, "ab"), ["sea", "lake"])
-    expect transferred(editor, qucha.id, parts, mayu.id).status() == 200
+    expect try_transfer(editor, qucha.id, parts, mayu.id).status() == 200
     flow = merged(editor, mayu.id, [mayu.meanings[0], parts[1]], "flow")
     smaller = split_into(editor, flow, ["brook", "stream"])
-    expect transferred(editor, mayu.id, smaller.reversed(), yaku.id).status() == 200
+    expect try_transfer(editor, mayu.id, smaller.reversed(), yaku.id).status() == 200
     expect candidates(editor, "target") == ["yaku 2. stream", "yaku 3. brook", "mayu 1. sea"]
 
     is_listed_in = [yaku, qucha, mayu, unu].map(it => waiting_keys(editor, "?entry={it.id}").size)
@@ -200,7 +200,7 @@ test "a joined entry's meanings keep their ids and contributions, through any nu
     sent = send(editor, [example("a", lagoon), reference(water, qocha.meanings[1])])
     earlier = fetch_edition("quito").revision
 
-    page = joined(editor, qocha.id, qucha.id)
+    page = try_join(editor, qocha.id, qucha.id)
     expect page.status() == 200 and page.text_at("id") == qucha.id
     expect column(page, "meanings", "id") == qucha.meanings + qocha.meanings
     expect fetch_edition("quito").revision == earlier + 1
@@ -222,13 +222,13 @@ test "a joined entry's meanings keep their ids and contributions, through any nu
     }
 
     kucha = add_entry(editor, "kucha", ["pool"])
-    expect joined(editor, qucha.id, kucha.id).status() == 200
+    expect try_join(editor, qucha.id, kucha.id).status() == 200
     expect anonymous().get("/entries/{qocha.id}").text_at("id") == kucha.id
     expect glosses(qocha.id) == ["pool", "sea", "both", "pond"]
     expect_conflict(editor.patch("/entries/{qocha.id}", `{"headword":"qhocha"}`), "retired")
-    expect_conflict(joined(editor, qocha.id, yaku.id), "retired")
-    expect_conflict(joined(editor, kucha.id, qocha.id), "retired")
-    expect_conflict(transferred(editor, yaku.id, [water], qucha.id), "retired")
+    expect_conflict(try_join(editor, qocha.id, yaku.id), "retired")
+    expect_conflict(try_join(editor, kucha.id, qocha.id), "retired")
+    expect_conflict(try_transfer(editor, yaku.id, [water], qucha.id), "retired")
 
     again = send(editor, [example("a", lagoon)])
     expect again.json_at("contributions.0") == sent.json_at("contributions.0")
@@ -240,18 +240,18 @@ test "a joined entry takes no edit, while one that was only emptied comes back" 
   with_server(() => {
     editor = set_up_editor()
     (qucha, qocha) = (add_entry(editor, "qucha", ["sea"]), add_entry(editor, "qocha", ["a", "b"]))
-    expect transferred(editor, qucha.id, qucha.meanings, qocha.id).status() == 200
+    expect try_transfer(editor, qucha.id, qucha.meanings, qocha.id).status() == 200
     expect headwords() == ["qocha"]
     expect editor.post("/entries/{qucha.id}/meanings", `{"gloss":"lake"}`).status() == 201
     expect headwords() == ["qucha", "qocha"]  // The alphabet has no o.
 
-    expect joined(editor, qocha.id, qucha.id).status() == 200
+    expect try_join(editor, qocha.id, qucha.id).status() == 200
     path = "/entries/{qocha.id}"
     both = json.object().put("meanings", qocha.meanings).put("gloss", "ab").finish()
     expect_conflict(editor.post("{path}/meanings", `{"gloss":"c"}`), "retired")
     expect_conflict(editor.post("{path}/merge", both), "retired")
     expect_conflict(editor.put("{path}/order", `{"meanings":[]}`), "retired")
-    expect_conflict(transferred(editor, qocha.id, qocha.meanings, qucha.id), "retired")
+    expect_conflict(try_transfer(editor, qocha.id, qocha.meanings, qucha.id), "retired")
     expect headwords() == ["qucha"] and glosses(qucha.id) == ["lake", "a", "b", "sea"]
   })
 }
@@ -268,7 +268,7 @@ test "each region heads a joined entry by its own spelling" {
       spelling("cusco", "qhocha", pond),
     ])
 
-    expect joined(editor, qocha.id, qucha.id).status() == 200
+    expect try_join(editor, qocha.id, qucha.id).status() == 200
     expect printed("quito") == ["kucha 1. pond [kucha]", "yaku 1. water see kucha 1"]
     expect printed("cusco")
       == ["qhocha 1. sea", "qhocha 2. pond [qhocha]", "yaku 1. water see qhocha 2"]
@@ -281,7 +281,7 @@ test "when two entries are joined into each other at once, one join stands" {
     editor = set_up_editor()
     pair = [add_entry(editor, "qucha", ["sea"]), add_entry(editor, "qocha", ["pond"])]
     statuses = simulate(only: [], () => {
-      tasks.map_index(2, i => joined(editor, pair[i].id, pair[1 - i].id).status())
+      tasks.map_index(2, i => try_join(editor, pair[i].id, pair[1 - i].id).status())
     })
 
     expect statuses.sorted() == [200, 409]
@@ -300,7 +300,7 @@ test "a meaning that's sent to two entries at once ends up in one, with what's u
         return send(editor, [example("a", qucha.meanings[0])]).status()
       }
 
-      transferred(editor, qucha.id, qucha.meanings, others[i].id).status()
+      try_transfer(editor, qucha.id, qucha.meanings, others[i].id).status()
     }))
 
     if statuses == [200, 400, 200] {
