@@ -3,7 +3,8 @@ import tasks
 import server/scenarios { Reply, TestClient, anonymous, as_user, kill, start }
 import ./access { Role }
 import ./helpers {
-  add_entry, example, sign_up_as, printed, send, set_up_editor, sign_in_as, sign_up, with_server,
+  add_entry, example, expect_refusal, printed, send, set_up_editor, sign_in_as, sign_up, sign_up_as,
+  with_server,
 }
 
 with scenarios
@@ -66,10 +67,6 @@ fn try_change(member: TestClient, from: Str, to: Str) -> Reply {
 
 // The status of a request that any member may make.
 fn status_for(member: TestClient) -> Int { member.get("/contributions").status() }
-
-fn expect_refusal(reply: Reply, status: Int, code: Str) {
-  expect reply.status() == status and reply.text_at("error") == code
-}
 
 test "a member changes their password, which ends the old one and all their earlier tokens" {
   with_server(() => {

@@ -1,5 +1,5 @@
 import server/scenarios { anonymous, kill, start }
-import ./helpers { sign_up_as, with_server }
+import ./helpers { expect_bad_field, sign_up_as, with_server }
 
 with scenarios
 
@@ -10,7 +10,7 @@ test "an editor replaces the alphabet, unless the new one has a letter twice" {
     expect editor.put("/alphabet", `{"letters":["A","ts","t"]}`).status() == 200
 
     refused = editor.put("/alphabet", `{"letters":["q'","a","Q’"]}`)
-    expect refused.status() == 400 and refused.text_at("field") == "letters[2]"
+    expect_bad_field(refused, "letters[2]")
 
     kill()
     start([])

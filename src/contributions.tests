@@ -2,8 +2,8 @@ import tasks
 import server/saved_state
 import server/scenarios { anonymous, day, kill, start, wait }
 import ./helpers {
-  add_entry, column, contribute, meaning_of, plain_dictionary, example, sign_up_as, merged, send,
-  set_up_editor, sign_in_as, spelling, split_into, with_server,
+  add_entry, column, contribute, example, expect_bad_field, meaning_of, merged, plain_dictionary,
+  send, set_up_editor, sign_in_as, sign_up_as, spelling, split_into, with_server,
 }
 import ./state { Spelling }
 
@@ -68,7 +68,7 @@ test "an upload with a bad item saves nothing, and says which it is" {
     good = example("a", yaku.meanings[0])
     for bad in [example("b", "nothing"), example("b", yaku.meanings[0], "lima")] {
       refused = send(editor, [good, bad])
-      expect refused.status() == 400 and refused.text_at("field") == "contributions[1]"
+      expect_bad_field(refused, "contributions[1]")
     }
 
     expect sentences(yaku.id, 0).is_empty()

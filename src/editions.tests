@@ -2,9 +2,9 @@ import json
 import tasks
 import server/scenarios { TestClient, anonymous }
 import ./helpers {
-  add_entry, column, contribute, example, fetch_edition, meaning_of, merged, plain_dictionary,
-  printed, reference, send, set_up_editor, sign_up, sign_up_as, spelling, split_into, try_join,
-  with_server,
+  add_entry, column, contribute, example, fetch_edition, headwords, meaning_of, merged,
+  plain_dictionary, printed, reference, send, set_up_editor, sign_up, sign_up_as, spelling,
+  split_into, try_join, with_server,
 }
 import ./state { Reference, Spelling }
 
@@ -127,7 +127,7 @@ test "a reader looks up the headword that their edition shows" {
     expect printed("cusco?starts_with=ku") == ["kucha 1. corner"]
     expect fetch_edition("quito?starts_with=") == fetch_edition("quito")
     expect anonymous().get("/editions/lima?starts_with=ku").status() == 404
-    expect column(anonymous().get("/entries?starts_with=qu"), "entries", "headword") == ["qucha"]
+    expect headwords("?starts_with=qu") == ["qucha"]
   })
 }
 

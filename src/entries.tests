@@ -1,11 +1,7 @@
 import server/scenarios { anonymous, kill, start }
-import ./helpers { add_entry, column, set_up_editor, with_server }
+import ./helpers { add_entry, column, headwords, set_up_editor, with_server }
 
 with scenarios
-
-fn listed(query: Str) -> List<Text> {
-  column(anonymous().get("/entries{query}"), "entries", "headword")
-}
 
 test "an entry is added, extended and reworded, and survives a crash" {
   with_server(() => {
@@ -31,13 +27,13 @@ test "entries are listed by the alphabet as it is now" {
   with_server(() => {
     editor = set_up_editor()
     for word in ["llama", "ch'aki", "Chuqllu", "luqt'u"] { _ = add_entry(editor, word, ["a"]) }
-    expect listed("") == ["Chuqllu", "ch'aki", "luqt'u", "llama"]
-    expect listed("?offset=1&limit=2") == ["ch'aki", "luqt'u"]
-    expect listed("?offset=9").is_empty()
-    expect listed("?starts_with=cH") == ["Chuqllu", "ch'aki"]
+    expect headwords() == ["Chuqllu", "ch'aki", "luqt'u", "llama"]
+    expect headwords("?offset=1&limit=2") == ["ch'aki", "luqt'u"]
+    expect headwords("?offset=9").is_empty()
+    expect headwords("?starts_with=cH") == ["Chuqllu", "ch'aki"]
 
     expect editor.put("/alphabet", `{"letters":["l","u","c","h"]}`).status() == 200
-    expect listed("") == ["llama", "luqt'u", "Chuqllu", "ch'aki"]
+    expect headwords() == ["llama", "luqt'u", "Chuqllu", "ch'aki"]
   })
 }
 
@@ -52,7 +48,7 @@ test "a bad entry saves nothing" {
       expect editor.post("/entries", body).status() == 400
     }
 
-    expect listed("").is_empty()
+    expect headwords().is_empty()
     expect anonymous().get("/entries/nothing").status() == 404
     expect editor.post("/entries/nothing/meanings", `{"gloss":"a"}`).status() == 404
   })

@@ -2,9 +2,9 @@
 import tasks
 import server/scenarios { Reply, TestClient, anonymous }
 import ./helpers {
-  add_entry, example, expect_conflict, fetch_edition, fill, glosses, merged, place_on, printed,
-  reference, send, set_up_editor, sign_up_as, split_into, split_keeping, try_join, try_keeping,
-  try_transfer, waiting_count, waiting_keys, with_server,
+  add_entry, example, expect_bad_field, expect_refusal, fetch_edition, fill, glosses, merged,
+  place_on, printed, reference, send, set_up_editor, sign_up_as, split_into, split_keeping,
+  try_join, try_keeping, try_transfer, waiting_count, waiting_keys, with_server,
 }
 
 with scenarios
@@ -25,7 +25,7 @@ fn example_counts() -> List<Int> {
 }
 
 fn expect_no_room_at(reply: Reply, at: Int) {
-  expect_conflict(reply, "entry_full")
+  expect_refusal(reply, 409, "entry_full")
   expect reply.text_at("field") == "contributions[{at}]"
 }
 
@@ -40,7 +40,7 @@ test "an upload names its first item that doesn't fit, and a move that doesn't f
     saved = send(editor, items[..3])
     expect saved.status() == 200
     move = "/contributions/{saved.text_at("contributions.0.id")}/move"
-    expect_conflict(editor.post(move, place_on(water)), "entry_full")
+    expect_refusal(editor.post(move, place_on(water)), 409, "entry_full")
     expect example_counts() == [1, 5_000]
   })
 }
@@ -50,7 +50,7 @@ test "a bad item is refused before a full entry is, wherever it comes in the upl
   with_server(() => {
     Case { editor, water, .. } = yaku_with(5_000)
     refused = send(editor, [example("a", water), example("b", "nothing")])
-    expect refused.status() == 400 and refused.text_at("field") == "contributions[1]"
+    expect_bad_field(refused, "contributions[1]")
   })
 }
 
@@ -59,7 +59,7 @@ test "a move that doesn't fit is refused for that, even if it points a cross-ref
   with_server(() => {
     Case { editor, water, lake } = yaku_with(5_000)
     id = send(editor, [reference(lake, water)]).text_at("contributions.0.id")
-    expect_conflict(editor.post("/contributions/{id}/move", place_on(water)), "entry_full")
+    expect_refusal(editor.post("/contributions/{id}/move", place_on(water)), 409, "entry_full")
   })
 }
 
@@ -71,7 +71,7 @@ test "a full entry's contributions can be moved within it, and a rejected one ta
     expect editor.post("{path}/move", place_on(water)).status() == 200
     expect editor.post("{path}/rejection", "").status() == 200
     expect send(editor, [example("a", water), example("0", water)]).status() == 200
-    expect_conflict(editor.post("{path}/move", place_on(water)), "entry_full")
+    expect_refusal(editor.post("{path}/move", place_on(water)), 409, "entry_full")
   })
 }
 
@@ -101,8 +101,8 @@ test "a join or a transfer needs room for the contributions that come with it" {
     (sea, lake) = (qucha.meanings[0], qucha.meanings[1])
     _ = send(editor, [example("a", sea), example("b", sea), example("c", lake)])
     was = fetch_edition("quito")
-    expect_conflict(try_join(editor, qucha.id, yaku.id), "entry_full")
-    expect_conflict(try_transfer(editor, qucha.id, [sea], yaku.id), "entry_full")
+    expect_refusal(try_join(editor, qucha.id, yaku.id), 409, "entry_full")
+    expect_refusal(try_transfer(editor, qucha.id, [sea], yaku.id), 409, "entry_full")
     expect fetch_edition("quito") == was
 
     expect try_transfer(editor, qucha.id, [lake], yaku.id).status() == 200
@@ -122,8 +122,8 @@ test "what waits takes room in a join but not in a transfer, and a choice elsewh
     id = send(editor, [example("a", lake)]).text_at("contributions.0.id")
     parts = split_into(editor, lake, ["pond", "pool"])
     expect try_transfer(editor, qucha, parts, yaku).status() == 200
-    expect_conflict(editor.post("/contributions/{id}/choice", place_on(parts[0])), "entry_full")
-    expect_conflict(try_join(editor, qucha, yaku), "entry_full")
+    expect_refusal(editor.post("/contributions/{id}/choice", place_on(parts[0])), 409, "entry_full")
+    expect_refusal(try_join(editor, qucha, yaku), 409, "entry_full")
     expect waiting_count(qucha) == 1
 
     expect editor.post("/contributions/{id}/rejection", "").status() == 200
@@ -145,11 +145,11 @@ test "retired meanings count toward the 1,000 of the entry that they belong to" 
     // There's no room for this example either, but `too_many` comes first.
     fill(editor, yaku.meanings[9], 5_000)
     expect send(editor, [example("a", both)]).status() == 200
-    expect_conflict(try_transfer(editor, qucha.id, [both], yaku.id), "too_many")
-    expect_conflict(try_join(editor, qucha.id, yaku.id), "too_many")
+    expect_refusal(try_transfer(editor, qucha.id, [both], yaku.id), 409, "too_many")
+    expect_refusal(try_join(editor, qucha.id, yaku.id), 409, "too_many")
     expect try_transfer(editor, qucha.id, [lake], yaku.id).status() == 200
     expect try_transfer(editor, qucha.id, [pond], yaku.id).status() == 200
-    expect_conflict(editor.post("/entries/{yaku.id}/meanings", `{"gloss":"a"}`), "too_many")
+    expect_refusal(editor.post("/entries/{yaku.id}/meanings", `{"gloss":"a"}`), 409, "too_many")
 
     // What leaves gives its room back.
     expect try_transfer(editor, yaku.id, [yaku.meanings[10]], qucha.id).status() == 200
@@ -189,9 +189,9 @@ test "a part can keep 10,000 contributions, and more can only wait" {
 
     expect send(editor, [reference(river, dew)]).status() == 200
     was = fetch_edition("quito")
-    expect_conflict(try_keeping(editor, dew, ["frost", "mist"], 1), "too_many_to_keep")
+    expect_refusal(try_keeping(editor, dew, ["frost", "mist"], 1), 409, "too_many_to_keep")
     unknown = `{"parts":[{"gloss":"a","keeps":true},{"gloss":"b","regions":["lima"]}]}`
-    expect editor.post("/meanings/{dew}/split", unknown).text_at("error") == "unknown_region"
+    expect_refusal(editor.post("/meanings/{dew}/split", unknown), 400, "unknown_region")
     expect fetch_edition("quito") == was
 
     _ = split_into(editor, dew, ["frost", "mist"])

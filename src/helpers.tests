@@ -115,13 +115,24 @@ pub fn glosses(entry: Str) -> List<Text> {
   column(anonymous().get("/entries/{entry}"), "meanings", "gloss")
 }
 
-pub fn headwords() -> List<Text> { column(anonymous().get("/entries"), "entries", "headword") }
+pub fn headwords(query: Str = "") -> List<Text> {
+  column(anonymous().get("/entries{query}"), "entries", "headword")
+}
 
 pub fn waiting_count(entry: Str) -> Int { anonymous().get("/entries/{entry}").int_at("waiting") }
 
 // The keys of what's on a waiting list.
 pub fn waiting_keys(editor: TestClient, query: Str) -> List<Text> {
   column(editor.get("/waiting{query}"), "contributions", "key")
+}
+
+// As in "yaku 2. lake". `at` is a position in the waiting list, and `end` is "meaning" or "target".
+pub fn candidates(editor: TestClient, at: Int = 0, end: Str = "meaning") -> List<Text> {
+  (list, path) = (editor.get("/waiting"), "contributions.{at}.{end}.candidates")
+  List.filled_by(list.int_at("{path}.size"), i => {
+    one = "{path}.{i}"
+    "{list.text_at("{one}.headword")} {list.int_at("{one}.number")}. {list.text_at("{one}.gloss")}"
+  })
 }
 
 fn submission(key: Str, meaning: Str, content: Str) -> Text {
@@ -155,8 +166,12 @@ pub fn fill(contributor: TestClient, meaning: Str, count: Int) {
   }
 }
 
-pub fn expect_conflict(reply: Reply, code: Str) {
-  expect reply.status() == 409 and reply.text_at("error") == code
+pub fn expect_refusal(reply: Reply, status: Int, code: Str) {
+  expect reply.status() == status and reply.text_at("error") == code
+}
+
+pub fn expect_bad_field(reply: Reply, field: Str) {
+  expect reply.status() == 400 and reply.text_at("field") == field
 }
 
 // The body of a choice or a move.

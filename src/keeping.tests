@@ -1,8 +1,8 @@
 import tasks
 import server/scenarios { TestClient, anonymous, kill, start }
 import ./helpers {
-  add_entry, column, contribute, example, expect_conflict, fetch_edition, meaning_of, merged,
-  place_on, plain_dictionary, printed, reference, send, set_up_editor, sign_up_as, spelling,
+  add_entry, candidates, column, contribute, example, expect_refusal, fetch_edition, meaning_of,
+  merged, place_on, plain_dictionary, printed, reference, send, set_up_editor, sign_up_as, spelling,
   split_into, split_keeping, try_join, try_keeping, try_transfer, waiting_count, waiting_keys,
   with_server,
 }
@@ -13,11 +13,6 @@ with scenarios
 // Returns the ids of the contributions.
 fn give(editor: TestClient, submissions: [Text]) -> List<Text> {
   column(send(editor, submissions), "contributions", "id")
-}
-
-// `end` is "meaning" or "target", and `at` is a position in the waiting list.
-fn candidates(editor: TestClient, at: Int, end: Str) -> List<Text> {
-  column(editor.get("/waiting"), "contributions.{at}.{end}.candidates", "gloss")
 }
 
 fn statuses(editor: TestClient) -> List<Text> {
@@ -60,15 +55,16 @@ test "a part keeps the examples, spellings and cross-references, which can then 
       start([])
     }
 
-    expect_conflict(
+    expect_refusal(
       editor.post("/contributions/{ids[0]}/choice", place_on(parts[0])),
+      409,
       "not_waiting",
     )
     expect editor.post("/contributions/{ids[0]}/move", place_on(parts[0])).status() == 200
     _ = split_into(editor, parts[1], ["tarn", "reservoir"])
     expect column(editor.get("/waiting"), "contributions", "id") == ids[1..]
     for at, end in ["meaning", "meaning", "target", "meaning"] {
-      expect candidates(editor, at, end) == ["tarn", "reservoir"]
+      expect candidates(editor, at, end) == ["qucha 2. tarn", "qucha 3. reservoir"]
     }
 
     expect printed("quito") == [
@@ -123,7 +119,7 @@ test "what was waiting or rejected isn't kept" {
     _ = split_keeping(editor, lake, ["tarn", "pond"], 0)
     expect printed("quito") == ["qucha 1. sea", "qucha 2. tarn <B>", "qucha 3. pond"]
     expect statuses(editor) == ["waiting", "attached", "rejected"]
-    expect candidates(editor, 0, "meaning") == ["sea", "tarn", "pond"]
+    expect candidates(editor) == ["qucha 1. sea", "qucha 2. tarn", "qucha 3. pond"]
   })
 }
 
@@ -135,7 +131,7 @@ test "what arrives after the split waits, and sending a kept example again leave
     _ = split_keeping(editor, lake, ["sea", "tarn"], 1)
     receipts = send(editor, [example("early", lake), example("late", lake)])
     expect column(receipts, "contributions", "status") == ["attached", "waiting"]
-    expect candidates(editor, 0, "meaning") == ["sea", "tarn"]
+    expect candidates(editor) == ["qucha 1. sea", "qucha 2. tarn"]
     expect printed("quito") == ["qucha 1. sea", "qucha 2. tarn <early>"]
   })
 }
@@ -152,9 +148,12 @@ test "one end of a cross-reference is kept while the other waits, but not both e
 
     queue = editor.get("/waiting")
     expect column(queue, "contributions", "id") == ids
-    for end in ["meaning", "target"] { expect candidates(editor, 0, end) == ["gulf", "open sea"] }
+    for end in ["meaning", "target"] {
+      expect candidates(editor, 0, end) == ["qucha 1. gulf", "qucha 2. open sea"]
+    }
+
     expect queue.text_at("contributions.1.meaning.home.id") == gulf
-    expect candidates(editor, 1, "target") == ["rain", "river"]
+    expect candidates(editor, 1, "target") == ["yaku 1. rain", "yaku 2. river"]
 
     choice = json.object().put("target", river).finish()
     expect editor.post("/contributions/{ids[1]}/choice", choice).status() == 200
@@ -182,7 +181,7 @@ test "a spelling or an example waits if its region doesn't use the keeping part"
         == ["mayu 1. big river <B> <C>", "mayu 2. stream", "yaku 1. water see mayu 1"]
       expect column(editor.get("/waiting"), "contributions", "id") == ids[..2]
       for at in 0..2 {
-        expect candidates(editor, at, "meaning") == ["big river", "stream"]
+        expect candidates(editor, at) == ["mayu 1. big river", "mayu 2. stream"]
       }
 
       expect waiting_count(mayu.id) == 2
@@ -245,7 +244,7 @@ test "a wrong keeps changes nothing, and false is the same as leaving it out" {
 
     neither = `{"parts":[{"gloss":"a","keeps":false},{"gloss":"b","keeps":false}]}`
     expect editor.post(path, neither).status() == 200
-    expect_conflict(try_keeping(editor, lake, ["a", "b"], 0), "retired")
+    expect_refusal(try_keeping(editor, lake, ["a", "b"], 0), 409, "retired")
     expect waiting_keys(editor, "") == ["a"]
   })
 }

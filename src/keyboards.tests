@@ -1,12 +1,11 @@
 // What a keyboard does to a word makes no difference to where it's filed, and it's shown as typed.
 import server/scenarios { anonymous }
-import ./helpers { add_entry, column, example, printed, send, set_up_editor, spelling, with_server }
+import ./helpers {
+  add_entry, column, example, expect_bad_field, expect_refusal, headwords, printed, send,
+  set_up_editor, spelling, with_server,
+}
 
 with scenarios
-
-fn starting_with(prefix: Str) -> List<Text> {
-  column(anonymous().get("/entries?starts_with={prefix.percent_encode()}"), "entries", "headword")
-}
 
 test "an ejective is filed under its own letter, whichever apostrophe it has" {
   with_server(() => {
@@ -26,14 +25,15 @@ test "an ejective is filed under its own letter, whichever apostrophe it has" {
       "t'ika 1. a",
     ]
 
-    expect starting_with("t´") == ["t´anta", "t`anta", "t‘anta", "tʻanta", "t'anta", "t'ika"]
+    expect headwords("?starts_with={"t´".percent_encode()}")
+      == ["t´anta", "t`anta", "t‘anta", "tʻanta", "t'anta", "t'ika"]
   })
 }
 
 test "an alphabet can't have one ejective twice, from two keyboards" {
   with_server(() => {
     refused = set_up_editor().put("/alphabet", `{"letters":["a","k'","k´"]}`)
-    expect refused.status() == 400 and refused.text_at("field") == "letters[2]"
+    expect_bad_field(refused, "letters[2]")
   })
 }
 
@@ -62,7 +62,8 @@ test "a pasted word is filed as it looks" {
       "wasi 1. a",
     ]
 
-    expect starting_with(each("cha", "ch\u{200b}a")) == ["c\u{ad}haka", "chaka", "chaki"]
+    prefix = each("cha", "ch\u{200b}a").percent_encode()
+    expect headwords("?starts_with={prefix}") == ["c\u{ad}haka", "chaka", "chaki"]
   })
 }
 
@@ -79,7 +80,7 @@ test "spellings that look alike are all kept as sent, and an edition shows the f
     expect printed("quito") == ["k´aspi 1. stick [k´aspi] [K'aspi]"]
 
     refused = send(editor, [items[0].replace(`"form":"k´aspi"`, `"form":"k'aspi"`)])
-    expect refused.status() == 409 and refused.text_at("error") == "key_reused"
+    expect_refusal(refused, 409, "key_reused")
   })
 }
 
@@ -87,7 +88,7 @@ test "a letter is saved without its invisible characters, and needs something el
   with_server(() => {
     editor = set_up_editor()
     refused = editor.put("/alphabet", `{"letters":["a","\u200b"]}`)
-    expect refused.status() == 400 and refused.text_at("field") == "letters[1]"
+    expect_bad_field(refused, "letters[1]")
 
     saved = editor.put("/alphabet", `{"letters":["c\u00adh","\u00a0"]}`)
     expect saved.json_at("letters") == `["ch"," "]`
@@ -99,7 +100,7 @@ test "an upload with a spelling that nobody can see saves nothing" {
     editor = set_up_editor()
     lake = add_entry(editor, "qucha", ["lake"]).meanings[0]
     refused = send(editor, [example("a", lake), spelling("quito", "\u{200b}", lake)])
-    expect refused.status() == 400 and refused.text_at("field") == "contributions[1].content.form"
+    expect_bad_field(refused, "contributions[1].content.form")
     expect editor.get("/contributions").int_at("contributions.size") == 0
   })
 }
@@ -112,7 +113,7 @@ test "an entry can't be given a headword that nobody can see" {
       editor.post("/entries", `{"headword":"\ufeff \u00ad","meanings":[{"gloss":"a"}]}`),
       editor.patch("/entries/{qucha.id}", `{"headword":"\ufeff \u00ad"}`),
     ] {
-      expect refused.status() == 400 and refused.text_at("field") == "headword"
+      expect_bad_field(refused, "headword")
     }
 
     expect printed("quito") == ["qucha 1. lake"]

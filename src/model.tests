@@ -3,7 +3,7 @@
 import json
 import server/scenarios { Reply, TestClient, kill, start }
 import ./helpers {
-  add_entry, column, example, expect_conflict, fetch_edition, merged, printed, reference, send,
+  add_entry, column, example, expect_refusal, fetch_edition, merged, printed, reference, send,
   set_up_editor, spelling, split_into, split_keeping, try_join, try_transfer, waiting_count,
   with_server,
 }
@@ -173,7 +173,10 @@ fn Model.settle(edit self, reply: Reply, at: Int, end: Int, id: Str) {
   var item = Item { ..@items[at], is_rejected: false }
   item.ends[end] = id
   homes = item.ends.filter_map(each => @home(each))
-  if homes.size == 2 and homes[0] == homes[1] { return expect_conflict(reply, "self_reference") }
+  if homes.size == 2 and homes[0] == homes[1] {
+    return expect_refusal(reply, 409, "self_reference")
+  }
+
   expect reply.status() == 200
   @items[at] = item
 }
@@ -249,7 +252,7 @@ fn Model.take_step(edit self, editor: TestClient, step: Step, name: Str) {
       reply = editor.post("/contributions/{@items[at].id}/choice", place(end, chosen.id))
       if is_allowed { return @settle(reply, at, end, chosen.id) }
       is_open = waits and not @items[at].is_rejected
-      expect_conflict(reply, if is_open { "not_a_candidate" } else { "not_waiting" })
+      expect_refusal(reply, 409, if is_open { "not_a_candidate" } else { "not_waiting" })
     }
     :move(n, m, which_end) => {
       if @items.is_empty() { return }
@@ -274,7 +277,7 @@ fn Model.take_step(edit self, editor: TestClient, step: Step, name: Str) {
       if from == into {
         expect reply.status() == 400
       } else if @entries[into].became is not none {
-        expect_conflict(reply, "retired")
+        expect_refusal(reply, 409, "retired")
       } else {
         @carry(ids, from, into)
         expect column(reply, "meanings", "id") == @entries[into].order
@@ -294,7 +297,7 @@ fn Model.take_step(edit self, editor: TestClient, step: Step, name: Str) {
       if from == into {
         expect reply.status() == 400
       } else if @entries[from].became is not none or @entries[into].became is not none {
-        expect_conflict(reply, "retired")
+        expect_refusal(reply, 409, "retired")
       } else {
         @carry(copy @entries[from].order, from, into)
         @entries[from].became = into

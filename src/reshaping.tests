@@ -1,7 +1,9 @@
 import tasks
 import server/scenarios { anonymous }
 import ./entry_view { EntryView }
-import ./helpers { add_entry, column, glosses, merged, set_up_editor, split_into, with_server }
+import ./helpers {
+  add_entry, column, expect_refusal, glosses, merged, set_up_editor, split_into, with_server,
+}
 
 with scenarios
 
@@ -127,7 +129,7 @@ test "an entry with 1,000 meanings in its history can still be renumbered, but t
     for id in yaku.meanings[..9] { _ = split_into(editor, id, hundred) }
 
     refused = editor.post("/entries/{yaku.id}/meanings", `{"gloss":"a"}`)
-    expect refused.status() == 409 and refused.text_at("error") == "too_many"
+    expect_refusal(refused, 409, "too_many")
     ids = json.decode<EntryView>(anonymous().get("/entries/{yaku.id}").body).meanings
       .map(it => it.id)
     expect ids.size == 991

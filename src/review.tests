@@ -3,8 +3,8 @@ import server/saved_state
 import server/scenarios { Reply, TestClient, anonymous }
 import ./entry_view
 import ./helpers {
-  add_entry, column, contribute, meaning_of, plain_dictionary, example, expect_conflict, merged,
-  sign_up_as, place_on, printed, reference, send, set_up_editor, split_into, with_server,
+  add_entry, candidates, column, contribute, example, expect_refusal, meaning_of, merged, place_on,
+  plain_dictionary, printed, reference, send, set_up_editor, sign_up_as, split_into, with_server,
 }
 import ./state { Reference }
 
@@ -195,11 +195,11 @@ test "an example waits whether its part is split just before the choice or just 
       }
     }))
 
-    candidates = column(case.editor.get("/waiting"), "contributions.0.meaning.candidates", "gloss")
     if statuses == [200, 200] {
-      expect candidates == ["rain", "dew"]
+      expect candidates(case.editor) == ["yaku 1. rain", "yaku 2. dew"]
     } else {
-      expect statuses == [200, 409] and candidates == ["rain", "dew", "river"]
+      expect statuses == [200, 409]
+      expect candidates(case.editor) == ["yaku 1. rain", "yaku 2. dew", "yaku 3. river"]
     }
 
     expect case.example_counts() == [0, 0, 0, 0]
@@ -231,8 +231,8 @@ fn Link.merge_and_split(self) -> (Text, Text) {
 test "a move can turn a cross-reference around, but can't point it at its own meaning" {
   with_server(() => {
     link = sea_to_lake()
-    expect_conflict(link.post("move", meaning: link.lake), "self_reference")
-    expect_conflict(link.post("move", target: link.sea), "self_reference")
+    expect_refusal(link.post("move", meaning: link.lake), 409, "self_reference")
+    expect_refusal(link.post("move", target: link.sea), 409, "self_reference")
     expect printed("quito") == ["qucha 1. sea see qucha 2", "qucha 2. lake"]
 
     expect link.post("move", meaning: link.lake, target: link.sea).status() == 200
@@ -244,7 +244,7 @@ test "no choice, of both ends or of the last, points a cross-reference at its ow
   with_server(() => {
     link = sea_to_lake()
     (ocean, pond) = link.merge_and_split()
-    expect_conflict(link.post("choice", meaning: ocean, target: ocean), "self_reference")
+    expect_refusal(link.post("choice", meaning: ocean, target: ocean), 409, "self_reference")
     waiting = link.editor.get("/waiting")
     expect column(waiting, "contributions", "id") == [link.id]
     expect anonymous().get("/entries/{link.entry}").int_at("waiting") == 1
@@ -253,7 +253,7 @@ test "no choice, of both ends or of the last, points a cross-reference at its ow
     }
 
     expect link.post("choice", meaning: ocean).text_at("status") == "waiting"
-    expect_conflict(link.post("choice", target: ocean), "self_reference")
+    expect_refusal(link.post("choice", target: ocean), 409, "self_reference")
     expect link.post("choice", target: pond).text_at("status") == "attached"
   })
 }
@@ -263,12 +263,12 @@ test "a cross-reference whose ends were merged can be rejected or moved apart, b
     link = sea_to_lake()
     water = merged(link.editor, link.entry, [link.sea, link.lake], "water")
     river = add_entry(link.editor, "mayu", ["river"]).meanings[0]
-    expect_conflict(link.post("choice", meaning: water), "not_waiting")
-    expect_conflict(link.post("move", meaning: link.lake), "retired")
-    expect_conflict(link.post("move", meaning: water), "self_reference")
+    expect_refusal(link.post("choice", meaning: water), 409, "not_waiting")
+    expect_refusal(link.post("move", meaning: link.lake), 409, "retired")
+    expect_refusal(link.post("move", meaning: water), 409, "self_reference")
 
     expect link.editor.post("/contributions/{link.id}/rejection", "").status() == 200
-    expect_conflict(link.post("move", target: water), "self_reference")
+    expect_refusal(link.post("move", target: water), 409, "self_reference")
     expect link.editor.get("/contributions").text_at("contributions.0.status") == "rejected"
     expect link.post("move", target: river).status() == 200
     expect printed("quito") == ["mayu 1. river", "qucha 1. water see mayu 1"]

@@ -2,9 +2,9 @@ import json
 import tasks
 import server/scenarios { TestClient, anonymous, kill, start }
 import ./helpers {
-  add_entry, column, example, expect_conflict, fetch_edition, glosses, headwords, merged, place_on,
-  printed, reference, send, set_up_editor, sign_up_as, spelling, split_into, try_join, try_transfer,
-  waiting_count, waiting_keys, with_server,
+  add_entry, candidates, column, example, expect_refusal, fetch_edition, glosses, headwords, merged,
+  place_on, printed, reference, send, set_up_editor, sign_up_as, spelling, split_into, try_join,
+  try_transfer, waiting_count, waiting_keys, with_server,
 }
 
 with scenarios
@@ -77,19 +77,18 @@ test "a transfer or a join that's refused changes nothing" {
     expect try_transfer(editor, qucha.id, [sea, sea], yaku.id).status() == 400
     expect try_transfer(editor, qucha.id, [sea], qucha.id).status() == 400
     expect try_transfer(editor, "nothing", [sea], yaku.id).status() == 404
-    expect_conflict(try_transfer(editor, qucha.id, [sea, pond], yaku.id), "retired")
+    expect_refusal(try_transfer(editor, qucha.id, [sea, pond], yaku.id), 409, "retired")
     for (ids, into, code) in [
       ([sea, yaku.meanings[0]], yaku.id, "other_entry"),
       ([pond, "nothing"], yaku.id, "unknown_meaning"),
       ([sea, lake], "nothing", "unknown_entry"),
     ] {
-      refused = try_transfer(editor, qucha.id, ids, into)
-      expect refused.status() == 400 and refused.text_at("error") == code
+      expect_refusal(try_transfer(editor, qucha.id, ids, into), 400, code)
     }
 
     expect try_join(sign_up_as(:contributor, "bo"), qucha.id, yaku.id).status() == 403
     expect try_join(editor, qucha.id, qucha.id).status() == 400
-    expect try_join(editor, qucha.id, "nothing").text_at("error") == "unknown_entry"
+    expect_refusal(try_join(editor, qucha.id, "nothing"), 400, "unknown_entry")
     expect try_join(editor, "nothing", yaku.id).status() == 404
 
     path = "/entries/{qucha.id}/transfer"
@@ -102,7 +101,7 @@ test "a transfer or a join that's refused changes nothing" {
     }
 
     to_new = json.object().put("meanings", [pond]).put("headword", "unu").finish()
-    expect_conflict(editor.post(path, to_new), "retired")
+    expect_refusal(editor.post(path, to_new), 409, "retired")
     expect glosses(qucha.id) == ["sea", "lake"] and fetch_edition("quito") == was
 
     received = try_transfer(editor, qucha.id, [lake, sea], yaku.id)
@@ -129,15 +128,6 @@ test "a cross-reference whose ends were merged, and a rejected example, go with 
 
     expect editor.post("{path}/move", place_on(both)).status() == 200
     expect printed("quito") == ["yaku 1. a", "yaku 2. both <b>"]
-  })
-}
-
-// Those of the oldest contribution that waits, as in "yaku 2. lake".
-fn candidates(editor: TestClient, end: Str = "meaning") -> List<Text> {
-  (list, path) = (editor.get("/waiting"), "contributions.0.{end}.candidates")
-  List.filled_by(list.int_at("{path}.size"), i => {
-    at = "{path}.{i}"
-    "{list.text_at("{at}.headword")} {list.int_at("{at}.number")}. {list.text_at("{at}.gloss")}"
   })
 }
 
@@ -177,7 +167,7 @@ test "a waiting target is listed wherever its parts go, through more merges and 
     flow = merged(editor, mayu.id, [mayu.meanings[0], parts[1]], "flow")
     smaller = split_into(editor, flow, ["brook", "stream"])
     expect try_transfer(editor, mayu.id, smaller.reversed(), yaku.id).status() == 200
-    expect candidates(editor, "target") == ["yaku 2. stream", "yaku 3. brook", "mayu 1. sea"]
+    expect candidates(editor, end: "target") == ["yaku 2. stream", "yaku 3. brook", "mayu 1. sea"]
 
     is_listed_in = [yaku, qucha, mayu, unu].map(it => waiting_keys(editor, "?entry={it.id}").size)
     expect is_listed_in == [1, 1, 1, 1]
@@ -225,10 +215,10 @@ test "a joined entry's meanings keep their ids and contributions, through any nu
     expect try_join(editor, qucha.id, kucha.id).status() == 200
     expect anonymous().get("/entries/{qocha.id}").text_at("id") == kucha.id
     expect glosses(qocha.id) == ["pool", "sea", "both", "pond"]
-    expect_conflict(editor.patch("/entries/{qocha.id}", `{"headword":"qhocha"}`), "retired")
-    expect_conflict(try_join(editor, qocha.id, yaku.id), "retired")
-    expect_conflict(try_join(editor, kucha.id, qocha.id), "retired")
-    expect_conflict(try_transfer(editor, yaku.id, [water], qucha.id), "retired")
+    expect_refusal(editor.patch("/entries/{qocha.id}", `{"headword":"qhocha"}`), 409, "retired")
+    expect_refusal(try_join(editor, qocha.id, yaku.id), 409, "retired")
+    expect_refusal(try_join(editor, kucha.id, qocha.id), 409, "retired")
+    expect_refusal(try_transfer(editor, yaku.id, [water], qucha.id), 409, "retired")
 
     again = send(editor, [example("a", lagoon)])
     expect again.json_at("contributions.0") == sent.json_at("contributions.0")
@@ -248,10 +238,10 @@ test "a joined entry takes no edit, while one that was only emptied comes back" 
     expect try_join(editor, qocha.id, qucha.id).status() == 200
     path = "/entries/{qocha.id}"
     both = json.object().put("meanings", qocha.meanings).put("gloss", "ab").finish()
-    expect_conflict(editor.post("{path}/meanings", `{"gloss":"c"}`), "retired")
-    expect_conflict(editor.post("{path}/merge", both), "retired")
-    expect_conflict(editor.put("{path}/order", `{"meanings":[]}`), "retired")
-    expect_conflict(try_transfer(editor, qocha.id, qocha.meanings, qucha.id), "retired")
+    expect_refusal(editor.post("{path}/meanings", `{"gloss":"c"}`), 409, "retired")
+    expect_refusal(editor.post("{path}/merge", both), 409, "retired")
+    expect_refusal(editor.put("{path}/order", `{"meanings":[]}`), 409, "retired")
+    expect_refusal(try_transfer(editor, qocha.id, qocha.meanings, qucha.id), 409, "retired")
     expect headwords() == ["qucha"] and glosses(qucha.id) == ["lake", "a", "b", "sea"]
   })
 }
