@@ -3,7 +3,7 @@ import server/saved_state
 import server/scenarios { anonymous, day, kill, start, wait }
 import ./helpers {
   add_entry, column, contribute, example, expect_bad_field, meaning_of, merged, plain_dictionary,
-  send, set_up_editor, sign_in_as, sign_up_as, spelling, split_into, with_server,
+  send, set_up_editor, sign_in_as, sign_up_as, spelling, split_into, try_renumbering, with_server,
 }
 import ./state { Spelling }
 
@@ -19,8 +19,7 @@ test "early and late examples both follow a merge and a renumbering" {
     yaku = add_entry(editor, "yaku", ["water", "river", "stream"])
     _ = send(ann, [example("early", yaku.meanings[1])])
     flow = merged(editor, yaku.id, yaku.meanings[1..], "flow")
-    order = json.object().put("meanings", [flow, yaku.meanings[0]]).finish()
-    expect editor.put("/entries/{yaku.id}/order", order).status() == 200
+    expect try_renumbering(editor, yaku.id, [flow, yaku.meanings[0]]).status() == 200
 
     late = send(ann, [example("late", yaku.meanings[2]), example("wet", yaku.meanings[0])])
     expect column(late, "contributions", "status") == ["attached", "attached"]

@@ -1,10 +1,9 @@
-import json
 import tasks
 import server/scenarios { TestClient, anonymous }
 import ./helpers {
   add_entry, column, contribute, example, fetch_edition, headwords, meaning_of, merged,
   plain_dictionary, printed, reference, send, set_up_editor, sign_up, sign_up_as, spelling,
-  split_into, try_join, with_server,
+  split_into, try_join, try_rejection, try_renumbering, with_server,
 }
 import ./state { Reference, Spelling }
 
@@ -60,7 +59,7 @@ test "the headword is the oldest spelling of the first meaning that has one" {
     expect printed("quito")
       == ["yacu 1. sap", "yacu 2. water [yacu] [iacu]", "yacu 3. river [iaku]"]
 
-    _ = editor.post("/contributions/{sent.text_at("contributions.1.id")}/rejection", "")
+    _ = try_rejection(editor, sent.text_at("contributions.1.id"))
     expect fetch_edition("quito").entries[0].headword == "iacu"
     _ = split_into(editor, yaku.meanings[1], ["rain", "dew"])
     expect fetch_edition("quito").entries[0].headword == "iaku"
@@ -174,14 +173,13 @@ test "each kind of edit that can alter an edition gives it a new revision" {
     editor = set_up_editor()
     yaku = add_entry(editor, "yaku", ["water", "river"])
     id = send(editor, [example("a", yaku.meanings[0])]).text_at("contributions.0.id")
-    order = json.object().put("meanings", yaku.meanings.reversed()).finish()
     earlier = fetch_edition("cusco").revision
     reply = match each(0..5) {
       0 => editor.put("/alphabet", `{"letters":["y","a"]}`)
       1 => editor.patch("/entries/{yaku.id}", `{"headword":"unu"}`)
-      2 => editor.put("/entries/{yaku.id}/order", order)
+      2 => try_renumbering(editor, yaku.id, yaku.meanings.reversed())
       3 => editor.patch("/meanings/{yaku.meanings[0]}", `{"regions":["quito"]}`)
-      else => editor.post("/contributions/{id}/rejection", "")
+      else => try_rejection(editor, id)
     }
 
     expect reply.status() == 200 and fetch_edition("cusco").revision == earlier + 1
@@ -193,10 +191,9 @@ test "an edition that's read during a renumbering has all the old numbers or all
     editor = set_up_editor()
     (yaku, mayu) = (add_entry(editor, "yaku", ["a", "b"]), add_entry(editor, "mayu", ["c"]))
     _ = send(editor, [reference(mayu.meanings[0], yaku.meanings[1])])
-    order = json.object().put("meanings", yaku.meanings.reversed()).finish()
     _ = simulate(only: [], () => tasks.map_index(3, i => {
       if i == 0 {
-        expect editor.put("/entries/{yaku.id}/order", order).status() == 200
+        expect try_renumbering(editor, yaku.id, yaku.meanings.reversed()).status() == 200
       } else {
         lines = printed("cusco")
         expect lines == ["mayu 1. c see yaku 2", "yaku 1. a", "yaku 2. b"]

@@ -3,8 +3,9 @@ import tasks
 import server/scenarios { Reply, TestClient, anonymous }
 import ./helpers {
   add_entry, example, expect_bad_field, expect_refusal, fetch_edition, fill, glosses, merged,
-  place_on, printed, reference, send, set_up_editor, sign_up_as, split_into, split_keeping,
-  try_join, try_keeping, try_transfer, waiting_count, waiting_keys, with_server,
+  printed, reference, send, set_up_editor, sign_up_as, split_into, split_keeping, try_choice,
+  try_join, try_keeping, try_move, try_rejection, try_transfer, waiting_count, waiting_keys,
+  with_server,
 }
 
 with scenarios
@@ -39,8 +40,7 @@ test "an upload names its first item that doesn't fit, and a move that doesn't f
 
     saved = send(editor, items[..3])
     expect saved.status() == 200
-    move = "/contributions/{saved.text_at("contributions.0.id")}/move"
-    expect_refusal(editor.post(move, place_on(water)), 409, "entry_full")
+    expect_refusal(try_move(editor, saved.text_at("contributions.0.id"), water), 409, "entry_full")
     expect example_counts() == [1, 5_000]
   })
 }
@@ -59,7 +59,7 @@ test "a move that doesn't fit is refused for that, even if it points a cross-ref
   with_server(() => {
     Case { editor, water, lake } = yaku_with(5_000)
     id = send(editor, [reference(lake, water)]).text_at("contributions.0.id")
-    expect_refusal(editor.post("/contributions/{id}/move", place_on(water)), 409, "entry_full")
+    expect_refusal(try_move(editor, id, water), 409, "entry_full")
   })
 }
 
@@ -67,11 +67,11 @@ test "a full entry's contributions can be moved within it, and a rejected one ta
   set_time_limit(120s)
   with_server(() => {
     Case { editor, water, .. } = yaku_with(5_000)
-    path = "/contributions/{send(editor, [example("0", water)]).text_at("contributions.0.id")}"
-    expect editor.post("{path}/move", place_on(water)).status() == 200
-    expect editor.post("{path}/rejection", "").status() == 200
+    id = send(editor, [example("0", water)]).text_at("contributions.0.id")
+    expect try_move(editor, id, water).status() == 200
+    expect try_rejection(editor, id).status() == 200
     expect send(editor, [example("a", water), example("0", water)]).status() == 200
-    expect_refusal(editor.post("{path}/move", place_on(water)), 409, "entry_full")
+    expect_refusal(try_move(editor, id, water), 409, "entry_full")
   })
 }
 
@@ -122,11 +122,11 @@ test "what waits takes room in a join but not in a transfer, and a choice elsewh
     id = send(editor, [example("a", lake)]).text_at("contributions.0.id")
     parts = split_into(editor, lake, ["pond", "pool"])
     expect try_transfer(editor, qucha, parts, yaku).status() == 200
-    expect_refusal(editor.post("/contributions/{id}/choice", place_on(parts[0])), 409, "entry_full")
+    expect_refusal(try_choice(editor, id, parts[0]), 409, "entry_full")
     expect_refusal(try_join(editor, qucha, yaku), 409, "entry_full")
     expect waiting_count(qucha) == 1
 
-    expect editor.post("/contributions/{id}/rejection", "").status() == 200
+    expect try_rejection(editor, id).status() == 200
     expect try_join(editor, qucha, yaku).status() == 200
   })
 }

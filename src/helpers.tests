@@ -95,15 +95,33 @@ pub fn split_keeping(
   column(editor.get("/meanings/{meaning}"), "candidates", "id")
 }
 
+pub fn try_merge(editor: TestClient, entry: Str, meanings: [Text], gloss: Str) -> Reply {
+  body = json.object().put("meanings", meanings).put("gloss", gloss).finish()
+  editor.post("/entries/{entry}/merge", body)
+}
+
 // Returns the id of the new meaning.
 pub fn merged(editor: TestClient, entry: Str, meanings: [Text], gloss: Str) -> Text {
-  body = json.object().put("meanings", meanings).put("gloss", gloss).finish()
-  expect editor.post("/entries/{entry}/merge", body).status() == 200
+  expect try_merge(editor, entry, meanings, gloss).status() == 200
   editor.get("/meanings/{meanings[0]}").text_at("home.id")
+}
+
+pub fn try_renumbering(editor: TestClient, entry: Str, meanings: [Text]) -> Reply {
+  editor.put("/entries/{entry}/order", json.object().put("meanings", meanings).finish())
 }
 
 pub fn try_transfer(editor: TestClient, from: Str, meanings: [Text], into: Str) -> Reply {
   body = json.object().put("meanings", meanings).put("into", into).finish()
+  editor.post("/entries/{from}/transfer", body)
+}
+
+pub fn try_transfer_to_new(
+  editor: TestClient,
+  from: Str,
+  meanings: [Text],
+  headword: Str,
+) -> Reply {
+  body = json.object().put("meanings", meanings).put("headword", headword).finish()
   editor.post("/entries/{from}/transfer", body)
 }
 
@@ -174,8 +192,20 @@ pub fn expect_bad_field(reply: Reply, field: Str) {
   expect reply.status() == 400 and reply.text_at("field") == field
 }
 
-// The body of a choice or a move.
-pub fn place_on(meaning: Str) -> Text { json.object().put("meaning", meaning).finish() }
+// The body of a choice or a move, which leaves out an end that's none.
+data Place is json.Json { meaning: Text?, target: Text? }
+
+pub fn try_choice(editor: TestClient, id: Str, meaning: Str? = none, target: Str? = none) -> Reply {
+  editor.post("/contributions/{id}/choice", json.encode(Place { meaning, target }))
+}
+
+pub fn try_move(editor: TestClient, id: Str, meaning: Str? = none, target: Str? = none) -> Reply {
+  editor.post("/contributions/{id}/move", json.encode(Place { meaning, target }))
+}
+
+pub fn try_rejection(editor: TestClient, id: Str) -> Reply {
+  editor.post("/contributions/{id}/rejection", "")
+}
 
 pub fn fetch_edition(path: Str) -> Edition {
   json.decode<Edition>(anonymous().get("/editions/{path}").body)

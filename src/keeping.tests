@@ -2,9 +2,9 @@ import tasks
 import server/scenarios { TestClient, anonymous, kill, start }
 import ./helpers {
   add_entry, candidates, column, contribute, example, expect_refusal, fetch_edition, meaning_of,
-  merged, place_on, plain_dictionary, printed, reference, send, set_up_editor, sign_up_as, spelling,
-  split_into, split_keeping, try_join, try_keeping, try_transfer, waiting_count, waiting_keys,
-  with_server,
+  merged, plain_dictionary, printed, reference, send, set_up_editor, sign_up_as, spelling,
+  split_into, split_keeping, try_choice, try_join, try_keeping, try_move, try_rejection,
+  try_transfer, waiting_count, waiting_keys, with_server,
 }
 import ./state { Contribution, Reference, Region, Spelling }
 
@@ -55,12 +55,8 @@ test "a part keeps the examples, spellings and cross-references, which can then 
       start([])
     }
 
-    expect_refusal(
-      editor.post("/contributions/{ids[0]}/choice", place_on(parts[0])),
-      409,
-      "not_waiting",
-    )
-    expect editor.post("/contributions/{ids[0]}/move", place_on(parts[0])).status() == 200
+    expect_refusal(try_choice(editor, ids[0], parts[0]), 409, "not_waiting")
+    expect try_move(editor, ids[0], parts[0]).status() == 200
     _ = split_into(editor, parts[1], ["tarn", "reservoir"])
     expect column(editor.get("/waiting"), "contributions", "id") == ids[1..]
     for at, end in ["meaning", "meaning", "target", "meaning"] {
@@ -99,8 +95,8 @@ test "a part keeps what came by a choice or a move, in the entry that the meanin
     yaku = add_entry(editor, "yaku", ["water"])
     ids = give(editor, [example("a", qucha.meanings[0]), example("b", yaku.meanings[0])])
     lake = split_into(editor, qucha.meanings[0], ["sea", "lake"])[1]
-    expect editor.post("/contributions/{ids[0]}/choice", place_on(lake)).status() == 200
-    expect editor.post("/contributions/{ids[1]}/move", place_on(lake)).status() == 200
+    expect try_choice(editor, ids[0], lake).status() == 200
+    expect try_move(editor, ids[1], lake).status() == 200
     expect try_transfer(editor, qucha.id, [lake], yaku.id).status() == 200
     _ = split_keeping(editor, lake, ["tarn", "pond"], 0)
     expect printed("quito")
@@ -115,7 +111,7 @@ test "what was waiting or rejected isn't kept" {
     _ = give(editor, [example("A", whole)])
     lake = split_into(editor, whole, ["sea", "lake"])[1]
     ids = give(editor, [example("B", lake), example("C", lake)])
-    expect editor.post("/contributions/{ids[1]}/rejection", "").status() == 200
+    expect try_rejection(editor, ids[1]).status() == 200
     _ = split_keeping(editor, lake, ["tarn", "pond"], 0)
     expect printed("quito") == ["qucha 1. sea", "qucha 2. tarn <B>", "qucha 3. pond"]
     expect statuses(editor) == ["waiting", "attached", "rejected"]
@@ -155,8 +151,7 @@ test "one end of a cross-reference is kept while the other waits, but not both e
     expect queue.text_at("contributions.1.meaning.home.id") == gulf
     expect candidates(editor, 1, "target") == ["yaku 1. rain", "yaku 2. river"]
 
-    choice = json.object().put("target", river).finish()
-    expect editor.post("/contributions/{ids[1]}/choice", choice).status() == 200
+    expect try_choice(editor, ids[1], target: river).status() == 200
     expect printed("quito")[0] == "qucha 1. gulf see yaku 2"
   })
 }
@@ -189,9 +184,7 @@ test "a spelling or an example waits if its region doesn't use the keeping part"
       start([])
     }
 
-    for id in ids[..2] {
-      expect editor.post("/contributions/{id}/choice", place_on(parts[1])).status() == 200
-    }
+    for id in ids[..2] { expect try_choice(editor, id, parts[1]).status() == 200 }
 
     expect printed("quito") == ["mayo 1. stream [mayo] <A>", "yaku 1. water"]
     expect printed("cusco")

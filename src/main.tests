@@ -4,8 +4,9 @@ import server/access_test { Customer }
 import server/request_search
 import server/scenarios { anonymous, as_user }
 import ./helpers {
-  add_entry, column, example, merged, place_on, reference, send, sign_in_as, sign_up, sign_up_as,
-  spelling, split_into, split_keeping, try_join, try_transfer, with_server,
+  add_entry, column, example, merged, reference, send, sign_in_as, sign_up, sign_up_as, spelling,
+  split_into, split_keeping, try_choice, try_join, try_move, try_renumbering, try_transfer,
+  try_transfer_to_new, with_server,
 }
 
 // The two tests below find each route by themselves, and copy the requests that are sent here.
@@ -30,20 +31,17 @@ fn set_up_team(name: Str) -> Customer {
   see_also =
     send(editor, [reference(yaku.meanings[0], yaku.meanings[1])]).text_at("contributions.0.id")
   parts = split_into(editor, yaku.meanings[0], ["rain", "dew"])
-  expect editor.post("/contributions/{sent[0]}/choice", place_on(parts[1])).status() == 200
-  expect editor.post("/contributions/{sent[1]}/move", place_on(parts[0])).status() == 200
-  both_ends = json.object().put("meaning", parts[0]).put("target", parts[1]).finish()
-  expect editor.post("/contributions/{see_also}/move", both_ends).status() == 200
+  expect try_choice(editor, sent[0], parts[1]).status() == 200
+  expect try_move(editor, sent[1], parts[0]).status() == 200
+  expect try_move(editor, see_also, meaning: parts[0], target: parts[1]).status() == 200
   _ = merged(editor, yaku.id, [parts[1], yaku.meanings[1]], "flow")
   expect editor.delete("/meanings/{yaku.meanings[2]}").status() == 200
   order = column(editor.get("/entries/{yaku.id}"), "meanings", "id").reversed()
-  renumbering = json.object().put("meanings", order).finish()
-  expect editor.put("/entries/{yaku.id}/order", renumbering).status() == 200
+  expect try_renumbering(editor, yaku.id, order).status() == 200
   _ = split_keeping(editor, order[1], ["stream", "flood"], 0)
   unu = add_entry(editor, "unu", ["drink", "tear", "broth"])
   expect try_transfer(editor, unu.id, unu.meanings[..2], yaku.id).status() == 200
-  to_new = json.object().put("meanings", [parts[0]]).put("headword", "para").finish()
-  expect editor.post("/entries/{yaku.id}/transfer", to_new).status() == 201
+  expect try_transfer_to_new(editor, yaku.id, [parts[0]], "para").status() == 201
   expect try_join(editor, unu.id, yaku.id).status() == 200
   expect reader.get("/editions/cusco").status() == 200
   Customer {

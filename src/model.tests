@@ -4,8 +4,8 @@ import json
 import server/scenarios { Reply, TestClient, kill, start }
 import ./helpers {
   add_entry, column, example, expect_refusal, fetch_edition, merged, printed, reference, send,
-  set_up_editor, spelling, split_into, split_keeping, try_join, try_transfer, waiting_count,
-  with_server,
+  set_up_editor, spelling, split_into, split_keeping, try_choice, try_join, try_move, try_rejection,
+  try_renumbering, try_transfer, try_transfer_to_new, waiting_count, with_server,
 }
 
 type Region = cusco | quito
@@ -163,9 +163,9 @@ fn Model.give(edit self, editor: TestClient, submission: Text, kind: Kind, ends:
   if not @items.any(item => item.id == id) { @items.push(Item { id, kind, ends }) }
 }
 
-// The body of a choice or a move for one of an item's ends.
-fn place(end: Int, id: Str) -> Text {
-  json.object().put(if end == 0 { "meaning" } else { "target" }, id).finish()
+// The `meaning` and the `target` of a choice or a move that names just one of an item's ends.
+fn naming(end: Int, id: Text) -> (Text?, Text?) {
+  if end == 0 { (id, none) } else { (none, id) }
 }
 
 // Follows a choice or a move that's refused only if both ends would have the same home.
@@ -219,8 +219,7 @@ fn Model.take_step(edit self, editor: TestClient, step: Step, name: Str) {
       meaning = @pick_current(n) else return
       edit entry = @entries[meaning.entry]
       entry.order = [meaning.id] + entry.order.filter(id => id != meaning.id)
-      body = json.object().put("meanings", entry.order).finish()
-      expect editor.put("/entries/{entry.id}/order", body).status() == 200
+      expect try_renumbering(editor, entry.id, entry.order).status() == 200
     }
     :limit(n, region) => {
       edit meaning = @meanings[Int(n) % @meanings.size]
@@ -249,7 +248,8 @@ fn Model.take_step(edit self, editor: TestClient, step: Step, name: Str) {
       chosen = @pick_current(m) else return
       (candidates, waits) = @replay(@items[at].ends[end])
       is_allowed = waits and candidates.has(chosen.id) and not @items[at].is_rejected
-      reply = editor.post("/contributions/{@items[at].id}/choice", place(end, chosen.id))
+      (meaning, target) = naming(end, chosen.id)
+      reply = try_choice(editor, @items[at].id, meaning, target)
       if is_allowed { return @settle(reply, at, end, chosen.id) }
       is_open = waits and not @items[at].is_rejected
       expect_refusal(reply, 409, if is_open { "not_a_candidate" } else { "not_waiting" })
@@ -259,13 +259,14 @@ fn Model.take_step(edit self, editor: TestClient, step: Step, name: Str) {
       chosen = @pick_current(m) else return
       at = Int(n) % @items.size
       end = Int(which_end) % @items[at].ends.size
-      reply = editor.post("/contributions/{@items[at].id}/move", place(end, chosen.id))
+      (meaning, target) = naming(end, chosen.id)
+      reply = try_move(editor, @items[at].id, meaning, target)
       @settle(reply, at, end, chosen.id)
     }
     :reject(n) => {
       if @items.is_empty() { return }
       edit item = @items[Int(n) % @items.size]
-      expect editor.post("/contributions/{item.id}/rejection", "").status() == 200
+      expect try_rejection(editor, item.id).status() == 200
       item.is_rejected = true
     }
     :transfer(n, m, to) => {
@@ -285,8 +286,7 @@ fn Model.take_step(edit self, editor: TestClient, step: Step, name: Str) {
     }
     :transfer_to_new(n, form) => {
       meaning = @pick_current(n) else return
-      body = json.object().put("meanings", [meaning.id]).put("headword", form.text).finish()
-      reply = editor.post("/entries/{@entries[meaning.entry].id}/transfer", body)
+      reply = try_transfer_to_new(editor, @entries[meaning.entry].id, [meaning.id], form.text)
       expect reply.status() == 201
       @entries.push(Entry { id: reply.text_at("id"), form, order: [] })
       @carry([meaning.id], meaning.entry, @entries.size - 1)

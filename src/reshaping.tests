@@ -2,12 +2,11 @@ import tasks
 import server/scenarios { anonymous }
 import ./entry_view { EntryView }
 import ./helpers {
-  add_entry, column, expect_refusal, glosses, merged, set_up_editor, split_into, with_server,
+  add_entry, column, expect_refusal, glosses, merged, set_up_editor, split_into, try_merge,
+  try_renumbering, with_server,
 }
 
 with scenarios
-
-fn listing(ids: [Text]) -> Text { json.object().put("meanings", ids).finish() }
 
 test "an old meaning shows what it has become" {
   with_server(() => {
@@ -16,7 +15,7 @@ test "an old meaning shows what it has become" {
     parts = split_into(editor, yaku.meanings[0], ["water", "river"])
     expect glosses(yaku.id) == ["water", "river", "stream"]
     flow = merged(editor, yaku.id, [yaku.meanings[1], parts[1]], "flow")
-    expect editor.put("/entries/{yaku.id}/order", listing([flow, parts[0]])).status() == 200
+    expect try_renumbering(editor, yaku.id, [flow, parts[0]]).status() == 200
     expect glosses(yaku.id) == ["flow", "water"]
 
     expect editor.patch("/meanings/{yaku.meanings[0]}", `{"gloss":"other"}`).status() == 409
@@ -65,12 +64,11 @@ test "a merge or a renumbering with the wrong meanings changes nothing" {
       (add_entry(editor, "yaku", ["water", "river"]), add_entry(editor, "inti", ["sun"]))
     water = yaku.meanings[0]
     for other in [water, inti.meanings[0], "nothing"] {
-      body = json.object().put("meanings", [water, other]).put("gloss", "a").finish()
-      expect editor.post("/entries/{yaku.id}/merge", body).status() == 400
+      expect try_merge(editor, yaku.id, [water, other], "a").status() == 400
     }
 
-    expect editor.put("/entries/{yaku.id}/order", listing([water])).status() == 409
-    expect editor.put("/entries/{yaku.id}/order", listing([water, water])).status() == 409
+    expect try_renumbering(editor, yaku.id, [water]).status() == 409
+    expect try_renumbering(editor, yaku.id, [water, water]).status() == 409
     expect editor.post("/meanings/{water}/split", `{"parts":[{"gloss":"a"}]}`).status() == 400
     expect glosses(yaku.id) == ["water", "river"]
   })
@@ -133,6 +131,6 @@ test "an entry with 1,000 meanings in its history can still be renumbered, but t
     ids = json.decode<EntryView>(anonymous().get("/entries/{yaku.id}").body).meanings
       .map(it => it.id)
     expect ids.size == 991
-    expect editor.put("/entries/{yaku.id}/order", listing(ids.reversed())).status() == 200
+    expect try_renumbering(editor, yaku.id, ids.reversed()).status() == 200
   })
 }

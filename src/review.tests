@@ -3,8 +3,9 @@ import server/saved_state
 import server/scenarios { Reply, TestClient, anonymous }
 import ./entry_view
 import ./helpers {
-  add_entry, candidates, column, contribute, example, expect_refusal, meaning_of, merged, place_on,
-  plain_dictionary, printed, reference, send, set_up_editor, sign_up_as, split_into, with_server,
+  add_entry, candidates, column, contribute, example, expect_refusal, meaning_of, merged,
+  plain_dictionary, printed, reference, send, set_up_editor, sign_up_as, split_into, try_choice,
+  try_move, try_rejection, try_renumbering, with_server,
 }
 import ./state { Reference }
 
@@ -21,9 +22,8 @@ fn waiting_example() -> Case {
   Case { editor, entry: yaku.id, liquid: yaku.meanings[0], sap: yaku.meanings[1], parts, id }
 }
 
-fn Case.post(self, action: Str, meaning: Str) -> Int {
-  @editor.post("/contributions/{@id}/{action}", place_on(meaning)).status()
-}
+fn Case.try_choice(self, meaning: Str) -> Reply { try_choice(@editor, @id, meaning) }
+fn Case.try_move(self, meaning: Str) -> Reply { try_move(@editor, @id, meaning) }
 
 fn Case.example_counts(self) -> List<Int> {
   shown = anonymous().get("/entries/{@entry}")
@@ -36,8 +36,9 @@ test "an editor chooses one of the parts, and the example then follows that part
     waiting = case.editor.get("/waiting")
     expect column(waiting, "contributions", "id") == [case.id]
     expect column(waiting, "contributions.0.meaning.candidates", "id") == case.parts
-    expect case.post("choice", case.sap) == 409 and case.post("choice", case.liquid) == 409
-    expect case.post("choice", case.parts[1]) == 200
+    expect case.try_choice(case.sap).status() == 409
+    expect case.try_choice(case.liquid).status() == 409
+    expect case.try_choice(case.parts[1]).status() == 200
     expect case.example_counts() == [0, 1, 0]
     expect case.editor.get("/waiting").int_at("contributions.size") == 0
 
@@ -57,8 +58,8 @@ test "another entry's meaning isn't a candidate, though it has a candidate's ser
   with_server(() => {
     case = waiting_example()
     inti = add_entry(case.editor, "inti", ["a", "b", "c"])
-    expect case.post("choice", inti.meanings[2]) == 409
-    expect case.post("move", inti.meanings[2]) == 200
+    expect case.try_choice(inti.meanings[2]).status() == 409
+    expect case.try_move(inti.meanings[2]).status() == 200
     expect anonymous().get("/entries/{inti.id}").int_at("meanings.2.examples.size") == 1
     expect anonymous().get("/entries/{case.entry}").int_at("waiting") == 0
   })
@@ -67,7 +68,8 @@ test "another entry's meaning isn't a candidate, though it has a candidate's ser
 test "when two editors choose at once, the first choice stands" {
   with_server(() => {
     case = waiting_example()
-    statuses = simulate(only: [], () => tasks.map_index(2, i => case.post("choice", case.parts[i])))
+    statuses =
+      simulate(only: [], () => tasks.map_index(2, i => case.try_choice(case.parts[i]).status()))
     expect statuses.sorted() == [200, 409]
     expect case.example_counts() == if statuses[0] == 200 { [1, 0, 0] } else { [0, 1, 0] }
   })
@@ -76,14 +78,15 @@ test "when two editors choose at once, the first choice stands" {
 test "a rejected example stays out until it's moved to a current meaning" {
   with_server(() => {
     case = waiting_example()
-    expect case.editor.post("/contributions/{case.id}/rejection", "").status() == 200
+    expect try_rejection(case.editor, case.id).status() == 200
     again = send(case.editor, [example("a", case.liquid)])
     expect again.text_at("contributions.0.status") == "rejected"
     expect case.editor.get("/waiting").int_at("contributions.size") == 0
-    expect case.post("choice", case.parts[0]) == 409 and case.post("move", case.liquid) == 409
+    expect case.try_choice(case.parts[0]).status() == 409
+    expect case.try_move(case.liquid).status() == 409
     expect case.example_counts() == [0, 0, 0]
 
-    expect case.post("move", case.sap) == 200
+    expect case.try_move(case.sap).status() == 200
     expect case.example_counts() == [0, 0, 1]
   })
 }
@@ -114,8 +117,7 @@ test "both ends of a cross-reference follow merges and renumberings" {
     path = "meanings.0.references.0.target"
     expect anonymous().get("/entries/{yaku.id}").int_at("{path}.number") == 2
 
-    order = json.object().put("meanings", [flow, mayu.meanings[0]]).finish()
-    expect editor.put("/entries/{mayu.id}/order", order).status() == 200
+    expect try_renumbering(editor, mayu.id, [flow, mayu.meanings[0]]).status() == 200
     shown = anonymous().get("/entries/{yaku.id}")
     expect shown.text_at("{path}.id") == flow and shown.int_at("{path}.number") == 1
     expect ["entry", "headword", "gloss"].map(field => shown.text_at("{path}.{field}"))
@@ -131,14 +133,12 @@ test "a cross-reference waits until each end that was split is chosen" {
     targets = split_into(editor, mayu.meanings[0], ["galaxy", "river"])
     expect anonymous().get("/entries/{yaku.id}").int_at("waiting") == 1
     expect column(editor.get("/waiting"), "contributions.0.target.candidates", "id") == targets
-    choice = "/contributions/{id}/choice"
-    expect editor.post(choice, place_on(yaku.meanings[0])).status() == 409
+    expect try_choice(editor, id, yaku.meanings[0]).status() == 409
 
     sources = split_into(editor, yaku.meanings[0], ["water", "river"])
     expect column(editor.get("/waiting"), "contributions", "id") == [id]
-    expect editor.post(choice, place_on(sources[1])).text_at("status") == "waiting"
-    target = json.object().put("target", targets[1]).finish()
-    expect editor.post(choice, target).text_at("status") == "attached"
+    expect try_choice(editor, id, sources[1]).text_at("status") == "waiting"
+    expect try_choice(editor, id, target: targets[1]).text_at("status") == "attached"
     shown = anonymous().get("/entries/{yaku.id}")
     expect shown.text_at("meanings.1.references.0.target.id") == targets[1]
   })
@@ -164,10 +164,9 @@ test "a cross-reference takes an editor and two meanings, and nothing else has a
       == 403
     expect send(case.editor, [reference(case.sap, case.sap)]).status() == 400
     expect send(case.editor, [reference(case.sap, "nothing")]).status() == 400
-    for action in ["choice", "move"] {
-      for body in [json.object().put("target", case.sap).finish(), json.object().finish()] {
-        expect case.editor.post("/contributions/{case.id}/{action}", body).status() == 400
-      }
+    for target in [some(case.sap), none] {
+      expect try_choice(case.editor, case.id, target: target).status() == 400
+      expect try_move(case.editor, case.id, target: target).status() == 400
     }
   })
 }
@@ -191,7 +190,7 @@ test "an example waits whether its part is split just before the choice or just 
       if i == 0 {
         case.editor.post("/meanings/{case.parts[0]}/split", halves).status()
       } else {
-        case.post("choice", case.parts[0])
+        case.try_choice(case.parts[0]).status()
       }
     }))
 
@@ -217,9 +216,12 @@ fn sea_to_lake() -> Link {
   Link { editor, entry: qucha.id, sea, lake, id }
 }
 
-fn Link.post(self, action: Str, meaning: Str? = none, target: Str? = none) -> Reply {
-  body = json.object().put("meaning", meaning).put("target", target).finish()
-  @editor.post("/contributions/{@id}/{action}", body)
+fn Link.try_choice(self, meaning: Str? = none, target: Str? = none) -> Reply {
+  try_choice(@editor, @id, meaning, target)
+}
+
+fn Link.try_move(self, meaning: Str? = none, target: Str? = none) -> Reply {
+  try_move(@editor, @id, meaning, target)
 }
 
 // Both ends then wait. Returns the ids of ocean and pond.
@@ -231,11 +233,11 @@ fn Link.merge_and_split(self) -> (Text, Text) {
 test "a move can turn a cross-reference around, but can't point it at its own meaning" {
   with_server(() => {
     link = sea_to_lake()
-    expect_refusal(link.post("move", meaning: link.lake), 409, "self_reference")
-    expect_refusal(link.post("move", target: link.sea), 409, "self_reference")
+    expect_refusal(link.try_move(meaning: link.lake), 409, "self_reference")
+    expect_refusal(link.try_move(target: link.sea), 409, "self_reference")
     expect printed("quito") == ["qucha 1. sea see qucha 2", "qucha 2. lake"]
 
-    expect link.post("move", meaning: link.lake, target: link.sea).status() == 200
+    expect link.try_move(meaning: link.lake, target: link.sea).status() == 200
     expect printed("quito") == ["qucha 1. sea", "qucha 2. lake see qucha 1"]
   })
 }
@@ -244,7 +246,7 @@ test "no choice, of both ends or of the last, points a cross-reference at its ow
   with_server(() => {
     link = sea_to_lake()
     (ocean, pond) = link.merge_and_split()
-    expect_refusal(link.post("choice", meaning: ocean, target: ocean), 409, "self_reference")
+    expect_refusal(link.try_choice(meaning: ocean, target: ocean), 409, "self_reference")
     waiting = link.editor.get("/waiting")
     expect column(waiting, "contributions", "id") == [link.id]
     expect anonymous().get("/entries/{link.entry}").int_at("waiting") == 1
@@ -252,9 +254,21 @@ test "no choice, of both ends or of the last, points a cross-reference at its ow
       expect column(waiting, "contributions.0.{end}.candidates", "id") == [ocean, pond]
     }
 
-    expect link.post("choice", meaning: ocean).text_at("status") == "waiting"
-    expect_refusal(link.post("choice", target: ocean), 409, "self_reference")
-    expect link.post("choice", target: pond).text_at("status") == "attached"
+    expect link.try_choice(meaning: ocean).text_at("status") == "waiting"
+    expect_refusal(link.try_choice(target: ocean), 409, "self_reference")
+    expect link.try_choice(target: pond).text_at("status") == "attached"
+  })
+}
+
+test "a choice or a move leaves alone an end that's null" {
+  with_server(() => {
+    link = sea_to_lake()
+    (ocean, pond) = link.merge_and_split()
+    path = "/contributions/{link.id}/{each("choice", "move")}"
+    first = link.editor.post(path, "\{\"meaning\":\"{ocean}\",\"target\":null}")
+    second = link.editor.post(path, "\{\"meaning\":null,\"target\":\"{pond}\"}")
+    expect first.text_at("status") == "waiting" and second.text_at("status") == "attached"
+    expect printed("quito") == ["qucha 1. ocean see qucha 2", "qucha 2. pond"]
   })
 }
 
@@ -263,14 +277,14 @@ test "a cross-reference whose ends were merged can be rejected or moved apart, b
     link = sea_to_lake()
     water = merged(link.editor, link.entry, [link.sea, link.lake], "water")
     river = add_entry(link.editor, "mayu", ["river"]).meanings[0]
-    expect_refusal(link.post("choice", meaning: water), 409, "not_waiting")
-    expect_refusal(link.post("move", meaning: link.lake), 409, "retired")
-    expect_refusal(link.post("move", meaning: water), 409, "self_reference")
+    expect_refusal(link.try_choice(meaning: water), 409, "not_waiting")
+    expect_refusal(link.try_move(meaning: link.lake), 409, "retired")
+    expect_refusal(link.try_move(meaning: water), 409, "self_reference")
 
-    expect link.editor.post("/contributions/{link.id}/rejection", "").status() == 200
-    expect_refusal(link.post("move", target: water), 409, "self_reference")
+    expect try_rejection(link.editor, link.id).status() == 200
+    expect_refusal(link.try_move(target: water), 409, "self_reference")
     expect link.editor.get("/contributions").text_at("contributions.0.status") == "rejected"
-    expect link.post("move", target: river).status() == 200
+    expect link.try_move(target: river).status() == 200
     expect printed("quito") == ["mayu 1. river", "qucha 1. water see mayu 1"]
   })
 }
@@ -280,7 +294,7 @@ test "when two editors choose one meaning for the two ends at once, the second i
     link = sea_to_lake()
     (ocean, _) = link.merge_and_split()
     statuses = simulate(only: [], () => tasks.map_index(2, i => {
-      reply = if i == 0 { link.post("choice", ocean) } else { link.post("choice", target: ocean) }
+      reply = if i == 0 { link.try_choice(ocean) } else { link.try_choice(target: ocean) }
       reply.status()
     }))
 

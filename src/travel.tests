@@ -3,8 +3,9 @@ import tasks
 import server/scenarios { TestClient, anonymous, kill, start }
 import ./helpers {
   add_entry, candidates, column, example, expect_refusal, fetch_edition, glosses, headwords, merged,
-  place_on, printed, reference, send, set_up_editor, sign_up_as, spelling, split_into, try_join,
-  try_transfer, waiting_count, waiting_keys, with_server,
+  printed, reference, send, set_up_editor, sign_up_as, spelling, split_into, try_choice, try_join,
+  try_merge, try_move, try_rejection, try_renumbering, try_transfer, try_transfer_to_new,
+  waiting_count, waiting_keys, with_server,
 }
 
 with scenarios
@@ -17,8 +18,7 @@ test "a meaning goes to a new entry and back, and cross-references follow it" {
     (bridge, thigh, crossbeam) = (chaka.meanings[0], chaka.meanings[1], chaka.meanings[2])
     expect send(editor, [reference(foot, thigh), reference(bridge, crossbeam)]).status() == 200
 
-    body = json.object().put("meanings", [thigh]).put("headword", "chaka").finish()
-    second = editor.post("/entries/{chaka.id}/transfer", body)
+    second = try_transfer_to_new(editor, chaka.id, [thigh], "chaka")
     expect second.status() == 201 and column(second, "meanings", "id") == [thigh]
     expect printed("quito") == [
       "chaka(1) 1. bridge see chaka(1) 2",
@@ -100,8 +100,7 @@ test "a transfer or a join that's refused changes nothing" {
       expect editor.post(path, body).status() == 400
     }
 
-    to_new = json.object().put("meanings", [pond]).put("headword", "unu").finish()
-    expect_refusal(editor.post(path, to_new), 409, "retired")
+    expect_refusal(try_transfer_to_new(editor, qucha.id, [pond], "unu"), 409, "retired")
     expect glosses(qucha.id) == ["sea", "lake"] and fetch_edition("quito") == was
 
     received = try_transfer(editor, qucha.id, [lake, sea], yaku.id)
@@ -116,8 +115,8 @@ test "a cross-reference whose ends were merged, and a rejected example, go with 
     (qucha, yaku) = (add_entry(editor, "qucha", ["sea", "lake"]), add_entry(editor, "yaku", ["a"]))
     (sea, lake) = (qucha.meanings[0], qucha.meanings[1])
     sent = send(editor, [reference(sea, lake), example("b", sea)])
-    path = "/contributions/{sent.text_at("contributions.1.id")}"
-    expect editor.post("{path}/rejection", "").status() == 200
+    id = sent.text_at("contributions.1.id")
+    expect try_rejection(editor, id).status() == 200
     both = merged(editor, qucha.id, qucha.meanings, "both")
 
     received = try_transfer(editor, qucha.id, [both], yaku.id)
@@ -126,7 +125,7 @@ test "a cross-reference whose ends were merged, and a rejected example, go with 
     expect column(own, "contributions", "status") == ["attached", "rejected"]
     expect column(own, "contributions", "meaning.entry") == [yaku.id, yaku.id]
 
-    expect editor.post("{path}/move", place_on(both)).status() == 200
+    expect try_move(editor, id, both).status() == 200
     expect printed("quito") == ["yaku 1. a", "yaku 2. both <b>"]
   })
 }
@@ -147,7 +146,7 @@ test "what waits still waits, with its candidates in whichever entries" {
 
     late = send(editor, [example("second", qucha.meanings[0])])
     expect late.text_at("contributions.0.status") == "waiting"
-    expect editor.post("/contributions/{first}/choice", place_on(lake)).status() == 200
+    expect try_choice(editor, first, lake).status() == 200
     expect printed("quito") == ["qucha 1. sea", "yaku 1. water", "yaku 2. lake <first>"]
 
     expect try_join(editor, qucha.id, yaku.id).int_at("waiting") == 1
@@ -174,8 +173,7 @@ test "a waiting target is listed wherever its parts go, through more merges and 
     expect editor.delete("/meanings/{parts[0]}").status() == 200
     expect waiting_keys(editor, "?entry={mayu.id}").is_empty()
 
-    choice = json.object().put("target", smaller[0]).finish()
-    expect editor.post("/contributions/{id}/choice", choice).status() == 200
+    expect try_choice(editor, id, target: smaller[0]).status() == 200
     expect printed("quito")[0] == "unu 1. drink see yaku 3"
   })
 }
@@ -236,11 +234,9 @@ test "a joined entry takes no edit, while one that was only emptied comes back" 
     expect headwords() == ["qucha", "qocha"]  // The alphabet has no o.
 
     expect try_join(editor, qocha.id, qucha.id).status() == 200
-    path = "/entries/{qocha.id}"
-    both = json.object().put("meanings", qocha.meanings).put("gloss", "ab").finish()
-    expect_refusal(editor.post("{path}/meanings", `{"gloss":"c"}`), 409, "retired")
-    expect_refusal(editor.post("{path}/merge", both), 409, "retired")
-    expect_refusal(editor.put("{path}/order", `{"meanings":[]}`), 409, "retired")
+    expect_refusal(editor.post("/entries/{qocha.id}/meanings", `{"gloss":"c"}`), 409, "retired")
+    expect_refusal(try_merge(editor, qocha.id, qocha.meanings, "ab"), 409, "retired")
+    expect_refusal(try_renumbering(editor, qocha.id, []), 409, "retired")
     expect_refusal(try_transfer(editor, qocha.id, qocha.meanings, qucha.id), 409, "retired")
     expect headwords() == ["qucha"] and glosses(qucha.id) == ["lake", "a", "b", "sea"]
   })
