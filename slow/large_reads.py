@@ -5,47 +5,32 @@ they reach the CPU limit.
 Run it as: stet build && slow/large_reads.py tmp/main
 """
 import contextlib
-import json
+import pathlib
 import random
 import socket
-import subprocess
 import sys
 import tempfile
-import urllib.request
 from concurrent.futures import ThreadPoolExecutor
 
-ADMIN = {"name": "admin", "password": "a long password"}
-LONGEST_TEXT = "\x01" * 2000  # JSON takes six bytes for each of these.
-
-with socket.create_server(("127.0.0.1", 0)) as probe:
-    port = probe.getsockname()[1]
-headers = {"content-type": "application/json"}
+sys.path.insert(0, str(pathlib.Path(__file__).parent.parent / "test"))
+from serving import ADDS_ADMIN, LONGEST_TEXT, server
 
 
-def call(method, path, body=None):
-    """Returns the reply's body, and raises an error unless its status is 2xx."""
-    data = None if body is None else json.dumps(body).encode()
-    sent = {} if method == "GET" else headers  # Readers needn't sign in.
-    request = urllib.request.Request(f"http://127.0.0.1:{port}{path}", data, sent, method=method)
-    with urllib.request.urlopen(request, timeout=60) as reply:
-        return reply.read()
-
-
-def read_as_entry_grows():
-    entry = json.loads(call("POST", "/entries", {"headword": "yaku", "meanings": [{"gloss": "a"}]}))
+def read_as_entry_grows(admin):
+    entry = admin.post("/entries", {"headword": "yaku", "meanings": [{"gloss": "a"}]})
     content = {"type": "example", "sentence": LONGEST_TEXT, "translation": LONGEST_TEXT}
     example = {"meaning": entry["meanings"][0]["id"], "content": content}
     for batch in range(40):
         items = [{"key": f"{batch} {i}", **example} for i in range(125)]
-        call("POST", "/contributions", {"contributions": items})
+        admin.post("/contributions", {"contributions": items})
         for path in ["/editions/quito", f"/entries/{entry['id']}"] * 3:
-            call("GET", path)
+            admin.anonymous().send("GET", path)
 
 
-def read_as_dictionary_grows():
+def read_as_dictionary_grows(admin):
     def add_entry(_):
         headword = "".join(random.choices("achiklmnpqrstuwy", k=6))
-        call("POST", "/entries", {"headword": headword, "meanings": [{"gloss": "water"}]})
+        admin.post("/entries", {"headword": headword, "meanings": [{"gloss": "water"}]})
 
     size = 0
     for wanted in range(30_000, 100_001, 5_000):
@@ -53,31 +38,20 @@ def read_as_dictionary_grows():
             list(pool.map(add_entry, range(wanted - size)))
         size = wanted
         for _ in range(40):
-            assert json.loads(call("GET", "/editions/quito"))["total"] == size
+            assert admin.anonymous().get("/editions/quito")["total"] == size
 
 
 @contextlib.contextmanager
 def new_dictionary():
+    with socket.create_server(("127.0.0.1", 0)) as probe:
+        port = probe.getsockname()[1]
     with tempfile.TemporaryDirectory() as folder:
-        settings = {
-            "PORT": str(port),
-            "DATA": folder,
-            "ADMIN_NAME": ADMIN["name"],
-            "ADMIN_PASSWORD": ADMIN["password"],
-        }
-        with subprocess.Popen([sys.argv[1]], env=settings, stdout=subprocess.PIPE) as server:
-            try:
-                server.stdout.readline()  # It says that it's ready.
-                token = json.loads(call("POST", "/login", ADMIN))["token"]
-                headers["authorization"] = "Bearer " + token
-                call("PUT", "/regions/quito", {"name": "Quito"})
-                yield
-            finally:
-                server.terminate()
-                headers.pop("authorization", None)
+        with server(sys.argv[1], PORT=str(port), DATA=folder, **ADDS_ADMIN) as admin:
+            admin.put("/regions/quito", {"name": "Quito"})
+            yield admin
 
 
-with new_dictionary():
-    read_as_dictionary_grows()
-with new_dictionary():
-    read_as_entry_grows()
+with new_dictionary() as admin:
+    read_as_dictionary_grows(admin)
+with new_dictionary() as admin:
+    read_as_entry_grows(admin)

@@ -5,58 +5,33 @@ The meaning was merged from 899 others, and its 100 parts fill the entry's histo
 the longest examples, and 5,000 cross-references point at it. The examples name the last of the
 keeping part's 200 regions.
 """
-import contextlib
-import json
 import os
-import subprocess
-import urllib.request
 
-ADMIN = {"name": "admin", "password": "a long password"}
-LONGEST_TEXT = "\x01" * 2000  # JSON takes six bytes for each of these.
+from serving import ADDS_ADMIN, LONGEST_TEXT, server
+
 GLOSS = {"gloss": LONGEST_TEXT}
 REGIONS = [f"{i:032}" for i in range(200)]
-headers = {"content-type": "application/json"}
-
-
-def call(path, body=None, method=None):
-    data = None if body is None else json.dumps(body).encode()
-    request = urllib.request.Request(os.environ["URL"] + path, data, headers, method=method)
-    with urllib.request.urlopen(request, timeout=60) as reply:
-        return json.load(reply)
-
-
-@contextlib.contextmanager
-def server():
-    env = {**os.environ, "ADMIN_NAME": ADMIN["name"], "ADMIN_PASSWORD": ADMIN["password"]}
-    with subprocess.Popen([os.environ["PROGRAM"]], env=env, stdout=subprocess.PIPE) as process:
-        try:
-            process.stdout.readline()  # It says that it's ready.
-            headers["authorization"] = "Bearer " + call("/login", ADMIN)["token"]
-            yield
-        finally:
-            process.kill()
-            headers.pop("authorization", None)
 
 
 def meaning_ids(entry):
     return [meaning["id"] for meaning in entry["meanings"]]
 
 
-def entry_with_899_meanings():
-    entry = call("/entries", {"headword": "qucha", "meanings": [{"gloss": "a"}] * 99})
+def entry_with_899_meanings(admin):
+    entry = admin.post("/entries", {"headword": "qucha", "meanings": [{"gloss": "a"}] * 99})
     for _ in range(8):
-        other = call("/entries", {"headword": "qocha", "meanings": [{"gloss": "a"}] * 100})
-        entry = call(f"/entries/{other['id']}/join", {"into": entry["id"]})
+        other = admin.post("/entries", {"headword": "qocha", "meanings": [{"gloss": "a"}] * 100})
+        entry = admin.post(f"/entries/{other['id']}/join", {"into": entry["id"]})
     return entry
 
 
-with server():
+with server(os.environ["PROGRAM"], **ADDS_ADMIN) as admin:
     for code in REGIONS:
-        call(f"/regions/{code}", {"name": "a"}, "PUT")
-    qucha = entry_with_899_meanings()
-    yaku = call("/entries", {"headword": "yaku", "meanings": [GLOSS]})
+        admin.put(f"/regions/{code}", {"name": "a"})
+    qucha = entry_with_899_meanings(admin)
+    yaku = admin.post("/entries", {"headword": "yaku", "meanings": [GLOSS]})
     sources, [water] = meaning_ids(qucha), meaning_ids(yaku)
-    whole = call(f"/entries/{qucha['id']}/merge", {"meanings": sources, **GLOSS})
+    whole = admin.post(f"/entries/{qucha['id']}/merge", {"meanings": sources, **GLOSS})
 
     example = {"type": "example", "sentence": LONGEST_TEXT, "translation": LONGEST_TEXT}
     example["region"] = REGIONS[-1]
@@ -67,14 +42,14 @@ with server():
         items.append({"key": f"{i}".rjust(200, "e"), "meaning": source, "content": example})
         items.append({"key": f"{i}".rjust(200, "r"), "meaning": water, "content": reference})
     for at in range(0, len(items), 250):
-        call("/contributions", {"contributions": items[at : at + 250]})
+        admin.post("/contributions", {"contributions": items[at : at + 250]})
 
     parts = [GLOSS] * 99 + [{**GLOSS, "regions": REGIONS, "keeps": True}]
-    call(f"/meanings/{meaning_ids(whole)[0]}/split", {"parts": parts})
+    admin.post(f"/meanings/{meaning_ids(whole)[0]}/split", {"parts": parts})
 
 # All of it is really on the disk.
-with server():
-    assert call("/waiting")["contributions"] == []
-    assert len(call(f"/entries/{qucha['id']}")["meanings"][99]["examples"]) == 5000
-    references = call(f"/entries/{yaku['id']}")["meanings"][0]["references"]
+with server(os.environ["PROGRAM"], **ADDS_ADMIN) as admin:
+    assert admin.get("/waiting")["contributions"] == []
+    assert len(admin.get(f"/entries/{qucha['id']}")["meanings"][99]["examples"]) == 5000
+    references = admin.get(f"/entries/{yaku['id']}")["meanings"][0]["references"]
     assert [reference["target"]["number"] for reference in references] == [100] * 5000
