@@ -3,8 +3,8 @@ import tasks
 import server/scenarios { Reply, TestClient, anonymous, as_user, kill, start }
 import ./access { Role }
 import ./helpers {
-  add_entry, example, expect_refusal, printed, send, set_up_editor, sign_in_as, sign_up, sign_up_as,
-  with_server,
+  add_entry, column, example, expect_refusal, printed, send, set_up_editor, sign_in_as, sign_up,
+  sign_up_as, with_server,
 }
 
 with scenarios
@@ -25,6 +25,17 @@ test "a new member only reads, until an admin gives them a role, which can be ta
     expect ann.put("/regions/cusco", `{"name":"Cusco"}`).status() == 200
     expect admin.put(path, `{"role":"contributor"}`).status() == 204
     expect ann.put("/regions/cusco", `{"name":"Cusco"}`).status() == 403
+  })
+}
+
+test "the members come in pages, oldest first" {
+  with_server(() => {
+    for name in ["ann", "bo"] { _ = sign_up(name) }
+    admin = sign_in_as("admin")
+    first = admin.get("/members?limit=2")
+    second = admin.get("/members?limit=2&from={first.text_at("next")}")
+    expect column(first, "members", "name") == ["admin", "ann"]
+    expect column(second, "members", "name") == ["bo"] and not second.contains("next")
   })
 }
 
@@ -67,6 +78,19 @@ fn try_change(member: TestClient, from: Str, to: Str) -> Reply {
 
 // The status of a request that any member may make.
 fn status_for(member: TestClient) -> Int { member.get("/contributions").status() }
+
+test "logging out ends just that token" {
+  with_server(() => {
+    _ = sign_up("ann")
+    (first, second) = (sign_in_as("ann"), sign_in_as("ann"))
+    expect first.post("/logout", "").status() == 204
+    for _ in 0..2 {
+      expect status_for(first) == 401 and status_for(second) == 200
+      kill()
+      start([])
+    }
+  })
+}
 
 test "a member changes their password, which ends the old one and all their earlier tokens" {
   with_server(() => {
@@ -137,6 +161,19 @@ test "an admin resets a password, and the member's work isn't saved twice" {
       kill()
       start([])
     }
+  })
+}
+
+test "a reset is refused for a bad password, then for its id, then for the member's name" {
+  with_server(() => {
+    name = "ann of quito"
+    (admin, ann, own_id) = (sign_in_as("admin"), sign_up(name), id_of("admin"))
+    expect_refusal(try_reset(admin, own_id, "short"), 400, "bad_password")
+    expect_refusal(try_reset(admin, "nobody", "short"), 400, "bad_password")
+    expect_refusal(try_reset(admin, own_id, name), 403, "outranked")
+    expect try_reset(admin, "nobody", name).status() == 404
+    expect_refusal(try_reset(admin, id_of(name), name), 400, "bad_password")
+    expect status_for(ann) == 200
   })
 }
 

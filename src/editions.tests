@@ -130,6 +130,24 @@ test "a reader looks up the headword that their edition shows" {
   })
 }
 
+// How many entries of an edition begin with ku, co, qu and qo.
+fn search_totals(region: Str) -> List<Int> {
+  ["ku", "co", "qu", "qo"].map(start => fetch_edition("{region}?starts_with={start}").total)
+}
+
+test "a search finds no other spelling than the heading, nor a joined entry's headword" {
+  with_server(() => {
+    editor = set_up_editor()
+    (qucha, qocha) = (add_entry(editor, "qucha", ["lake"]), add_entry(editor, "qocha", ["pond"]))
+    sent = send(editor, ["kucha", "cocha"].map(form => spelling("quito", form, qucha.meanings[0])))
+    expect try_join(editor, qocha.id, qucha.id).status() == 200
+    expect search_totals("quito") == [1, 0, 0, 0] and search_totals("cusco") == [0, 0, 1, 0]
+
+    expect try_rejection(editor, sent.text_at("contributions.0.id")).status() == 200
+    expect search_totals("quito") == [0, 1, 0, 0]
+  })
+}
+
 test "an edition is searched just as the list of entries is" {
   with_server(() => {
     editor = set_up_editor()

@@ -52,19 +52,27 @@ data Gloss is json.Json { gloss: Text }
 // The ids of an entry, and of its meanings in order.
 pub data Ids { id: Text, meanings: List<Text> }
 
-pub fn add_entry(editor: TestClient, headword: Str, texts: [Str]) -> Ids {
+pub fn try_entry(editor: TestClient, headword: Str, texts: [Str]) -> Reply {
   body =
     json.object().put("headword", headword).put("meanings", texts.map(gloss => Gloss { gloss }))
 
-  added = editor.post("/entries", body.finish())
+  editor.post("/entries", body.finish())
+}
+
+pub fn add_entry(editor: TestClient, headword: Str, texts: [Str]) -> Ids {
+  added = try_entry(editor, headword, texts)
   expect added.status() == 201
   Ids { id: added.text_at("id"), meanings: column(added, "meanings", "id") }
 }
 
+pub fn try_split(editor: TestClient, meaning: Str, texts: [Str]) -> Reply {
+  body = json.object().put("parts", texts.map(gloss => Gloss { gloss })).finish()
+  editor.post("/meanings/{meaning}/split", body)
+}
+
 // Returns the ids of the parts.
 pub fn split_into(editor: TestClient, meaning: Str, texts: [Str]) -> List<Text> {
-  body = json.object().put("parts", texts.map(gloss => Gloss { gloss })).finish()
-  expect editor.post("/meanings/{meaning}/split", body).status() == 200
+  expect try_split(editor, meaning, texts).status() == 200
   column(editor.get("/meanings/{meaning}"), "candidates", "id")
 }
 
@@ -157,10 +165,10 @@ fn submission(key: Str, meaning: Str, content: Str) -> Text {
   "\{\"key\":{json.quote(key)},\"meaning\":{json.quote(meaning)},\"content\":{content}}"
 }
 
-// The sentence is also its key.
-pub fn example(sentence: Str, meaning: Str, region: Str? = none) -> Text {
+// The sentence is also its key, unless another is given.
+pub fn example(sentence: Str, meaning: Str, region: Str? = none, key: Str? = none) -> Text {
   content = json.object().put("type", "example").put("sentence", sentence).put("region", region)
-  submission(sentence, meaning, content.finish())
+  submission(key else sentence, meaning, content.finish())
 }
 
 pub fn spelling(region: Str, form: Str, meaning: Str) -> Text {

@@ -192,6 +192,23 @@ test "a spelling or an example waits if its region doesn't use the keeping part"
   })
 }
 
+test "a spelling can be chosen for a part that its region doesn't use, and shows once it does" {
+  with_server(() => {
+    editor = set_up_editor()
+    river = add_entry(editor, "mayu", ["river"]).meanings[0]
+    id = give(editor, [spelling("quito", "mayo", river)])[0]
+    big_river = split_keeping(editor, river, ["big river", "stream"], 0, regions: ["cusco"])[0]
+    chosen = try_choice(editor, id, big_river)
+    expect chosen.status() == 200 and chosen.text_at("status") == "attached"
+    expect printed("quito") == ["mayu 1. stream"]
+    expect printed("cusco") == ["mayu 1. big river", "mayu 2. stream"]
+
+    expect editor.patch("/meanings/{big_river}", `{"regions":[]}`).status() == 200
+    expect printed("quito") == ["mayo 1. big river [mayo]", "mayo 2. stream"]
+    expect printed("cusco") == ["mayu 1. big river", "mayu 2. stream"]
+  })
+}
+
 test "what a part keeps goes by its own regions, or by those that it inherits" {
   with_server(() => {
     editor = set_up_editor()

@@ -4,9 +4,9 @@ import server/access_test { Customer }
 import server/request_search
 import server/scenarios { anonymous, as_user }
 import ./helpers {
-  add_entry, column, example, merged, reference, send, sign_in_as, sign_up, sign_up_as, spelling,
-  split_into, split_keeping, try_choice, try_join, try_move, try_renumbering, try_transfer,
-  try_transfer_to_new, with_server,
+  add_entry, candidates, column, example, merged, printed, reference, send, set_up_editor,
+  sign_in_as, sign_up, sign_up_as, spelling, split_into, split_keeping, try_choice, try_join,
+  try_move, try_renumbering, try_transfer, try_transfer_to_new, with_server,
 }
 
 // The two tests below find each route by themselves, and copy the requests that are sent here.
@@ -79,4 +79,22 @@ test "each role is refused the routes above it" with scenarios {
 test "no sequence of requests breaks a rule, panics or gets a 500" (seed: request_search.Seed)
     with scenarios {
   request_search.run(with_server, seed, set_up_team)
+}
+
+test "the health check needs no token" with scenarios {
+  with_server(() => { expect anonymous().get("/healthz").status() == 200 })
+}
+
+test "README.md's example ends with Quito's spelling on the part that was chosen" with scenarios {
+  with_server(() => {
+    editor = set_up_editor()
+    whole = add_entry(editor, "qucha", ["body of water"]).meanings[0]
+    lake = split_into(editor, whole, ["sea", "lake"])[1]
+    receipts = send(editor, [spelling("quito", "kucha", whole)])
+    expect receipts.text_at("contributions.0.status") == "waiting"
+    expect candidates(editor) == ["qucha 1. sea", "qucha 2. lake"]
+    chosen = try_choice(editor, receipts.text_at("contributions.0.id"), lake)
+    expect chosen.text_at("status") == "attached"
+    expect printed("quito") == ["kucha 1. sea", "kucha 2. lake [kucha]"]
+  })
 }
