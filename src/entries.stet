@@ -1,11 +1,11 @@
 // The routes for adding, rewording and finding entries.
 import error
 import json { Json }
-import server/http { Anyone, Created, Reply, Request, Response }
+import server/http { Anyone, Created, Request, Response }
 import server/verbs { Verbs }
 import ./access { Editor }
 import ./alphabet { fold }
-import ./entry_view { EntryView }
+import ./entry_view
 import ./fields { Prose, VisibleWord }
 import ./lineage { max_meanings, size_of, Standing }
 import ./meanings { NewMeaning, RegionCodes }

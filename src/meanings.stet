@@ -6,8 +6,7 @@ import ./descent { descendants }
 import ./fields { Prose, RegionCode }
 import ./lineage { adds, is_sound_edit, max_meanings, redirects, Refusal, size_of, Standing }
 import ./placement {
-  entry_of, has_no_loose_ends, home_of, id_of, is_candidate, is_consistent, is_meaning, is_open,
-  numbering,
+  entry_of, has_no_loose_ends, id_of, is_candidate, is_consistent, is_open, numbering,
 }
 import ./state { Entry, max_regions, Meaning, MeaningKey, State }
 

@@ -1,9 +1,7 @@
 // Where a contribution belongs, in terms of the stored data. None of this runs. The receipts, the
 // waiting list, an entry's page and the editions each work it out in their own way, and each claims
 // to agree with these definitions, and so with the others.
-import ./descent {
-  chain_grows_at_end, gave_way_to, has_become, is_inherited, is_itself, chains_stay,
-}
+import ./descent { chain_grows_at_end, chains_stay, has_become, is_inherited }
 import ./state { Contribution, MeaningKey, State }
 
 // What clients call a meaning.

@@ -1,11 +1,12 @@
-// The routes for splitting, merging, renumbering and withdrawing meanings. Each names meanings by
-// id, so an editor who hasn't seen a colleague's change gets 409 and can't undo it by accident.
+// The routes for splitting, merging, renumbering and withdrawing meanings, and for reading what has
+// become of one. Each edit names meanings by id, so an editor who hasn't seen a colleague's change
+// gets 409 and can't undo it by accident.
 import error
 import json { Json }
 import server/http { Anyone, Request, Response }
 import server/verbs { Verbs }
 import ./access { Editor }
-import ./entry_view { Trail }
+import ./entry_view
 import ./fields { Prose }
 import ./keeping { Parts }
 import ./lineage { max_meanings }

@@ -72,7 +72,7 @@ fn transfer_meanings(edit state: State, from: Str, into: Str, keys: [MeaningKey]
 
   claim if succeeds and has_no_loose_ends(old state) { has_no_loose_ends(state) }
   claim if succeeds {
-    keeps_contributions(old state, state, into) and not state.is_overfull(into)
+    changes_no_status(old state, state, into) and not state.is_overfull(into)
   }
 
   claim if succeeds {
@@ -99,7 +99,7 @@ fn join_entries(edit state: State, from: Str, into: Str) {
 
   claim if succeeds and has_no_loose_ends(old state) { has_no_loose_ends(state) }
   claim if succeeds {
-    keeps_contributions(old state, state, into) and not state.is_overfull(into)
+    changes_no_status(old state, state, into) and not state.is_overfull(into)
   }
 
   claim if succeeds {
@@ -121,7 +121,7 @@ fn bring_contributions(edit state: State, from: Text, into: Text) {
 // Whether each saved contribution is on the meanings that it was on, and each meaning has the home
 // that it had. A status depends on nothing else, so that's the same too, even for late work. At
 // most, a contribution has been filed under `into`.
-spec fn keeps_contributions(before: State, after: State, into: Str) -> Bool {
+spec fn changes_no_status(before: State, after: State, into: Str) -> Bool {
   (every key: MeaningKey {
     home_of(after, key) == home_of(before, key)
       and is_meaning(after, key) == is_meaning(before, key)

@@ -1,6 +1,6 @@
 import json
 import tasks
-import server/scenarios { TestClient, anonymous, kill, start }
+import server/scenarios { anonymous, kill, start }
 import ./helpers {
   add_entry, candidates, column, example, expect_refusal, fetch_edition, glosses, headwords, merged,
   printed, reference, send, set_up_editor, sign_up_as, spelling, split_into, try_choice, try_join,
