@@ -11,7 +11,9 @@ import ./meanings
 import ./paging { Cursor }
 import ./placement { entry_of, is_attached, waits }
 import ./reading
-import ./state { Content, Contribution, database, MeaningKey, Sent, State }
+import ./state {
+  Content, Contribution, database, max_contributions_per_entry, MeaningKey, Sent, State,
+}
 
 pub fn add_routes(edit router: http.Router<Text>) {
   router.write("POST /contributions", upload)
@@ -87,7 +89,8 @@ fn receive_all(edit state: State, edit tx: Tx, submissions: [Submission]) -> Lis
 spec fn only_adds_what_fits(before: State, after: State) -> Bool {
   every id: Text {
     if before.contributions.row(id) is none and after.contributions.row(id) is some(added) {
-      after.contributions.rows_with(it => it.entry, added.entry()).size() <= 5_000
+      after.contributions.rows_with(it => it.entry, added.entry()).size()
+        <= max_contributions_per_entry
     } else {
       identical(after.contributions.row(id), before.contributions.row(id))
     }

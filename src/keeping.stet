@@ -13,7 +13,7 @@ import ./placement {
   entry_of, has_end_in, has_no_loose_ends, home_of, is_attached, is_foreign_to, is_meaning,
   numbering, points_at_itself, waits,
 }
-import ./state { Contribution, is_kept, MeaningKey, State }
+import ./state { Contribution, is_kept, max_contributions_per_entry, MeaningKey, State }
 
 // Other writers wait while a split saves these again. An entry has at most 5,000 contributions, so
 // it takes cross-references from other entries to pass this.
@@ -253,7 +253,8 @@ spec fn only_keeps(before: State, after: State) -> Bool {
 spec fn changes_fit(before: State, after: State) -> Bool {
   every id: Text {
     if after.contributions.row(id) is some(now) and before.contributions.row(id) != now {
-      after.contributions.rows_with(it => it.entry, now.entry()).size() <= 5_000
+      after.contributions.rows_with(it => it.entry, now.entry()).size()
+        <= max_contributions_per_entry
     }
   }
 }

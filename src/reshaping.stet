@@ -14,15 +14,16 @@ import ./meanings { NewMeaning, RegionCodes }
 import ./reading
 import ./state { database }
 
+// For an edit that saves many contributions again. The largest split, join or transfer takes 0.6 s,
+// and on a busy machine more than the 1 s that a change usually gets.
+pub const long_edit = http.Options { cpu: 5s }
+
 pub fn add_routes(edit router: http.Router<Text>) {
   router.read("GET /meanings/:id", show)
   router.write("DELETE /meanings/:id", withdraw)
   router.write("POST /entries/:id/merge", merge)
   router.write("PUT /entries/:id/order", renumber)
-
-  // Keeping the most takes 0.6 s, and on a busy machine more than the 1 s that a change usually
-  // gets.
-  router.with(http.Options { cpu: 5s }, group => group.write("POST /meanings/:id/split", split))
+  router.with(long_edit, group => group.write("POST /meanings/:id/split", split))
 }
 
 fn show(_: Anyone, request: Request, id: Str) -> Response {

@@ -14,6 +14,10 @@ import ./upgrade { OldLineage }
 
 pub const max_regions = 200
 const max_entries = 100_000
+const max_contributions_per_member = 100_000
+
+// Rejected ones don't count toward this.
+pub const max_contributions_per_entry = 5_000
 
 pub data Region { name: Word }
 
@@ -197,7 +201,7 @@ fn is_upgrade(before: State, after: State) -> Bool {
 
 // A route asks this after it has added or moved a contribution, and fails if so.
 pub fn State.is_overfull(self, entry_id: Text) -> Bool {
-  @contributions.count_by(it => it.entry, entry_id) > 5_000
+  @contributions.count_by(it => it.entry, entry_id) > max_contributions_per_entry
 }
 
 pub fn State.is_self_reference(self, contribution: Contribution) -> Bool {
@@ -453,13 +457,13 @@ pub State is saved_state.Stored {
 
     tx.guard_rule(
       "a member has at most 100,000 contributions",
-      contributions.count_by(it => it.author, tx.user_id) <= 100_000,
+      contributions.count_by(it => it.author, tx.user_id) <= max_contributions_per_member,
       message: "You can have at most 100,000 contributions.",
     )
 
     entries_have_room = contributions.all_changes(before.contributions, (_, _, now) => {
       contribution = now else return true
-      contributions.count_by(it => it.entry, contribution.entry()) <= 5_000
+      contributions.count_by(it => it.entry, contribution.entry()) <= max_contributions_per_entry
     })
 
     // Each route refuses this itself, since only the route can say what doesn't fit.

@@ -12,12 +12,11 @@ import ./meanings { explained }
 import ./placement {
   has_no_loose_ends, is_attached, is_meaning, is_open, numbering, waits, home_of,
 }
+import ./reshaping { long_edit }
 import ./state { database, Entry, MeaningKey, State }
 
 pub fn add_routes(edit router: http.Router<Text>) {
-  // The largest entry takes 0.6 s, and on a busy machine more than the 1 s that a change usually
-  // gets.
-  router.with(http.Options { cpu: 5s }, group => {
+  router.with(long_edit, group => {
     group.write("POST /entries/:id/transfer", transfer)
     group.write("POST /entries/:id/join", join)
   })
