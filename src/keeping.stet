@@ -93,7 +93,12 @@ fn hand_over(edit state: State, sources: [MeaningKey], part: MeaningKey) {
 
   claim if succeeds { changes_fit(old state, state) }
 
-  (ids, is_source) = (material(state, sources).keys(), Set.of(sources))
+  material = meanings.contributions_up_to(state, sources, max_material) else fail error.conflict(
+    "a part can keep at most 10,000 contributions",
+    code: "too_many_to_keep",
+  )
+
+  (ids, is_source) = (material.keys(), Set.of(sources))
   for done, id in ids {
     invariant every other: Text {
       if ids[..done].has(other) {
@@ -116,37 +121,6 @@ fn hand_over(edit state: State, sources: [MeaningKey], part: MeaningKey) {
     state.revise_contribution(id, contribution)
     if state.is_overfull(contribution.entry()) { panic("what's kept stays in its entry") }
   }
-}
-
-// The contributions that have an end on one of the `sources`, and aren't rejected. There may be
-// millions, so it stops at the first that's one too many.
-fn material(state: State, sources: [MeaningKey]) -> Set<Text> {
-  claim if succeeds {
-    every id: Text { result.has(id) == has_end_in(state, id, sources) }
-  }
-
-  var ids = Set<Text>()
-  for done, source in sources {
-    invariant every id: Text { ids.has(id) == has_end_in(state, id, sources[..done]) }
-
-    for row in state.contributions.all_with_key(it => it.meaning, source) {
-      invariant every id: Text {
-        ids.has(id)
-          == (has_end_in(state, id, sources[..done])
-            or (_rest.rows_left().get(id) is none and has_end_in(state, id, [source])))
-      }
-
-      ids.add(row.key())
-      if ids.size > max_material {
-        fail error.conflict(
-          "a part can keep at most 10,000 contributions",
-          code: "too_many_to_keep",
-        )
-      }
-    }
-  }
-
-  ids
 }
 
 // The rest of this file is for the claims above.

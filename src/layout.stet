@@ -158,8 +158,7 @@ fn heading_for(state: State, region: Str, id: Str, entry: Entry) -> Heading? {
   for done, key in order {
     invariant shown == order[..done].filter(earlier => is_used_in(state, region, earlier))
 
-    regions = meanings.at(state, key).regions
-    if regions.is_empty() or regions.any(code => code == region) { shown.push(key) }
+    if meanings.at(state, key).is_used_in(region) { shown.push(key) }
   }
 
   if shown.is_empty() { return none }

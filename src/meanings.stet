@@ -6,7 +6,7 @@ import ./descent { descendants }
 import ./fields { Prose, RegionCode }
 import ./lineage { adds, is_sound_edit, max_meanings, redirects, Refusal, size_of, Standing }
 import ./placement {
-  entry_of, has_no_loose_ends, id_of, is_candidate, is_consistent, is_open, numbering,
+  entry_of, has_end_in, has_no_loose_ends, id_of, is_candidate, is_consistent, is_open, numbering,
 }
 import ./state { Entry, max_regions, Meaning, MeaningKey, State }
 
@@ -91,6 +91,36 @@ pub fn candidates(state: State, key: MeaningKey) -> List<MeaningKey> {
   claim result.all_distinct(later => later)
 
   descendants(state.standings, key).keys().filter(later => state.is_current(later))
+}
+
+// The ids of the contributions that have an end on one of the `keys`, and aren't rejected.
+pub fn contributions_at(state: State, keys: [MeaningKey]) -> Set<Text> {
+  claim every id: Text { result.has(id) == has_end_in(state, id, keys) }
+
+  contributions_up_to(state, keys, none) else panic("there's no limit")
+}
+
+// The same, or none if there are more than `limit`. There may be millions, so it stops as soon as
+// it can tell, and doesn't read those of a meaning that has too many by itself.
+pub fn contributions_up_to(state: State, keys: [MeaningKey], limit: Int?) -> Set<Text>? {
+  claim if limit is none { result is not none }
+  claim if result is some(found) {
+    every id: Text { found.has(id) == has_end_in(state, id, keys) }
+  }
+
+  var ids = Set<Text>()
+  for done, key in keys {
+    invariant every id: Text { ids.has(id) == has_end_in(state, id, keys[..done]) }
+
+    if limit is some(most) and state.contributions.count_by(it => it.meaning, key) > most {
+      return none
+    }
+
+    ids.extend(state.contributions.all_with_key(it => it.meaning, key).keys())
+    if limit is some(most) and ids.size > most { return none }
+  }
+
+  ids
 }
 
 // Returns the codes sorted and without repeats, or fails if one isn't a region's.

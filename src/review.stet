@@ -52,7 +52,7 @@ fn all_waiting(state: State) -> Set<Text> {
     result.has(id) == (state.contributions.row(id) is some(saved) and waits(state, saved))
   }
 
-  contributions_at(state, state.standings.all_by(it => it.homeless).keys())
+  meanings.contributions_at(state, state.standings.all_by(it => it.homeless).keys())
 }
 
 // All that the entry's page counts as waiting, and whatever else waits at an end that concerns it.
@@ -70,7 +70,7 @@ fn waiting_in(state: State, entry_id: Str) -> Set<Text> {
   }
 
   homeless = homeless_for(state, entry_id, error.found(state.entries.get(entry_id)))
-  var ids = contributions_at(state, homeless)
+  var ids = meanings.contributions_at(state, homeless)
   for row in state.contributions.all_with_key(it => it.entry, entry_id) {
     invariant every id: Text {
       ids.has(id)
@@ -103,19 +103,6 @@ spec fn concerns(state: State, entry_id: Str, key: MeaningKey) -> Bool {
   needs_choice(state, key)
     and (entry_of(state, key) == entry_id
       or any later in numbering(state, entry_id) { has_become(state.standings, key, later) })
-}
-
-fn contributions_at(state: State, keys: [MeaningKey]) -> Set<Text> {
-  claim every id: Text { result.has(id) == has_end_in(state, id, keys) }
-
-  var ids = Set<Text>()
-  for done, key in keys {
-    invariant every id: Text { ids.has(id) == has_end_in(state, id, keys[..done]) }
-
-    ids.extend(state.contributions.all_with_key(it => it.meaning, key).keys())
-  }
-
-  ids
 }
 
 // Only a cross-reference has a `target`, and its two ends can be settled together or one at a time.

@@ -38,8 +38,13 @@ pub data MeaningKey { origin: Text, serial: Int }
 pub MeaningKey is Ordered
 pub MeaningKey is store.Row { origin as "entry" }
 
-// Clients know a meaning by its `id`. One with no `regions` is used everywhere.
+// Clients know a meaning by its `id`.
 pub data Meaning { id: Text, gloss: Prose, regions: List<RegionCode> }
+
+// A meaning with no `regions` is used everywhere.
+pub fn Meaning.is_used_in(self, region: Str) -> Bool {
+  @regions.is_empty() or @regions.any(code => code == region)
+}
 
 pub data MeaningIndexes { id: store.Index<Text> }
 
@@ -219,7 +224,7 @@ pub fn State.fits_its_region(self, contribution: Contribution) -> Bool {
 
   region = contribution.sent.content.region() else return true
   meaning = @meanings.get(contribution.meaning) else return false
-  meaning.regions.is_empty() or meaning.regions.has(region)
+  meaning.is_used_in(region)
 }
 
 // Unlike `meanings.home`, this takes any key, since the rules have to judge a wrong one.
