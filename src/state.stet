@@ -1,7 +1,9 @@
-// The stored data, and the rules that every change to it has to keep.
+// The stored data. rules.stet has the rules that every change to it has to obey.
+part rules
+
 import json { Json }
 import server/saved_state { Tx }
-import server/store
+import server/store { Indexes, Place, SavedKey }
 import ./access { Role }
 import ./alphabet { Alphabet, looks_blank, southern_quechua }
 import ./fields { Prose, RegionCode, Word }
@@ -199,11 +201,6 @@ spec fn is_refiled(before: State, id: Text, from: Text, into: Text, now: Contrib
   }
 }
 
-// Whether this change converts an old entry. No route can, since none is left when they start.
-fn is_upgrade(before: State, after: State) -> Bool {
-  after.entries.total_change(before.entries, upgrade.one_if_old) < 0
-}
-
 // A route asks this after it has added or moved a contribution, and fails if so.
 pub fn State.is_overfull(self, entry_id: Text) -> Bool {
   @contributions.count_by(it => it.entry, entry_id) > max_contributions_per_entry
@@ -234,263 +231,4 @@ pub fn State.is_current(self, key: MeaningKey) -> Bool {
   @standings.get(key) is some(standing) and standing.fate is :current
 }
 
-// Whether a meaning whose home was `was` may now have the home `now`.
-pub fn State.is_next_home(self, was: MeaningKey?, now: MeaningKey?) -> Bool {
-  if now == was { return true }
-  old_home = @standings.get(was else return false) else return false
-  match old_home.fate {
-    :current => false
-    :merged(into) => now == into
-    :split | :withdrawn => now is none
-  }
-}
-
-// Whether a contribution has only gone from a meaning that this change splits to one of its parts.
-pub fn is_kept(before: State, after: State, was: Contribution, now: Contribution) -> Bool {
-  not was.is_rejected
-    and not now.is_rejected
-    and now.received_at == was.received_at
-    and is_same_or_part(before, after, was.meaning, now.meaning)
-    and match (was.target, now.target) {
-      (some(earlier), some(later)) => is_same_or_part(before, after, earlier, later)
-      else => now.target == was.target
-    }
-}
-
-fn is_same_or_part(before: State, after: State, was: MeaningKey, now: MeaningKey) -> Bool {
-  now == was or (before.home(was) is some(whole) and after.standings.get(now)?.split_from == whole)
-}
-
-fn State.has_id(self, key: MeaningKey, id: Str) -> Bool {
-  @meanings.get(key) is some(meaning) and meaning.id == id
-}
-
-pub fn State.is_placed_as_sent(self, contribution: Contribution) -> Bool {
-  if contribution.is_rejected or not @has_id(contribution.meaning, contribution.sent.meaning) {
-    return false
-  }
-
-  :reference(reference) = contribution.sent.content else return true
-  contribution.target is some(target) and @has_id(target, reference.target)
-}
-
-pub proof fn a_new_dictionary_has_no_loose_ends() {
-  claim has_no_loose_ends(State {}) and homes_are_related(State {})
-}
-
 pub const database = saved_state.Database<State>.new()
-
-pub State is saved_state.Stored {
-  keeps_members = true
-
-  fn add_to_change(before: State, edit after: State, edit _tx: Tx) {
-    is_unchanged = after.alphabet == before.alphabet
-      and after.entries.all_changes(before.entries, (_, _, _) => false)
-      and after.meanings.all_changes(before.meanings, (_, _, _) => false)
-      and after.standings.all_changes(before.standings, (_, _, _) => false)
-      and after.contributions.all_changes(before.contributions, (_, _, _) => false)
-
-    if not is_unchanged and not is_upgrade(before, after) { after.revision += 1 }
-  }
-
-  // This runs after every change, whichever route made it. If a rule is broken, nothing is saved.
-  fn rules(before: State, after: State, edit tx: Tx) {
-    if is_upgrade(before, after) { return }
-
-    // A new table won't compile until it's listed here.
-    State { revision: _, alphabet, regions, entries, meanings, standings, contributions } = after
-
-    is_editor = Role.editor.is_held_by(tx.role)
-
-    only_editors = (is_editor or alphabet == before.alphabet)
-      and regions.all_changes(before.regions, (_, _, _) => is_editor)
-      and entries.all_changes(before.entries, (_, _, _) => is_editor)
-      and meanings.all_changes(before.meanings, (_, _, _) => is_editor)
-      and standings.all_changes(before.standings, (_, _, _) => is_editor)
-      and contributions.all_old_rows(before.contributions, _ => is_editor)
-      and contributions.all_new_values(
-        before.contributions,
-        row => row.target,
-        target => target is none or is_editor,
-      )
-    tx.guard_rule("only an editor changes the dictionary", only_editors)
-
-    // This reads the roles as the change leaves them. main.stet claims that no account is closed.
-    admin_remains = tx.members.new_roles().all(new => Role.admin.is_held_by(new.role))
-      or (tx.members.get(tx.user_id) is some(caller) and Role.admin.is_held_by(caller.role))
-    tx.guard_rule("whoever lowers a role is still an admin", admin_remains)
-
-    // Work that's still offline may name any region or meaning that there has ever been.
-    regions_stay = regions.all_changes(before.regions, (_, _, region) => region is not none)
-    kept_regions_stay = tx.keeps_rule("a region is never removed", regions_stay)
-    proved require kept_regions_stay
-
-    history_grows = entries.all_changes(before.entries, (_, _, now) => now is not none)
-      and standings.all_changes(before.standings, (_, was, now) => {
-        later = now else return false
-        earlier = was else return true
-        later.split_from == earlier.split_from
-          and (earlier.fate is :current or later.fate == earlier.fate)
-      })
-
-    kept_history_grows = tx.keeps_rule("an entry's history is only added to", history_grows)
-    proved require kept_history_grows
-
-    joins_are_final = entries.all_changes(before.entries, (_, was, _) => {
-      earlier = was else return true
-      earlier.joined_to is none
-    })
-
-    kept_final = tx.keeps_rule("a joined entry never changes", joins_are_final)
-    proved require kept_final
-
-    homes_follow = standings.all_changes(before.standings, (key, was, now) => {
-      later = now else return true
-      if was is some(earlier) {
-        after.is_next_home(earlier.home, later.home)
-      } else {
-        later.home == key
-      }
-    })
-
-    tx.guard_rule("a home only changes when that meaning is retired", homes_follow)
-
-    nothing_travels = standings.all_changes(before.standings, (_, was, now) => {
-      was is none or now?.entry == was?.entry
-    })
-
-    only_travels = standings.all_changes(before.standings, (_, was, now) => {
-      (some(earlier), some(later)) = (was, now) else return false
-      later.fate == earlier.fate and later.home == earlier.home
-    })
-
-    kept_homes = tx.keeps_rule("travel changes no meaning's home", nothing_travels or only_travels)
-    proved require kept_homes
-
-    histories_fit = standings.all_new_values(
-      before.standings,
-      standing => standing.entry,
-      id => standings.count_by(it => it.entry, id) <= max_meanings,
-    )
-
-    kept_fit = tx.keeps_rule("an entry has at most 1,000 meanings", histories_fit)
-    proved require kept_fit
-
-    ids_stay =
-      meanings.all_changes(before.meanings, (_, was, now) => was is none or now?.id == was?.id)
-    kept_ids_stay = tx.keeps_rule("a meaning keeps its id for good", ids_stay)
-    proved require kept_ids_stay
-
-    stays_as_sent = contributions.all_changes(before.contributions, (_, was, now) => {
-      was is none or now?.sent == was?.sent
-    })
-
-    kept_as_sent = tx.keeps_rule("a contribution is never removed or overwritten", stays_as_sent)
-    proved require kept_as_sent
-
-    starts_as_named = contributions.all_changes(before.contributions, (_, was, now) => {
-      was is not none or (now is some(new) and after.is_placed_as_sent(new))
-    })
-
-    kept_as_named =
-      tx.keeps_rule("a new contribution is on the meanings that it names", starts_as_named)
-    proved require kept_as_named
-
-    // Its home follows from the history, so moving it too would make an editor's choice. Only a
-    // split can come with one.
-    stays_put = (entries.all_changes(before.entries, (_, _, _) => false)
-        and standings.all_changes(before.standings, (_, _, _) => false))
-      or contributions.all_changes(before.contributions, (_, was, now) => {
-        earlier = was else return true
-        now is some(later) and (later.is_like(earlier) or is_kept(before, after, earlier, later))
-      })
-
-    kept_in_place =
-      tx.keeps_rule("editing an entry only moves what a part of a split keeps", stays_put)
-    proved require kept_in_place
-
-    // It would be in no edition, and nothing would wait. An editor may still move it there.
-    stays_in_sight = standings.all_changes(before.standings, (_, _, _) => false)
-      or contributions.all_changes(before.contributions, (_, was, now) => {
-        (some(earlier), some(later)) = (was, now) else return true
-        later.meaning == earlier.meaning or after.fits_its_region(later)
-      })
-
-    kept_in_sight = tx.keeps_rule("a part only keeps what's for its regions", stays_in_sight)
-    proved require kept_in_sight
-
-    moves_to_current = contributions.all_changes(before.contributions, (_, was, now) => {
-      (some(earlier), some(later)) = (was, now) else return true
-      (later.meaning == earlier.meaning or after.is_current(later.meaning))
-        and (later.target == earlier.target
-          or (later.target is some(key) and after.is_current(key)))
-    })
-
-    kept_to_current =
-      tx.keeps_rule("a contribution is only moved to a current meaning", moves_to_current)
-    proved require kept_to_current
-
-    // A merge can still bring the ends together, before or after the cross-reference arrives.
-    ends_differ = contributions.all_changes(before.contributions, (_, was, now) => {
-      (some(earlier), some(later)) = (was, now) else return true
-      later.is_like(earlier) or not after.is_self_reference(later)
-    })
-
-    kept_apart = tx.keeps_rule("a cross-reference is never moved onto itself", ends_differ)
-    proved require kept_apart
-
-    // `Word` can't say this, since an earlier version may have saved blank ones.
-    words_show = entries.all_new_values(
-      before.entries,
-      entry => entry.headword,
-      word => not looks_blank(word),
-    )
-      and contributions.all_changes(before.contributions, (_, was, now) => {
-        was is not none or (now is some(new) and not new.sent.content.is_blank_spelling())
-      })
-
-    kept_words_show = tx.keeps_rule("a new headword or spelling isn't blank", words_show)
-    proved require kept_words_show
-
-    by_its_author = contributions.all_new_values(
-      before.contributions,
-      contribution => contribution.sent.author,
-      author => author == tx.user_id and Role.contributor.is_held_by(tx.role),
-    )
-
-    tx.guard_rule("a contributor adds only their own work", by_its_author)
-
-    tx.guard_rule(
-      "a member has at most 100,000 contributions",
-      contributions.count_by(it => it.author, tx.user_id) <= max_contributions_per_member,
-      message: "You can have at most 100,000 contributions.",
-    )
-
-    entries_have_room = contributions.all_changes(before.contributions, (_, _, now) => {
-      contribution = now else return true
-      contributions.count_by(it => it.entry, contribution.entry()) <= max_contributions_per_entry
-    })
-
-    // Each route refuses this itself, since only the route can say what doesn't fit.
-    kept_room = tx.keeps_rule("an entry has at most 5,000 contributions", entries_have_room)
-    proved require kept_room
-
-    tx.guard_rule(
-      "there are at most 100,000 entries",
-      entries.size() <= max_entries,
-      message: "There can be at most 100,000 entries.",
-    )
-
-    tx.guard_rule(
-      "there are at most 200 regions",
-      regions.size() <= max_regions,
-      message: "There can be at most 200 regions.",
-    )
-
-    // The tests of these rules skip this proof, and no route may.
-    if not tx.skips_proof {
-      proved require if has_no_loose_ends(before) { has_no_loose_ends(after) }
-      proved require if is_consistent(before) { is_consistent(after) and is_step(before, after) }
-    }
-  }
-}
