@@ -7,7 +7,8 @@
 import server/store
 import ./descent { has_become }
 import ./placement {
-  entry_of, home_of, is_consistent, is_meaning, is_open, is_step, numbering, stands_right,
+  continues, entry_of, home_of, is_consistent, is_meaning, is_open, is_step, numbering,
+  stands_right,
 }
 import ./state { Entry, MeaningKey, State }
 
@@ -49,11 +50,6 @@ pub type Refusal = not_current | not_each_once | too_many
 // Every key comes from an entry, a contribution or the history, and meanings are never removed.
 pub fn standing(state: State, key: MeaningKey) -> Standing {
   state.standings.get(key) else panic("a meaning has no history")
-}
-
-// How many meanings belong to an entry, counting the retired ones.
-pub spec fn size_of(standings: Standings, entry_id: Text) -> Int {
-  standings.rows_with(it => it.entry, entry_id).size()
 }
 
 fn check_room(state: State, entry_id: Text, count: Size) {
@@ -141,74 +137,6 @@ fn retire(edit standings: Standings, entry_id: Text, retired: [MeaningKey], fate
     row.home = successor
     standings.put(key, row)
   }
-}
-
-spec fn after_retiring(
-  standings: Standings,
-  key: MeaningKey,
-  entry_id: Text,
-  retired: [MeaningKey],
-  fate: Fate,
-) -> Standing? {
-  row = try standings.row(key)
-  if row.entry == entry_id and row.home is some(home) and retired.has(home) {
-    Standing {
-      ..row,
-      fate: if row.fate is :current { fate } else { row.fate },
-      home: if fate is :merged(into) { some(into) } else { none },
-    }
-  } else {
-    row
-  }
-}
-
-// Whether all that led to `retired` in this entry now leads to `successor`, or waits if there's
-// none, while everything else in the dictionary has the home that it had.
-pub spec fn redirects(
-  before: State,
-  after: State,
-  entry_id: Str,
-  retired: [MeaningKey],
-  successor: MeaningKey?,
-) -> Bool {
-  every given: MeaningKey {
-    if is_meaning(before, given) {
-      was = home_of(before, given)
-      is_affected = entry_of(before, given) == entry_id and was is some(home) and retired.has(home)
-      entry_of(after, given) == entry_of(before, given)
-        and home_of(after, given) == if is_affected { successor } else { was }
-    }
-  }
-}
-
-// Whether these are just the meanings that are new, and each is its own home in this entry.
-pub spec fn adds(before: State, after: State, entry_id: Text, added: [MeaningKey]) -> Bool {
-  (every key in added {
-    not is_meaning(before, key)
-      and after.is_current(key)
-      and home_of(after, key) == key
-      and entry_of(after, key) == entry_id
-  })
-    and (every key: MeaningKey {
-      is_meaning(after, key) == (is_meaning(before, key) or added.has(key))
-    })
-}
-
-// Whether what was retired is as it was, and no meaning has other sources.
-pub spec fn continues(before: State, after: State) -> Bool {
-  every key: MeaningKey {
-    if before.standings.row(key) is some(was) {
-      after.standings.row(key) is some(now)
-        and now.split_from == was.split_from
-        and (was.fate is :current or now.fate == was.fate)
-    }
-  }
-}
-
-// Whether an edit keeps the history, and leaves a consistent dictionary consistent.
-pub spec fn is_sound_edit(before: State, after: State) -> Bool {
-  continues(before, after)
-    and if is_consistent(before) { is_consistent(after) and is_step(before, after) } else { true }
 }
 
 // Adds a meaning with the entry's last number.
@@ -516,6 +444,46 @@ fn relocate(edit standings: Standings, keys: [MeaningKey], entry: Text) {
   }
 }
 
+// The rest of this file is for the claims above, and those of the modules that pass these edits on.
+
+// Whether an edit keeps the history, and leaves a consistent dictionary consistent.
+pub spec fn is_sound_edit(before: State, after: State) -> Bool {
+  continues(before, after)
+    and if is_consistent(before) { is_consistent(after) and is_step(before, after) } else { true }
+}
+
+// Whether all that led to `retired` in this entry now leads to `successor`, or waits if there's
+// none, while everything else in the dictionary has the home that it had.
+pub spec fn redirects(
+  before: State,
+  after: State,
+  entry_id: Str,
+  retired: [MeaningKey],
+  successor: MeaningKey?,
+) -> Bool {
+  every given: MeaningKey {
+    if is_meaning(before, given) {
+      was = home_of(before, given)
+      is_affected = entry_of(before, given) == entry_id and was is some(home) and retired.has(home)
+      entry_of(after, given) == entry_of(before, given)
+        and home_of(after, given) == if is_affected { successor } else { was }
+    }
+  }
+}
+
+// Whether these are just the meanings that are new, and each is its own home in this entry.
+pub spec fn adds(before: State, after: State, entry_id: Text, added: [MeaningKey]) -> Bool {
+  (every key in added {
+    not is_meaning(before, key)
+      and after.is_current(key)
+      and home_of(after, key) == key
+      and entry_of(after, key) == entry_id
+  })
+    and (every key: MeaningKey {
+      is_meaning(after, key) == (is_meaning(before, key) or added.has(key))
+    })
+}
+
 // Whether just those of `from`'s meanings that travel now belong to `into`, and nothing else has
 // happened to any meaning. Both entries keep their headwords, and the others are untouched.
 pub spec fn carries(
@@ -538,6 +506,30 @@ pub spec fn carries(
       after.entries.row(id)?.headword == before.entries.row(id)?.headword
         and (id == from or id == into or after.entries.row(id) == before.entries.row(id))
     }
+}
+
+// How many meanings belong to an entry, counting the retired ones.
+pub spec fn size_of(standings: Standings, entry_id: Text) -> Int {
+  standings.rows_with(it => it.entry, entry_id).size()
+}
+
+spec fn after_retiring(
+  standings: Standings,
+  key: MeaningKey,
+  entry_id: Text,
+  retired: [MeaningKey],
+  fate: Fate,
+) -> Standing? {
+  row = try standings.row(key)
+  if row.entry == entry_id and row.home is some(home) and retired.has(home) {
+    Standing {
+      ..row,
+      fate: if row.fate is :current { fate } else { row.fate },
+      home: if fate is :merged(into) { some(into) } else { none },
+    }
+  } else {
+    row
+  }
 }
 
 // A split or a merge retires some of an entry's meanings, and numbers new ones in their place.

@@ -193,14 +193,22 @@ pub proof fn a_current_meaning_has_one_place(
   }
 }
 
-// Whether one change took `before` to `after`, as the rules on history and homes allow.
-pub spec fn is_step(before: State, after: State) -> Bool {
+// Whether what was retired is as it was, and no meaning has other sources.
+pub spec fn continues(before: State, after: State) -> Bool {
   every key: MeaningKey {
     if before.standings.row(key) is some(was) {
       after.standings.row(key) is some(now)
         and now.split_from == was.split_from
         and (was.fate is :current or now.fate == was.fate)
-        and after.is_next_home(was.home, now.home)
+    }
+  }
+}
+
+// Whether one change took `before` to `after`, as the rules on history and homes allow.
+pub spec fn is_step(before: State, after: State) -> Bool {
+  continues(before, after) and every key: MeaningKey {
+    if is_meaning(before, key) {
+      after.is_next_home(home_of(before, key), home_of(after, key))
     } else {
       not is_meaning(after, key) or starts_right(before, after, key)
     }
