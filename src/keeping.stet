@@ -7,11 +7,11 @@ import error
 import json { Json }
 import server/saved_state { Tx }
 import ./fields { Prose }
-import ./lineage { adds, is_sound_edit, max_meanings, redirects, size_of }
+import ./lineage { adds, is_split, redirects }
 import ./meanings { NewMeaning, RegionCodes }
 import ./placement {
   entry_of, has_end_in, has_no_loose_ends, home_of, is_attached, is_foreign_to, is_meaning,
-  numbering, points_at_itself, waits,
+  points_at_itself, waits,
 }
 import ./state { Contribution, is_kept, max_contributions_per_entry, MeaningKey, State }
 
@@ -27,18 +27,11 @@ pub type Parts = List<Part>
 // Returns the new meanings. A failure discards the change.
 pub fn split(edit state: State, edit tx: Tx, key: MeaningKey, parts: Parts) -> List<MeaningKey> {
   // The history and the numbering are those of any split.
-  claim if succeeds { is_sound_edit(old state, state) }
-  claim if succeeds and has_no_loose_ends(old state) { has_no_loose_ends(state) }
-  claim if succeeds and entry_of(old state, key) is some(entry_id) {
-    was = numbering(old state, entry_id)
-    was.find(key) is some(place)
-      and result.size == parts.size
-      and size_of(state.standings, entry_id) <= max_meanings
-      and adds(old state, state, entry_id, result)
-      and redirects(old state, state, entry_id, [key], none)
-      and state.entries.differs_only_at(old state.entries, entry_id)
-      and numbering(state, entry_id) == was[..place] + result + was[place + 1..]
+  claim if succeeds {
+    result.size == parts.size and is_split(old state, state, key, result)
   }
+
+  claim if succeeds and has_no_loose_ends(old state) { has_no_loose_ends(state) }
 
   claim if not parts.any(part => part.keeps) {
     identical(state.contributions, old state.contributions)

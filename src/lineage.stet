@@ -144,22 +144,7 @@ pub fn add(edit state: State, entry_id: Str) -> MeaningKey {
   proved require is_open(state, entry_id)
   claim succeeds == (size_of(old state.standings, entry_id) < max_meanings)
   claim if fails { identical(state, old state) }
-  claim if succeeds {
-    adds(old state, state, entry_id, [result]) and redirects(old state, state, entry_id, [], none)
-  }
-
-  claim if succeeds {
-    numbering(state, entry_id) == numbering(old state, entry_id) + [result]
-  }
-
-  claim if succeeds {
-    state.standings.differs_only_at(old state.standings, result)
-      and state.standings.row(result) == Standing { entry: entry_id, home: result }
-  }
-
-  claim if succeeds { size_of(state.standings, entry_id) <= max_meanings }
-
-  claim if succeeds { is_sound_edit(old state, state) }
+  claim if succeeds { is_addition(old state, state, entry_id, result) }
 
   check_room(state, entry_id, 1)
   added = new_keys(state, entry_id, 1)
@@ -178,16 +163,8 @@ pub fn split(edit state: State, key: MeaningKey, count: Int) -> List<MeaningKey>
   }
 
   claim if fails { identical(state, old state) }
-  claim if succeeds and entry_of(old state, key) is some(entry_id) {
-    result.size == count
-      and adds(old state, state, entry_id, result)
-      and size_of(state.standings, entry_id) <= max_meanings
-  }
-
-  claim if succeeds { is_sound_edit(old state, state) }
-
   claim if succeeds {
-    every part in result { state.standings.row(part)?.split_from == key }
+    result.size == count and is_split(old state, state, key, result)
   }
 
   // It has become its parts, and nothing else.
@@ -195,18 +172,6 @@ pub fn split(edit state: State, key: MeaningKey, count: Int) -> List<MeaningKey>
     every later: MeaningKey {
       has_become(state.standings, key, later) == (later == key or result.has(later))
     }
-  }
-
-  // The parts are numbered where the meaning was, and the others keep their order.
-  claim if succeeds and entry_of(old state, key) is some(entry_id) {
-    was = numbering(old state, entry_id)
-    was.find(key) is some(place)
-      and numbering(state, entry_id) == was[..place] + result + was[place + 1..]
-  }
-
-  // Whatever led to this meaning now waits, and nothing else is affected.
-  claim if succeeds and entry_of(old state, key) is some(entry_id) {
-    redirects(old state, state, entry_id, [key], none)
   }
 
   entry_id = standing(state, key).entry
@@ -244,19 +209,7 @@ pub fn merge(edit state: State, entry_id: Str, keys: [MeaningKey]) -> MeaningKey
     == (keys.all(key => numbering(old state, entry_id).has(key))
       and size_of(old state.standings, entry_id) < max_meanings)
   claim if fails { identical(state, old state) }
-  claim if succeeds { adds(old state, state, entry_id, [result]) }
-  claim if succeeds { size_of(state.standings, entry_id) <= max_meanings }
-  claim if succeeds { is_sound_edit(old state, state) }
-
-  // It gets the lowest of their numbers, and the others keep their order.
-  claim if succeeds and is_consistent(old state) {
-    (was, now) = (numbering(old state, entry_id), numbering(state, entry_id))
-    now.find(result) == was.find_where(key => keys.has(key))
-      and now.filter(key => key != result) == was.filter(key => not keys.has(key))
-  }
-
-  // Whatever led to one of them now leads to the new one, and nothing else is affected.
-  claim if succeeds { redirects(old state, state, entry_id, keys, result) }
+  claim if succeeds { is_merge(old state, state, entry_id, keys, result) }
 
   order = order_of(state, entry_id)
   if not keys.all(key => order.has(key)) { fail Refusal.not_current }
@@ -302,12 +255,8 @@ pub fn withdraw(edit state: State, key: MeaningKey) {
 
   claim if fails { identical(state, old state) }
   claim every other: MeaningKey { is_meaning(state, other) == is_meaning(old state, other) }
-  claim if succeeds { is_sound_edit(old state, state) }
+  claim if succeeds { is_withdrawal(old state, state, key) }
   claim if succeeds and is_consistent(old state) { state.standings.row(key)?.fate == :withdrawn }
-  claim if succeeds and entry_of(old state, key) is some(entry_id) {
-    numbering(state, entry_id) == numbering(old state, entry_id).filter(other => other != key)
-      and redirects(old state, state, entry_id, [key], none)
-  }
 
   entry_id = standing(state, key).entry
   order = order_of(state, entry_id)
@@ -338,23 +287,7 @@ pub fn renumber(edit state: State, entry_id: Str, order: [MeaningKey]) {
 pub fn transfer(edit state: State, from: Str, into: Str, keys: [MeaningKey]) {
   proved require from != into, is_open(state, into), keys.all_distinct(key => key)
   claim if fails { identical(state, old state) }
-  claim if succeeds { is_sound_edit(old state, state) }
-  claim if succeeds {
-    numbering(state, from) == numbering(old state, from).filter(key => not keys.has(key))
-      and numbering(state, into) == numbering(old state, into) + keys
-  }
-
-  claim if succeeds {
-    carries(
-      old state,
-      state,
-      from,
-      into,
-      key => home_of(old state, key) is some(home) and keys.has(home),
-    )
-  }
-
-  claim if succeeds { size_of(state.standings, into) <= max_meanings }
+  claim if succeeds { is_transfer(old state, state, from, into, keys) }
 
   order = order_of(state, from)
   if not keys.all(key => order.has(key)) { fail Refusal.not_current }
@@ -405,15 +338,7 @@ pub fn join(edit state: State, from: Str, into: Str) {
   claim succeeds
     == (size_of(old state.standings, from) + size_of(old state.standings, into) <= max_meanings)
   claim if fails { identical(state, old state) }
-  claim if succeeds { is_sound_edit(old state, state) }
-  claim if succeeds {
-    numbering(state, from).is_empty()
-      and numbering(state, into) == numbering(old state, into) + numbering(old state, from)
-      and state.entries.row(from)?.joined_to == into
-  }
-
-  claim if succeeds { carries(old state, state, from, into, _ => true) }
-  claim if succeeds { size_of(state.standings, into) <= max_meanings }
+  claim if succeeds { is_join(old state, state, from, into) }
 
   entry = state.entries.get(from) else panic("there's no such entry")
   travellers = state.standings.all_with_key(it => it.entry, from).keys()
@@ -444,7 +369,94 @@ fn relocate(edit standings: Standings, keys: [MeaningKey], entry: Text) {
   }
 }
 
-// The rest of this file is for the claims above, and those of the modules that pass these edits on.
+// The rest of this file is for the claims. It begins with what each edit promises, which the
+// functions that pass an edit on claim too.
+
+// Whether `added` is a new meaning with the entry's last number, and no other has changed.
+pub spec fn is_addition(before: State, after: State, entry_id: Text, added: MeaningKey) -> Bool {
+  is_sound_edit(before, after)
+    and adds(before, after, entry_id, [added])
+    and redirects(before, after, entry_id, [], none)
+    and size_of(after.standings, entry_id) <= max_meanings
+    and after.standings.differs_only_at(before.standings, added)
+    and after.standings.row(added) == Standing { entry: entry_id, home: added }
+    and numbering(after, entry_id) == numbering(before, entry_id) + [added]
+}
+
+// Whether the new `parts` are numbered where `whole` was, and whatever led to it now waits. The
+// other meanings keep their homes and their order.
+pub spec fn is_split(before: State, after: State, whole: MeaningKey, parts: [MeaningKey]) -> Bool {
+  entry_id = entry_of(before, whole) else return false
+  was = numbering(before, entry_id)
+  is_sound_edit(before, after)
+    and adds(before, after, entry_id, parts)
+    and redirects(before, after, entry_id, [whole], none)
+    and size_of(after.standings, entry_id) <= max_meanings
+    and after.entries.differs_only_at(before.entries, entry_id)
+    and (every part in parts { after.standings.row(part)?.split_from == whole })
+    and was.find(whole) is some(place)
+    and numbering(after, entry_id) == was[..place] + parts + was[place + 1..]
+}
+
+// Whether the new meaning `merged` has the lowest of its sources' numbers, and whatever led to one
+// of them now leads to it. The other meanings keep their homes and their order.
+pub spec fn is_merge(
+  before: State,
+  after: State,
+  entry_id: Text,
+  sources: [MeaningKey],
+  merged: MeaningKey,
+) -> Bool {
+  (was, now) = (numbering(before, entry_id), numbering(after, entry_id))
+  is_sound_edit(before, after)
+    and adds(before, after, entry_id, [merged])
+    and redirects(before, after, entry_id, sources, merged)
+    and size_of(after.standings, entry_id) <= max_meanings
+    and (not is_consistent(before)
+      or (now.find(merged) == was.find_where(key => sources.has(key))
+        and now.filter(key => key != merged) == was.filter(key => not sources.has(key))))
+}
+
+// Whether `key` has lost its number, and whatever led to it now waits. The other meanings keep
+// their homes and their order.
+pub spec fn is_withdrawal(before: State, after: State, key: MeaningKey) -> Bool {
+  entry_id = entry_of(before, key) else return false
+  is_sound_edit(before, after)
+    and redirects(before, after, entry_id, [key], none)
+    and after.entries.differs_only_at(before.entries, entry_id)
+    and numbering(after, entry_id) == numbering(before, entry_id).filter(other => other != key)
+}
+
+// Whether the `keys` have gone after `into`'s own meanings, with just what was merged into them.
+pub spec fn is_transfer(
+  before: State,
+  after: State,
+  from: Str,
+  into: Text,
+  keys: [MeaningKey],
+) -> Bool {
+  is_sound_edit(before, after)
+    and carries(
+      before,
+      after,
+      from,
+      into,
+      key => home_of(before, key) is some(home) and keys.has(home),
+    )
+    and size_of(after.standings, into) <= max_meanings
+    and numbering(after, from) == numbering(before, from).filter(key => not keys.has(key))
+    and numbering(after, into) == numbering(before, into) + keys
+}
+
+// Whether `from` has become `into`, and all its meanings have gone there, after that entry's own.
+pub spec fn is_join(before: State, after: State, from: Str, into: Text) -> Bool {
+  is_sound_edit(before, after)
+    and carries(before, after, from, into, _ => true)
+    and size_of(after.standings, into) <= max_meanings
+    and after.entries.row(from)?.joined_to == into
+    and numbering(after, from).is_empty()
+    and numbering(after, into) == numbering(before, into) + numbering(before, from)
+}
 
 // Whether an edit keeps the history, and leaves a consistent dictionary consistent.
 pub spec fn is_sound_edit(before: State, after: State) -> Bool {
@@ -486,7 +498,7 @@ pub spec fn adds(before: State, after: State, entry_id: Text, added: [MeaningKey
 
 // Whether just those of `from`'s meanings that travel now belong to `into`, and nothing else has
 // happened to any meaning. Both entries keep their headwords, and the others are untouched.
-pub spec fn carries(
+spec fn carries(
   before: State,
   after: State,
   from: Str,

@@ -4,10 +4,10 @@ import json { Json }
 import server/saved_state { Tx }
 import ./descent { descendants }
 import ./fields { Prose, RegionCode }
-import ./lineage { adds, is_sound_edit, max_meanings, redirects, Refusal, size_of, Standing }
-import ./placement {
-  entry_of, has_end_in, has_no_loose_ends, id_of, is_candidate, is_consistent, is_open, numbering,
+import ./lineage {
+  is_addition, is_merge, is_sound_edit, is_split, is_withdrawal, max_meanings, redirects, Refusal,
 }
+import ./placement { has_end_in, has_no_loose_ends, id_of, is_candidate, is_open, numbering }
 import ./state { Entry, max_regions, Meaning, MeaningKey, State }
 
 pub type RegionCodes = List<RegionCode> where it.size <= max_regions
@@ -147,19 +147,12 @@ fn describe(
 }
 
 pub fn add(edit state: State, edit tx: Tx, entry_id: Str, new: NewMeaning) {
-  claim if succeeds { redirects(old state, state, entry_id, [], none) }
-  claim if succeeds { is_sound_edit(old state, state) }
+  claim if succeeds {
+    any added: MeaningKey { is_addition(old state, state, entry_id, added) }
+  }
+
   claim if succeeds and has_no_loose_ends(old state) { has_no_loose_ends(state) }
   claim state.entries.differs_only_at(old state.entries, entry_id)
-  claim if succeeds { size_of(state.standings, entry_id) <= max_meanings }
-  claim if succeeds {
-    any added: MeaningKey {
-      adds(old state, state, entry_id, [added])
-        and state.standings.differs_only_at(old state.standings, added)
-        and state.standings.row(added) == Standing { entry: entry_id, home: added }
-        and numbering(state, entry_id) == numbering(old state, entry_id) + [added]
-    }
-  }
 
   _ = editable_entry(state, entry_id)
   key = lineage.add(edit state, entry_id) catch refusal { fail explained(refusal) }
@@ -174,25 +167,10 @@ pub fn split(
 ) -> List<MeaningKey> {
   require 2 <= parts.size <= max_meanings
   claim if succeeds {
-    every part in result { state.standings.row(part)?.split_from == key }
+    result.size == parts.size and is_split(old state, state, key, result)
   }
 
-  claim if succeeds { is_sound_edit(old state, state) }
   claim if succeeds and has_no_loose_ends(old state) { has_no_loose_ends(state) }
-  claim if succeeds and entry_of(old state, key) is some(entry_id) {
-    redirects(old state, state, entry_id, [key], none)
-      and state.entries.differs_only_at(old state.entries, entry_id)
-  }
-
-  // The parts are numbered where the meaning was, and the others keep their order.
-  claim if succeeds and entry_of(old state, key) is some(entry_id) {
-    was = numbering(old state, entry_id)
-    was.find(key) is some(place)
-      and result.size == parts.size
-      and size_of(state.standings, entry_id) <= max_meanings
-      and adds(old state, state, entry_id, result)
-      and numbering(state, entry_id) == was[..place] + result + was[place + 1..]
-  }
 
   added = lineage.split(edit state, key, parts.size) catch refusal { fail explained(refusal) }
   regions = at(state, key).regions
@@ -216,22 +194,9 @@ pub fn merge(
   new: NewMeaning,
 ) -> MeaningKey {
   require not keys.is_empty()
-  claim if succeeds { is_sound_edit(old state, state) }
+  claim if succeeds { is_merge(old state, state, entry_id, keys, result) }
   claim if succeeds and has_no_loose_ends(old state) { has_no_loose_ends(state) }
-  claim if succeeds {
-    adds(old state, state, entry_id, [result])
-      and redirects(old state, state, entry_id, keys, result)
-  }
-
   claim state.entries.differs_only_at(old state.entries, entry_id)
-  claim if succeeds { size_of(state.standings, entry_id) <= max_meanings }
-
-  // The new meaning gets the lowest of their numbers, and the others keep their order.
-  claim if succeeds and is_consistent(old state) {
-    (was, now) = (numbering(old state, entry_id), numbering(state, entry_id))
-    now.find(result) == was.find_where(key => keys.has(key))
-      and now.filter(key => key != result) == was.filter(key => not keys.has(key))
-  }
 
   merged = lineage.merge(edit state, entry_id, keys) catch refusal { fail explained(refusal) }
   describe(edit state, edit tx, merged, new, union(keys.map(key => at(state, key).regions)))
@@ -247,13 +212,8 @@ fn union(lists: [List<RegionCode>]) -> List<RegionCode> {
 }
 
 pub fn withdraw(edit state: State, key: MeaningKey) {
-  claim if succeeds { is_sound_edit(old state, state) }
+  claim if succeeds { is_withdrawal(old state, state, key) }
   claim if succeeds and has_no_loose_ends(old state) { has_no_loose_ends(state) }
-  claim if succeeds and entry_of(old state, key) is some(entry_id) {
-    redirects(old state, state, entry_id, [key], none)
-      and state.entries.differs_only_at(old state.entries, entry_id)
-      and numbering(state, entry_id) == numbering(old state, entry_id).filter(other => other != key)
-  }
 
   lineage.withdraw(edit state, key) catch refusal { fail explained(refusal) }
 }

@@ -7,13 +7,11 @@ import ./access { Editor }
 import ./contributions { entry_full }
 import ./entry_view
 import ./fields { VisibleWord }
-import ./lineage { carries, is_sound_edit, max_meanings, size_of }
+import ./lineage { is_join, is_transfer, max_meanings }
 import ./meanings { explained }
-import ./placement {
-  has_no_loose_ends, is_attached, is_meaning, is_open, numbering, waits, home_of,
-}
+import ./placement { has_no_loose_ends, home_of, is_attached, is_meaning, is_open, waits }
 import ./reshaping { long_edit }
-import ./state { database, Entry, MeaningKey, State }
+import ./state { database, Entry, max_contributions_per_entry, MeaningKey, State }
 
 pub fn add_routes(edit router: http.Router<Text>) {
   router.with(long_edit, group => {
@@ -65,26 +63,8 @@ fn check_entries(state: State, from: Str, into: Str) {
 
 fn transfer_meanings(edit state: State, from: Str, into: Str, keys: [MeaningKey]) {
   proved require from != into, is_open(state, into), keys.all_distinct(key => key)
-  claim if succeeds {
-    is_sound_edit(old state, state) and size_of(state.standings, into) <= max_meanings
-  }
-
-  claim if succeeds and has_no_loose_ends(old state) { has_no_loose_ends(state) }
-  claim if succeeds {
-    changes_no_status(old state, state, into) and not state.is_overfull(into)
-  }
-
-  claim if succeeds {
-    numbering(state, from) == numbering(old state, from).filter(key => not keys.has(key))
-      and numbering(state, into) == numbering(old state, into) + keys
-      and carries(
-        old state,
-        state,
-        from,
-        into,
-        key => home_of(old state, key) is some(home) and keys.has(home),
-      )
-  }
+  claim if succeeds { is_transfer(old state, state, from, into, keys) }
+  claim if succeeds { contributions_follow(old state, state, into) }
 
   lineage.transfer(edit state, from, into, keys) catch refusal { fail explained(refusal) }
   bring_contributions(edit state, from, into)
@@ -92,20 +72,8 @@ fn transfer_meanings(edit state: State, from: Str, into: Str, keys: [MeaningKey]
 
 fn join_entries(edit state: State, from: Str, into: Str) {
   proved require from != into, is_open(state, from), is_open(state, into)
-  claim if succeeds {
-    is_sound_edit(old state, state) and size_of(state.standings, into) <= max_meanings
-  }
-
-  claim if succeeds and has_no_loose_ends(old state) { has_no_loose_ends(state) }
-  claim if succeeds {
-    changes_no_status(old state, state, into) and not state.is_overfull(into)
-  }
-
-  claim if succeeds {
-    numbering(state, from).is_empty()
-      and numbering(state, into) == numbering(old state, into) + numbering(old state, from)
-      and carries(old state, state, from, into, _ => true)
-  }
+  claim if succeeds { is_join(old state, state, from, into) }
+  claim if succeeds { contributions_follow(old state, state, into) }
 
   lineage.join(edit state, from, into) catch refusal { fail explained(refusal) }
   bring_contributions(edit state, from, into)
@@ -115,6 +83,13 @@ fn join_entries(edit state: State, from: Str, into: Str) {
 fn bring_contributions(edit state: State, from: Text, into: Text) {
   state.refile_contributions(from, into)
   if state.is_overfull(into) { fail entry_full() }
+}
+
+// Whether the contributions have gone along with their meanings, and fit in `into`.
+spec fn contributions_follow(before: State, after: State, into: Text) -> Bool {
+  changes_no_status(before, after, into)
+    and after.contributions.rows_with(it => it.entry, into).size() <= max_contributions_per_entry
+    and (not has_no_loose_ends(before) or has_no_loose_ends(after))
 }
 
 // Whether each saved contribution is on the meanings that it was on, and each meaning has the home
