@@ -26,7 +26,6 @@ None.
 ## Other rules
 **Meanings**
 - Splits and merges stay within one entry, and the new meanings get new ids.
-- The parts of a split take its place in the numbering. A merged meaning takes its earliest source's.
 - Editing a retired meaning gets 409.
 - A contributor names a meaning by its id. A number isn't accepted, because it differs between
   editions as well as over time.
