@@ -60,7 +60,8 @@ None.
 - A cross-reference can't be sent with the same meaning at both ends. A merge may bring its ends
   together, even before it's uploaded, and it then stays attached.
 - Every other refusal of a move or a choice, including `entry_full`, comes before `self_reference`.
-- Candidates may be in any entry. The oldest entry's come first, and then they go by number.
+- Candidates may be in any entry. The oldest entry's come first, and then they go by number. Any of
+  them can be chosen, if its entry has room.
 - An entry's `waiting` counts the contributions that belong to it and wait, at either end. Its waiting
   list has those, the cross-references whose waiting target belongs to it, and whatever has a
   candidate there, once each.
